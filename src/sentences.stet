@@ -1,0 +1,98 @@
+// Cuts English or French prose into sentences, and puts it together again.
+//
+// A sentence carries the white space that follows it, so a document keeps its layout.
+import unicode
+
+const blank = ascii_set_where(c => c.is_space())
+
+// A full stop after one of these doesn't end a sentence.
+const abbreviations: List<Text> = [
+  "mr", "mrs", "dr", "prof", "st", "mme", "mmes", "mlle", "e.g", "i.e", "vs", "cf", "ex", "c.-à-d",
+  "fig", "p", "pp", "chap", "approx", "env",
+]
+
+// Text that's only white space has no sentences.
+pub fn split(text: Str) -> List<Text> {
+  var found = List<Text>(), start = 0, word_start = text.skip(0, blank)
+  while word_start < text.size {
+    word_end = word_start + first_word(text[word_start..]).size
+    word_start = text.skip(word_end, blank)
+    gap = text[word_end..word_start]
+    if word_start == text.size or is_boundary(text[start..word_end], gap, text[word_start..]) {
+      found.push(text[start..word_start])
+      start = word_start
+    }
+  }
+
+  found
+}
+
+// Undoes `split`. Where an edit has left two sentences that would read as one, this adds enough
+// white space for `split` to find them both again.
+pub fn join(sentences: [Text]) -> Text {
+  var text = ""
+  for at, sentence in sentences {
+    text.add(sentence)
+    next = sentences.get(at + 1) else break
+    (body, gap) = cut_gap(sentence)
+    if not gap.is_empty() and is_boundary(body, gap, next) { continue }
+    text.add(if is_boundary(body, " ", next) { " " } else { "\n".repeat(2 - gap.count("\n")) })
+  }
+
+  text
+}
+
+// Separates a sentence from the white space that follows it.
+pub fn cut_gap(sentence: Str) -> (Str, Str) {
+  var end = sentence.size
+  while end > 0 and blank.has(sentence[end - 1]) { end -= 1 }
+  (sentence[..end], sentence[end..])
+}
+
+// The sentence on one line, with single spaces. Wrapping a paragraph anew doesn't change it.
+pub fn wording(sentence: Str) -> Text { sentence.words().list().join(" ") }
+
+// Whether `sentence` is complete, given the white space and the text that come after it.
+fn is_boundary(sentence: Str, gap: Str, rest: Str) -> Bool {
+  line_breaks = gap.count("\n")
+  if line_breaks >= 2 { return true }
+  next = first_word(rest)
+  if line_breaks == 1 {
+    if is_heading_mark(first_word(sentence)) or is_heading_mark(next) { return true }
+    if is_list_mark(next) { return true }
+  }
+
+  can_open_sentence(next) and has_final_stop(sentence)
+}
+
+fn first_word(text: Str) -> Str { text.words().first() else "" }
+
+fn is_heading_mark(word: Str) -> Bool { word.bytes.all(c => c == '#') }
+
+fn is_list_mark(word: Str) -> Bool {
+  if word is "-" | "*" | "•" { return true }
+  number = word.strip_suffix(".") else word.strip_suffix(")") else return false
+  1 <= number.size <= 2 and number.bytes.all(c => c.is_digit())  // A longer one may be a year.
+}
+
+// French sets a space before some punctuation, which still belongs to the words before it.
+fn can_open_sentence(word: Str) -> Bool {
+  (first, _) = word.decode_char(0) else return false
+  not unicode.is_lower(first) and first is not '»' | '”' | ')' | '.' | '!' | '?' | ':' | ';' | ','
+}
+
+fn has_final_stop(sentence: Str) -> Bool {
+  (body, _) = unicode.split_suffix_where(sentence, c => is_closer(c) or is_any_space(c))
+  if body.ends_with("!") or body.ends_with("?") or body.ends_with("…") { return true }
+  stem = body.strip_suffix(".") else return false
+  (earlier, word) = unicode.split_suffix_where(stem, c => not is_any_space(c) and c != '(')
+  is_initial = word.char_count() == 1 and word.chars.all(c => unicode.is_upper(c))
+  is_section_number = word.bytes.all(c => c.is_digit() or c == '.')
+    and earlier.bytes.all(c => blank.has(c) or c == '#')
+
+  not (is_initial or is_section_number or abbreviations.has(word.lower_ascii()))
+}
+
+fn is_closer(c: Char) -> Bool { c is '"' | '\'' | '”' | '’' | '»' | ')' | ']' | '*' | '_' }
+
+fn is_any_space(c: Char) -> Bool { c.is_space() or c is '\u{a0}' | '\u{202f}' }
