@@ -3,6 +3,8 @@
 // The search is exact, so its time grows with the product of the two runs' sizes.
 import ./cost { Language, Length, Shape, Weight, mismatch, weight }
 
+part proofs/align
+
 // Whether `shapes`, laid end to end, use exactly this many sentences of each language.
 pub spec fn covers(shapes: [Shape], english: Int, french: Int) -> Bool {
   shapes.sum(shape => shape.english) == english and shapes.sum(shape => shape.french) == french
@@ -51,12 +53,35 @@ pub fn cheapest(english: [Length], french: [Length]) -> List<Shape> {
   var grid = Grid.new(english, french)
   grid.fill(0, english.size, french.size, spacing: english.size.isqrt() + 3)
 
+  spec start = grid
   var backward = List<Shape>(), i: Size = english.size, j: Size = french.size
   while i > 0 or j > 0 {
+    invariant i <= english.size and j <= french.size
+    invariant weighs(grid.english, :en, english) and weighs(grid.french, :fr, french)
+    invariant grid.english == start.english and grid.french == start.french
+    invariant covers(backward.reversed(), english.size - i, french.size - j)
+    invariant least(grid.english, grid.french, i, j)
+        + total_cost(english, french, backward.reversed(), i, j)
+      == least(grid.english, grid.french, english.size, french.size)
+
     shape = grid.last_shape(i, j)
+    prove weighed_cost(grid.english, grid.french, shape, i, j)
+      == step_cost(english, french, shape, i, j)
+    spec later = backward.reversed()
     backward.push(shape)
+    prove backward.reversed() == [shape] + later
+    prove backward.reversed()[1..] == later
     i -= shape.english
     j -= shape.french
+  }
+
+  prove every other: List<Shape> {
+    if covers(other, english.size, french.size) {
+      least(grid.english, grid.french, english.size, french.size)
+        <= total_cost(english, french, other, 0, 0)
+    }
+  } by {
+    nothing_is_cheaper(english, french, grid.english, grid.french, other, 0, 0)
   }
 
   backward.reversed()
@@ -66,6 +91,8 @@ pub fn cheapest(english: [Length], french: [Length]) -> List<Shape> {
 data Weights { one: List<Weight>, two: List<Weight> }
 
 fn Weights.new(language: Language, lengths: [Length]) -> Weights {
+  claim weighs(result, language, lengths)
+
   Weights {
     one: List.filled_by(lengths.size + 1, end => if end < 1 {
       0
@@ -84,6 +111,7 @@ fn Weights.new(language: Language, lengths: [Length]) -> Weights {
 // ones. The whole grid could take gigabytes, so most rows are emptied once they've been used, and
 // worked out again from the nearest two that were kept.
 type Grid { english: Weights, french: Weights, rows: List<List<Total>> }
+  claim every i in 0..@rows.size { is_row(@english, @french, @rows[i], i) }
 
 type Total = Int where 0 <= it <= 1 << 61
 
@@ -98,6 +126,8 @@ fn Grid.new(english: [Length], french: [Length]) -> Grid {
 // Works out rows `first` to `last`, as far as `column`. It keeps two rows in every `spacing`, and
 // the last three.
 fn Grid.fill(edit self, first: Size, last: Size, column: Size, spacing: Int) {
+  claim @english == old @english and @french == old @french
+
   for i in first..last + 1 {
     @rows[i] = @row(i, column)
     if i >= first + 3 and (i - 3) % spacing >= 2 { @rows[i - 3] = [] }
@@ -105,6 +135,8 @@ fn Grid.fill(edit self, first: Size, last: Size, column: Size, spacing: Int) {
 }
 
 fn Grid.row(self, i: Size, column: Size) -> List<Total> {
+  claim is_row(@english, @french, result, i)
+
   if i == 0 {
     return List.filled_by(column + 1, j => j * Shape.french_only.penalty)
   }
@@ -118,7 +150,13 @@ fn Grid.row(self, i: Size, column: Size) -> List<Total> {
     relax(edit row, :two_to_two, @rows[i - 2], @english.two[i], @french.two)
   }
 
-  for j in 1..row.size { row[j] = min(row[j], row[j - 1] + Shape.french_only.penalty) }
+  for j in 1..row.size {
+    invariant every k in 0..j { row[k] == least(@english, @french, i, k) }
+    invariant every k in j..row.size { row[k] == least_from_above(@english, @french, i, k) }
+
+    row[j] = min(row[j], row[j - 1] + Shape.french_only.penalty)
+  }
+
   row
 }
 
@@ -126,15 +164,29 @@ fn Grid.row(self, i: Size, column: Size) -> List<Total> {
 // that pairing starts.
 simd fn relax(edit row: [Total], shape: Shape, from: [Total], english: Weight, french: [Weight]) {
   require from.size >= row.size, french.size >= row.size
+  claim every j in 0..row.size {
+    row[j] == relaxed((old row)[j], shape, from, english, french, j)
+  }
 
   (width, penalty) = (shape.french, shape.penalty)
   for j in width..row.size {
+    invariant every k in 0..row.size {
+      row[k]
+        == if k < j { relaxed((old row)[k], shape, from, english, french, k) } else { (old row)[k] }
+    }
+
     row[j] = min(row[j], from[j - width] + penalty + mismatch(english, french[j]))
   }
 }
 
 // The last pairing of a cheapest arrangement that ends at (i, j). Later rows aren't needed again.
 fn Grid.last_shape(edit self, i: Size, j: Size) -> Shape {
+  claim @english == old @english and @french == old @french
+  claim result.english <= i and result.french <= j
+  claim least(@english, @french, i, j)
+    == least(@english, @french, i - result.english, j - result.french)
+      + weighed_cost(@english, @french, result, i, j)
+
   @rows.truncate(i + 1)
   if i >= 2 and (@rows[i - 1].is_empty() or @rows[i - 2].is_empty()) {
     var first: Size = i - 1
@@ -153,6 +205,8 @@ fn Grid.last_shape(edit self, i: Size, j: Size) -> Shape {
 }
 
 fn Grid.cost(self, shape: Shape, i: Size, j: Size) -> Int {
+  claim result == weighed_cost(@english, @french, shape, i, j)
+
   if shape.english == 0 or shape.french == 0 { return shape.penalty }
   shape.penalty + mismatch(@english.at(i, shape.english), @french.at(j, shape.french))
 }
