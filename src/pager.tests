@@ -1,0 +1,78 @@
+import system { FakeDisk }
+
+with Fs, Disk, FileInfo, FileControl = FakeDisk.new()
+
+fn put(access: Access, record: Str) {
+  var pager = open("store", access)
+  if pager.root() is some(root) { pager.free(root) }
+  first = pager.write(record)
+  pager.set_root(first)
+  pager.commit()
+}
+
+fn get() -> Text {
+  pager = open("store", :read)
+  root = pager.root() else panic("`put` always sets a root")
+  pager.check_pages([root])
+  pager.read(root).utf8_lossy()
+}
+
+test "a record of any size reads back" {
+  record = "x".repeat(each(1, payload_bytes, payload_bytes + 1, 5 * payload_bytes))
+  put(:create, record)
+  expect get() == record
+}
+
+test "a store is created once, and only on purpose" {
+  expect get() fails OpenError.no_store
+  expect put(:write, "a") fails OpenError.no_store
+  put(:create, "a")
+  expect put(:create, "b") fails OpenError.already_exists
+  expect get() == "a"
+}
+
+test "freed pages are used again" {
+  put(:create, "a".repeat(9000))
+  for record in ["b", "c".repeat(9000), "d"] { put(:write, record) }
+  expect io.read("store/pages").size == 4 * page_bytes
+}
+
+test "a power cut leaves the old record or the new one" {
+  (before, after) = ("old".repeat(2000), "new".repeat(5000))
+  put(:create, before)
+  Disk.garbles_torn_writes = true
+  Disk.power_loss_after = each(0..20)
+  var is_done = true
+  put(:write, after) catch _ { is_done = false }
+  Disk.restart(each(0..8))
+  Disk.power_loss_after = -1
+
+  found = get()
+  expect found == after or (found == before and not is_done)
+  _ = open("store", :write)
+  expect get() == found and not io.exists("store/journal")
+}
+
+test "a damaged journal is reported, and isn't applied" {
+  put(:create, "a")
+  pages = io.read("store/pages")
+  Journal { old_page_count: 2, pages: Map.of_pairs([(1, Page { payload: "b" })]) }.save("store")
+  expect get() == "b"
+
+  var saved = io.read("store/journal")
+  saved[each(0..saved.size)] ^= 1
+  io.save("store/journal", saved)
+  expect get() fails Damaged { .. }
+  expect put(:write, "c") fails Damaged { .. }
+  expect io.read("store/pages") == pages
+}
+
+test "a lost page, a shared one and an endless chain are reported" {
+  var pager = open("store", :create)
+  (a, b) = (pager.write("a"), pager.write("b"))
+  expect pager.check_pages([a, b]) succeeds
+  expect pager.check_pages([a]) fails Damaged { .. }
+  expect pager.check_pages([a, a]) fails Damaged { .. }
+  pager.pending[a] = Page { next: a }
+  expect pager.read(a) fails Damaged { .. }
+}
