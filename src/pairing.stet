@@ -1,0 +1,58 @@
+// Sentences that translate each other.
+//
+// A pairing holds its sentences' text, and a document is nothing but its pairings in order. So
+// there is no way to store a sentence that's in two pairings or in none, or two pairings that
+// cross.
+import ./cost { Language, Length, mismatch, weight }
+import ./sentences
+
+// A mismatch of two standard deviations, which about one true translation in twenty reaches.
+const doubtful_mismatch = 20_000
+
+pub data Pairing { english: List<Text>, french: List<Text>, is_confirmed: Bool = false }
+  where english.size <= 2 and french.size <= 2 and english.size + french.size > 0
+
+pub table Doubt  | text: Str {
+  unmatched      | "unmatched"
+  lengths_differ | "lengths differ"
+  regrouped      | "sentences split differently"
+}
+
+pub fn Pairing.side(self, language: Language) -> [Text] {
+  match language {
+    :en => @english
+    :fr => @french
+  }
+}
+
+// Why an editor should look at this pairing, if they should.
+pub fn Pairing.doubt(self) -> Doubt? {
+  claim if @is_confirmed { result is none }
+
+  // A sentence with no translation is never passed over until someone has confirmed that.
+  claim (result is some(:unmatched))
+    == (not @is_confirmed and (@english.size == 0 or @french.size == 0))
+
+  if @is_confirmed { return none }
+  if @english.is_empty() or @french.is_empty() { return :unmatched }
+  if mismatch(@weight(:en), @weight(:fr)) >= doubtful_mismatch { return :lengths_differ }
+  if @english.size + @french.size > 2 { :regrouped } else { none }
+}
+
+fn Pairing.weight(self, language: Language) -> cost.Weight {
+  weight(language, @side(language).sum(sentence => length(sentence)))
+}
+
+// The number of characters in a sentence, with each run of white space inside it counted as one.
+pub fn length(sentence: Str) -> Length { sentences.wording(sentence).char_count() }
+
+expect length("  Été\n  chaud.\n\n") == 10
+
+test "each kind of doubt" {
+  (short, long) = ("a".repeat(50), "a".repeat(100))
+  expect Pairing { english: [long], french: [long] }.doubt() is none
+  expect Pairing { english: [], french: [long] }.doubt() == :unmatched
+  expect Pairing { english: [short], french: [long] }.doubt() == :lengths_differ
+  expect Pairing { english: [short, short], french: [long] }.doubt() == :regrouped
+  expect Pairing { english: [short], french: [long], is_confirmed: true }.doubt() is none
+}
