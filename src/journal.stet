@@ -36,7 +36,8 @@ pub fn Journal.apply(self, folder: Path, file: io.File) {
   claim before io.remove(_, _) { io.File.sync returned _ }
   claim before io.File.write_at(_, _, _) { io.File.sync never called }
 
-  // After a failed sync, blocks that were new to the file may never be saved, unless they're cut off.
+  // After a failed sync, blocks that were new to the file may never be saved, unless they're cut
+  // off.
   file.resize(@old_page_count * page_bytes)
   for id, page in @pages { file.write_at(id * page_bytes, page.encode(id)) }
   file.sync()

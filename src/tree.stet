@@ -1,0 +1,219 @@
+// One B+ tree of all the pairings, in document order.
+//
+// It has no keys. Each link counts what's below it, so one descent finds the nth English sentence,
+// the nth French one, or the nth confirmed or doubtful pairing, and an edit renumbers nothing.
+import bytes { Bytes }
+import ./counts { Counts, Measure }
+import ./page { Damaged, PageId, payload_bytes }
+import ./pager { Pager }
+import ./pairing { Pairing }
+
+// The room that a link is allowed in a branch.
+const link_bytes = 40
+
+data Link { page: PageId, counts: Counts } where counts.pairings > 0
+
+// These rules make each node count fewer pairings than its parent, so even a damaged tree has no
+// cycle.
+type Leaf = List<Pairing> where it.size >= 1
+type Branch = List<Link> where it.size >= 2
+type Node = leaf(Leaf) | branch(Branch)
+Node is Bytes { is_saved = true }
+
+// A node is only larger than this if it's a leaf with a single, very long pairing.
+pub type NodeBytes = Int where 4 * link_bytes <= it <= payload_bytes
+
+pub type Tree { pager: Pager, root: Link?, node_bytes: NodeBytes }
+
+// A pairing, and the counts of all that come before it.
+pub data Placed { before: Counts, pairing: Pairing }
+
+pub fn Tree.new(take pager: Pager, node_bytes: NodeBytes = payload_bytes) -> Tree {
+  var root: Link? = none
+  if pager.root() is some(page) {
+    root = Link { page, counts: read_node(pager, page).counts() }
+  }
+
+  Tree { pager, root, node_bytes }
+}
+
+pub fn Tree.commit(take self) {
+  @pager.set_root(@root?.page)
+  (take @pager).commit()
+}
+
+pub fn Tree.totals(self) -> Counts { @root?.counts else Counts {} }
+
+// Returns the pairings that hold items `from..to` of a measure, and reads only the pages that lead
+// to them.
+pub fn Tree.range(self, measure: Measure, from: Size, to: Size) -> List<Placed> {
+  require from <= to <= @totals().get(measure)
+
+  var found = List<Placed>()
+  if from < to and @root is some(root) { @collect(root, Counts {}, measure, from, to, edit found) }
+  found
+}
+
+pub fn Tree.find(self, measure: Measure, position: Size) -> Placed {
+  @range(measure, position, position + 1)[0]
+}
+
+// Replaces pairings `from..to`.
+pub fn Tree.splice(edit self, from: Size, to: Size, pairings: [Pairing]) {
+  require from <= to <= @totals().pairings
+
+  var level = if @root is some(root) {
+    @rewrite([root], from, to, pairings)
+  } else {
+    @write_leaves(pairings)
+  }
+
+  while level.size > 1 { level = @write_branches(level) }
+  @root = level.first()
+}
+
+// Reads the whole store, and checks its counts, its balance and its use of pages.
+pub fn Tree.check(self) {
+  var records = List<PageId>(), level = List<Link>()
+  if @root is some(root) { level.push(root) }
+  while not level.is_empty() {
+    records.append(level.map(link => link.page))
+    (level, _) = @contents(level)
+  }
+
+  @pager.check_pages(records)
+}
+
+fn Tree.collect(
+  self,
+  link: Link,
+  start: Counts,
+  measure: Measure,
+  from: Size,
+  to: Size,
+  edit found: List<Placed>,
+) {
+  var before = start
+  match @load(link) {
+    :leaf(pairings) => for pairing in pairings {
+      counts = Counts.of(pairing)
+      if overlaps(before.get(measure), counts.get(measure), from, to) {
+        found.push(Placed { before, pairing })
+      }
+
+      before.add(counts)
+    }
+    :branch(links) => for child in links {
+      if overlaps(before.get(measure), child.counts.get(measure), from, to) {
+        @collect(child, before, measure, from, to, edit found)
+      }
+
+      before.add(child.counts)
+    }
+  }
+}
+
+fn overlaps(start: Size, count: Size, from: Size, to: Size) -> Bool {
+  max(start, from) < min(start + count, to)
+}
+
+// Splices within a run of neighboring nodes of one level, and returns the nodes that replace them.
+fn Tree.rewrite(edit self, run: [Link], from: Size, to: Size, pairings: [Pairing]) -> List<Link> {
+  (links, held) = @contents(run)
+  for link in run { @pager.free(link.page) }
+  if links.is_empty() { return @write_leaves(held[..from] + pairings + held[to..]) }
+
+  (first, end) = links_to_rewrite(links, from, to)
+  skipped = links[..first].sum(link => link.counts.pairings)
+  middle = @rewrite(links[first..end], from - skipped, to - skipped, pairings)
+  children = links[..first] + middle + links[end..]
+
+  // A run that leaves out part of its level has a whole neighbor in it. So with fewer than two
+  // children, this was all of the level, and the tree gets shorter.
+  if children.size < 2 { children } else { @write_branches(children) }
+}
+
+// The links that hold pairings `from..to`, and a neighbor, to merge with if little is left of them.
+fn links_to_rewrite(links: [Link], from: Size, to: Size) -> (Size, Size) {
+  var first = 0, end = 1, start = 0
+  for at, link in links {
+    if start <= from { first = at }
+    if start <= from or start < to { end = at + 1 }
+    start += link.counts.pairings
+  }
+
+  if first > 0 { (first - 1, end) } else { (0, min(end + 1, links.size)) }
+}
+
+// All that's in some nodes of one level: links if they're branches, or pairings if they're leaves.
+fn Tree.contents(self, run: [Link]) -> (List<Link>, List<Pairing>) {
+  var links = List<Link>(), pairings = List<Pairing>()
+  for link in run {
+    match @load(link) {
+      :leaf(more) => pairings.append(more)
+      :branch(more) => links.append(more)
+    }
+  }
+
+  if links.size > 0 and pairings.size > 0 { fail Damaged { detail: "its tree is uneven" } }
+  (links, pairings)
+}
+
+fn Tree.write_leaves(edit self, pairings: [Pairing]) -> List<Link> {
+  sizes: List<Size> = pairings.map(pairing => bytes.encode(Node.leaf([pairing])).size)
+  pack(sizes, @node_bytes).map(((from, to)) => @write(:leaf(copy pairings[from..to])))
+}
+
+fn Tree.write_branches(edit self, links: [Link]) -> List<Link> {
+  count = links.size.ceil_div(@node_bytes / link_bytes)
+  List.filled_by(
+    count,
+    at => @write(:branch(copy links[links.size * at / count..links.size * (at + 1) / count])),
+  )
+}
+
+// Cuts items of these sizes into ranges that fit in `capacity` and are about equally full.
+fn pack(sizes: [Size], capacity: NodeBytes) -> List<(Int, Int)> {
+  var ranges = List<(Int, Int)>(), left: Int = sizes.sum(), at = 0
+  while at < sizes.size {
+    share = left.ceil_div(left.ceil_div(capacity))
+    start = at
+    var used = 0
+    while at < sizes.size and (at == start or (used < share and used + sizes[at] <= capacity)) {
+      used += sizes[at]
+      at += 1
+    }
+
+    ranges.push((start, at))
+    left -= used
+  }
+
+  ranges
+}
+
+fn Tree.write(edit self, node: Node) -> Link {
+  Link { page: @pager.write(bytes.encode(node)), counts: node.counts() }
+}
+
+fn Tree.load(self, link: Link) -> Node {
+  node = read_node(@pager, link.page)
+  if node.counts() != link.counts {
+    fail Damaged { detail: "page {link.page} has the wrong counts" }
+  }
+
+  node
+}
+
+fn read_node(pager: Pager, page: PageId) -> Node {
+  bytes.try_decode<Node>(pager.read(page)) else fail Damaged { detail: "page {page} isn't a node" }
+}
+
+fn Node.counts(self) -> Counts {
+  var total = Counts {}
+  match self {
+    :leaf(pairings) => for pairing in pairings { total.add(Counts.of(pairing)) }
+    :branch(links) => for link in links { total.add(link.counts) }
+  }
+
+  total
+}

@@ -1,0 +1,97 @@
+import io
+import random
+import system { FakeDisk }
+import ./cost { Shape }
+import ./pager as pagers
+
+with Fs, Disk, FileInfo, FileControl = FakeDisk.new()
+
+// With four links to a branch, a hundred pairings make a tree of four levels.
+const small_nodes = 4 * link_bytes
+
+const measures: List<Measure> = [:sentences(:en), :sentences(:fr), :pairings, :confirmed, :doubtful]
+
+fn any_pairing(edit rng: random.Rng) -> Pairing {
+  shape = Shape.all[rng.below(Shape.all.size)]
+  text = "{rng.below(1000)}.".repeat(if rng.below(100) == 0 { 1200 } else { 1 })
+  Pairing {
+    english: List.filled(shape.english, text),
+    french: List.filled(shape.french, text),
+    is_confirmed: rng.below(4) == 0,
+  }
+}
+
+// The index of the pairing that holds each item of a measure.
+fn holders(model: [Pairing], measure: Measure) -> List<Int> {
+  var indexes = List<Int>()
+  for at, pairing in model {
+    indexes.grow_by(
+      match measure {
+        :sentences(language) => pairing.side(language).size
+        :pairings => 1
+        :confirmed => Int(pairing.is_confirmed)
+        :doubtful => Int(pairing.doubt() is not none)
+      },
+      at,
+    )
+  }
+
+  indexes
+}
+
+test "the tree agrees with a plain list" (seed: u32) {
+  var rng = random.new(seed), model = List<Pairing>()
+  var tree = Tree(pagers.open("store", :create), small_nodes)
+  for _ in 0..10 {
+    from = rng.below(model.size + 1)
+    to = min(from + rng.below([1, 3, 200][rng.below(3)]), model.size)
+    added = List.filled_by(rng.below([1, 3, 100][rng.below(3)]), _ => any_pairing(edit rng))
+    tree.splice(from, to, added)
+    model = model[..from] + added + model[to..]
+
+    tree.check()
+    expect tree.range(:pairings, 0, model.size).map(placed => placed.pairing) == model
+    for measure in measures {
+      indexes = holders(model, measure)
+      expect tree.totals().get(measure) == indexes.size
+      if indexes.is_empty() { continue }
+      position = rng.below(indexes.size)
+      found = tree.find(measure, position)
+      expect (found.before.pairings, found.pairing) == (indexes[position], model[indexes[position]])
+      expect found.before.get(measure) == indexes.find(indexes[position])
+    }
+  }
+}
+
+test "a tree shrinks to nothing, from either end or the middle" {
+  var rng = random.new(1), tree = Tree(pagers.open("store", :create), small_nodes)
+  tree.splice(0, 0, List.filled_by(70, _ => any_pairing(edit rng)))
+  halves = each(0, 1, 2)
+  for left in reverse 0..70 {
+    tree.splice(left * halves / 2, left * halves / 2 + 1, [])
+    tree.check()
+    expect tree.totals().pairings == left
+  }
+}
+
+test "a small change is saved by writing a few pages" {
+  pairing = Pairing { english: ["Sentence. ".repeat(10)], french: ["Phrase. ".repeat(14)] }
+  var tree = Tree(pagers.open("store", :create))
+  tree.splice(0, 0, List.filled(3000, pairing))
+  tree.commit()
+
+  writes = Disk.write_at.calls.size
+  tree = Tree(pagers.open("store", :write))
+  tree.splice(1500, 1501, [Pairing { ..pairing, is_confirmed: true }])
+  tree.commit()
+  expect writes > 150 and Disk.write_at.calls.size - writes <= 8
+  expect Tree(pagers.open("store", :read)).find(:confirmed, 0).before.french == 1500
+}
+
+test "a link whose counts are wrong is reported" {
+  var tree = Tree(pagers.open("store", :create))
+  leaf = tree.write(:leaf([Pairing { english: ["A."], french: [] }]))
+  tree.root =
+    tree.write(:branch([leaf, Link { ..leaf, counts: Counts { french: 1, pairings: 1 } }]))
+  expect tree.find(:sentences(:fr), 0) fails Damaged { .. }
+}
