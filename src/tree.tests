@@ -1,4 +1,3 @@
-import io
 import random
 import system { FakeDisk }
 import ./cost { Shape }

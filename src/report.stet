@@ -1,0 +1,47 @@
+// What the commands print.
+import printf
+import ./cost { Language }
+import ./counts { Counts }
+import ./sentences
+import ./span { Span }
+import ./tree { Placed }
+
+pub fn totals(counts: Counts) -> Text {
+  english = counts.english.with_noun("English sentence", "English sentences")
+  pairings = counts.pairings.with_noun("pairing", "pairings")
+  "{english} and {counts.french} French in {pairings}: "
+    + "{counts.confirmed} confirmed, {counts.doubtful} doubtful\n"
+}
+
+pub fn listing(found: [Placed]) -> Text {
+  var text = ""
+  for placed in found {
+    text.add("{position(placed, :en)} = {position(placed, :fr)}{standing(placed)}\n")
+    for language in Language.all {
+      for at, sentence in placed.pairing.side(language) {
+        number = placed.before.get(:sentences(language)) + at + 1
+        shown = printf.replace_control_chars(sentences.wording(sentence))
+        text.add("  {language.name} {number}: {shown}\n")
+      }
+    }
+  }
+
+  text
+}
+
+// An empty side still has a place in its text, which is where an editor would add the translation.
+fn position(placed: Placed, language: Language) -> Text {
+  from = placed.before.get(:sentences(language))
+  count = placed.pairing.side(language).size
+  if count > 0 { return "{language.name} {Span { from, to: from + count }}" }
+  if from == 0 {
+    "nothing at the start of {language.name}"
+  } else {
+    "nothing after {language.name} {from}"
+  }
+}
+
+fn standing(placed: Placed) -> Text {
+  if placed.pairing.is_confirmed { return " (confirmed)" }
+  if placed.pairing.doubt() is some(doubt) { " (doubtful: {doubt.text})" } else { "" }
+}
