@@ -14,12 +14,18 @@ data Options { store: cli.File, command: Command }
 
 type Command =
   | create(english: cli.File, french: cli.File)  // make a store from two text files, and align them
-  | jump(language: Language, sentences: Span)    // show what these sentences are paired with
-  | doubtful                                     // list the pairings that need a look
-  | show                                         // list all the pairings
-  | export(language: Language)                   // print one language's text
-  | status                                       // count the sentences and pairings
-  | check                                        // read the whole store, and report any damage
+  | jump(language: Language, sentences: Span)  // show what these sentences are paired with
+  | doubtful  // list the pairings that need a look
+  | show  // list all the pairings
+  | confirm(language: Language, sentences: Span, Confirm)  // keep their pairings as they are
+  | unconfirm(language: Language, sentences: Span)  // let their pairings be realigned again
+  | export(language: Language)  // print one language's text
+  | status  // count the sentences and pairings
+  | check  // read the whole store, and report any damage
+
+data Confirm {
+  skip_doubtful: Bool,  // leave the doubtful pairings unconfirmed
+}
 
 Options is cli.Cli { store as "STORE", command as "COMMAND" }
 
@@ -31,6 +37,9 @@ fn run(folder: Path, command: Command) -> Text {
     :jump(language, span) => report.listing(stores.open(folder, :read).holding(language, span))
     :doubtful => report.listing(stores.open(folder, :read).list(:doubtful))
     :show => report.listing(stores.open(folder, :read).list(:pairings))
+    :confirm(language, span, options) =>
+      change(folder, (edit store) => store.confirm(language, span, options.skip_doubtful))
+    :unconfirm(language, span) => change(folder, (edit store) => store.unconfirm(language, span))
     :export(language) => stores.open(folder, :read).text(language)
     :status => report.totals(stores.open(folder, :read).totals())
     :check => {
@@ -38,6 +47,12 @@ fn run(folder: Path, command: Command) -> Text {
       "ok\n"
     }
   }
+}
+
+fn change<E>(folder: Path, make: fn(edit Store) fails E) -> Text {
+  var store = stores.open(folder, :write)
+  make(edit store)
+  save(store)
 }
 
 fn save(take store: Store) -> Text {

@@ -98,3 +98,46 @@ test "a store is created whole or not at all" with scenarios {
 test "only one of two runs creates a store" with scenarios {
   with_book(() => check_concurrent("new create en fr", "new create en empty", reads: ["new show"]))
 }
+
+// The first line of each pairing in the book.
+fn outline() -> List<Text> {
+  output("book show").lines().filter(line => not line.starts_with(" ")).map(line => "{line}")
+}
+
+test "pairings are confirmed and unconfirmed by any of their sentences" with scenarios {
+  with_book(() => {
+    original = outline()
+    expect output("book confirm en 1-3 --skip-doubtful").ends_with("2 confirmed, 1 doubtful\n")
+    _ = output("book confirm fr 3")
+    expect outline()
+      == ["en 1 = fr 1 (confirmed)", "en 2 = fr 2-3 (confirmed)", "en 3 = fr 4 (confirmed)"]
+    expect output("book doubtful") == ""
+    _ = output("book unconfirm fr 1-2")
+    expect outline() == [original[0], original[1], "en 3 = fr 4 (confirmed)"]
+    expect run_command("book confirm fr 4-5") == failure(1, "the French text has 4 sentences")
+  })
+}
+
+// Every kind of command that changes a store.
+table Change | command: Str {
+  confirm    | "book confirm en 1-2"
+  unconfirm  | "book unconfirm en 3"
+}
+
+test "whatever fails, text and pairings are both old or both new" with scenarios {
+  change = each(Change.all)
+  with_book(() => {
+    _ = output("book confirm en 3")
+    check_all_or_nothing(change.command, reads: ["book show", "book export en", "book check"])
+  })
+}
+
+test "two commands at once act as if one ran after the other" (first: Change?, second: Change?)
+    with scenarios {
+  with_book(() => {
+    _ = output("book confirm en 3")
+    check_concurrent(first?.command else "book show", second?.command else "book show", reads: [
+      "book show", "book check",
+    ])
+  })
+}

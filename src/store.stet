@@ -3,8 +3,10 @@
 // A Store is one transaction. Nothing that's done to it is saved until `commit`.
 import ./cost { Language }
 import ./counts { Counts, Measure }
+import ./hunks
 import ./pager { Access }
-import ./realign
+import ./pairing { Pairing }
+import ./realign { Piece, pair_up, realign }
 import ./sentences
 import ./span { Span }
 import ./tree { Placed, Tree }
@@ -16,7 +18,7 @@ pub data NoSuchSentence { language: Language, count: Size }
 
 pub fn create(folder: Path, english: Str, french: Str) -> Store {
   var store = open(folder, :create)
-  store.tree.splice(0, 0, realign.pair_up(sentences.split(english), sentences.split(french)))
+  store.tree.splice(0, 0, pair_up(sentences.split(english), sentences.split(french)))
   store
 }
 
@@ -43,6 +45,70 @@ pub fn Store.holding(self, language: Language, span: Span) -> List<Placed> {
 
 pub fn Store.text(self, language: Language) -> Text {
   sentences.join(@list(:pairings).flat_map(placed => placed.pairing.side(language)))
+}
+
+// Confirms the pairings that these sentences belong to. Any part of a cheapest arrangement is
+// itself a cheapest one, so the shorter stretches that this leaves need no realignment.
+pub fn Store.confirm(edit self, language: Language, span: Span, skips_doubtful: Bool = false) {
+  (first, end) = @holders(language, span)
+  window = @window(first, end)
+  @put_back(window, window.pairings.map(pairing => Pairing {
+    ..pairing,
+    is_confirmed: not skips_doubtful or pairing.doubt() is none,
+  }))
+}
+
+// Withdraws any confirmation from these sentences' pairings, and realigns the stretch that opens.
+pub fn Store.unconfirm(edit self, language: Language, span: Span) {
+  (first, end) = @holders(language, span)
+  window = @stretch_around(first, end)
+  var draft = List<Piece>()
+  for at, pairing in window.pairings {
+    is_released = first <= window.start.pairings + at < end and pairing.is_confirmed
+    draft.push(if is_released { :loose(pairing.english, pairing.french) } else { :kept(pairing) })
+  }
+
+  @put_back(window, realign(draft))
+}
+
+// Some neighboring pairings that have been read from the tree, and the counts of all before them.
+data Window { start: Counts, pairings: List<Pairing> }
+
+fn Store.window(self, first: Size, end: Size) -> Window {
+  Window {
+    start: if first < @totals().pairings { @tree.find(:pairings, first).before } else { @totals() },
+    pairings: @tree.range(:pairings, first, end).map(placed => placed.pairing),
+  }
+}
+
+// Pairings `first..end`, and those around them up to the nearest confirmed one on each side.
+fn Store.stretch_around(self, first: Size, end: Size) -> Window {
+  earlier = @window(first, first).start.confirmed
+  next = @window(end, end).start.confirmed
+  @window(
+    if earlier == 0 { 0 } else { @index_of(:confirmed, earlier - 1) + 1 },
+    @index_of(:confirmed, next),
+  )
+}
+
+// Replaces a window's pairings. Most of a long stretch comes out as it was, and isn't written.
+fn Store.put_back(edit self, window: Window, pairings: [Pairing]) {
+  offset = window.start.pairings
+  for hunk in reverse hunks.between(window.pairings, pairings) {
+    @tree.splice(offset + hunk.from, offset + hunk.to, pairings[hunk.new_from..hunk.new_to])
+  }
+}
+
+// The range of pairings that these sentences belong to, with any unmatched ones among them.
+fn Store.holders(self, language: Language, span: Span) -> (Size, Size) {
+  @check_reaches(language, span.to)
+  (@index_of(:sentences(language), span.from), @index_of(:sentences(language), span.to - 1) + 1)
+}
+
+// The index of the pairing that holds an item. The end of a measure is the end of the pairings.
+fn Store.index_of(self, measure: Measure, position: Size) -> Size {
+  if position == @totals().get(measure) { return @totals().pairings }
+  @tree.find(measure, position).before.pairings
 }
 
 fn Store.check_reaches(self, language: Language, position: Size) {
