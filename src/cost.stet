@@ -11,6 +11,10 @@ pub table Language | title: Str | scale: Scale {
   fr               | "French"   | 3600
 }
 
+pub fn Language.other(self) -> Language {
+  if self is :en { :fr } else { :en }
+}
+
 pub type Scale = Int where 1 <= it <= 4096
 
 // A number of characters. No text can be longer.
