@@ -17,11 +17,18 @@ type Command =
   | jump(language: Language, sentences: Span)  // show what these sentences are paired with
   | doubtful  // list the pairings that need a look
   | show  // list all the pairings
+  | insert(language: Language, number: Number, text: Text)  // add text, starting at this number
+  | replace(language: Language, sentences: Span, text: Text)  // reword these sentences
+  | delete(language: Language, sentences: Span)  // remove these sentences
+  | revise(language: Language, file: cli.File)  // take a new version of a whole text
   | confirm(language: Language, sentences: Span, Confirm)  // keep their pairings as they are
   | unconfirm(language: Language, sentences: Span)  // let their pairings be realigned again
   | export(language: Language)  // print one language's text
   | status  // count the sentences and pairings
   | check  // read the whole store, and report any damage
+
+type Number = Size where it >= 1
+type TextError = blank | not_utf8
 
 data Confirm {
   skip_doubtful: Bool,  // leave the doubtful pairings unconfirmed
@@ -37,6 +44,15 @@ fn run(folder: Path, command: Command) -> Text {
     :jump(language, span) => report.listing(stores.open(folder, :read).holding(language, span))
     :doubtful => report.listing(stores.open(folder, :read).list(:doubtful))
     :show => report.listing(stores.open(folder, :read).list(:pairings))
+    :insert(language, number, text) =>
+      change(folder, (edit store) => store.insert(language, number - 1, passage(text)))
+    :replace(language, span, text) =>
+      change(folder, (edit store) => store.replace(language, span, passage(text)))
+    :delete(language, span) => change(folder, (edit store) => store.delete(language, span))
+    :revise(language, file) => {
+      text = read_document(file.path())  // This may be a pipe from `export`, so don't lock first.
+      change(folder, (edit store) => store.revise(language, text))
+    }
     :confirm(language, span, options) =>
       change(folder, (edit store) => store.confirm(language, span, options.skip_doubtful))
     :unconfirm(language, span) => change(folder, (edit store) => store.unconfirm(language, span))
@@ -63,6 +79,13 @@ fn save(take store: Store) -> Text {
 
 fn read_document(path: Path) -> Text { io.read_text(path).trim_prefix("\u{feff}") }
 
+// A blank passage is refused, so that an unset shell variable can't delete anything.
+fn passage(argument: Str) -> Text {
+  text = system.raw_name_bytes(argument).into_text() else fail TextError.not_utf8
+  if text.trim().is_empty() { fail TextError.blank }
+  text
+}
+
 fn complain(exit_code: u8, message: Str) -> u8 {
   io.report(exit_code, "bitext: {system.unquoted_line(message)}")
 }
@@ -74,6 +97,8 @@ fn main() -> u8 {
     return match failure {
       NoSuchSentence(e) =>
         complain(1, "the {e.language.title} text has {e.count.with_noun("sentence", "sentences")}")
+      TextError(:blank) => complain(2, "TEXT is blank")
+      TextError(:not_utf8) => complain(2, "TEXT isn't UTF-8")
       OpenError(:no_store) => complain(1, "there is no store at {name}")
       OpenError(:already_exists) => complain(1, "there is already a store at {name}")
       io.Error(e) => complain(3, e.unquoted())

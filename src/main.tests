@@ -9,12 +9,15 @@ const english = "Stop the press. Wait until the rollers have stopped turning bef
 const french = "Arrêtez la presse. Attendez l'arrêt complet des rouleaux avant d'ouvrir le capot. "
   + "N'y mettez jamais la main tant que le voyant est allumé.\n\nPortez des gants.\n"
 
+// Enough to need new pages.
+const long = english.repeat(60)
+
 // Runs a test's commands on a machine that has those texts in the store `book`.
 fn with_book(scene: fn()) {
   scenarios.run(
     main,
     autostart: false,
-    files: [("en", english), ("fr", french), ("empty", "")],
+    files: [("en", english), ("fr", french), ("empty", ""), ("long", long)],
     () => {
       expect output("book create en fr")
         == "3 English sentences and 4 French in 3 pairings: 0 confirmed, 1 doubtful\n"
@@ -118,8 +121,72 @@ test "pairings are confirmed and unconfirmed by any of their sentences" with sce
   })
 }
 
+test "a new sentence is doubtful until it's translated" with scenarios {
+  with_book(() => {
+    _ = output("book confirm en 1-3")
+    _ = output("book insert en 2 'Call a supervisor.'")
+    expect output("book doubtful")
+      == "en 2 = nothing after fr 1 (doubtful: unmatched)\n  en 2: Call a supervisor.\n"
+    _ = output("book insert fr 2 'Appelez un responsable.'")
+    expect outline() == [
+      "en 1 = fr 1 (confirmed)",
+      "en 2 = fr 2",
+      "en 3 = fr 3-4 (confirmed)",
+      "en 4 = fr 5 (confirmed)",
+    ]
+  })
+}
+
+test "a revised file unconfirms what's reworded, and not what's only wrapped anew" with scenarios {
+  with_book(() => {
+    _ = output("book confirm en 1-3")
+    revised = english.replace("before\nyou ", "before you\n").replace("gloves", "thick gloves")
+    write_file("revised", revised)
+    _ = output("book revise en revised")
+    expect outline() == ["en 1 = fr 1 (confirmed)", "en 2 = fr 2-3 (confirmed)", "en 3 = fr 4"]
+    expect output("book export en") == revised
+  })
+}
+
+test "edits by number keep the layout" with scenarios {
+  (command, expected) = each(
+    ("delete en 2", "One.\n\nThree.\n"),
+    ("delete en 3", "One. Two.\n"),
+    ("delete en 1-3", ""),
+    ("replace en 2 'New. More.'", "One. New. More.\n\nThree.\n"),
+    ("insert en 3 New.", "One. Two.\n\nNew. Three.\n"),
+    ("insert en 1 Title", "Title\n\nOne. Two.\n\nThree.\n"),
+    ("insert en 2 '# Title'", "One. # Title\n\nTwo.\n\nThree.\n"),
+    ("insert en 4 Four.", "One. Two.\n\nThree.\nFour.\n"),
+  )
+
+  with_book(() => {
+    write_file("short", "One. Two.\n\nThree.\n")
+    _ = output("book revise en short")
+    _ = output("book {command}")
+    expect output("book export en") == expected
+    expect output("book export fr") == french
+  })
+}
+
+test "an edit that's refused changes nothing" with scenarios {
+  with_book(() => {
+    pages = read_file_bytes("book/pages")
+    for command in ["insert en 5 New.", "replace en 3-4 New.", "delete en 4"] {
+      expect run_command("book {command}") == failure(1, "the English text has 3 sentences")
+    }
+
+    expect run_command("book replace en 1 ' '") == failure(2, "TEXT is blank")
+    expect read_file_bytes("book/pages") == pages
+  })
+}
+
 // Every kind of command that changes a store.
 table Change | command: Str {
+  insert     | "book insert fr 2 Attention."
+  replace    | "book replace en 2-3 'Wait. Then open the cover.'"
+  delete     | "book delete en 2"
+  revise     | "book revise en long"
   confirm    | "book confirm en 1-2"
   unconfirm  | "book unconfirm en 3"
 }

@@ -27,6 +27,11 @@ pub fn split(text: Str) -> List<Text> {
   found
 }
 
+// Splits a passage that's going into a document. It ends with `gap`, unless it has its own.
+pub fn split_passage(text: Str, gap: Str) -> List<Text> {
+  split(if cut_gap(text).1.is_empty() { text + gap } else { text })
+}
+
 // Undoes `split`. Where an edit has left two sentences that would read as one, this adds enough
 // white space for `split` to find them both again.
 pub fn join(sentences: [Text]) -> Text {
@@ -36,7 +41,15 @@ pub fn join(sentences: [Text]) -> Text {
     next = sentences.get(at + 1) else break
     (body, gap) = cut_gap(sentence)
     if not gap.is_empty() and is_boundary(body, gap, next) { continue }
-    text.add(if is_boundary(body, " ", next) { " " } else { "\n".repeat(2 - gap.count("\n")) })
+    text.add(
+      if is_line_mark(first_word(next)) {
+        "\n"
+      } else if is_boundary(body, " ", next) {
+        " "
+      } else {
+        "\n".repeat(2 - gap.count("\n"))
+      }
+    )
   }
 
   text
@@ -57,15 +70,17 @@ fn is_boundary(sentence: Str, gap: Str, rest: Str) -> Bool {
   line_breaks = gap.count("\n")
   if line_breaks >= 2 { return true }
   next = first_word(rest)
-  if line_breaks == 1 {
-    if is_heading_mark(first_word(sentence)) or is_heading_mark(next) { return true }
-    if is_list_mark(next) { return true }
+  if line_breaks == 1 and (is_heading_mark(first_word(sentence)) or is_line_mark(next)) {
+    return true
   }
 
   can_open_sentence(next) and has_final_stop(sentence)
 }
 
 fn first_word(text: Str) -> Str { text.words().first() else "" }
+
+// Whether a line that starts with this word is a heading or an item of a list.
+fn is_line_mark(word: Str) -> Bool { is_heading_mark(word) or is_list_mark(word) }
 
 fn is_heading_mark(word: Str) -> Bool { word.bytes.all(c => c == '#') }
 

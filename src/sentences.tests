@@ -47,3 +47,5 @@ test "sentences from different places stay apart once they're joined" (parts: Li
   mixed = parts.flat_map(picks => split(prose(picks)).reversed())
   expect split(join(mixed)).map(s => wording(s)) == mixed.map(s => wording(s))
 }
+
+expect join(["Bring these.", "- a hat", "- a map\n"]) == "Bring these.\n- a hat\n- a map\n"

@@ -7,6 +7,7 @@ import ./hunks
 import ./pager { Access }
 import ./pairing { Pairing }
 import ./realign { Piece, pair_up, realign }
+import ./revision
 import ./sentences
 import ./span { Span }
 import ./tree { Placed, Tree }
@@ -47,6 +48,40 @@ pub fn Store.text(self, language: Language) -> Text {
   sentences.join(@list(:pairings).flat_map(placed => placed.pairing.side(language)))
 }
 
+// Adds the sentences of `text` after the first `position` of a language.
+pub fn Store.insert(edit self, language: Language, position: Size, text: Str) {
+  @check_reaches(language, position)
+  gap = if position == @sentence_count(language) { "\n" } else { "" }
+  @rewrite(language, position, position, sentences.split_passage(text, gap))
+}
+
+pub fn Store.replace(edit self, language: Language, span: Span, text: Str) {
+  @check_reaches(language, span.to)
+  last = @sentence(language, span.to - 1)
+  @rewrite(language, span.from, span.to, sentences.split_passage(text, sentences.cut_gap(last).1))
+}
+
+pub fn Store.delete(edit self, language: Language, span: Span) {
+  @check_reaches(language, span.to)
+
+  // If these sentences end a paragraph or the text, the one before them now has to.
+  if span.from > 0 {
+    (previous, last) = (@sentence(language, span.from - 1), @sentence(language, span.to - 1))
+    (body, own_gap) = sentences.cut_gap(previous)
+    (_, gap) = sentences.cut_gap(last)
+    if gap.count("\n") > own_gap.count("\n") or span.to == @sentence_count(language) {
+      @rewrite(language, span.from - 1, span.from, [body + gap])
+    }
+  }
+
+  @rewrite(language, span.from, span.to, [])
+}
+
+// Takes a new version of a whole text. Only the sentences that differ count as edited.
+pub fn Store.revise(edit self, language: Language, text: Str) {
+  @rewrite(language, 0, @sentence_count(language), sentences.split(text))
+}
+
 // Confirms the pairings that these sentences belong to. Any part of a cheapest arrangement is
 // itself a cheapest one, so the shorter stretches that this leaves need no realignment.
 pub fn Store.confirm(edit self, language: Language, span: Span, skips_doubtful: Bool = false) {
@@ -71,23 +106,34 @@ pub fn Store.unconfirm(edit self, language: Language, span: Span) {
   @put_back(window, realign(draft))
 }
 
+// Every change to a text goes through here. It replaces sentences `from..to`, and realigns.
+fn Store.rewrite(edit self, language: Language, from: Size, to: Size, replacement: [Text]) {
+  measure = Measure.sentences(language)
+  window = @stretch_around(
+    min(@index_past(measure, from), @index_of(measure, from)),
+    max(@index_past(measure, to), @index_of(measure, to)),
+  )
+
+  skipped = window.start.get(measure)
+  draft = revision.draft(window.pairings, language, from - skipped, to - skipped, replacement)
+  @put_back(window, realign(draft))
+}
+
 // Some neighboring pairings that have been read from the tree, and the counts of all before them.
 data Window { start: Counts, pairings: List<Pairing> }
 
 fn Store.window(self, first: Size, end: Size) -> Window {
   Window {
-    start: if first < @totals().pairings { @tree.find(:pairings, first).before } else { @totals() },
+    start: @counts_before(first),
     pairings: @tree.range(:pairings, first, end).map(placed => placed.pairing),
   }
 }
 
 // Pairings `first..end`, and those around them up to the nearest confirmed one on each side.
 fn Store.stretch_around(self, first: Size, end: Size) -> Window {
-  earlier = @window(first, first).start.confirmed
-  next = @window(end, end).start.confirmed
   @window(
-    if earlier == 0 { 0 } else { @index_of(:confirmed, earlier - 1) + 1 },
-    @index_of(:confirmed, next),
+    @index_past(:confirmed, @counts_before(first).confirmed),
+    @index_of(:confirmed, @counts_before(end).confirmed),
   )
 }
 
@@ -102,7 +148,7 @@ fn Store.put_back(edit self, window: Window, pairings: [Pairing]) {
 // The range of pairings that these sentences belong to, with any unmatched ones among them.
 fn Store.holders(self, language: Language, span: Span) -> (Size, Size) {
   @check_reaches(language, span.to)
-  (@index_of(:sentences(language), span.from), @index_of(:sentences(language), span.to - 1) + 1)
+  (@index_of(:sentences(language), span.from), @index_past(:sentences(language), span.to))
 }
 
 // The index of the pairing that holds an item. The end of a measure is the end of the pairings.
@@ -111,7 +157,23 @@ fn Store.index_of(self, measure: Measure, position: Size) -> Size {
   @tree.find(measure, position).before.pairings
 }
 
+// The number of pairings that it takes to hold the first `count` items of a measure.
+fn Store.index_past(self, measure: Measure, count: Size) -> Size {
+  if count == 0 { 0 } else { @index_of(measure, count - 1) + 1 }
+}
+
+fn Store.counts_before(self, index: Size) -> Counts {
+  if index < @totals().pairings { @tree.find(:pairings, index).before } else { @totals() }
+}
+
+fn Store.sentence(self, language: Language, position: Size) -> Text {
+  placed = @tree.find(:sentences(language), position)
+  placed.pairing.side(language)[position - placed.before.get(:sentences(language))]
+}
+
+fn Store.sentence_count(self, language: Language) -> Size { @totals().get(:sentences(language)) }
+
 fn Store.check_reaches(self, language: Language, position: Size) {
-  count = @totals().get(:sentences(language))
+  count = @sentence_count(language)
   if position > count { fail NoSuchSentence { language, count } }
 }
