@@ -2,12 +2,12 @@
 import cli
 import io
 import system
-import ./cost { Language }
+import ./cost { Language, Shape }
 import ./page { Damaged }
 import ./pager { OpenError }
 import ./report
 import ./span { Span }
-import ./store as stores { NoSuchSentence, Store }
+import ./store as stores { InTheWay, NoSuchSentence, Store }
 
 // Keeps a document and its translation aligned, sentence by sentence.
 data Options { store: cli.File, command: Command }
@@ -23,6 +23,7 @@ type Command =
   | revise(language: Language, file: cli.File)  // take a new version of a whole text
   | confirm(language: Language, sentences: Span, Confirm)  // keep their pairings as they are
   | unconfirm(language: Language, sentences: Span)  // let their pairings be realigned again
+  | pair(Pair)  // make and confirm a pairing by hand
   | export(language: Language)  // print one language's text
   | status  // count the sentences and pairings
   | check  // read the whole store, and report any damage
@@ -32,6 +33,16 @@ type TextError = blank | not_utf8
 
 data Confirm {
   skip_doubtful: Bool,  // leave the doubtful pairings unconfirmed
+}
+
+data Pair {
+  en: Span?,  // its English sentences
+  fr: Span?,  // its French sentences
+} where is_shape(en, fr), "name one or two sentences of each language, or just one sentence"
+
+fn is_shape(english: Span?, french: Span?) -> Bool {
+  sizes = (english?.size() else 0, french?.size() else 0)
+  Shape.all.any(shape => (shape.english, shape.french) == sizes)
 }
 
 Options is cli.Cli { store as "STORE", command as "COMMAND" }
@@ -56,6 +67,7 @@ fn run(folder: Path, command: Command) -> Text {
     :confirm(language, span, options) =>
       change(folder, (edit store) => store.confirm(language, span, options.skip_doubtful))
     :unconfirm(language, span) => change(folder, (edit store) => store.unconfirm(language, span))
+    :pair(sides) => change(folder, (edit store) => store.pair(sides.en, sides.fr))
     :export(language) => stores.open(folder, :read).text(language)
     :status => report.totals(stores.open(folder, :read).totals())
     :check => {
@@ -97,6 +109,7 @@ fn main() -> u8 {
     return match failure {
       NoSuchSentence(e) =>
         complain(1, "the {e.language.title} text has {e.count.with_noun("sentence", "sentences")}")
+      InTheWay(e) => complain(1, "a confirmed pairing is in the way: {report.heading(e.confirmed)}")
       TextError(:blank) => complain(2, "TEXT is blank")
       TextError(:not_utf8) => complain(2, "TEXT isn't UTF-8")
       OpenError(:no_store) => complain(1, "there is no store at {name}")

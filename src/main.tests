@@ -181,6 +181,34 @@ test "an edit that's refused changes nothing" with scenarios {
   })
 }
 
+test "a pairing made by hand is confirmed, and its neighbors are realigned" with scenarios {
+  with_book(() => {
+    _ = output("book pair --fr 3")
+    expect outline() == [
+      "en 1 = fr 1",
+      "en 2 = fr 2 (doubtful: lengths differ)",
+      "nothing after en 2 = fr 3 (confirmed)",
+      "en 3 = fr 4",
+    ]
+    for _ in 0..2 { _ = output("book pair --en 1-2 --fr 1-2") }
+    expect outline()[0] == "en 1-2 = fr 1-2 (confirmed)"
+  })
+}
+
+test "a pairing can't overlap or cross a confirmed one, or be too large" with scenarios {
+  with_book(() => {
+    _ = output("book confirm en 2")
+    for sides in ["--en 1 --fr 4", "--en 3 --fr 1", "--en 1 --fr 1-2", "--en 2"] {
+      expect run_command("book pair {sides}")
+        == failure(1, "a confirmed pairing is in the way: en 2 = fr 2-3")
+    }
+
+    for sides in ["", "--en 1-2", "--en 1-3 --fr 1"] {
+      expect run_command("book pair {sides}").exit_code == 2
+    }
+  })
+}
+
 // Every kind of command that changes a store.
 table Change | command: Str {
   insert     | "book insert fr 2 Attention."
@@ -188,6 +216,7 @@ table Change | command: Str {
   delete     | "book delete en 2"
   revise     | "book revise en long"
   confirm    | "book confirm en 1-2"
+  pair       | "book pair --en 2 --fr 2"
   unconfirm  | "book unconfirm en 3"
 }
 

@@ -3,7 +3,6 @@ import printf
 import ./cost { Language }
 import ./counts { Counts }
 import ./sentences
-import ./span { Span }
 import ./tree { Placed }
 
 pub fn totals(counts: Counts) -> Text {
@@ -16,7 +15,7 @@ pub fn totals(counts: Counts) -> Text {
 pub fn listing(found: [Placed]) -> Text {
   var text = ""
   for placed in found {
-    text.add("{position(placed, :en)} = {position(placed, :fr)}{standing(placed)}\n")
+    text.add("{heading(placed)}{standing(placed)}\n")
     for language in Language.all {
       for at, sentence in placed.pairing.side(language) {
         number = placed.before.get(:sentences(language)) + at + 1
@@ -29,11 +28,12 @@ pub fn listing(found: [Placed]) -> Text {
   text
 }
 
+pub fn heading(placed: Placed) -> Text { "{position(placed, :en)} = {position(placed, :fr)}" }
+
 // An empty side still has a place in its text, which is where an editor would add the translation.
 fn position(placed: Placed, language: Language) -> Text {
+  if placed.span(language) is some(span) { return "{language.name} {span}" }
   from = placed.before.get(:sentences(language))
-  count = placed.pairing.side(language).size
-  if count > 0 { return "{language.name} {Span { from, to: from + count }}" }
   if from == 0 {
     "nothing at the start of {language.name}"
   } else {

@@ -2,11 +2,13 @@
 // from 0, and leaves out `to`.
 pub data Span { from: Size, to: Size } where from < to
 
+pub fn Span.size(self) -> Size { @to - @from }
+
 pub Span is Shown, FromText {
   misfit = "must be a sentence's number, such as 7, or a range, such as 7-9"
 
   fn text(self) -> Text {
-    if @to - @from == 1 { "{@to}" } else { "{@from + 1}-{@to}" }
+    if @size() == 1 { "{@to}" } else { "{@from + 1}-{@to}" }
   }
 
   fn read(text: Str) -> Span? {

@@ -1,6 +1,7 @@
 // The engine's interface: a document, its translation and their pairings.
 //
 // A Store is one transaction. Nothing that's done to it is saved until `commit`.
+import ./by_hand { Side }
 import ./cost { Language }
 import ./counts { Counts, Measure }
 import ./hunks
@@ -16,6 +17,9 @@ pub type Store { tree: Tree }
 
 // `count` is the number of sentences that there are.
 pub data NoSuchSentence { language: Language, count: Size }
+
+// A new pairing would overlap or cross this confirmed one.
+pub data InTheWay { confirmed: Placed }
 
 pub fn create(folder: Path, english: Str, french: Str) -> Store {
   var store = open(folder, :create)
@@ -106,6 +110,39 @@ pub fn Store.unconfirm(edit self, language: Language, span: Span) {
   @put_back(window, realign(draft))
 }
 
+// Pairs these sentences, confirms that, and realigns the stretch on each side. With only one
+// language, it confirms that a sentence has no translation.
+pub fn Store.pair(edit self, english: Span?, french: Span?) {
+  require english is not none or french is not none
+
+  var first: Size = @totals().pairings, end: Size = 0
+  for (language, named) in [(Language.en, english), (Language.fr, french)] {
+    span = named else continue
+    (from, to) = @holders(language, span)
+    (first, end) = (min(first, from), max(end, to))
+  }
+
+  displaced = @tree.range(:pairings, first, end)
+  if displaced.first_where(placed => placed.pairing.is_confirmed) is some(confirmed) {
+    if confirmed.span(:en) == english and confirmed.span(:fr) == french { return }
+    fail InTheWay { confirmed }
+  }
+
+  // An unmatched sentence steps out of its pairing: ahead of it if it came first, or else behind.
+  holder = displaced[0].before
+  is_ahead = english?.from == holder.english or french?.from == holder.french
+  empty_at = if is_ahead { holder } else { @counts_before(end) }
+
+  window = @stretch_around(first, end)
+  draft = by_hand.draft(
+    window.pairings,
+    window.side(:en, english, empty_at),
+    window.side(:fr, french, empty_at),
+  )
+
+  @put_back(window, realign(draft))
+}
+
 // Every change to a text goes through here. It replaces sentences `from..to`, and realigns.
 fn Store.rewrite(edit self, language: Language, from: Size, to: Size, replacement: [Text]) {
   measure = Measure.sentences(language)
@@ -121,6 +158,12 @@ fn Store.rewrite(edit self, language: Language, from: Size, to: Size, replacemen
 
 // Some neighboring pairings that have been read from the tree, and the counts of all before them.
 data Window { start: Counts, pairings: List<Pairing> }
+
+fn Window.side(self, language: Language, named: Span?, empty_at: Counts) -> Side {
+  skipped = @start.get(:sentences(language))
+  span = named else return Side { start: empty_at.get(:sentences(language)) - skipped, count: 0 }
+  Side { start: span.from - skipped, count: span.size() }
+}
 
 fn Store.window(self, first: Size, end: Size) -> Window {
   Window {

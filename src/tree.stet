@@ -3,10 +3,12 @@
 // It has no keys. Each link counts what's below it, so one descent finds the nth English sentence,
 // the nth French one, or the nth confirmed or doubtful pairing, and an edit renumbers nothing.
 import bytes { Bytes }
+import ./cost { Language }
 import ./counts { Counts, Measure }
 import ./page { Damaged, PageId, payload_bytes }
 import ./pager { Pager }
 import ./pairing { Pairing }
+import ./span { Span }
 
 // The room that a link is allowed in a branch.
 const link_bytes = 40
@@ -27,6 +29,13 @@ pub type Tree { pager: Pager, root: Link?, node_bytes: NodeBytes }
 
 // A pairing, and the counts of all that come before it.
 pub data Placed { before: Counts, pairing: Pairing }
+
+// Where its sentences are in a language's text, if it has any there.
+pub fn Placed.span(self, language: Language) -> Span? {
+  from = @before.get(:sentences(language))
+  count = @pairing.side(language).size
+  if count == 0 { none } else { Span { from, to: from + count } }
+}
 
 pub fn Tree.new(take pager: Pager, node_bytes: NodeBytes = payload_bytes) -> Tree {
   var root: Link? = none
