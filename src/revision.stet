@@ -51,8 +51,14 @@ fn unchanged(start: Size, count: Size) -> List<Place> {
 
 // Hands out the new text to the old pairings.
 fn deal(pairings: [Pairing], language: Language, now: [Text], places: [Place]) -> List<Piece> {
+  claim draft_text(result, language) == now
+  claim draft_text(result, language.other()) == paired_text(pairings, language.other())
+
   var pieces = List<Piece>(), seen = 0, dealt = 0
-  for pairing in pairings {
+  for at, pairing in pairings {
+    invariant 0 <= dealt <= now.size and draft_text(pieces, language) == now[..dealt]
+    invariant draft_text(pieces, language.other()) == paired_text(pairings[..at], language.other())
+
     count = pairing.side(language).size
     start = if count == 0 { dealt } else { places[seen].start }
     var end = if count == 0 { dealt } else { places[seen + count - 1].end }
@@ -74,6 +80,9 @@ fn deal(pairings: [Pairing], language: Language, now: [Text], places: [Place]) -
 }
 
 fn with_side(pairing: Pairing, language: Language, sentences: [Text]) -> Piece {
+  claim result.side(language) == sentences
+  claim result.side(language.other()) == pairing.side(language.other())
+
   if wordings(sentences) != wordings(pairing.side(language)) {
     return loose(language, sentences, pairing.side(language.other()))
   }
