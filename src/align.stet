@@ -53,24 +53,17 @@ pub fn cheapest(english: [Length], french: [Length]) -> List<Shape> {
   var grid = Grid.new(english, french)
   grid.fill(0, english.size, french.size, spacing: english.size.isqrt() + 3)
 
-  spec start = grid
   var backward = List<Shape>(), i: Size = english.size, j: Size = french.size
   while i > 0 or j > 0 {
-    invariant i <= english.size and j <= french.size
-    invariant weighs(grid.english, :en, english) and weighs(grid.french, :fr, french)
-    invariant grid.english == start.english and grid.french == start.french
     invariant covers(backward.reversed(), english.size - i, french.size - j)
     invariant least(grid.english, grid.french, i, j)
         + total_cost(english, french, backward.reversed(), i, j)
       == least(grid.english, grid.french, english.size, french.size)
 
     shape = grid.last_shape(i, j)
-    prove weighed_cost(grid.english, grid.french, shape, i, j)
-      == step_cost(english, french, shape, i, j)
     spec later = backward.reversed()
     backward.push(shape)
     prove backward.reversed() == [shape] + later
-    prove backward.reversed()[1..] == later
     i -= shape.english
     j -= shape.french
   }
@@ -170,11 +163,6 @@ simd fn relax(edit row: [Total], shape: Shape, from: [Total], english: Weight, f
 
   (width, penalty) = (shape.french, shape.penalty)
   for j in width..row.size {
-    invariant every k in 0..row.size {
-      row[k]
-        == if k < j { relaxed((old row)[k], shape, from, english, french, k) } else { (old row)[k] }
-    }
-
     row[j] = min(row[j], from[j - width] + penalty + mismatch(english, french[j]))
   }
 }

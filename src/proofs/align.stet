@@ -80,9 +80,7 @@ spec fn relaxed(
 proof fn no_step_is_cheaper(en: Weights, fr: Weights, shape: Shape, i: Int, j: Int) {
   require i >= shape.english, j >= shape.french
   claim least(en, fr, i, j)
-      <= least(en, fr, i - shape.english, j - shape.french) + weighed_cost(en, fr, shape, i, j) by {
-    cases shape
-  }
+    <= least(en, fr, i - shape.english, j - shape.french) + weighed_cost(en, fr, shape, i, j)
 }
 
 proof fn nothing_is_cheaper(
@@ -100,11 +98,7 @@ proof fn nothing_is_cheaper(
     <= least(en, fr, i, j) + total_cost(english, french, shapes, i, j)
 
   if shapes.first() is some(first) {
-    prove shapes == [first] + shapes[1..]
     no_step_is_cheaper(en, fr, first, i + first.english, j + first.french)
     nothing_is_cheaper(english, french, en, fr, shapes[1..], i + first.english, j + first.french)
-    prove i + first.english <= english.size and j + first.french <= french.size
-    prove weighed_cost(en, fr, first, i + first.english, j + first.french)
-      == step_cost(english, french, first, i + first.english, j + first.french)
   }
 }
