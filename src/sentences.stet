@@ -92,15 +92,16 @@ fn is_list_mark(word: Str) -> Bool {
 
 // French sets a space before some punctuation, which still belongs to the words before it.
 fn can_open_sentence(word: Str) -> Bool {
+  if word.chars.all(c => is_closer(c) or c.is_space()) { return false }
   (first, _) = word.decode_char(0) else return false
   not unicode.is_lower(first) and first is not '»' | '”' | ')' | '.' | '!' | '?' | ':' | ';' | ','
 }
 
 fn has_final_stop(sentence: Str) -> Bool {
-  (body, _) = unicode.split_suffix_where(sentence, c => is_closer(c) or is_any_space(c))
+  (body, _) = unicode.split_suffix_where(sentence, c => is_closer(c) or c.is_space())
   if body.ends_with("!") or body.ends_with("?") or body.ends_with("…") { return true }
   stem = body.strip_suffix(".") else return false
-  (earlier, word) = unicode.split_suffix_where(stem, c => not is_any_space(c) and c != '(')
+  (earlier, word) = unicode.split_suffix_where(stem, c => not c.is_space() and c != '(')
   is_initial = word.char_count() == 1 and word.chars.all(c => unicode.is_upper(c))
   is_section_number = word.bytes.all(c => c.is_digit() or c == '.')
     and earlier.bytes.all(c => blank.has(c) or c == '#')
@@ -109,5 +110,3 @@ fn has_final_stop(sentence: Str) -> Bool {
 }
 
 fn is_closer(c: Char) -> Bool { c is '"' | '\'' | '”' | '’' | '»' | ')' | ']' | '*' | '_' }
-
-fn is_any_space(c: Char) -> Bool { c.is_space() or c is '\u{a0}' | '\u{202f}' }

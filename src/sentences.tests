@@ -49,3 +49,7 @@ test "sentences from different places stay apart once they're joined" (parts: Li
 }
 
 expect join(["Bring these.", "- a hat", "- a map\n"]) == "Bring these.\n- a hat\n- a map\n"
+
+test "a long row of marks isn't read again for each mark" {
+  expect split("Sign here" + " _".repeat(200_000)).size == 1
+}
