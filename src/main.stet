@@ -46,6 +46,7 @@ fn is_shape(english: Span?, french: Span?) -> Bool {
 }
 
 Options is cli.Cli { store as "STORE", command as "COMMAND" }
+Pair is cli.Cli { en as "--en SENTENCES", fr as "--fr SENTENCES" }
 
 // Returns what to print. The store is unlocked by then, so a slow reader holds nobody up.
 fn run(folder: Path, command: Command) -> Text {
@@ -62,6 +63,7 @@ fn run(folder: Path, command: Command) -> Text {
     :delete(language, span) => change(folder, (edit store) => store.delete(language, span))
     :revise(language, file) => {
       text = read_document(file.path())  // This may be a pipe from `export`, so don't lock first.
+      refuse_blank(text)
       change(folder, (edit store) => store.revise(language, text))
     }
     :confirm(language, span, options) =>
@@ -91,11 +93,15 @@ fn save(take store: Store) -> Text {
 
 fn read_document(path: Path) -> Text { io.read_text(path).trim_prefix("\u{feff}") }
 
-// A blank passage is refused, so that an unset shell variable can't delete anything.
 fn passage(argument: Str) -> Text {
   text = system.raw_name_bytes(argument).into_text() else fail TextError.not_utf8
-  if text.trim().is_empty() { fail TextError.blank }
+  refuse_blank(text)
   text
+}
+
+// An unset shell variable or a pipe whose writer failed mustn't delete anything.
+fn refuse_blank(text: Str) {
+  if text.trim().is_empty() { fail TextError.blank }
 }
 
 fn complain(exit_code: u8, message: Str) -> u8 {
@@ -110,7 +116,7 @@ fn main() -> u8 {
       NoSuchSentence(e) =>
         complain(1, "the {e.language.title} text has {e.count.with_noun("sentence", "sentences")}")
       InTheWay(e) => complain(1, "a confirmed pairing is in the way: {report.heading(e.confirmed)}")
-      TextError(:blank) => complain(2, "TEXT is blank")
+      TextError(:blank) => complain(2, "the new text is blank")
       TextError(:not_utf8) => complain(2, "TEXT isn't UTF-8")
       OpenError(:no_store) => complain(1, "there is no store at {name}")
       OpenError(:already_exists) => complain(1, "there is already a store at {name}")

@@ -176,7 +176,8 @@ test "an edit that's refused changes nothing" with scenarios {
       expect run_command("book {command}") == failure(1, "the English text has 3 sentences")
     }
 
-    expect run_command("book replace en 1 ' '") == failure(2, "TEXT is blank")
+    expect run_command("book replace en 1 ' '") == failure(2, "the new text is blank")
+    expect run_command("book revise en empty") == failure(2, "the new text is blank")
     expect read_file_bytes("book/pages") == pages
   })
 }
@@ -221,6 +222,7 @@ table Change | command: Str {
 }
 
 test "whatever fails, text and pairings are both old or both new" with scenarios {
+  set_time_limit(5m)
   change = each(Change.all)
   with_book(() => {
     _ = output("book confirm en 3")
