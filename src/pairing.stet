@@ -25,7 +25,8 @@ pub fn Pairing.side(self, language: Language) -> [Text] {
   }
 }
 
-// Why an editor should look at this pairing, if they should.
+// Why an editor should look at this pairing, if they should. The tree saves how many pairings are
+// doubtful, so a change to this rule or to the costs needs a new version of the store's format.
 pub fn Pairing.doubt(self) -> Doubt? {
   claim if @is_confirmed { result is none }
 
