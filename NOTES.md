@@ -4,12 +4,28 @@
 - **What happens to a confirmed pairing when one of its own sentences is edited?** The spec only protects those outside the stretch. Here it loses its confirmation and is realigned, since nobody has checked the new wording.
 - **Who confirms a pairing?** Here only an editor does. So a new store is one long stretch, and each edit realigns all of it until something is confirmed.
 - **Which matches are doubtful?** Here, every unconfirmed pairing but one sentence against one of about the same length.
+- **Do two editors share one language?** The spec has one for each. Sentence numbers and `revise` apply to the text as it is when the command runs, so a file that was exported before someone else's edit to that language undoes that edit.
 
 ## Rules that always hold
 1. Every sentence belongs to exactly one pairing, and pairings never cross.
 2. Realignment picks the lowest-cost arrangement within its stretch.
 3. A pairing that I confirmed stays, until I unconfirm it or someone edits its own sentences.
-4. An edit changes only the sentences that I asked it to, and no pairing outside its stretch.
+4. An edit rewords only the sentences that I asked it to, and no pairing outside its stretch.
 5. A kill or a power cut leaves the old text with the old pairings, or the new with the new. A change that was reported as done stays done.
-6. Two editors who work at once don't lose each other's changes, or see half of one.
+6. Two commands that run at once don't lose each other's changes, or see half of one.
 7. A damaged store is reported, and never shown as if it were my text.
+
+## Other rules
+- A pairing is 1:1, 2:1, 1:2 or 2:2, or one unmatched sentence.
+- Lengths are in characters, with a run of white space as one. French is expected to be a tenth longer.
+- A sentence ends at `.`, `!`, `?` or `…` and any closing quotes, unless a lower-case word follows, or the stop belongs to an initial, a section number or a common abbreviation.
+- A blank line always ends a sentence. A single line break does only around a `#` heading, or before a line that starts like a list item (`-`, `*`, `•`, `12.`, `12)`).
+- `export` gives a file back byte for byte, except that a byte-order mark is dropped, and a file of only white space is empty. It adds white space where an edit left two sentences that would read as one.
+- A change of white space that leaves the same sentences disturbs no pairing. A sentence that's moved counts as deleted and inserted.
+- Inserting between a pairing's two sentences counts as editing it. Inserting next to it doesn't.
+- Inserted text joins the paragraph of the sentence that follows it. Replacing or deleting the end of a paragraph keeps the break.
+- `insert`, `replace` and `revise` refuse blank text. Use `delete`.
+- `confirm` and `unconfirm` of a range also cover the other language's unmatched sentences inside it. `unconfirm` realigns at once.
+- `pair` is refused if it would overlap or cross a confirmed pairing. A confirmed unmatched sentence holds its place in both texts, so nothing is paired across it either.
+- A change whose journal is saved is done, and exits with 0 and a warning if its pages can't be copied yet. After a kill or exit code 3 a change may have been made, so look before repeating it.
+- Freed pages are used again, but the page file never shrinks.
