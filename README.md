@@ -75,8 +75,8 @@ Proved:
   only after the pages are synced.
 
 Only tested:
-- Finding the stretch, deciding which pairings an edit disturbs, and writing the result to the tree.
-  Random edits are compared with a plain model.
+- Finding the stretches to realign, deciding which pairings an edit disturbs, and writing the result
+  to the tree. Random edits are compared with a plain model.
 - That a kill, a power cut or a failing disk leaves all old or all new. Each kind of change is
   simulated with a fault at its file operations, and the built program is killed for real.
 - That two commands at once act as if one ran after the other.

@@ -53,6 +53,14 @@ test "a power cut leaves the old record or the new one" {
   expect get() == found and not io.exists("store/journal")
 }
 
+test "a change whose pages can't be copied yet is still made" {
+  put(:create, "old")
+  Fs.max_file_size = 2 * page_bytes
+  record = "n".repeat(payload_bytes + 1)
+  put(:write, record)
+  expect get() == record and io.exists("store/journal")
+}
+
 test "a damaged journal is reported, and isn't applied" {
   put(:create, "a")
   pages = io.read("store/pages")
