@@ -84,13 +84,24 @@ test "each failure has its message and exit code" with scenarios {
 test "a damaged page is reported, and never shown" (position: u16, is_cut: Bool) with scenarios {
   with_book(() => {
     var pages = read_file_bytes("book/pages") else panic("the store has a page file")
-    at = 1 + Int(position) % (pages.size - 1)
+    at = Int(position) % pages.size
     if is_cut { pages.truncate(at) } else { pages[at] ^= 1 }
     write_file("book/pages", pages)
     problem = if is_cut { "is missing" } else { "fails its checksum" }
     for command in ["book check", "book export en"] {
       expect run_command(command) == failure(4, "book is damaged: page {at / 4096} {problem}")
     }
+  })
+}
+
+test "a page file that's cut to nothing is damage, and isn't written over" with scenarios {
+  with_book(() => {
+    write_file("book/pages", "")
+    for command in ["book check", "book status", "book insert en 1 New."] {
+      expect run_command(command) == failure(4, "book is damaged: page 0 is missing")
+    }
+
+    expect run_command("book create en fr") == failure(1, "there is already a store at book")
   })
 }
 

@@ -19,7 +19,7 @@ pub type OpenError = no_store | already_exists
 pub type Pager {
   folder: Path,
   lock: io.Lock,
-  file: io.File,
+  file: io.File?,  // A new store has none until its first journal is saved.
   access: Access,
   header: Header = Header {},
   old_page_count: PageId = 0,
@@ -34,7 +34,7 @@ pub fn open(folder: Path, access: Access) -> Pager {
   }
 
   pager.recover()
-  is_new = pager.pending.is_empty() and pager.file.size() == 0
+  is_new = pager.pending.is_empty() and pager.file is none
   if access is :create {
     if not is_new { fail OpenError.already_exists }
     return pager
@@ -48,12 +48,18 @@ pub fn open(folder: Path, access: Access) -> Pager {
 
 fn lock_and_open(folder: Path, access: Access) -> Pager {
   lock = io.lock("{folder}/", shared: access is :read)
-  file = match access {
-    :read => io.open("{folder}/pages")
-    :write | :create => io.open_to_write("{folder}/pages", create: access is :create)
-  }
+  Pager { folder, lock, file: open_pages(folder, access), access }
+}
 
-  Pager { folder, lock, file, access }
+fn open_pages(folder: Path, access: Access) -> io.File? {
+  path: Path = "{folder}/pages"
+  (if access is :read {
+    io.open(path)
+  } else {
+    io.open_to_write(path, create: false)
+  }) catch io.Error { reason: :missing, .. } {
+    return none
+  }
 }
 
 fn decode_header(page: Page) -> Header? {
@@ -66,8 +72,16 @@ fn Pager.recover(edit self) {
     @pending = left.pages
   } else {
     io.sync(@folder)  // Its writer may have been killed before the journal's name was durable.
-    left.apply(@folder, @file)
+    @apply(left)
   }
+}
+
+// The page file is only made here, under a saved journal. So one that's found empty with no journal
+// has been damaged, and isn't what an interrupted `create` left.
+fn Pager.apply(edit self, saved: Journal) {
+  file = @file.take() else io.open_to_write("{@folder}/pages")
+  saved.apply(@folder, file)
+  @file = file
 }
 
 // The one record that's found without a link from another.
@@ -106,15 +120,16 @@ pub fn Pager.free(edit self, first: PageId) {
 pub fn Pager.commit(take self) {
   require @access is not :read
 
-  // The page file isn't touched until the journal has been saved.
+  // The page file isn't made or touched until the journal has been saved.
+  claim before io.open_to_write(_, _, _) { io.save returned _ }
   claim before Journal.apply(_, _, _) { io.save returned _ }
 
   @pending[0] = Page { payload: concat([magic, bytes.encode(@header)]) }
-  change = Journal { old_page_count: @old_page_count, pages: take @pending }
+  change = Journal { old_page_count: @old_page_count, pages: replace(edit @pending, Map()) }
   change.save(@folder)
 
   // The change has been made, so a failure from here on mustn't lead anyone to make it again.
-  change.apply(@folder, @file) catch e {
+  @apply(change) catch e {
     Log.line("bitext: the change is saved, but stays in the journal for now: {e}")
   }
 }
@@ -161,7 +176,7 @@ fn Pager.follow(self, first: PageId, visit: fn(PageId, Page)) {
 fn Pager.page(self, id: PageId) -> Page {
   if id >= @header.page_count { fail Damaged { detail: "page {id} is past its end" } }
   if @pending.get(id) is some(page) { return page }
-  image = @file.read_exact(id * page_bytes, page_bytes)
+  image = @file?.read_exact(id * page_bytes, page_bytes)
     else fail Damaged { detail: "page {id} is missing" }
   Page.decode(id, image) else fail Damaged { detail: "page {id} fails its checksum" }
 }

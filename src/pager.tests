@@ -61,6 +61,14 @@ test "a change whose pages can't be copied yet is still made" {
   expect get() == record and io.exists("store/journal")
 }
 
+test "a new store is there once its journal is, even with no page file" {
+  io.make_folders("store")
+  header = concat([magic, bytes.encode(Header {})])
+  Journal { old_page_count: 0, pages: Map.of_pairs([(0, Page { payload: header })]) }.save("store")
+  expect open("store", each(Access.read, Access.write)).root() is none
+  expect put(:create, "a") fails OpenError.already_exists
+}
+
 test "a damaged journal is reported, and isn't applied" {
   put(:create, "a")
   pages = io.read("store/pages")
