@@ -94,6 +94,51 @@ test "a damaged page is reported, and never shown" (position: u16, is_cut: Bool)
   })
 }
 
+// Rewords a sentence, and puts back each page that changed in turn, as a lost write would.
+fn check_older_pages_are_reported() {
+  older = read_file_bytes("book/pages") else panic("the store has a page file")
+  _ = output("book replace en 1 'Stop the drill.'")
+  newer = read_file_bytes("book/pages") else panic("the store has a page file")
+  shown = CommandResult { stdout: output("book show") }
+  damaged = failure(4, "book is damaged: its pages aren't all from the same version")
+  for at in 0..older.size by 4096 {
+    mixed = concat([newer[..at], older[at..at + 4096], newer[at + 4096..]])
+    if mixed == newer { continue }
+    write_file("book/pages", mixed)
+    expect run_command("book check") == damaged
+
+    // A free page holds just a checksum, and only `check` and a change read it.
+    expect run_command("book show") == if newer.le16(at + 12) == 4 { shown } else { damaged }
+  }
+}
+
+test "an older copy of a page is reported, and never shown" with scenarios {
+  text = each("en", "long")
+  with_book(() => {
+    _ = output("book revise en {text}")
+    check_older_pages_are_reported()
+  })
+}
+
+// The first release made this from `long` and `french`, and then deleted English sentences 91-180.
+// It has a branch, two leaves and free pages.
+const first_release_pages: [u8] = embed "golden/first-release.pages"
+
+test "a store from before links had checksums is read, and gets them at its first change"
+    with scenarios {
+  with_book(() => {
+    write_file("book/pages", first_release_pages)
+    expect output("book export en") == english.repeat(30)
+    expect output("book export fr") == french
+    expect output("book check") == "ok\n"
+
+    _ = output("book confirm en 90")
+    expect output("book export en") == english.repeat(30)
+    expect output("book check") == "ok\n"
+    check_older_pages_are_reported()
+  })
+}
+
 test "a page file that's cut to nothing is damage, and isn't written over" with scenarios {
   with_book(() => {
     write_file("book/pages", "")

@@ -2,7 +2,11 @@
 //
 // A record takes a chain of pages, usually just one. A Pager is one transaction: it holds the
 // store's lock, and its writes stay in memory until `commit`.
+//
+// A page's own checksum can't tell it from an older copy of itself. So whatever leads to a record
+// or to a free page also has a checksum of what should be there.
 import bytes { Bytes }
+import crc
 import io
 import ./journal { Journal }
 import ./page { Damaged, Page, PageId, page_bytes, payload_bytes }
@@ -10,8 +14,18 @@ import ./page { Damaged, Page, PageId, page_bytes, payload_bytes }
 const magic = "bitext store 1\n"
 
 // The contents of page 0, after `magic`.
-data Header { page_count: PageId = 1, first_free: PageId = 0, root: PageId? = none }
+data Header {
+  page_count: PageId = 1,
+  first_free: PageId = 0,
+  root: PageId? = none,
+  free_checksum: u32? = none,  // Each free page's payload is the checksum of the next.
+  root_checksum: u32? = none,
+}
+
 Header is Bytes { is_saved = true }
+
+// Where a record starts. It lacks a checksum only in a store from before those were kept.
+pub data Address { page: PageId, checksum: u32? }
 
 pub type Access = read | write | create
 pub type OpenError = no_store | already_exists
@@ -43,6 +57,11 @@ pub fn open(folder: Path, access: Access) -> Pager {
   if is_new { fail OpenError.no_store }
   pager.header = decode_header(pager.page(0)) else fail Damaged { detail: "its format is unknown" }
   pager.old_page_count = pager.header.page_count
+  if access is :write and pager.header.free_checksum is none {
+    // An older store's free pages get their checksums by being freed again.
+    pager.free(Address { page: replace(edit pager.header.first_free, 0), checksum: none })
+  }
+
   pager
 }
 
@@ -61,6 +80,8 @@ fn open_pages(folder: Path, access: Access) -> io.File? {
     return none
   }
 }
+
+fn header_page(header: Header) -> Page { Page { payload: concat([magic, bytes.encode(header)]) } }
 
 fn decode_header(page: Page) -> Header? {
   bytes.try_decode<Header>(try page.payload.strip_prefix(magic))
@@ -85,18 +106,20 @@ fn Pager.apply(edit self, saved: Journal) {
 }
 
 // The one record that's found without a link from another.
-pub fn Pager.root(self) -> PageId? { @header.root }
-
-pub fn Pager.set_root(edit self, root: PageId?) { @header.root = root }
-
-pub fn Pager.read(self, first: PageId) -> List<u8> {
-  var record = List<u8>()
-  @follow(first, (_, page) => record.extend(page.payload))
-  record
+pub fn Pager.root(self) -> Address? {
+  Address { page: try @header.root, checksum: @header.root_checksum }
 }
 
-// Stores a record, and returns its first page.
-pub fn Pager.write(edit self, record: [u8]) -> PageId {
+pub fn Pager.set_root(edit self, root: Address?) {
+  @header.root = root?.page
+  @header.root_checksum = root?.checksum
+}
+
+pub fn Pager.read(self, address: Address) -> List<u8> {
+  @record(address).pages.flat_map(page => page.payload)
+}
+
+pub fn Pager.write(edit self, record: [u8]) -> Address {
   require not record.is_empty()
 
   var next: PageId = 0
@@ -106,14 +129,17 @@ pub fn Pager.write(edit self, record: [u8]) -> PageId {
     next = id
   }
 
-  next
+  Address { page: next, checksum: checksum(@chain(next).pages) }
 }
 
 // Removes a record, and keeps its pages for later ones.
-pub fn Pager.free(edit self, first: PageId) {
-  for id in @chain(first) {
-    @pending[id] = Page { next: @header.first_free }
+pub fn Pager.free(edit self, address: Address) {
+  for id in @record(address).ids {
+    var page = Page { next: @header.first_free }
+    page.payload.put_le32(@header.free_checksum else 0)
     @header.first_free = id
+    @header.free_checksum = checksum([page])
+    @pending[id] = page
   }
 }
 
@@ -124,7 +150,7 @@ pub fn Pager.commit(take self) {
   claim before io.open_to_write(_, _, _) { io.save returned _ }
   claim before Journal.apply(_, _, _) { io.save returned _ }
 
-  @pending[0] = Page { payload: concat([magic, bytes.encode(@header)]) }
+  @pending[0] = header_page(@header)
   change = Journal { old_page_count: @old_page_count, pages: replace(edit @pending, Map()) }
   change.save(@folder)
 
@@ -135,9 +161,15 @@ pub fn Pager.commit(take self) {
 }
 
 // Checks that each page is free or in one of these records, and that none is used twice.
-pub fn Pager.check_pages(self, records: [PageId]) {
-  var used = @chain(@header.first_free)
-  for first in records { used.append(@chain(first)) }
+pub fn Pager.check_pages(self, records: [Address]) {
+  free = @chain(@header.first_free)
+  var expected = @header.free_checksum
+  for page in free.pages {
+    check_version([page], expected)
+    expected = page.payload.le32(0)
+  }
+
+  used = free.ids + records.flat_map(address => @record(address).ids)
   if used.size != @header.page_count - 1 or Set.of(used).size != used.size {
     fail Damaged { detail: "a page is lost or is used twice" }
   }
@@ -145,32 +177,54 @@ pub fn Pager.check_pages(self, records: [PageId]) {
 
 fn Pager.allocate(edit self) -> PageId {
   if @header.first_free != 0 {
-    next = @page(@header.first_free).next
-    return replace(edit @header.first_free, next)
+    page = @page(@header.first_free)
+    check_version([page], @header.free_checksum)
+    @header.free_checksum = page.payload.le32(0)
+    return replace(edit @header.first_free, page.next)
   }
 
   @header.page_count += 1
   @header.page_count - 1
 }
 
-fn Pager.chain(self, first: PageId) -> List<PageId> {
-  var ids = List<PageId>()
-  @follow(first, (id, _) => ids.push(id))
-  ids
+fn Pager.record(self, address: Address) -> Chain {
+  chain = @chain(address.page)
+  check_version(chain.pages, address.checksum)
+  chain
 }
 
-fn Pager.follow(self, first: PageId, visit: fn(PageId, Page)) {
-  var id = first, count = 0
+fn check_version(pages: [Page], expected: u32?) {
+  if expected is some(sum) and checksum(pages) != sum {
+    fail Damaged { detail: "its pages aren't all from the same version" }
+  }
+}
+
+fn checksum(pages: [Page]) -> u32 {
+  var sum: u32 = 0
+  for page in pages {
+    sum = crc.crc32c(crc.crc32c(sum, u64(page.next).le_bytes()), page.payload)
+  }
+
+  sum
+}
+
+// The pages of a record or of the free list, and their numbers.
+data Chain { ids: List<PageId> = [], pages: List<Page> = [] }
+
+fn Pager.chain(self, first: PageId) -> Chain {
+  var chain = Chain {}, id = first
   while id != 0 {
-    count += 1
-    if count >= @header.page_count {
+    if chain.ids.size + 1 >= @header.page_count {
       fail Damaged { detail: "page {first} starts an endless chain" }
     }
 
     page = @page(id)
-    visit(id, page)
+    chain.ids.push(id)
     id = page.next
+    chain.pages.push(page)
   }
+
+  chain
 }
 
 fn Pager.page(self, id: PageId) -> Page {

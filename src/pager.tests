@@ -63,8 +63,7 @@ test "a change whose pages can't be copied yet is still made" {
 
 test "a new store is there once its journal is, even with no page file" {
   io.make_folders("store")
-  header = concat([magic, bytes.encode(Header {})])
-  Journal { old_page_count: 0, pages: Map.of_pairs([(0, Page { payload: header })]) }.save("store")
+  Journal { old_page_count: 0, pages: Map.of_pairs([(0, header_page(Header {}))]) }.save("store")
   expect open("store", each(Access.read, Access.write)).root() is none
   expect put(:create, "a") fails OpenError.already_exists
 }
@@ -72,7 +71,9 @@ test "a new store is there once its journal is, even with no page file" {
 test "a damaged journal is reported, and isn't applied" {
   put(:create, "a")
   pages = io.read("store/pages")
-  Journal { old_page_count: 2, pages: Map.of_pairs([(1, Page { payload: "b" })]) }.save("store")
+  record = Page { payload: "b" }
+  header = header_page(Header { page_count: 2, root: 1, root_checksum: checksum([record]) })
+  Journal { old_page_count: 2, pages: Map.of_pairs([(0, header), (1, record)]) }.save("store")
   expect get() == "b"
 
   var saved = io.read("store/journal")
@@ -83,12 +84,36 @@ test "a damaged journal is reported, and isn't applied" {
   expect io.read("store/pages") == pages
 }
 
+test "any mix of older and newer pages is reported, and never read" {
+  records = ["a".repeat(9000), "b".repeat(9000), "c", "d".repeat(5000), "d".repeat(4999) + "e"]
+  var files = List<List<u8>>()
+  for at, record in records {
+    put(if at == 0 { :create } else { :write }, record)
+    files.push(io.read("store/pages"))
+  }
+
+  (base, other, taken) = (each(0..records.size), each(0..records.size), each(0..8))
+  var mixed = copy files[base][..page_bytes]
+  for id in 1..4 {
+    source = if ((taken >> (id - 1)) & 1) == 1 { other } else { base }
+    mixed.extend(files[source][id * page_bytes..(id + 1) * page_bytes])
+  }
+
+  io.save("store/pages", mixed)
+  if mixed == files[base] {
+    expect get() == records[base]
+  } else {
+    expect get() fails Damaged { .. }
+    expect put(:write, records[0]) fails Damaged { .. }  // This needs every free page.
+  }
+}
+
 test "a lost page, a shared one and an endless chain are reported" {
   var pager = open("store", :create)
   (a, b) = (pager.write("a"), pager.write("b"))
   expect pager.check_pages([a, b]) succeeds
   expect pager.check_pages([a]) fails Damaged { .. }
   expect pager.check_pages([a, a]) fails Damaged { .. }
-  pager.pending[a] = Page { next: a }
+  pager.pending[a.page] = Page { next: a.page }
   expect pager.read(a) fails Damaged { .. }
 }

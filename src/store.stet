@@ -28,7 +28,9 @@ pub fn create(folder: Path, english: Str, french: Str) -> Store {
 }
 
 pub fn open(folder: Path, access: Access) -> Store {
-  Store { tree: Tree(pager.open(folder, access)) }
+  var tree = Tree(pager.open(folder, access))
+  if access is :write { tree.add_checksums() }
+  Store { tree }
 }
 
 pub fn Store.commit(take self) { (take @tree).commit() }

@@ -6,14 +6,20 @@ import bytes { Bytes }
 import ./cost { Language }
 import ./counts { Counts, Measure }
 import ./page { Damaged, PageId, payload_bytes }
-import ./pager { Pager }
+import ./pager { Address, Pager }
 import ./pairing { Pairing }
 import ./span { Span }
 
 // The room that a link is allowed in a branch.
 const link_bytes = 40
 
-data Link { page: PageId, counts: Counts } where counts.pairings > 0
+data Link { page: PageId, counts: Counts, checksum: u32? = none } where counts.pairings > 0
+
+fn Link.to(address: Address, node: Node) -> Link {
+  Link { page: address.page, counts: node.counts(), checksum: address.checksum }
+}
+
+fn Link.address(self) -> Address { Address { page: @page, checksum: @checksum } }
 
 // These rules make each node count fewer pairings than its parent, so even a damaged tree has no
 // cycle.
@@ -39,15 +45,21 @@ pub fn Placed.span(self, language: Language) -> Span? {
 
 pub fn Tree.new(take pager: Pager, node_bytes: NodeBytes = payload_bytes) -> Tree {
   var root: Link? = none
-  if pager.root() is some(page) {
-    root = Link { page, counts: read_node(pager, page).counts() }
-  }
+  if pager.root() is some(address) { root = Link.to(address, read_node(pager, address)) }
 
   Tree { pager, root, node_bytes }
 }
 
+// Writes the whole tree again if it's from before links had checksums.
+pub fn Tree.add_checksums(edit self) {
+  if @root is some(root) and root.checksum is none {
+    count = root.counts.pairings
+    @splice(0, count, @range(:pairings, 0, count).map(placed => placed.pairing))
+  }
+}
+
 pub fn Tree.commit(take self) {
-  @pager.set_root(@root?.page)
+  @pager.set_root(@root?.address())
   (take @pager).commit()
 }
 
@@ -83,10 +95,10 @@ pub fn Tree.splice(edit self, from: Size, to: Size, pairings: [Pairing]) {
 
 // Reads the whole store, and checks its counts, its balance and its use of pages.
 pub fn Tree.check(self) {
-  var records = List<PageId>(), level = List<Link>()
+  var records = List<Address>(), level = List<Link>()
   if @root is some(root) { level.push(root) }
   while not level.is_empty() {
-    records.append(level.map(link => link.page))
+    records.append(level.map(link => link.address()))
     (level, _) = @contents(level)
   }
 
@@ -129,7 +141,7 @@ fn overlaps(start: Size, count: Size, from: Size, to: Size) -> Bool {
 // Splices within a run of neighboring nodes of one level, and returns the nodes that replace them.
 fn Tree.rewrite(edit self, run: [Link], from: Size, to: Size, pairings: [Pairing]) -> List<Link> {
   (links, held) = @contents(run)
-  for link in run { @pager.free(link.page) }
+  for link in run { @pager.free(link.address()) }
   if links.is_empty() { return @write_leaves(held[..from] + pairings + held[to..]) }
 
   (first, end) = links_to_rewrite(links, from, to)
@@ -200,12 +212,10 @@ fn pack(sizes: [Size], capacity: NodeBytes) -> List<(Int, Int)> {
   ranges
 }
 
-fn Tree.write(edit self, node: Node) -> Link {
-  Link { page: @pager.write(bytes.encode(node)), counts: node.counts() }
-}
+fn Tree.write(edit self, node: Node) -> Link { Link.to(@pager.write(bytes.encode(node)), node) }
 
 fn Tree.load(self, link: Link) -> Node {
-  node = read_node(@pager, link.page)
+  node = read_node(@pager, link.address())
   if node.counts() != link.counts {
     fail Damaged { detail: "page {link.page} has the wrong counts" }
   }
@@ -213,8 +223,9 @@ fn Tree.load(self, link: Link) -> Node {
   node
 }
 
-fn read_node(pager: Pager, page: PageId) -> Node {
-  bytes.try_decode<Node>(pager.read(page)) else fail Damaged { detail: "page {page} isn't a node" }
+fn read_node(pager: Pager, address: Address) -> Node {
+  bytes.try_decode<Node>(pager.read(address))
+    else fail Damaged { detail: "page {address.page} isn't a node" }
 }
 
 fn Node.counts(self) -> Counts {

@@ -94,3 +94,15 @@ test "a link whose counts are wrong is reported" {
     tree.write(:branch([leaf, Link { ..leaf, counts: Counts { french: 1, pairings: 1 } }]))
   expect tree.find(:sentences(:fr), 0) fails Damaged { .. }
 }
+
+test "every link of an older tree gets its checksum" {
+  var tree = Tree(pagers.open("store", :create), small_nodes)
+  pairings = List.filled_by(4, at => Pairing { english: ["{at}.".repeat(60)], french: [] })
+  links = pairings.map(pairing => Link { ..tree.write(:leaf([pairing])), checksum: none })
+  tree.root = Link { ..tree.write(:branch(links)), checksum: none }
+  tree.add_checksums()
+
+  root = tree.root else panic("the tree has pairings")
+  expect ([root] + tree.contents([root]).0).count(link => link.checksum is not none) == 5
+  expect tree.range(:pairings, 0, 4).map(placed => placed.pairing) == pairings
+}
