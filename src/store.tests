@@ -2,28 +2,41 @@
 // plain model: two lists of sentences, and the pairings that have been confirmed.
 import random
 import system { FakeDisk }
-import ./plain { plain_cost, plain_least }
+import ./plain { plain_cost, plain_least, plain_matchings }
 
 with Fs, Disk, FileInfo, FileControl = FakeDisk.new()
 
-// The sentences of each language, without their white space. No two sentences are the same.
-type Sides = [List<Text>; 2]
+// The id tells a sentence from others that read the same.
+data Sentence { id: Int, text: Text }
+
+// Some sentences of each language.
+type Sides = [List<Sentence>; 2]
 
 data Model {
   rng: random.Rng,
+  repeated_percent: Int,
   texts: Sides = [[], []],
   confirmed: List<Sides> = [],
   written: Int = 0,
+  previous: List<Row> = [],  // The store's arrangement before the latest action.
 }
 
-fn sides(pairing: Pairing) -> Sides {
-  [pairing.english.map(each => "{each.trim()}"), pairing.french.map(each => "{each.trim()}")]
+const refrains: List<Text> = ["Wear gloves.", "Stop the press before you open it."]
+
+fn Model.compose(edit self, count: Size) -> List<Sentence> {
+  @number(List.filled_by(count, at => if @rng.below(100) < @repeated_percent {
+    refrains[@rng.below(refrains.size)]
+  } else {
+    "No{@written + at}{"x".repeat(@rng.below(60))}."
+  }))
 }
 
-fn Model.compose(edit self, count: Size) -> List<Text> {
-  @written += count
-  List.filled_by(count, at => "No{@written - at}{"x".repeat(@rng.below(60))}.")
+fn Model.number(edit self, texts: [Text]) -> List<Sentence> {
+  @written += texts.size
+  List.filled_by(texts.size, at => Sentence { id: @written - at, text: texts[at] })
 }
+
+fn texts_of(run: [Sentence]) -> List<Text> { run.map(sentence => sentence.text) }
 
 fn Model.any_span(edit self, language: Language, longest: Int) -> Span? {
   count = @texts[Int(language)].size
@@ -33,46 +46,74 @@ fn Model.any_span(edit self, language: Language, longest: Int) -> Span? {
 }
 
 // A pairing stays confirmed as long as its sentences are there, and side by side.
-fn Model.splice(edit self, language: Language, from: Size, to: Size, added: [Text]) {
-  text = @texts[Int(language)][..from] + added + @texts[Int(language)][to..]
-  @confirmed.retain(pair => text.join("").contains(pair[Int(language)].join("")))
+fn Model.set_text(edit self, language: Language, text: [Sentence]) {
+  @confirmed.retain(pair => {
+    own = pair[Int(language)]
+    own.is_empty() or (text.find(own[0]) is some(at) and text[at..].first_items(own.size) == own)
+  })
+
   @texts[Int(language)] = text
 }
 
-fn Model.named(self, language: Language, span: Span?) -> List<Text> {
+fn Model.named(self, language: Language, span: Span?) -> List<Sentence> {
   if span is some(each) { copy @texts[Int(language)][each.from..each.to] } else { [] }
 }
 
-type Action = insert | replace | delete | revise | confirm | unconfirm | pair | leave_unmatched
+// `longest` is the most sentences that the action names.
+table Action        | longest: Int {
+  insert            | 1
+  replace           | 3
+  delete            | 3
+  revise            | 2
+  move              | 2
+  confirm           | 3
+  confirm_undoubted | 5
+  unconfirm         | 3
+  pair              | 2
+  leave_unmatched   | 1
+}
 
 fn Model.act(edit self, edit store: Store, action: Action, language: Language) {
+  text = copy @texts[Int(language)]
   added = @compose(1 + @rng.below(3))
-  position = @rng.below(@texts[Int(language)].size + 1)
-  span = @any_span(language, if action is :leave_unmatched { 1 } else { 2 }) else return
+  position = @rng.below(text.size + 1)
+  longer = text[..position] + added + text[position..]
+  if action is :insert {
+    store.insert(language, position, texts_of(added).join(" "))
+    return @set_text(language, longer)
+  }
+
+  span = @any_span(language, action.longest) else return
+  shorter = text[..span.from] + text[span.to..]
   match action {
-    :insert => {
-      store.insert(language, position, added.join(" "))
-      @splice(language, position, position, added)
-    }
+    :insert => {}
     :replace => {
-      store.replace(language, span, added.join(" "))
-      @splice(language, span.from, span.to, added)
+      store.replace(language, span, texts_of(added).join(" "))
+      @follow_rewording(store, language, span, texts_of(added))
     }
     :delete => {
       store.delete(language, span)
-      @splice(language, span.from, span.to, [])
+      @set_text(language, shorter)
     }
     :revise => {
-      @splice(language, position, position, added)
-      @splice(language, span.from, span.to, @compose(1))
-      store.revise(language, @texts[Int(language)].join("\n"))
+      revised = longer[..span.from] + @compose(1) + longer[span.to..]
+      @revise(edit store, language, revised)
     }
-    :confirm | :unconfirm => {
-      chosen = pairings_across(store, @named(language, span))
+    :move => {
+      to = min(position, shorter.size)
+      @revise(edit store, language, shorter[..to] + text[span.from..span.to] + shorter[to..])
+    }
+    :confirm | :confirm_undoubted => {
+      for pair in @pairings_across(store, @named(language, span)) {
+        if action is :confirm or not @is_doubtful(pair) { @confirmed.push_unique(pair) }
+      }
+
+      store.confirm(language, span, skips_doubtful: action is :confirm_undoubted)
+    }
+    :unconfirm => {
+      chosen = @pairings_across(store, @named(language, span))
       @confirmed.retain(pair => not chosen.has(pair))
-      if action is :unconfirm { return store.unconfirm(language, span) }
-      store.confirm(language, span)
-      @confirmed.append(chosen)
+      store.unconfirm(language, span)
     }
     :pair | :leave_unmatched => {
       other = if action is :pair { @any_span(language.other(), 2) } else { none }
@@ -81,9 +122,33 @@ fn Model.act(edit self, edit store: Store, action: Action, language: Language) {
   }
 }
 
+fn Model.revise(edit self, edit store: Store, language: Language, text: [Sentence]) {
+  store.revise(language, texts_of(text).join(" ").replace(" ", [" ", "\n"][@rng.below(2)]))
+  whole = Span { from: 0, to: @texts[Int(language)].size }
+  @follow_rewording(store, language, whole, texts_of(text))
+}
+
+// New text doesn't say which of two alike sentences went, or which of two moved. The store may take
+// any reading in which the fewest were edited, and the model goes on with that one.
+fn Model.follow_rewording(edit self, store: Store, language: Language, span: Span, texts: [Text]) {
+  was = copy @texts[Int(language)]
+  fresh = @number(texts)
+  for matching in plain_matchings(texts_of(was[span.from..span.to]), texts) {
+    var text = was[..span.from] + fresh + was[span.to..], reading = copy self
+    for (from, to) in matching { text[span.from + to] = was[span.from + from] }
+    reading.set_text(language, text)
+    if reading.agrees_on_confirmed(store) and reading.agrees_on_stretches(store) {
+      self = reading
+      return
+    }
+  }
+
+  panic("no reading of the edit explains what's still confirmed and what was realigned")
+}
+
 fn Model.pair(edit self, edit store: Store, english: Span?, french: Span?) {
   wanted: Sides = [@named(:en, english), @named(:fr, french)]
-  is_blocked = pairings_across(store, wanted[0] + wanted[1])
+  is_blocked = @pairings_across(store, wanted[0] + wanted[1])
     .any(pair => pair != wanted and @confirmed.has(pair))
   if is_blocked {
     expect store.pair(english, french) fails InTheWay { .. }
@@ -94,8 +159,8 @@ fn Model.pair(edit self, edit store: Store, english: Span?, french: Span?) {
 }
 
 // The pairings from the first to the last that has one of these sentences.
-fn pairings_across(store: Store, named: [Text]) -> List<Sides> {
-  all = pairings(store).map(pairing => sides(pairing))
+fn Model.pairings_across(self, store: Store, named: [Sentence]) -> List<Sides> {
+  all = @arrangement(store).map(row => row.sides)
   has_one = all.map(pair => (pair[0] + pair[1]).any(sentence => named.has(sentence)))
   (some(first), some(last)) =
     (has_one.find(true), has_one.find_last_where(has => has)) else panic("a sentence is lost")
@@ -104,41 +169,135 @@ fn pairings_across(store: Store, named: [Text]) -> List<Sides> {
 
 fn pairings(store: Store) -> List<Pairing> { store.list(:pairings).map(placed => placed.pairing) }
 
-fn text_of(run: [Pairing], language: Language) -> List<Text> {
-  run.flat_map(pairing => sides(pairing)[Int(language)])
+// One of the store's pairings, in terms of the model's sentences.
+data Row { sides: Sides, is_confirmed: Bool }
+
+fn Model.row(self, placed: Placed) -> Row {
+  sides: Sides = [@named(:en, placed.span(:en)), @named(:fr, placed.span(:fr))]
+  for language in Language.all {
+    expect placed.pairing.side(language).map(text => text.trim().replace("\n", " "))
+      == texts_of(sides[Int(language)])
+  }
+
+  Row { sides, is_confirmed: placed.pairing.is_confirmed }
 }
 
-fn lengths_of(run: [Pairing], language: Language) -> List<cost.Length> {
-  text_of(run, language).map(sentence => sentence.size)
+fn Model.arrangement(self, store: Store) -> List<Row> {
+  store.list(:pairings).map(placed => @row(placed))
+}
+
+fn Model.agrees_on_confirmed(self, store: Store) -> Bool {
+  Set.of(@arrangement(store).filter(row => row.is_confirmed).map(row => row.sides))
+    == Set.of(@confirmed)
+}
+
+fn Model.is_doubtful(self, pair: Sides) -> Bool {
+  is_even = pair[0].size == 1 and pair[1].size == 1 and cost_of(pair) < 20_000
+  not (is_even or @confirmed.has(pair))
+}
+
+fn lengths_of(run: [Sentence]) -> List<cost.Length> { run.map(sentence => sentence.text.size) }
+
+fn cost_of(pair: Sides) -> Int { plain_cost(lengths_of(pair[0]), lengths_of(pair[1])) }
+
+fn joined(rows: [Row]) -> Sides {
+  [rows.flat_map(row => row.sides[0]), rows.flat_map(row => row.sides[1])]
 }
 
 fn Model.check(self, store: Store) {
   store.check()
-  now = pairings(store)
-  expect [text_of(now, :en), text_of(now, :fr)] == @texts
-  expect Set.of(now.filter(pairing => pairing.is_confirmed).map(pairing => sides(pairing)))
-    == Set.of(@confirmed)
-  for stretch in now.split_where(pairing => pairing.is_confirmed) {
-    expect stretch.sum(
-      pairing => plain_cost(lengths_of([pairing], :en), lengths_of([pairing], :fr))
-    ) == plain_least(lengths_of(stretch, :en), lengths_of(stretch, :fr))
+  rows = @arrangement(store)
+  expect joined(rows) == @texts
+  expect @agrees_on_confirmed(store)
+  expect store.list(:doubtful).map(placed => @row(placed))
+    == rows.filter(row => @is_doubtful(row.sides))
+}
+
+// An edit has left a stretch alone if it has the same sentences between the same confirmed
+// pairings.
+data Stretch { before: Row?, sentences: Sides, after: Row? }
+
+fn stretches(rows: [Row]) -> Map<Stretch, List<Row>> {
+  var found = Map<Stretch, List<Row>>(), at = 0
+  for run in rows.split_where(row => row.is_confirmed) {
+    (before, after) = (rows.get(at - 1), rows.get(at + run.size))
+    found[Stretch { before, sentences: joined(run), after }] = run
+    at += run.size + 1
+  }
+
+  found
+}
+
+fn is_cheapest(run: [Row]) -> Bool {
+  [english, french] = joined(run)
+  run.sum(row => cost_of(row.sides)) == plain_least(lengths_of(english), lengths_of(french))
+}
+
+// The stretches that the latest action touched are cheapest, and the others are as they were.
+fn Model.agrees_on_stretches(self, store: Store) -> Bool {
+  earlier = stretches(@previous)
+  stretches(@arrangement(store)).all((stretch, run) => {
+    if earlier.get(stretch) is some(untouched) { run == untouched } else { is_cheapest(run) }
+  })
+}
+
+// Gives every stretch a poor arrangement, which shows whether the next edit realigns it.
+fn spoil(edit store: Store) {
+  var spoiled = List<Pairing>()
+  for pairing in pairings(store) {
+    if pairing.is_confirmed {
+      spoiled.push(pairing)
+      continue
+    }
+
+    for text in pairing.french { spoiled.push(Pairing { english: [], french: [text] }) }
+    for text in pairing.english { spoiled.push(Pairing { english: [text], french: [] }) }
+  }
+
+  store.tree.splice(0, store.totals().pairings, spoiled)
+}
+
+fn open_deep(access: Access) -> Store {
+  Store { tree: Tree(pager.open("store", access), node_bytes: 160) }
+}
+
+fn edit_at_random(seed: u32, is_spoiled: Bool) {
+  var model = Model { rng: random.new(seed), repeated_percent: [0, 30, 70][seed % 3] }
+  var store = open_deep(:create)
+  for language in Language.all {
+    model.set_text(language, model.compose(1 + model.rng.below(12)))
+    store.revise(language, texts_of(model.texts[Int(language)]).join(" "))
+  }
+
+  for _ in 0..40 {
+    action = Action.all[model.rng.below(Action.all.size)]
+    language = Language.all[model.rng.below(2)]
+    if is_spoiled { spoil(edit store) }
+    model.previous = model.arrangement(store)
+    model.act(edit store, action, language)
+    if model.rng.below(4) == 0 {
+      store.commit()
+      store = open_deep(:write)
+    }
+
+    model.check(store)
+    now = model.arrangement(store)
+    if action is :confirm | :confirm_undoubted {
+      expect now.map(row => row.sides) == model.previous.map(row => row.sides)
+    } else {
+      expect model.agrees_on_stretches(store)
+    }
+
+    expect is_spoiled or stretches(now).all((_, run) => is_cheapest(run))
   }
 }
 
 test "no sentence or confirmation is lost, and every stretch stays cheapest" (seed: u32) {
-  var model = Model { rng: random.new(seed) }
-  var store = Store { tree: Tree(pager.open("store", :create), node_bytes: 160) }
-  for language in Language.all {
-    model.splice(language, 0, 0, model.compose(1 + model.rng.below(12)))
-    store.revise(language, model.texts[Int(language)].join(" "))
-  }
+  edit_at_random(seed, is_spoiled: false)
+}
 
-  for _ in 0..30 {
-    action = Action.all[model.rng.below(Action.all.size)]
-    language = Language.all[model.rng.below(2)]
-    model.act(edit store, action, language)
-    model.check(store)
-  }
+test "an edit realigns the stretches that it touches, and no others" (seed: u32) {
+  edit_at_random(seed, is_spoiled: true)
 }
 
 test "an edit leaves even a poor arrangement alone beyond the nearest confirmed pairings" {
