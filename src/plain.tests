@@ -48,7 +48,9 @@ pub fn plain_matchings(before: [Text], after: [Text]) -> List<List<(Int, Int)>> 
       (last_i, last_j) = matching.last() else (-1, -1)
       for i in last_i + 1..before.size - left {
         for j in last_j + 1..after.size - left {
-          if most[i + 1][j + 1] == left and before[i] == after[j] { longer.push(matching + [(i, j)]) }
+          if most[i + 1][j + 1] == left and before[i] == after[j] {
+            longer.push(matching + [(i, j)])
+          }
         }
       }
     }

@@ -1,6 +1,6 @@
 // Works out which pairings an edit to one language disturbs.
 import ./cost { Language }
-import ./hunks
+import ./matching
 import ./pairing { Pairing }
 import ./realign { Piece, draft_text, paired_text }
 import ./sentences { wording }
@@ -23,7 +23,19 @@ pub fn draft(
 
   was = pairings.flat_map(pairing => pairing.side(language))
   now = was[..from] + sentences + was[to..]
-  deal(pairings, language, now, places(was, from, to, sentences))
+  deal(pairings, language, now, places(fates(was, from, to, sentences), now.size))
+}
+
+// Where each old sentence is after the edit, or none if it was reworded or deleted.
+fn fates(was: [Text], from: Size, to: Size, sentences: [Text]) -> List<Size?> {
+  inside = matching.successors(wordings(was[from..to]), wordings(sentences))
+  List.filled_by(was.size, at => if at < from {
+    at
+  } else if at < to {
+    from + try inside[at - from]
+  } else {
+    from + sentences.size + at - to
+  })
 }
 
 // The new sentences that stand in for an old one.
@@ -31,22 +43,21 @@ data Place { start: Size, end: Size }
 
 // Returns a place for each old sentence, and one more that starts at the end of the text. Reworded
 // sentences are replaced one for one, and the last of them takes any that are left over.
-fn places(was: [Text], from: Size, to: Size, sentences: [Text]) -> List<Place> {
-  var found = List<Place>(), next = 0
-  for hunk in hunks.between(wordings(was[from..to]), wordings(sentences)) {
-    found.append(unchanged(next, from + hunk.from - found.size))
-    next = from + hunk.new_to
-    for at in hunk.from..hunk.to {
-      start = min(from + hunk.new_from + at - hunk.from, next)
-      found.push(Place { start, end: if at + 1 == hunk.to { next } else { min(start + 1, next) } })
+fn places(fates: [Size?], new_size: Size) -> List<Place> {
+  var found = List<Place>(), next: Size = 0
+  for at in 0..fates.size + 1 {
+    start = if at == fates.size { new_size } else { fates[at] else continue }
+    while found.size < at {
+      end = if found.size + 1 == at { start } else { min(next + 1, start) }
+      found.push(Place { start: next, end })
+      next = end
     }
+
+    next = start + 1
+    found.push(Place { start, end: next })
   }
 
-  found + unchanged(next, was.size + 1 - found.size)
-}
-
-fn unchanged(start: Size, count: Size) -> List<Place> {
-  List.filled_by(count, at => Place { start: start + at, end: start + at + 1 })
+  found
 }
 
 // Hands out the new text to the old pairings.

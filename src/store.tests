@@ -312,3 +312,17 @@ test "an edit leaves even a poor arrangement alone beyond the nearest confirmed 
   expect pairings(store)
     == poor + [fence, Pairing { english: ["Halt. "], french: ["Halte. "] }, fence] + poor
 }
+
+test "cutting a long chapter leaves the repeated sentences after it confirmed" {
+  var rng = random.new(1)
+  text = List.filled_by(2000, _ => "Rule no{rng.below(30)}. ")
+  var store = open("store", :create)
+  store.tree.splice(0, 0, text.map(each => Pairing {
+    english: [each],
+    french: [],
+    is_confirmed: true,
+  }))
+
+  store.revise(:en, text[700..1999].join(""))
+  expect store.totals().confirmed == 1299
+}

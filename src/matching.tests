@@ -1,0 +1,31 @@
+import random
+import ./plain { plain_common }
+
+expect successors(["a", "b", "c", "d"], ["a", "n", "m", "c"]) == [0, none, 3, none]
+
+fn any_text(edit rng: random.Rng, size: Size, kinds: Int) -> List<Text> {
+  List.filled_by(size, _ => "{rng.below(kinds)}")
+}
+
+test "cutting a diff in halves still finds the most sentences" (seed: u32) {
+  var rng = random.new(seed)
+  kinds = [2, 5, 30][rng.below(3)]
+  (old_size, new_size) = (rng.below(40), rng.below(40))
+  before = any_text(edit rng, old_size, kinds)
+  after = any_text(edit rng, new_size, kinds)
+  common = longest(before, after, trusted_changes: each(3, exact_diff_changes))
+
+  expect common.size == plain_common(before, after)[0][0]
+  for at, (from, to) in common {
+    expect before[from] == after[to]
+    expect at == 0 or (common[at - 1].0 < from and common[at - 1].1 < to)
+  }
+}
+
+test "the most sentences are found on each side of the limit of exact diffs" {
+  (size, kinds) = (each(330, 450, 900), each(8, 40))
+  var rng = random.new(size)
+  before = any_text(edit rng, size, kinds)
+  after = any_text(edit rng, size, kinds)
+  expect successors(before, after).count(to => to is not none) == plain_common(before, after)[0][0]
+}
