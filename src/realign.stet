@@ -3,6 +3,8 @@ import ./align
 import ./cost { Language, Length, Shape }
 import ./pairing { Pairing, length }
 
+part proofs/realign
+
 // A loose piece may be empty. It still has its stretch realigned.
 pub type Piece = kept(Pairing) | loose(english: List<Text>, french: List<Text>)
 
@@ -29,6 +31,45 @@ pub spec fn confirmed_in(draft: [Piece]) -> [Pairing] {
   })
 }
 
+pub spec fn is_fence(piece: Piece) -> Bool { piece is :kept(pairing) and pairing.is_confirmed }
+
+// A stretch is all that lies between two neighboring confirmed pairings, or one and an end.
+pub spec fn stretches(pairings: [Pairing]) -> List<List<Pairing>> {
+  pairings.split_where(pairing => pairing.is_confirmed)
+}
+
+pub spec fn draft_stretches(draft: [Piece]) -> List<List<Piece>> {
+  draft.split_where(piece => is_fence(piece))
+}
+
+// Whether no other arrangement of the same sentences costs less.
+pub spec fn is_cheapest(pairings: [Pairing]) -> Bool {
+  english = measured(paired_text(pairings, :en))
+  french = measured(paired_text(pairings, :fr))
+  own = pairings.map(pairing => shape_of(pairing))
+  align.covers(own, english.size, french.size) and every other: List<Shape> {
+    if align.covers(other, english.size, french.size) {
+      align.total_cost(english, french, own, 0, 0) <= align.total_cost(english, french, other, 0, 0)
+    }
+  }
+}
+
+// A stretch that has a loose piece gets a cheapest arrangement. Any other stays just as it is.
+pub spec fn is_settled(stretch: [Piece], pairings: [Pairing]) -> Bool {
+  paired_text(pairings, :en) == draft_text(stretch, :en)
+    and paired_text(pairings, :fr) == draft_text(stretch, :fr)
+    and if stretch.any(piece => piece is :loose(_, _)) {
+      is_cheapest(pairings)
+    } else {
+      stretch == pairings.map(pairing => Piece.kept(pairing))
+    }
+}
+
+pub spec fn is_realigned(draft: [Piece], pairings: [Pairing]) -> Bool {
+  (given, made) = (draft_stretches(draft), stretches(pairings))
+  given.size == made.size and every at in 0..given.size { is_settled(given[at], made[at]) }
+}
+
 // Pairs up each stretch between confirmed pairings that has a loose piece, and keeps the others.
 pub fn realign(draft: [Piece]) -> List<Pairing> {
   // Each sentence ends up in exactly one pairing, in order.
@@ -38,6 +79,9 @@ pub fn realign(draft: [Piece]) -> List<Pairing> {
   // No confirmed pairing is changed, dropped or added.
   claim result.filter(pairing => pairing.is_confirmed) == confirmed_in(draft)
 
+  // Each loosened stretch gets a lowest-cost arrangement, and each other one is left as it was.
+  claim is_realigned(draft, result)
+
   var pairings = List<Pairing>(), start = 0
   for at, piece in draft {
     invariant 0 <= start <= at
@@ -45,29 +89,42 @@ pub fn realign(draft: [Piece]) -> List<Pairing> {
     invariant paired_text(pairings, :fr) == draft_text(draft[..start], :fr)
     invariant pairings.filter(each => each.is_confirmed) == confirmed_in(draft[..start])
     invariant confirmed_in(draft[..at]) == confirmed_in(draft[..start])
+    invariant every k in start..at { not is_fence(draft[k]) }
+    invariant is_realigned(draft[..start], pairings)
+    invariant is_closed(draft[..start], pairings)
 
     if piece is :kept(pairing) and pairing.is_confirmed {
       prove draft[..at + 1] == draft[..start] + draft[start..at] + [piece]
-      pairings.append(settle(draft[start..at]))
+      settled = settle(draft[start..at])
+      proof add_stretch(draft[..start], pairings, draft[start..at], settled)
+      proof add_fence(draft[..start] + draft[start..at], pairings + settled, pairing)
+      pairings.append(settled)
       pairings.push(pairing)
       start = at + 1
     }
   }
 
   prove draft == draft[..start] + draft[start..]
-  pairings + settle(draft[start..])
+  settled = settle(draft[start..])
+  proof add_stretch(draft[..start], pairings, draft[start..], settled)
+  pairings + settled
 }
 
 fn settle(stretch: [Piece]) -> List<Pairing> {
   claim paired_text(result, :en) == draft_text(stretch, :en)
   claim paired_text(result, :fr) == draft_text(stretch, :fr)
   claim result.filter(pairing => pairing.is_confirmed).size <= confirmed_in(stretch).size
+  claim is_settled(stretch, result)
+  claim if not stretch.any(piece => is_fence(piece)) {
+    not result.any(pairing => pairing.is_confirmed)
+  }
 
   var kept = List<Pairing>()
   for at, piece in stretch {
     invariant paired_text(kept, :en) == draft_text(stretch[..at], :en)
     invariant paired_text(kept, :fr) == draft_text(stretch[..at], :fr)
     invariant kept.filter(each => each.is_confirmed).size <= confirmed_in(stretch[..at]).size
+    invariant kept.size == at and every k in 0..at { stretch[k] == :kept(kept[k]) }
 
     :kept(pairing) = piece else return pair_up(
       stretch.flat_map(each => each.side(:en)),
@@ -80,6 +137,17 @@ fn settle(stretch: [Piece]) -> List<Pairing> {
   kept
 }
 
+pub spec fn shape_of(pairing: Pairing) -> Shape {
+  match (pairing.english.size, pairing.french.size) {
+    (_, 0) => :english_only
+    (0, _) => :french_only
+    (1, 1) => :one_to_one
+    (1, _) => :one_to_two
+    (_, 1) => :two_to_one
+    else => :two_to_two
+  }
+}
+
 pub spec fn has_shape(pairing: Pairing, shape: Shape) -> Bool {
   pairing.english.size == shape.english and pairing.french.size == shape.french
 }
@@ -89,6 +157,8 @@ pub fn pair_up(english: [Text], french: [Text]) -> List<Pairing> {
   // Each sentence ends up in exactly one pairing, in order.
   claim paired_text(result, :en) == english and paired_text(result, :fr) == french
   claim every pairing in result { not pairing.is_confirmed }
+
+  claim is_cheapest(result)
 
   // The pairings are those of the cheapest arrangement.
   spec shapes = align.cheapest(lengths(english), lengths(french))
@@ -111,7 +181,19 @@ pub fn pair_up(english: [Text], french: [Text]) -> List<Pairing> {
     j += shape.french
   }
 
+  prove pairings.map(pairing => shape_of(pairing)) == shapes
   pairings
 }
 
-fn lengths(sentences: [Text]) -> List<Length> { sentences.map(sentence => length(sentence)) }
+fn lengths(sentences: [Text]) -> List<Length> {
+  claim result == measured(sentences)
+
+  sentences.map(sentence => length(sentence))
+}
+
+// A proof can't suppose that `length` returns inside a `map`, but it can read an optional result.
+fn known_length(sentence: Str) -> Length? { length(sentence) }
+
+spec fn measured(sentences: [Text]) -> List<Length> {
+  sentences.map(sentence => known_length(sentence) else 0)
+}
