@@ -4,16 +4,79 @@ import diff
 // `diff.items` only promises the shortest diff up to this many changes.
 const exact_diff_changes = 500
 
+// Whether each old sentence that's found reads the same where it's found, and they keep their
+// order.
+pub spec fn is_matching(before: [Text], after: [Text], found: [Size?]) -> Bool {
+  found.size == before.size
+    and (every i in 0..found.size {
+      if found[i] is some(j) { after.get(j) == before[i] }
+    })
+    and is_rising(found)
+}
+
+pub spec fn is_rising(found: [Size?]) -> Bool {
+  every k in 0..found.size {
+    every i in 0..k {
+      if found[i] is some(first) and found[k] is some(second) { first < second }
+    }
+  }
+}
+
+// Whether matching old sentence i with new sentence j would keep the order of the other matches.
+pub spec fn would_fit(found: [Size?], i: Int, j: Int) -> Bool {
+  every k in 0..found.size {
+    if found[k] is some(to) {
+      if k < i { to < j } else { to > j }
+    }
+  }
+}
+
+// Whether a sentence is given up only if nothing that reads the same stands between the nearest
+// ones that were found.
+pub spec fn is_complete(before: [Text], after: [Text], found: [Size?]) -> Bool {
+  found.size == before.size and every i in 0..before.size {
+    every j in 0..after.size {
+      if found[i] is none and would_fit(found, i, j) { before[i] != after[j] }
+    }
+  }
+}
+
 // For each old sentence, where it is in the new text. As many are found as can be, in order.
 pub fn successors(before: [Text], after: [Text]) -> List<Size?> {
-  var found = List<Size?>()
+  // These hold because the search's answer is checked. That it's the longest is only tested.
+  claim is_matching(before, after, result) and is_complete(before, after, result)
+
+  var found = List<Size?>(), next: Size = 0
   for (from, to) in longest(before, after, exact_diff_changes) {
-    found.grow_to(from, none)
+    invariant found.size <= before.size and next <= after.size
+    invariant if found.last() is some(last) { last is some(j) and j + 1 == next } else { next == 0 }
+    invariant is_matching(before[..found.size], after[..next], found)
+    invariant is_complete(before[..found.size], after, found)
+
+    if before[from] != after[to] { panic("a diff only matches sentences that read the same") }
+    give_up(edit found, before, after, from, next, to)
     found.push(to)
+    next = to + 1
   }
 
-  found.grow_to(before.size, none)
+  give_up(edit found, before, after, before.size, next, after.size)
   found
+}
+
+// The old sentences up to `end` have no match among new sentences `from..to`.
+fn give_up(
+  edit found: List<Size?>,
+  before: [Text],
+  after: [Text],
+  end: Size,
+  from: Size,
+  to: Size,
+) {
+  if not are_disjoint(before[found.size..end], after[from..to]) {
+    panic("a shortest diff doesn't replace a sentence with itself")
+  }
+
+  found.grow_to(end, none)
 }
 
 // A longest common subsequence, as positions in both lists. A large diff may pass over sentences
@@ -36,6 +99,12 @@ fn longest(before: [Text], after: [Text], trusted_changes: Int) -> List<(Size, S
 }
 
 fn are_disjoint(removed: [Text], added: [Text]) -> Bool {
+  claim if result {
+    every a in removed {
+      every b in added { a != b }
+    }
+  }
+
   gone = Set.of(removed)
   not added.any(sentence => gone.has(sentence))
 }
