@@ -1,9 +1,86 @@
 // Works out which pairings an edit to one language disturbs.
 import ./cost { Language }
-import ./matching
+import ./matching { is_complete, is_matching, is_rising }
 import ./pairing { Pairing }
-import ./realign { Piece, draft_text, paired_text }
+import ./realign { Piece, confirmed_in, draft_text, paired_text }
 import ./sentences { wording }
+
+part proofs/revision
+
+// The pairing that starts at old sentence `first`, with its white space as it is now. It's none if
+// one of its sentences has gone, or another has come between them.
+spec fn survivor(
+  pairing: Pairing,
+  language: Language,
+  first: Int,
+  fates: [Size?],
+  now: [Text],
+) -> Pairing? {
+  count = pairing.side(language).size
+  if count == 0 { return pairing }
+  some(some(start)) = fates.get(first) else return none
+  some(some(last)) = fates.get(first + count - 1) else return none
+  if last != start + count - 1 or last >= now.size { return none }
+  match language {
+    :en => Pairing { ..pairing, english: now[start..last + 1] }
+    :fr => Pairing { ..pairing, french: now[start..last + 1] }
+  }
+}
+
+spec fn confirmed_survivors(
+  pairings: [Pairing],
+  language: Language,
+  fates: [Size?],
+  now: [Text],
+) -> [Pairing] {
+  last = pairings.last() else return []
+  earlier = pairings[..pairings.size - 1]
+  kept = confirmed_survivors(earlier, language, fates, now)
+  first = paired_text(earlier, language).size
+  if last.is_confirmed and survivor(last, language, first, fates, now) is some(pairing) {
+    kept + [pairing]
+  } else {
+    kept
+  }
+}
+
+spec fn reads_the_same(was: Pairing, now: Pairing, language: Language) -> Bool {
+  worded(now.side(language)) == worded(was.side(language))
+    and now.side(language.other()) == was.side(language.other())
+}
+
+// Whether the sentences on each side of this point in the new text were neighbors in the old one.
+spec fn is_seamless(fates: [Size?], new_size: Int, point: Int) -> Bool {
+  any at in 0..fates.size + 1 { meet_at(fates, new_size, at, point) }
+}
+
+spec fn meet_at(fates: [Size?], new_size: Int, at: Int, point: Int) -> Bool {
+  (if at == 0 { point == 0 } else { fates.get(at - 1) is some(some(left)) and left == point - 1 })
+    and if at == fates.size {
+      point == new_size
+    } else {
+      fates.get(at) is some(some(right)) and right == point
+    }
+}
+
+// Whether the text changed somewhere among new sentences `start..end`, or right next to them.
+spec fn borders_a_change(fates: [Size?], new_size: Int, start: Int, end: Int) -> Bool {
+  any point in start..end + 1 { not is_seamless(fates, new_size, point) }
+}
+
+spec fn is_loose_only_at_changes(
+  pieces: [Piece],
+  language: Language,
+  fates: [Size?],
+  new_size: Int,
+) -> Bool {
+  last = pieces.last() else return true
+  earlier = pieces[..pieces.size - 1]
+  start = draft_text(earlier, language).size
+  is_loose_only_at_changes(earlier, language, fates, new_size)
+    and (last is :kept(_)
+      or borders_a_change(fates, new_size, start, start + last.side(language).size))
+}
 
 // Replaces sentences `from..to` of one language, counted from the start of `pairings`. A pairing is
 // kept if its own sentences still read the same and nothing has come between them.
@@ -21,13 +98,45 @@ pub fn draft(
     and draft_text(result, language) == original[..from] + sentences + original[to..]
   claim draft_text(result, language.other()) == paired_text(pairings, language.other())
 
+  // A confirmed pairing stays confirmed just if its own sentences are still there, side by side.
+  spec found = fates(original, from, to, sentences)
+  spec revised = draft_text(result, language)
+  claim confirmed_in(result) == confirmed_survivors(pairings, language, found, revised)
+
+  // No wording is shown as confirmed unless an editor confirmed it against that translation.
+  claim every kept in confirmed_in(result) {
+    any pairing in pairings {
+      pairing.is_confirmed and reads_the_same(pairing, kept, language)
+    }
+  }
+
+  // Nothing is loosened, and so no stretch is realigned, away from where the text changed.
+  claim is_loose_only_at_changes(result, language, found, revised.size)
+
   was = pairings.flat_map(pairing => pairing.side(language))
   now = was[..from] + sentences + was[to..]
-  deal(pairings, language, now, places(fates(was, from, to, sentences), now.size))
+  proof survivors_read_the_same(pairings, language, fates(was, from, to, sentences), was, now)
+  deal(pairings, language, now, fates(was, from, to, sentences))
 }
 
 // Where each old sentence is after the edit, or none if it was reworded or deleted.
 fn fates(was: [Text], from: Size, to: Size, sentences: [Text]) -> List<Size?> {
+  // A sentence that's still there reads the same, and keeps its order.
+  claim from <= to <= was.size
+    and is_matching(worded(was), worded(was[..from] + sentences + was[to..]), result)
+
+  // Each one that the edit didn't name is still there.
+  claim every at, fate in result {
+    if at < from {
+      fate == at
+    } else if at >= to {
+      fate is some(now) and now == from + sentences.size + at - to
+    }
+  }
+
+  // So is one that it did name, if the new text has its wording in a place that keeps the order.
+  claim is_complete(worded(was), worded(was[..from] + sentences + was[to..]), result)
+
   inside = matching.successors(wordings(was[from..to]), wordings(sentences))
   List.filled_by(was.size, at => if at < from {
     at
@@ -43,11 +152,26 @@ data Place { start: Size, end: Size }
 
 // Returns a place for each old sentence, and one more that starts at the end of the text. Reworded
 // sentences are replaced one for one, and the last of them takes any that are left over.
-fn places(fates: [Size?], new_size: Size) -> List<Place> {
+fn places_for(fates: [Size?], new_size: Size) -> List<Place> {
+  proved require is_rising(fates) and is_within(fates, new_size)
+  claim result.size == fates.size + 1 and are_places(result, fates, new_size)
+
   var found = List<Place>(), next: Size = 0
   for at in 0..fates.size + 1 {
+    invariant found.size <= at and are_places(found, fates, new_size)
+    invariant every k in found.size..at { k < fates.size and fates[k] is none }
+    invariant every place in found { place.end <= next }
+    invariant at > fates.size or next <= new_size
+    invariant every k in at..fates.size {
+      if fates[k] is some(later) { next <= later }
+    }
+
     start = if at == fates.size { new_size } else { fates[at] else continue }
     while found.size < at {
+      invariant found.size <= at and next <= start and are_places(found, fates, new_size)
+      invariant every k in found.size..at { fates[k] is none }
+      invariant every place in found { place.end <= next }
+
       end = if found.size + 1 == at { start } else { min(next + 1, start) }
       found.push(Place { start: next, end })
       next = end
@@ -61,16 +185,25 @@ fn places(fates: [Size?], new_size: Size) -> List<Place> {
 }
 
 // Hands out the new text to the old pairings.
-fn deal(pairings: [Pairing], language: Language, now: [Text], places: [Place]) -> List<Piece> {
+fn deal(pairings: [Pairing], language: Language, now: [Text], fates: [Size?]) -> List<Piece> {
+  proved require is_matching(worded(paired_text(pairings, language)), worded(now), fates)
   claim draft_text(result, language) == now
   claim draft_text(result, language.other()) == paired_text(pairings, language.other())
+  claim confirmed_in(result) == confirmed_survivors(pairings, language, fates, now)
+  claim is_loose_only_at_changes(result, language, fates, now.size)
 
+  places = places_for(fates, now.size)
   var pieces = List<Piece>(), seen = 0, dealt = 0
   for at, pairing in pairings {
     invariant 0 <= dealt <= now.size and draft_text(pieces, language) == now[..dealt]
     invariant draft_text(pieces, language.other()) == paired_text(pairings[..at], language.other())
+    invariant seen == paired_text(pairings[..at], language).size
+      and lies_before(places, seen, dealt)
+    invariant confirmed_in(pieces) == confirmed_survivors(pairings[..at], language, fates, now)
+    invariant is_loose_only_at_changes(pieces, language, fates, now.size)
 
     count = pairing.side(language).size
+    is_unedited = fates[seen..seen + count].all(fate => fate is not none)
     start = if count == 0 { dealt } else { places[seen].start }
     var end = if count == 0 { dealt } else { places[seen + count - 1].end }
     seen += count
@@ -81,20 +214,34 @@ fn deal(pairings: [Pairing], language: Language, now: [Text], places: [Place]) -
       end = max(end, min(start + pairing.side(language.other()).size, places[seen].start))
     }
 
+    proof find_change(places, fates, now.size, seen - count, 0, dealt, start)
     if start != dealt { pieces.push(loose(language, now[dealt..start], [])) }
-    pieces.push(with_side(pairing, language, now[start..end]))
+    prove draft_text(pieces, language) == now[..start]
+    prove is_loose_only_at_changes(pieces, language, fates, now.size)
+    proof find_change(places, fates, now.size, seen - count, count, start, end)
+    piece = with_side(pairing, language, now[start..end], is_unedited)
+    prove if pairing.is_confirmed {
+      if survivor(pairing, language, seen - count, fates, now) is some(kept) {
+        piece == :kept(kept)
+      } else {
+        piece is :loose(_, _)
+      }
+    }
+
+    pieces.push(piece)
     dealt = end
   }
 
+  proof find_change(places, fates, now.size, seen, 0, dealt, now.size)
   if dealt < now.size { pieces.push(loose(language, now[dealt..], [])) }
   pieces
 }
 
-fn with_side(pairing: Pairing, language: Language, sentences: [Text]) -> Piece {
+fn with_side(pairing: Pairing, language: Language, sentences: [Text], is_unedited: Bool) -> Piece {
   claim result.side(language) == sentences
   claim result.side(language.other()) == pairing.side(language.other())
 
-  if wordings(sentences) != wordings(pairing.side(language)) {
+  if not is_unedited or sentences.size != pairing.side(language).size {
     return loose(language, sentences, pairing.side(language.other()))
   }
 
@@ -108,4 +255,15 @@ fn loose(language: Language, own: [Text], other: [Text]) -> Piece {
   if language is :en { :loose(own, other) } else { :loose(other, own) }
 }
 
-fn wordings(sentences: [Text]) -> List<Text> { sentences.map(sentence => wording(sentence)) }
+fn wordings(sentences: [Text]) -> List<Text> {
+  claim result == worded(sentences)
+
+  sentences.map(sentence => wording(sentence))
+}
+
+// A proof can't suppose that `wording` returns inside a `map`, but it can read an optional result.
+fn known_wording(sentence: Str) -> Text? { wording(sentence) }
+
+spec fn worded(sentences: [Text]) -> List<Text> {
+  sentences.map(sentence => known_wording(sentence) else sentence)
+}

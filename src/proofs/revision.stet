@@ -1,0 +1,86 @@
+// Why `deal` keeps just the pairings whose sentences survive, and loosens only where text changed.
+part of revision
+
+spec fn is_within(fates: [Size?], new_size: Int) -> Bool {
+  every fate in fates {
+    if fate is some(at) { at < new_size }
+  }
+}
+
+// The places are in order, and a sentence that's still there is its own place.
+spec fn are_places(places: [Place], fates: [Size?], new_size: Int) -> Bool {
+  (every k in 0..places.size {
+    every i in 0..k { places[i].end <= places[k].start }
+  })
+    and every at, place in places {
+      if at >= fates.size {
+        place.start == new_size and place.end == new_size + 1
+      } else if fates[at] is some(start) {
+        place.start == start and place.end == start + 1
+      } else {
+        place.start <= place.end
+      }
+    }
+}
+
+// Whether a point in the new text is between old sentence `at` and the one before it.
+spec fn lies_before(places: [Place], at: Int, point: Int) -> Bool {
+  0 <= at < places.size
+    and 0 <= point <= places[at].start
+    and (at == 0 or places[at - 1].end <= point)
+}
+
+proof fn seam_is_here(places: [Place], fates: [Size?], new_size: Int, at: Int, point: Int) {
+  require places.size == fates.size + 1,
+    are_places(places, fates, new_size),
+    lies_before(places, at, point)
+  claim if is_seamless(fates, new_size, point) { meet_at(fates, new_size, at, point) }
+}
+
+proof fn find_change(
+  places: [Place],
+  fates: [Size?],
+  new_size: Int,
+  first: Int,
+  count: Int,
+  start: Int,
+  end: Int,
+) {
+  require places.size == fates.size + 1, are_places(places, fates, new_size), 0 <= count <= 2
+  require lies_before(places, first, start), lies_before(places, first + count, end), start <= end
+  claim borders_a_change(fates, new_size, start, end)
+    or (end - start == count and every at in first..first + count { fates[at] is not none })
+
+  seam_is_here(places, fates, new_size, first, start)
+  seam_is_here(places, fates, new_size, first + count, end)
+  if count == 2 {
+    seam_is_here(places, fates, new_size, first + 1, places[first].end)
+  }
+}
+
+proof fn survivors_read_the_same(
+  pairings: [Pairing],
+  language: Language,
+  fates: [Size?],
+  was: [Text],
+  now: [Text],
+) {
+  require is_matching(worded(was), worded(now), fates),
+    paired_text(pairings, language).is_prefix_of(was)
+  claim every kept in confirmed_survivors(pairings, language, fates, now) {
+    any pairing in pairings {
+      pairing.is_confirmed and reads_the_same(pairing, kept, language)
+    }
+  }
+
+  if pairings.last() is some(last) {
+    earlier = pairings[..pairings.size - 1]
+    first = paired_text(earlier, language).size
+    prove paired_text(pairings, language) == paired_text(earlier, language) + last.side(language)
+    survivors_read_the_same(earlier, language, fates, was, now)
+    prove last.side(language) == was[first..first + last.side(language).size]
+    prove if survivor(last, language, first, fates, now) is some(kept) {
+      reads_the_same(last, kept, language)
+    }
+  }
+}
