@@ -10,6 +10,8 @@ import ./pager { Address, Pager }
 import ./pairing { Pairing }
 import ./span { Span }
 
+part proofs/tree
+
 // The room that a link is allowed in a branch.
 const link_bytes = 40
 
@@ -32,6 +34,44 @@ Node is Bytes { is_saved = true }
 pub type NodeBytes = Int where 4 * link_bytes <= it <= payload_bytes
 
 pub type Tree { pager: Pager, root: Link?, node_bytes: NodeBytes }
+
+// A proof can't see into the page file. So the claims are about any Shelf, which says what pairings
+// are below each link, as long as it agrees with every node that's read or written.
+pub spec type Shelf { held: SpecMap<Link, List<Pairing>> }
+
+// This is what's assumed of the pager and the encoding: a link leads to the node that was written
+// for it, whose own links had the right counts.
+pub spec fn reads_back(shelf: Shelf) -> Bool {
+  (every Tree.load(_, link) returned node {
+    shelf.below(link) == shelf.inside(node) and shelf.is_sound(node)
+  }) and every Tree.write(_, node) returned link { shelf.below(link) == shelf.inside(node) }
+}
+
+spec fn Shelf.below(self, link: Link) -> [Pairing] { @held.get(link) else [] }
+
+spec fn Shelf.below_all(self, links: [Link]) -> [Pairing] { links.flat_map(link => @below(link)) }
+
+spec fn Shelf.inside(self, node: Node) -> [Pairing] {
+  match node {
+    :leaf(pairings) => pairings
+    :branch(links) => @below_all(links)
+  }
+}
+
+spec fn Shelf.are_counted(self, links: [Link]) -> Bool {
+  every link in links { link.counts.are_of(@below(link)) }
+}
+
+spec fn Shelf.is_sound(self, node: Node) -> Bool {
+  if node is :branch(links) { @are_counted(links) } else { true }
+}
+
+// All of a tree's pairings, in order.
+pub spec fn Tree.book(self, shelf: Shelf) -> [Pairing] {
+  if @root is some(root) { shelf.below(root) } else { [] }
+}
+
+pub spec fn Tree.is_counted(self, shelf: Shelf) -> Bool { @totals().are_of(@book(shelf)) }
 
 // A pairing, and the counts of all that come before it.
 pub data Placed { before: Counts, pairing: Pairing }
@@ -83,13 +123,31 @@ pub fn Tree.find(self, measure: Measure, position: Size) -> Placed {
 pub fn Tree.splice(edit self, from: Size, to: Size, pairings: [Pairing]) {
   require from <= to <= @totals().pairings
 
+  // Just those pairings are replaced, and the counts stay right.
+  claim every shelf: Shelf {
+    if succeeds and reads_back(shelf) and (old self).is_counted(shelf) {
+      was = (old self).book(shelf)
+      @book(shelf) == was[..from] + pairings + was[to..] and @is_counted(shelf)
+    }
+  }
+
   var level = if @root is some(root) {
     @rewrite([root], from, to, pairings)
   } else {
     @write_leaves(pairings)
   }
 
-  while level.size > 1 { level = @write_branches(level) }
+  while level.size > 1 {
+    invariant every shelf: Shelf {
+      if reads_back(shelf) and (old self).is_counted(shelf) {
+        was = (old self).book(shelf)
+        shelf.hold(level, was[..from] + pairings + was[to..])
+      }
+    }
+
+    level = @write_branches(level)
+  }
+
   @root = level.first()
 }
 
@@ -140,6 +198,13 @@ fn overlaps(start: Size, count: Size, from: Size, to: Size) -> Bool {
 
 // Splices within a run of neighboring nodes of one level, and returns the nodes that replace them.
 fn Tree.rewrite(edit self, run: [Link], from: Size, to: Size, pairings: [Pairing]) -> List<Link> {
+  claim every shelf: Shelf {
+    was = shelf.below_all(run)
+    if succeeds and reads_back(shelf) and from <= to <= was.size {
+      shelf.hold(result, was[..from] + pairings + was[to..])
+    }
+  }
+
   (links, held) = @contents(run)
   for link in run { @pager.free(link.address()) }
   if links.is_empty() { return @write_leaves(held[..from] + pairings + held[to..]) }
@@ -148,6 +213,22 @@ fn Tree.rewrite(edit self, run: [Link], from: Size, to: Size, pairings: [Pairing
   skipped = links[..first].sum(link => link.counts.pairings)
   middle = @rewrite(links[first..end], from - skipped, to - skipped, pairings)
   children = links[..first] + middle + links[end..]
+  prove every shelf: Shelf {
+    if reads_back(shelf) and from <= to <= shelf.below_all(run).size {
+      was = shelf.below_all(run)
+      shelf.hold(children, was[..from] + pairings + was[to..])
+    }
+  } by {
+    cut_links(shelf, links, first, end)
+    splice_inside(
+      shelf.below_all(links[..first]),
+      shelf.below_all(links[first..end]),
+      shelf.below_all(links[end..]),
+      from,
+      to,
+      pairings,
+    )
+  }
 
   // A run that leaves out part of its level has a whole neighbor in it. So with fewer than two
   // children, this was all of the level, and the tree gets shorter.
@@ -156,8 +237,18 @@ fn Tree.rewrite(edit self, run: [Link], from: Size, to: Size, pairings: [Pairing
 
 // The links that hold pairings `from..to`, and a neighbor, to merge with if little is left of them.
 fn links_to_rewrite(links: [Link], from: Size, to: Size) -> (Size, Size) {
+  claim if links.size > 0 and from <= to <= size_below(links) {
+    result.0 <= result.1 <= links.size
+      and size_below(links[..result.0]) <= from
+      and to <= size_below(links[..result.1])
+  }
+
   var first = 0, end = 1, start = 0
   for at, link in links {
+    invariant start == size_below(links[..at]) and 0 <= first < end <= max(at, 1)
+    invariant size_below(links[..first]) <= from
+    invariant at == 0 or end == at or to <= size_below(links[..end])
+
     if start <= from { first = at }
     if start <= from or start < to { end = at + 1 }
     start += link.counts.pairings
@@ -168,8 +259,26 @@ fn links_to_rewrite(links: [Link], from: Size, to: Size) -> (Size, Size) {
 
 // All that's in some nodes of one level: links if they're branches, or pairings if they're leaves.
 fn Tree.contents(self, run: [Link]) -> (List<Link>, List<Pairing>) {
+  claim every shelf: Shelf {
+    if succeeds and reads_back(shelf) {
+      if result.0.is_empty() {
+        result.1 == shelf.below_all(run)
+      } else {
+        shelf.hold(result.0, shelf.below_all(run))
+      }
+    }
+  }
+
   var links = List<Link>(), pairings = List<Pairing>()
-  for link in run {
+  for at, link in run {
+    invariant every shelf: Shelf {
+      if reads_back(shelf) and links.is_empty() { pairings == shelf.below_all(run[..at]) }
+    }
+
+    invariant every shelf: Shelf {
+      if reads_back(shelf) and pairings.is_empty() { shelf.hold(links, shelf.below_all(run[..at])) }
+    }
+
     match @load(link) {
       :leaf(more) => pairings.append(more)
       :branch(more) => links.append(more)
@@ -181,21 +290,58 @@ fn Tree.contents(self, run: [Link]) -> (List<Link>, List<Pairing>) {
 }
 
 fn Tree.write_leaves(edit self, pairings: [Pairing]) -> List<Link> {
+  claim every shelf: Shelf {
+    if succeeds and reads_back(shelf) { shelf.hold(result, pairings) }
+  }
+
   sizes: List<Size> = pairings.map(pairing => bytes.encode(Node.leaf([pairing])).size)
-  pack(sizes, @node_bytes).map(((from, to)) => @write(:leaf(copy pairings[from..to])))
+  var leaves = List<Link>(), start: Size = 0
+  ends = pack(sizes, @node_bytes)
+  for at, end in ends {
+    invariant start <= pairings.size and start == (ends[..at].last() else 0)
+    invariant every shelf: Shelf {
+      if reads_back(shelf) { shelf.hold(leaves, pairings[..start]) }
+    }
+
+    leaves.push(@write(:leaf(copy pairings[start..end])))
+    start = end
+  }
+
+  leaves
 }
 
 fn Tree.write_branches(edit self, links: [Link]) -> List<Link> {
+  claim every shelf: Shelf {
+    if succeeds and reads_back(shelf) and shelf.are_counted(links) {
+      shelf.hold(result, shelf.below_all(links))
+    }
+  }
+
   count = links.size.ceil_div(@node_bytes / link_bytes)
-  List.filled_by(
-    count,
-    at => @write(:branch(copy links[links.size * at / count..links.size * (at + 1) / count])),
-  )
+  var branches = List<Link>(), start: Size = 0
+  while start < links.size {
+    invariant start <= links.size
+    invariant every shelf: Shelf {
+      if reads_back(shelf) and shelf.are_counted(links) {
+        shelf.hold(branches, shelf.below_all(links[..start]))
+      }
+    }
+
+    end = links.size * (branches.size + 1) / count
+    branches.push(@write(:branch(copy links[start..end])))
+    prove links[..end] == links[..start] + links[start..end]
+    start = end
+  }
+
+  branches
 }
 
-// Cuts items of these sizes into ranges that fit in `capacity` and are about equally full.
-fn pack(sizes: [Size], capacity: NodeBytes) -> List<(Int, Int)> {
-  var ranges = List<(Int, Int)>(), left: Int = sizes.sum(), at = 0
+// Cuts items of these sizes into runs that fit in `capacity` and are about equally full, and
+// returns where each ends.
+fn pack(sizes: [Size], capacity: NodeBytes) -> List<Size> {
+  claim (result.last() else 0) == sizes.size
+
+  var ends = List<Size>(), left: Int = sizes.sum(), at = 0
   while at < sizes.size {
     share = left.ceil_div(left.ceil_div(capacity))
     start = at
@@ -205,14 +351,20 @@ fn pack(sizes: [Size], capacity: NodeBytes) -> List<(Int, Int)> {
       at += 1
     }
 
-    ranges.push((start, at))
+    ends.push(at)
     left -= used
   }
 
-  ranges
+  ends
 }
 
-fn Tree.write(edit self, node: Node) -> Link { Link.to(@pager.write(bytes.encode(node)), node) }
+fn Tree.write(edit self, node: Node) -> Link {
+  claim every shelf: Shelf {
+    if succeeds and shelf.is_sound(node) { result.counts.are_of(shelf.inside(node)) }
+  }
+
+  Link.to(@pager.write(bytes.encode(node)), node)
+}
 
 fn Tree.load(self, link: Link) -> Node {
   node = read_node(@pager, link.address())
@@ -229,10 +381,24 @@ fn read_node(pager: Pager, address: Address) -> Node {
 }
 
 fn Node.counts(self) -> Counts {
+  claim every shelf: Shelf {
+    if shelf.is_sound(self) { result.are_of(shelf.inside(self)) }
+  }
+
   var total = Counts {}
   match self {
-    :leaf(pairings) => for pairing in pairings { total.add(Counts.of(pairing)) }
-    :branch(links) => for link in links { total.add(link.counts) }
+    :leaf(pairings) => for at, pairing in pairings {
+      invariant total.are_of(pairings[..at])
+
+      total.add(Counts.of(pairing))
+    }
+    :branch(links) => for at, link in links {
+      invariant every shelf: Shelf {
+        if shelf.are_counted(links) { total.are_of(shelf.below_all(links[..at])) }
+      }
+
+      total.add(link.counts)
+    }
   }
 
   total
