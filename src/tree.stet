@@ -4,7 +4,7 @@
 // the nth French one, or the nth confirmed or doubtful pairing, and an edit renumbers nothing.
 import bytes { Bytes }
 import ./cost { Language }
-import ./counts { Counts, Measure }
+import ./counts { Counts, Measure, tally }
 import ./page { Damaged, PageId, payload_bytes }
 import ./pager { Address, Pager }
 import ./pairing { Pairing }
@@ -76,6 +76,34 @@ pub spec fn Tree.is_counted(self, shelf: Shelf) -> Bool { @totals().are_of(@book
 // A pairing, and the counts of all that come before it.
 pub data Placed { before: Counts, pairing: Pairing }
 
+pub spec fn Placed.is_in(self, book: [Pairing]) -> Bool {
+  at = @before.pairings
+  at < book.size and @pairing == book[at] and @before.are_of(book[..at])
+}
+
+// Whether pairing `at` holds any of items `from..to` of a measure.
+pub spec fn holds_any(book: [Pairing], at: Int, measure: Measure, from: Int, to: Int) -> Bool {
+  0 <= at < book.size
+    and max(tally(book[..at], measure), from) < min(tally(book[..at + 1], measure), to)
+}
+
+// Whether `found` is just those of the first `end` pairings that hold any of the items, in order.
+pub spec fn lists(
+  found: [Placed],
+  book: [Pairing],
+  end: Int,
+  measure: Measure,
+  from: Int,
+  to: Int,
+) -> Bool {
+  found.map(placed => Int(placed.before.pairings)) == holder_indexes(book, end, measure, from, to)
+    and every placed in found { placed.is_in(book) }
+}
+
+spec fn holder_indexes(book: [Pairing], end: Int, measure: Measure, from: Int, to: Int) -> [Int] {
+  range_list(0, end).filter(at => holds_any(book, at, measure, from, to))
+}
+
 // Where its sentences are in a language's text, if it has any there.
 pub fn Placed.span(self, language: Language) -> Span? {
   from = @before.get(:sentences(language))
@@ -109,6 +137,11 @@ pub fn Tree.totals(self) -> Counts { @root?.counts else Counts {} }
 // to them.
 pub fn Tree.range(self, measure: Measure, from: Size, to: Size) -> List<Placed> {
   require from <= to <= @totals().get(measure)
+  claim every shelf: Shelf {
+    if succeeds and reads_back(shelf) and @is_counted(shelf) {
+      lists(result, @book(shelf), @book(shelf).size, measure, from, to)
+    }
+  }
 
   var found = List<Placed>()
   if from < to and @root is some(root) { @collect(root, Counts {}, measure, from, to, edit found) }
@@ -116,6 +149,13 @@ pub fn Tree.range(self, measure: Measure, from: Size, to: Size) -> List<Placed> 
 }
 
 pub fn Tree.find(self, measure: Measure, position: Size) -> Placed {
+  claim every shelf: Shelf {
+    if succeeds and reads_back(shelf) and @is_counted(shelf) {
+      result.is_in(@book(shelf))
+        and holds_any(@book(shelf), result.before.pairings, measure, position, position + 1)
+    }
+  }
+
   @range(measure, position, position + 1)[0]
 }
 
@@ -172,17 +212,86 @@ fn Tree.collect(
   to: Size,
   edit found: List<Placed>,
 ) {
+  claim every shelf: Shelf {
+    book = @book(shelf)
+    if succeeds
+        and reads_back(shelf)
+        and starts_at(book, start, shelf.below(link))
+        and lists(old found, book, start.pairings, measure, from, to) {
+      lists(found, book, start.pairings + shelf.below(link).size, measure, from, to)
+    }
+  }
+
   var before = start
   match @load(link) {
-    :leaf(pairings) => for pairing in pairings {
+    :leaf(pairings) => for at, pairing in pairings {
+      invariant before.pairings == start.pairings + at
+      invariant every shelf: Shelf {
+        book = @book(shelf)
+        if starts_at(book, start, pairings)
+            and lists(old found, book, start.pairings, measure, from, to) {
+          starts_at(book, before, pairings[at..])
+            and lists(found, book, before.pairings, measure, from, to)
+        }
+      }
+
       counts = Counts.of(pairing)
+      prove pairings[at..] == [pairing] + pairings[at + 1..]
+      prove every shelf: Shelf {
+        if starts_at(@book(shelf), before, pairings[at..]) {
+          is_step(@book(shelf), before, counts, [pairing], pairings[at + 1..], measure, from, to)
+        }
+      } by {
+        step_over(@book(shelf), before, counts, [pairing], pairings[at + 1..], measure, from, to)
+      }
+
       if overlaps(before.get(measure), counts.get(measure), from, to) {
         found.push(Placed { before, pairing })
       }
 
       before.add(counts)
     }
-    :branch(links) => for child in links {
+    :branch(links) => for at, child in links {
+      invariant every shelf: Shelf {
+        book = @book(shelf)
+        if reads_back(shelf)
+            and shelf.are_counted(links)
+            and starts_at(book, start, shelf.below_all(links))
+            and lists(old found, book, start.pairings, measure, from, to) {
+          before.pairings == start.pairings + shelf.below_all(links[..at]).size
+            and starts_at(book, before, shelf.below_all(links[at..]))
+            and lists(found, book, before.pairings, measure, from, to)
+        }
+      }
+
+      prove links[at..] == [child] + links[at + 1..]
+      prove every shelf: Shelf {
+        if shelf.are_counted(links)
+            and starts_at(@book(shelf), before, shelf.below_all(links[at..])) {
+          is_step(
+            @book(shelf),
+            before,
+            child.counts,
+            shelf.below(child),
+            shelf.below_all(links[at + 1..]),
+            measure,
+            from,
+            to,
+          )
+        }
+      } by {
+        step_over(
+          @book(shelf),
+          before,
+          child.counts,
+          shelf.below(child),
+          shelf.below_all(links[at + 1..]),
+          measure,
+          from,
+          to,
+        )
+      }
+
       if overlaps(before.get(measure), child.counts.get(measure), from, to) {
         @collect(child, before, measure, from, to, edit found)
       }

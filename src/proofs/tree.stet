@@ -43,3 +43,61 @@ proof fn splice_inside(
   claim whole[..from] + added + whole[to..]
     == left + (middle[..from - left.size] + added + middle[to - left.size..]) + right
 }
+
+// Whether `run` comes next in the book, after the pairings that `before` counts.
+spec fn starts_at(book: [Pairing], before: Counts, run: [Pairing]) -> Bool {
+  at = before.pairings
+  at + run.size <= book.size and book[at..at + run.size] == run and before.are_of(book[..at])
+}
+
+spec fn is_step(
+  book: [Pairing],
+  before: Counts,
+  counts: Counts,
+  run: [Pairing],
+  rest: [Pairing],
+  measure: Measure,
+  from: Int,
+  to: Int,
+) -> Bool {
+  (at, end) = (before.pairings, before.pairings + run.size)
+  starts_at(book, before, run)
+    and end + rest.size <= book.size
+    and book[end..end + rest.size] == rest
+    and (every each: Measure {
+      tally(book[..end], each) == before.get(each) + counts.get(each)
+    })
+    and (max(before.get(measure), from) < min(before.get(measure) + counts.get(measure), to)
+      or holder_indexes(book, end, measure, from, to)
+        == holder_indexes(book, at, measure, from, to))
+}
+
+proof fn step_over(
+  book: [Pairing],
+  before: Counts,
+  counts: Counts,
+  run: [Pairing],
+  rest: [Pairing],
+  measure: Measure,
+  from: Int,
+  to: Int,
+) {
+  require starts_at(book, before, run + rest), counts.are_of(run)
+  claim is_step(book, before, counts, run, rest, measure, from, to)
+
+  (at, end) = (before.pairings, before.pairings + run.size)
+  prove book[at..end] == run
+  prove book[..end] == book[..at] + run
+  skip(book, at, end, measure, from, to)
+}
+
+// No pairing in a run holds any of the items, if the run as a whole doesn't.
+proof fn skip(book: [Pairing], first: Int, end: Int, measure: Measure, from: Int, to: Int) {
+  require 0 <= first <= end <= book.size
+  claim max(tally(book[..first], measure), from) < min(tally(book[..end], measure), to)
+    or holder_indexes(book, end, measure, from, to)
+      == holder_indexes(book, first, measure, from, to)
+  decreases end
+
+  if first < end { skip(book, first, end - 1, measure, from, to) }
+}
