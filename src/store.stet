@@ -3,7 +3,7 @@
 // A Store is one transaction. Nothing that's done to it is saved until `commit`.
 import ./by_hand { Side }
 import ./cost { Language }
-import ./counts { Counts, Measure }
+import ./counts { Counts, Measure, tally }
 import ./hunks
 import ./pager { Access }
 import ./pairing { Pairing }
@@ -11,9 +11,19 @@ import ./realign { Piece, pair_up, realign }
 import ./revision
 import ./sentences
 import ./span { Span }
-import ./tree { Placed, Tree }
+import ./tree { Placed, Shelf, Tree, holds_any, lists, reads_back }
+
+part proofs/store
 
 pub type Store { tree: Tree }
+
+// All the pairings, in order.
+pub spec fn Store.book(self, shelf: Shelf) -> [Pairing] { @tree.book(shelf) }
+
+// What each claim here assumes: the store starts with the right counts, and its nodes read back.
+pub spec fn Store.is_sound(self, shelf: Shelf) -> Bool {
+  reads_back(shelf) and @tree.is_counted(shelf)
+}
 
 // `count` is the number of sentences that there are.
 pub data NoSuchSentence { language: Language, count: Size }
@@ -41,11 +51,25 @@ pub fn Store.check(self) { @tree.check() }
 
 // Every pairing that a measure counts.
 pub fn Store.list(self, measure: Measure) -> List<Placed> {
+  claim every shelf: Shelf {
+    book = @book(shelf)
+    if succeeds and @is_sound(shelf) {
+      lists(result, book, book.size, measure, 0, tally(book, measure))
+    }
+  }
+
   @tree.range(measure, 0, @totals().get(measure))
 }
 
 // The pairings that these sentences belong to.
 pub fn Store.holding(self, language: Language, span: Span) -> List<Placed> {
+  claim every shelf: Shelf {
+    book = @book(shelf)
+    if succeeds and @is_sound(shelf) {
+      lists(result, book, book.size, :sentences(language), span.from, span.to)
+    }
+  }
+
   @check_reaches(language, span.to)
   @tree.range(:sentences(language), span.from, span.to)
 }
@@ -161,6 +185,14 @@ fn Store.rewrite(edit self, language: Language, from: Size, to: Size, replacemen
 // Some neighboring pairings that have been read from the tree, and the counts of all before them.
 data Window { start: Counts, pairings: List<Pairing> }
 
+spec fn Window.end(self) -> Int { @start.pairings + @pairings.size }
+
+spec fn Window.is_in(self, book: [Pairing]) -> Bool {
+  @end() <= book.size
+    and @pairings == book[@start.pairings..@end()]
+    and @start.are_of(book[..@start.pairings])
+}
+
 fn Window.side(self, language: Language, named: Span?, empty_at: Counts) -> Side {
   skipped = @start.get(:sentences(language))
   span = named else return Side { start: empty_at.get(:sentences(language)) - skipped, count: 0 }
@@ -168,18 +200,53 @@ fn Window.side(self, language: Language, named: Span?, empty_at: Counts) -> Side
 }
 
 fn Store.window(self, first: Size, end: Size) -> Window {
-  Window {
-    start: @counts_before(first),
-    pairings: @tree.range(:pairings, first, end).map(placed => placed.pairing),
+  claim every shelf: Shelf {
+    if succeeds and @is_sound(shelf) {
+      result.is_in(@book(shelf)) and result.start.pairings == first and result.end() == end
+    }
   }
+
+  Window { start: @counts_before(first), pairings: @tree.slice(first, end) }
+}
+
+// Whether `start` comes right after the last confirmed pairing before `at`, or is 0 if there's
+// none.
+spec fn starts_stretch(book: [Pairing], start: Int, at: Int) -> Bool {
+  0 <= start <= at <= book.size
+    and (start == 0 or book[start - 1].is_confirmed)
+    and every k in start..at { not book[k].is_confirmed }
+}
+
+// Whether `end` is the first confirmed pairing from `at` on, or the book's end if there's none.
+spec fn ends_stretch(book: [Pairing], at: Int, end: Int) -> Bool {
+  0 <= at <= end <= book.size
+    and (end == book.size or book[end].is_confirmed)
+    and every k in at..end { not book[k].is_confirmed }
 }
 
 // Pairings `first..end`, and those around them up to the nearest confirmed one on each side.
 fn Store.stretch_around(self, first: Size, end: Size) -> Window {
-  @window(
-    @index_past(:confirmed, @counts_before(first).confirmed),
-    @index_of(:confirmed, @counts_before(end).confirmed),
-  )
+  // It stops only at a confirmed pairing or an end of the book, and passes no confirmed pairing.
+  claim every shelf: Shelf {
+    book = @book(shelf)
+    if succeeds and @is_sound(shelf) and first <= end <= book.size {
+      result.is_in(book)
+        and starts_stretch(book, result.start.pairings, first)
+        and ends_stretch(book, end, result.end())
+    }
+  }
+
+  start = @index_past(:confirmed, @counts_before(first).confirmed)
+  stop = @index_of(:confirmed, @counts_before(end).confirmed)
+  prove every shelf: Shelf {
+    if @is_sound(shelf) and first <= end <= @book(shelf).size {
+      starts_stretch(@book(shelf), start, first) and ends_stretch(@book(shelf), end, stop)
+    }
+  } by {
+    tallies_grow(@book(shelf), :confirmed)
+  }
+
+  @window(start, stop)
 }
 
 // Replaces a window's pairings. Most of a long stretch comes out as it was, and isn't written.
@@ -198,6 +265,14 @@ fn Store.holders(self, language: Language, span: Span) -> (Size, Size) {
 
 // The index of the pairing that holds an item. The end of a measure is the end of the pairings.
 fn Store.index_of(self, measure: Measure, position: Size) -> Size {
+  claim every shelf: Shelf {
+    book = @book(shelf)
+    if succeeds and @is_sound(shelf) {
+      holds_any(book, result, measure, position, position + 1)
+        or (result == book.size and position == tally(book, measure))
+    }
+  }
+
   if position == @totals().get(measure) { return @totals().pairings }
   @tree.find(measure, position).before.pairings
 }
@@ -208,6 +283,11 @@ fn Store.index_past(self, measure: Measure, count: Size) -> Size {
 }
 
 fn Store.counts_before(self, index: Size) -> Counts {
+  claim every shelf: Shelf {
+    book = @book(shelf)
+    if succeeds and @is_sound(shelf) and index <= book.size { result.are_of(book[..index]) }
+  }
+
   if index < @totals().pairings { @tree.find(:pairings, index).before } else { @totals() }
 }
 

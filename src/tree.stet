@@ -122,7 +122,7 @@ pub fn Tree.new(take pager: Pager, node_bytes: NodeBytes = payload_bytes) -> Tre
 pub fn Tree.add_checksums(edit self) {
   if @root is some(root) and root.checksum is none {
     count = root.counts.pairings
-    @splice(0, count, @range(:pairings, 0, count).map(placed => placed.pairing))
+    @splice(0, count, @slice(0, count))
   }
 }
 
@@ -157,6 +157,26 @@ pub fn Tree.find(self, measure: Measure, position: Size) -> Placed {
   }
 
   @range(measure, position, position + 1)[0]
+}
+
+// Pairings `from..to`.
+pub fn Tree.slice(self, from: Size, to: Size) -> List<Pairing> {
+  claim every shelf: Shelf {
+    if succeeds and reads_back(shelf) and @is_counted(shelf) {
+      from <= to <= @book(shelf).size and result == @book(shelf)[from..to]
+    }
+  }
+
+  found = @range(:pairings, from, to)
+  prove every shelf: Shelf {
+    if @is_counted(shelf) {
+      holder_indexes(@book(shelf), @book(shelf).size, :pairings, from, to) == range_list(from, to)
+    }
+  } by {
+    each_pairing_holds_itself(@book(shelf), @book(shelf).size, from, to)
+  }
+
+  found.map(placed => placed.pairing)
 }
 
 // Replaces pairings `from..to`.

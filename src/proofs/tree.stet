@@ -101,3 +101,11 @@ proof fn skip(book: [Pairing], first: Int, end: Int, measure: Measure, from: Int
 
   if first < end { skip(book, first, end - 1, measure, from, to) }
 }
+
+proof fn each_pairing_holds_itself(book: [Pairing], end: Int, from: Int, to: Int) {
+  require 0 <= end <= book.size, 0 <= from <= to
+  claim holder_indexes(book, end, :pairings, from, to) == range_list(from, max(from, min(to, end)))
+  decreases end
+
+  if end > 0 { each_pairing_holds_itself(book, end - 1, from, to) }
+}
