@@ -251,8 +251,32 @@ fn Store.stretch_around(self, first: Size, end: Size) -> Window {
 
 // Replaces a window's pairings. Most of a long stretch comes out as it was, and isn't written.
 fn Store.put_back(edit self, window: Window, pairings: [Pairing]) {
+  claim every shelf: Shelf {
+    was = (old self).book(shelf)
+    if succeeds and (old self).is_sound(shelf) and window.is_in(was) {
+      @is_sound(shelf)
+        and @book(shelf) == was[..window.start.pairings] + pairings + was[window.end()..]
+    }
+  }
+
   offset = window.start.pairings
-  for hunk in reverse hunks.between(window.pairings, pairings) {
+  changes = hunks.between(window.pairings, pairings)
+  for at, hunk in reverse changes {
+    // All that's after these two points has been put back.
+    spec rest = changes.get(at)?.from else window.pairings.size
+    spec new_rest = changes.get(at)?.new_from else pairings.size
+
+    invariant rest <= window.pairings.size
+      and new_rest <= pairings.size
+      and hunks.explain(changes[..at], window.pairings[..rest], pairings[..new_rest])
+    invariant every shelf: Shelf {
+      was = (old self).book(shelf)
+      if (old self).is_sound(shelf) and window.is_in(was) {
+        @is_sound(shelf)
+          and @book(shelf) == was[..offset + rest] + pairings[new_rest..] + was[window.end()..]
+      }
+    }
+
     @tree.splice(offset + hunk.from, offset + hunk.to, pairings[hunk.new_from..hunk.new_to])
   }
 }
