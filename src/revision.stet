@@ -44,6 +44,28 @@ spec fn confirmed_survivors(
   }
 }
 
+// Whether each confirmed pairing that lies wholly outside sentences `from..to` is among `kept`.
+pub spec fn spares_the_rest(
+  pairings: [Pairing],
+  kept: [Pairing],
+  language: Language,
+  from: Int,
+  to: Int,
+) -> Bool {
+  every at, pairing in pairings {
+    first = paired_text(pairings[..at], language).size
+    end = first + pairing.side(language).size
+    if pairing.is_confirmed and (end <= from or to <= first or first == end) { kept.has(pairing) }
+  }
+}
+
+// Whether each of `kept` reads the same as a pairing that was confirmed.
+pub spec fn were_confirmed(pairings: [Pairing], kept: [Pairing], language: Language) -> Bool {
+  every now in kept {
+    any was in pairings { was.is_confirmed and reads_the_same(was, now, language) }
+  }
+}
+
 spec fn reads_the_same(was: Pairing, now: Pairing, language: Language) -> Bool {
   worded(now.side(language)) == worded(was.side(language))
     and now.side(language.other()) == was.side(language.other())
@@ -102,21 +124,29 @@ pub fn draft(
   spec found = fates(original, from, to, sentences)
   spec revised = draft_text(result, language)
   claim confirmed_in(result) == confirmed_survivors(pairings, language, found, revised)
+  claim spares_the_rest(pairings, confirmed_in(result), language, from, to)
 
   // No wording is shown as confirmed unless an editor confirmed it against that translation.
-  claim every kept in confirmed_in(result) {
-    any pairing in pairings {
-      pairing.is_confirmed and reads_the_same(pairing, kept, language)
-    }
-  }
+  claim were_confirmed(pairings, confirmed_in(result), language)
 
   // Nothing is loosened, and so no stretch is realigned, away from where the text changed.
   claim is_loose_only_at_changes(result, language, found, revised.size)
 
   was = pairings.flat_map(pairing => pairing.side(language))
   now = was[..from] + sentences + was[to..]
-  proof survivors_read_the_same(pairings, language, fates(was, from, to, sentences), was, now)
+  proof survivors_read_the_same(pairings, language, found, was, now)
+  proof the_rest_survive(pairings, language, found, was, from, to, sentences, now)
   deal(pairings, language, now, fates(was, from, to, sentences))
+}
+
+spec fn keeps_the_rest(fates: [Size?], from: Int, to: Int, added: Int) -> Bool {
+  every at, fate in fates {
+    if at < from {
+      fate == at
+    } else if at >= to {
+      fate is some(now) and now == from + added + at - to
+    }
+  }
 }
 
 // Where each old sentence is after the edit, or none if it was reworded or deleted.
@@ -126,13 +156,7 @@ fn fates(was: [Text], from: Size, to: Size, sentences: [Text]) -> List<Size?> {
     and is_matching(worded(was), worded(was[..from] + sentences + was[to..]), result)
 
   // Each one that the edit didn't name is still there.
-  claim every at, fate in result {
-    if at < from {
-      fate == at
-    } else if at >= to {
-      fate is some(now) and now == from + sentences.size + at - to
-    }
-  }
+  claim keeps_the_rest(result, from, to, sentences.size)
 
   // So is one that it did name, if the new text has its wording in a place that keeps the order.
   claim is_complete(worded(was), worded(was[..from] + sentences + was[to..]), result)

@@ -7,7 +7,7 @@ import ./counts { Counts, Measure, tally }
 import ./hunks
 import ./pager { Access }
 import ./pairing { Pairing }
-import ./realign { Piece, pair_up, realign }
+import ./realign { Piece, confirmed_in, is_realigned, pair_up, paired_text, realign }
 import ./revision
 import ./sentences
 import ./span { Span }
@@ -23,6 +23,52 @@ pub spec fn Store.book(self, shelf: Shelf) -> [Pairing] { @tree.book(shelf) }
 // What each claim here assumes: the store starts with the right counts, and its nodes read back.
 pub spec fn Store.is_sound(self, shelf: Shelf) -> Bool {
   reads_back(shelf) and @tree.is_counted(shelf)
+}
+
+spec fn confirmed_of(book: [Pairing]) -> [Pairing] { book.filter(pairing => pairing.is_confirmed) }
+
+// Whether sentences `from..to` of one language have become `added`, and no other text has changed.
+spec fn is_edit(
+  was: [Pairing],
+  now: [Pairing],
+  language: Language,
+  from: Int,
+  to: Int,
+  added: [Text],
+) -> Bool {
+  text = paired_text(was, language)
+  0 <= from <= to <= text.size
+    and paired_text(now, language) == text[..from] + added + text[to..]
+    and paired_text(now, language.other()) == paired_text(was, language.other())
+}
+
+// The same, and a confirmed pairing that has none of those sentences stays, and nothing is
+// confirmed that an editor didn't confirm with that wording.
+spec fn is_careful_edit(
+  was: [Pairing],
+  now: [Pairing],
+  language: Language,
+  from: Int,
+  to: Int,
+  added: [Text],
+) -> Bool {
+  is_edit(was, now, language, from, to, added)
+    and revision.spares_the_rest(was, confirmed_of(now), language, from, to)
+    and revision.were_confirmed(was, confirmed_of(now), language)
+}
+
+// Whether a window that reaches to confirmed pairings has been replaced by a realigned draft, and
+// every pairing outside it is as it was.
+spec fn is_realignment(was: [Pairing], now: [Pairing], window: Window, draft: [Piece]) -> Bool {
+  (start, end) = (window.start.pairings, window.end())
+  new_end = end + now.size - was.size
+  window.is_in(was)
+    and starts_stretch(was, start, start)
+    and ends_stretch(was, end, end)
+    and start <= new_end
+    and now == was[..start] + now[start..new_end] + was[end..]
+    and is_realigned(draft, now[start..new_end])
+    and confirmed_of(now[start..new_end]) == confirmed_in(draft)
 }
 
 // `count` is the number of sentences that there are.
@@ -80,18 +126,54 @@ pub fn Store.text(self, language: Language) -> Text {
 
 // Adds the sentences of `text` after the first `position` of a language.
 pub fn Store.insert(edit self, language: Language, position: Size, text: Str) {
+  claim every shelf: Shelf {
+    if succeeds and (old self).is_sound(shelf) {
+      @is_sound(shelf) and any sentences.split_passage(given, _) returned added {
+        given == text
+          and is_edit((old self).book(shelf), @book(shelf), language, position, position, added)
+      }
+    }
+  }
+
   @check_reaches(language, position)
   gap = if position == @sentence_count(language) { "\n" } else { "" }
   @rewrite(language, position, position, sentences.split_passage(text, gap))
 }
 
 pub fn Store.replace(edit self, language: Language, span: Span, text: Str) {
+  claim every shelf: Shelf {
+    if succeeds and (old self).is_sound(shelf) {
+      @is_sound(shelf) and any sentences.split_passage(given, _) returned added {
+        given == text
+          and is_edit((old self).book(shelf), @book(shelf), language, span.from, span.to, added)
+      }
+    }
+  }
+
   @check_reaches(language, span.to)
   last = @sentence(language, span.to - 1)
   @rewrite(language, span.from, span.to, sentences.split_passage(text, sentences.cut_gap(last).1))
 }
 
 pub fn Store.delete(edit self, language: Language, span: Span) {
+  // That the sentence before them changes only in its white space is just tested.
+  claim every shelf: Shelf {
+    now = @book(shelf)
+    from = max(span.from - 1, 0)
+    if succeeds and (old self).is_sound(shelf) {
+      @is_sound(shelf)
+        and span.from <= paired_text(now, language).size
+        and is_edit(
+          (old self).book(shelf),
+          now,
+          language,
+          from,
+          span.to,
+          paired_text(now, language)[from..span.from],
+        )
+    }
+  }
+
   @check_reaches(language, span.to)
 
   // If these sentences end a paragraph or the text, the one before them now has to.
@@ -109,6 +191,27 @@ pub fn Store.delete(edit self, language: Language, span: Span) {
 
 // Takes a new version of a whole text. Only the sentences that differ count as edited.
 pub fn Store.revise(edit self, language: Language, text: Str) {
+  claim every shelf: Shelf {
+    was = (old self).book(shelf)
+    if succeeds and (old self).is_sound(shelf) {
+      @is_sound(shelf)
+        and is_edit(
+          was,
+          @book(shelf),
+          language,
+          0,
+          paired_text(was, language).size,
+          sentences.split(text),
+        )
+    }
+  }
+
+  prove every shelf: Shelf {
+    tally(@book(shelf), :sentences(language)) == paired_text(@book(shelf), language).size
+  } by {
+    sentences_are_counted(@book(shelf), language)
+  }
+
   @rewrite(language, 0, @sentence_count(language), sentences.split(text))
 }
 
@@ -171,15 +274,55 @@ pub fn Store.pair(edit self, english: Span?, french: Span?) {
 
 // Every change to a text goes through here. It replaces sentences `from..to`, and realigns.
 fn Store.rewrite(edit self, language: Language, from: Size, to: Size, replacement: [Text]) {
-  measure = Measure.sentences(language)
-  window = @stretch_around(
-    min(@index_past(measure, from), @index_of(measure, from)),
-    max(@index_past(measure, to), @index_of(measure, to)),
-  )
+  require from <= to
+  claim every shelf: Shelf {
+    (was, now) = ((old self).book(shelf), @book(shelf))
+    if succeeds and (old self).is_sound(shelf) {
+      @is_sound(shelf) and is_careful_edit(was, now, language, from, to, replacement)
+    }
+  }
 
+  // What's proved of the draft and its realignment is true of the book.
+  claim every shelf: Shelf {
+    if succeeds and (old self).is_sound(shelf) {
+      any Store.stretch_around returned window {
+        any revision.draft(pairings) returned draft {
+          pairings == window.pairings
+            and is_realignment((old self).book(shelf), @book(shelf), window, draft)
+        }
+      }
+    }
+  }
+
+  measure = Measure.sentences(language)
+  first = min(@index_past(measure, from), @index_of(measure, from))
+  end = max(@index_past(measure, to), @index_of(measure, to))
+  prove every shelf: Shelf {
+    if @is_sound(shelf) { first <= end <= @book(shelf).size }
+  } by {
+    tallies_grow(@book(shelf), measure)
+  }
+
+  window = @stretch_around(first, end)
   skipped = window.start.get(measure)
   draft = revision.draft(window.pairings, language, from - skipped, to - skipped, replacement)
-  @put_back(window, realign(draft))
+  realigned = realign(draft)
+  prove every shelf: Shelf {
+    if window.is_in(@book(shelf)) {
+      is_careful_edit(
+        @book(shelf),
+        window.replaced(@book(shelf), realigned),
+        language,
+        from,
+        to,
+        replacement,
+      )
+    }
+  } by {
+    edit_in_window(@book(shelf), window, realigned, language, from, to, replacement)
+  }
+
+  @put_back(window, realigned)
 }
 
 // Some neighboring pairings that have been read from the tree, and the counts of all before them.
@@ -191,6 +334,10 @@ spec fn Window.is_in(self, book: [Pairing]) -> Bool {
   @end() <= book.size
     and @pairings == book[@start.pairings..@end()]
     and @start.are_of(book[..@start.pairings])
+}
+
+spec fn Window.replaced(self, book: [Pairing], pairings: [Pairing]) -> [Pairing] {
+  if @end() > book.size { book } else { book[..@start.pairings] + pairings + book[@end()..] }
 }
 
 fn Window.side(self, language: Language, named: Span?, empty_at: Counts) -> Side {

@@ -67,11 +67,7 @@ proof fn survivors_read_the_same(
 ) {
   require is_matching(worded(was), worded(now), fates),
     paired_text(pairings, language).is_prefix_of(was)
-  claim every kept in confirmed_survivors(pairings, language, fates, now) {
-    any pairing in pairings {
-      pairing.is_confirmed and reads_the_same(pairing, kept, language)
-    }
-  }
+  claim were_confirmed(pairings, confirmed_survivors(pairings, language, fates, now), language)
 
   if pairings.last() is some(last) {
     earlier = pairings[..pairings.size - 1]
@@ -81,6 +77,43 @@ proof fn survivors_read_the_same(
     prove last.side(language) == was[first..first + last.side(language).size]
     prove if survivor(last, language, first, fates, now) is some(kept) {
       reads_the_same(last, kept, language)
+    }
+  }
+}
+
+proof fn the_rest_survive(
+  pairings: [Pairing],
+  language: Language,
+  fates: [Size?],
+  was: [Text],
+  from: Int,
+  to: Int,
+  sentences: [Text],
+  now: [Text],
+) {
+  require 0 <= from <= to <= was.size,
+    fates.size == was.size,
+    keeps_the_rest(fates, from, to, sentences.size)
+  require paired_text(pairings, language).is_prefix_of(was)
+
+  require now.size <= Size.max_items(), now == was[..from] + sentences + was[to..]
+  claim spares_the_rest(
+    pairings,
+    confirmed_survivors(pairings, language, fates, now),
+    language,
+    from,
+    to,
+  )
+
+  if pairings.last() is some(last) {
+    earlier = pairings[..pairings.size - 1]
+    first = paired_text(earlier, language).size
+    end = first + last.side(language).size
+    prove paired_text(pairings, language) == paired_text(earlier, language) + last.side(language)
+    the_rest_survive(earlier, language, fates, was, from, to, sentences, now)
+    prove last.side(language) == was[first..end]
+    prove if end <= from or to <= first or first == end {
+      survivor(last, language, first, fates, now) == last
     }
   }
 }

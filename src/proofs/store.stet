@@ -10,3 +10,55 @@ proof fn tallies_grow(book: [Pairing], measure: Measure) {
     every at in 0..end + 1 { tally(book[..at], measure) <= tally(book[..end], measure) }
   }
 }
+
+proof fn sentences_are_counted(book: [Pairing], language: Language) {
+  claim tally(book, :sentences(language)) == paired_text(book, language).size
+}
+
+proof fn cut_window(book: [Pairing], window: Window) {
+  require window.is_in(book)
+  claim book == book[..window.start.pairings] + window.pairings + book[window.end()..]
+  claim every language: Language {
+    paired_text(book[..window.start.pairings], language).size
+      == window.start.get(:sentences(language))
+  } by {
+    sentences_are_counted(book[..window.start.pairings], language)
+  }
+}
+
+proof fn edit_in_window(
+  book: [Pairing],
+  window: Window,
+  made: [Pairing],
+  language: Language,
+  from: Int,
+  to: Int,
+  added: [Text],
+) {
+  require window.is_in(book)
+  require is_careful_edit(
+    window.pairings,
+    made,
+    language,
+    from - window.start.get(:sentences(language)),
+    to - window.start.get(:sentences(language)),
+    added,
+  )
+  claim is_careful_edit(book, window.replaced(book, made), language, from, to, added)
+
+  cut_window(book, window)
+  start = window.start.pairings
+  now = window.replaced(book, made)
+  prove is_edit(book, now, language, from, to, added)
+  prove confirmed_of(now)
+    == confirmed_of(book[..start]) + confirmed_of(made) + confirmed_of(book[window.end()..])
+  prove revision.were_confirmed(book, confirmed_of(now), language)
+  prove every at in start..window.end() {
+    book[at] == window.pairings[at - start]
+      and paired_text(book[..at], language).size
+        == paired_text(book[..start], language).size
+          + paired_text(window.pairings[..at - start], language).size
+  } by {
+    prove book[..at] == book[..start] + window.pairings[..at - start]
+  }
+}
