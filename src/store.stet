@@ -3,11 +3,13 @@
 // A Store is one transaction. Nothing that's done to it is saved until `commit`.
 import ./by_hand { Side }
 import ./cost { Language }
-import ./counts { Counts, Measure, tally }
+import ./counts { Counts, Measure, share, tally }
 import ./hunks
 import ./pager { Access }
 import ./pairing { Pairing }
-import ./realign { Piece, confirmed_in, is_realigned, pair_up, paired_text, realign }
+import ./realign {
+  Piece, confirmed_in, draft_text, is_cheapest, is_realigned, pair_up, paired_text, realign,
+}
 import ./revision
 import ./sentences
 import ./span { Span }
@@ -57,14 +59,25 @@ spec fn is_careful_edit(
     and revision.were_confirmed(was, confirmed_of(now), language)
 }
 
+spec fn has_same_text(was: [Pairing], now: [Pairing]) -> Bool {
+  paired_text(now, :en) == paired_text(was, :en) and paired_text(now, :fr) == paired_text(was, :fr)
+}
+
+// Whether pairings `first..end` run from the one with a span's first sentence to that with its
+// last.
+spec fn are_holders(book: [Pairing], first: Int, end: Int, language: Language, span: Span) -> Bool {
+  first < end
+    and holds_any(book, first, :sentences(language), span.from, span.from + 1)
+    and holds_any(book, end - 1, :sentences(language), span.to - 1, span.to)
+}
+
 // Whether a window that reaches to confirmed pairings has been replaced by a realigned draft, and
 // every pairing outside it is as it was.
 spec fn is_realignment(was: [Pairing], now: [Pairing], window: Window, draft: [Piece]) -> Bool {
   (start, end) = (window.start.pairings, window.end())
   new_end = end + now.size - was.size
   window.is_in(was)
-    and starts_stretch(was, start, start)
-    and ends_stretch(was, end, end)
+    and window.is_fenced(was)
     and start <= new_end
     and now == was[..start] + now[start..new_end] + was[end..]
     and is_realigned(draft, now[start..new_end])
@@ -78,6 +91,16 @@ pub data NoSuchSentence { language: Language, count: Size }
 pub data InTheWay { confirmed: Placed }
 
 pub fn create(folder: Path, english: Str, french: Str) -> Store {
+  claim every shelf: Shelf {
+    if succeeds and reads_back(shelf) {
+      book = result.book(shelf)
+      result.is_sound(shelf)
+        and paired_text(book, :en) == sentences.split(english)
+        and paired_text(book, :fr) == sentences.split(french)
+        and is_cheapest(book)
+    }
+  }
+
   var store = open(folder, :create)
   store.tree.splice(0, 0, pair_up(sentences.split(english), sentences.split(french)))
   store
@@ -218,6 +241,22 @@ pub fn Store.revise(edit self, language: Language, text: Str) {
 // Confirms the pairings that these sentences belong to. Any part of a cheapest arrangement is
 // itself a cheapest one, so the shorter stretches that this leaves need no realignment.
 pub fn Store.confirm(edit self, language: Language, span: Span, skips_doubtful: Bool = false) {
+  // No pairing gains or loses a sentence, and just those that were asked for become confirmed.
+  claim every shelf: Shelf {
+    (was, now) = ((old self).book(shelf), @book(shelf))
+    if succeeds and (old self).is_sound(shelf) {
+      @is_sound(shelf)
+        and now.size == was.size
+        and any Store.holders returned named {
+          are_holders(was, named.0, named.1, language, span) and every at, pairing in was {
+            is_skipped = skips_doubtful and share(pairing, :doubtful) == 1
+            is_chosen = named.0 <= at < named.1 and not is_skipped
+            now[at] == Pairing { ..pairing, is_confirmed: pairing.is_confirmed or is_chosen }
+          }
+        }
+    }
+  }
+
   (first, end) = @holders(language, span)
   window = @window(first, end)
   @put_back(window, window.pairings.map(pairing => Pairing {
@@ -228,21 +267,57 @@ pub fn Store.confirm(edit self, language: Language, span: Span, skips_doubtful: 
 
 // Withdraws any confirmation from these sentences' pairings, and realigns the stretch that opens.
 pub fn Store.unconfirm(edit self, language: Language, span: Span) {
+  // No text changes, and just those pairings stop being confirmed.
+  claim every shelf: Shelf {
+    (was, now) = ((old self).book(shelf), @book(shelf))
+    if succeeds and (old self).is_sound(shelf) {
+      @is_sound(shelf)
+        and has_same_text(was, now)
+        and any Store.holders returned named {
+          are_holders(was, named.0, named.1, language, span)
+            and confirmed_of(now) == confirmed_of(was[..named.0]) + confirmed_of(was[named.1..])
+        }
+    }
+  }
+
   (first, end) = @holders(language, span)
   window = @stretch_around(first, end)
   var draft = List<Piece>()
   for at, pairing in window.pairings {
+    invariant draft_text(draft, :en) == paired_text(window.pairings[..at], :en)
+    invariant draft_text(draft, :fr) == paired_text(window.pairings[..at], :fr)
+    invariant if is_only_confirmed_in(window, first, end) { confirmed_in(draft).size == 0 }
+
     is_released = first <= window.start.pairings + at < end and pairing.is_confirmed
     draft.push(if is_released { :loose(pairing.english, pairing.french) } else { :kept(pairing) })
   }
 
-  @put_back(window, realign(draft))
+  prove every shelf: Shelf {
+    book = @book(shelf)
+    if @is_sound(shelf) {
+      is_only_confirmed_in(window, first, end) and has_same_fences(book, window, first, end)
+    }
+  } by {
+    if @is_sound(shelf) { widening_passes_no_fence(@book(shelf), window, first, end) }
+  }
+
+  @put_back_realigned(window, draft)
 }
 
 // Pairs these sentences, confirms that, and realigns the stretch on each side. With only one
 // language, it confirms that a sentence has no translation.
 pub fn Store.pair(edit self, english: Span?, french: Span?) {
   require english is not none or french is not none
+
+  // No text changes, and each confirmed pairing stays.
+  claim every shelf: Shelf {
+    (was, now) = ((old self).book(shelf), @book(shelf))
+    if succeeds and (old self).is_sound(shelf) {
+      @is_sound(shelf)
+        and has_same_text(was, now)
+        and every pairing in confirmed_of(was) { confirmed_of(now).has(pairing) }
+    }
+  }
 
   var first: Size = @totals().pairings, end: Size = 0
   for (language, named) in [(Language.en, english), (Language.fr, french)] {
@@ -257,6 +332,16 @@ pub fn Store.pair(edit self, english: Span?, french: Span?) {
     fail InTheWay { confirmed }
   }
 
+  prove every shelf: Shelf {
+    if @is_sound(shelf) {
+      first < end <= @book(shelf).size
+        and every at in first..end { not @book(shelf)[at].is_confirmed }
+    }
+  } by {
+    tree.lists_a_slice(displaced, @book(shelf), first, end)
+    prove every at in first..end { @book(shelf)[at] == displaced[at - first].pairing }
+  }
+
   // An unmatched sentence steps out of its pairing: ahead of it if it came first, or else behind.
   holder = displaced[0].before
   is_ahead = english?.from == holder.english or french?.from == holder.french
@@ -269,7 +354,16 @@ pub fn Store.pair(edit self, english: Span?, french: Span?) {
     window.side(:fr, french, empty_at),
   )
 
-  @put_back(window, realign(draft))
+  prove every shelf: Shelf {
+    if @is_sound(shelf) {
+      confirmed_of(window.pairings).size == 0 and is_cut_by(@book(shelf), window)
+    }
+  } by {
+    cut_window(@book(shelf), window)
+    prove every pairing in window.pairings { not pairing.is_confirmed }
+  }
+
+  @put_back_realigned(window, draft)
 }
 
 // Every change to a text goes through here. It replaces sentences `from..to`, and realigns.
@@ -336,6 +430,10 @@ spec fn Window.is_in(self, book: [Pairing]) -> Bool {
     and @start.are_of(book[..@start.pairings])
 }
 
+spec fn Window.is_fenced(self, book: [Pairing]) -> Bool {
+  starts_stretch(book, @start.pairings, @start.pairings) and ends_stretch(book, @end(), @end())
+}
+
 spec fn Window.replaced(self, book: [Pairing], pairings: [Pairing]) -> [Pairing] {
   if @end() > book.size { book } else { book[..@start.pairings] + pairings + book[@end()..] }
 }
@@ -396,6 +494,34 @@ fn Store.stretch_around(self, first: Size, end: Size) -> Window {
   @window(start, stop)
 }
 
+// Pairs a window's sentences anew, from a draft that has the same text.
+fn Store.put_back_realigned(edit self, window: Window, draft: [Piece]) {
+  proved require every language: Language {
+    draft_text(draft, language) == paired_text(window.pairings, language)
+  }
+
+  claim every shelf: Shelf {
+    (was, now) = ((old self).book(shelf), @book(shelf))
+    if succeeds and (old self).is_sound(shelf) and window.is_in(was) {
+      @is_sound(shelf)
+        and has_same_text(was, now)
+        and confirmed_of(now)
+          == confirmed_of(was[..window.start.pairings])
+            + confirmed_in(draft)
+            + confirmed_of(was[window.end()..])
+        and if window.is_fenced(was) { is_realignment(was, now, window, draft) }
+    }
+  }
+
+  prove every shelf: Shelf {
+    if window.is_in(@book(shelf)) { is_cut_by(@book(shelf), window) }
+  } by {
+    cut_window(@book(shelf), window)
+  }
+
+  @put_back(window, realign(draft))
+}
+
 // Replaces a window's pairings. Most of a long stretch comes out as it was, and isn't written.
 fn Store.put_back(edit self, window: Window, pairings: [Pairing]) {
   claim every shelf: Shelf {
@@ -430,6 +556,14 @@ fn Store.put_back(edit self, window: Window, pairings: [Pairing]) {
 
 // The range of pairings that these sentences belong to, with any unmatched ones among them.
 fn Store.holders(self, language: Language, span: Span) -> (Size, Size) {
+  claim every shelf: Shelf {
+    if succeeds and @is_sound(shelf) {
+      are_holders(@book(shelf), result.0, result.1, language, span)
+    }
+  } by {
+    tallies_grow(@book(shelf), :sentences(language))
+  }
+
   @check_reaches(language, span.to)
   (@index_of(:sentences(language), span.from), @index_past(:sentences(language), span.to))
 }

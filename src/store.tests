@@ -228,7 +228,7 @@ fn stretches(rows: [Row]) -> Map<Stretch, List<Row>> {
   found
 }
 
-fn is_cheapest(run: [Row]) -> Bool {
+fn costs_least(run: [Row]) -> Bool {
   [english, french] = joined(run)
   run.sum(row => cost_of(row.sides)) == plain_least(lengths_of(english), lengths_of(french))
 }
@@ -237,7 +237,7 @@ fn is_cheapest(run: [Row]) -> Bool {
 fn Model.agrees_on_stretches(self, store: Store) -> Bool {
   earlier = stretches(@previous)
   stretches(@arrangement(store)).all((stretch, run) => {
-    if earlier.get(stretch) is some(untouched) { run == untouched } else { is_cheapest(run) }
+    if earlier.get(stretch) is some(untouched) { run == untouched } else { costs_least(run) }
   })
 }
 
@@ -288,7 +288,7 @@ fn edit_at_random(seed: u32, is_spoiled: Bool) {
       expect model.agrees_on_stretches(store)
     }
 
-    expect is_spoiled or stretches(now).all((_, run) => is_cheapest(run))
+    expect is_spoiled or stretches(now).all((_, run) => costs_least(run))
   }
 }
 

@@ -169,11 +169,11 @@ pub fn Tree.slice(self, from: Size, to: Size) -> List<Pairing> {
 
   found = @range(:pairings, from, to)
   prove every shelf: Shelf {
-    if @is_counted(shelf) {
-      holder_indexes(@book(shelf), @book(shelf).size, :pairings, from, to) == range_list(from, to)
+    if reads_back(shelf) and @is_counted(shelf) {
+      found.map(placed => placed.pairing) == @book(shelf)[from..to]
     }
   } by {
-    each_pairing_holds_itself(@book(shelf), @book(shelf).size, from, to)
+    lists_a_slice(found, @book(shelf), from, to)
   }
 
   found.map(placed => placed.pairing)

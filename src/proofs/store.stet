@@ -3,7 +3,7 @@ part of store
 
 proof fn tallies_grow(book: [Pairing], measure: Measure) {
   claim every at, pairing in book {
-    tally(book[..at + 1], measure) == tally(book[..at], measure) + counts.share(pairing, measure)
+    tally(book[..at + 1], measure) == tally(book[..at], measure) + share(pairing, measure)
   }
 
   claim every end in 0..book.size + 1 {
@@ -15,9 +15,14 @@ proof fn sentences_are_counted(book: [Pairing], language: Language) {
   claim tally(book, :sentences(language)) == paired_text(book, language).size
 }
 
+spec fn is_cut_by(book: [Pairing], window: Window) -> Bool {
+  window.end() <= book.size
+    and book == book[..window.start.pairings] + window.pairings + book[window.end()..]
+}
+
 proof fn cut_window(book: [Pairing], window: Window) {
   require window.is_in(book)
-  claim book == book[..window.start.pairings] + window.pairings + book[window.end()..]
+  claim is_cut_by(book, window)
   claim every language: Language {
     paired_text(book[..window.start.pairings], language).size
       == window.start.get(:sentences(language))
@@ -61,4 +66,28 @@ proof fn edit_in_window(
   } by {
     prove book[..at] == book[..start] + window.pairings[..at - start]
   }
+}
+
+spec fn is_only_confirmed_in(window: Window, first: Int, end: Int) -> Bool {
+  every at, pairing in window.pairings {
+    if pairing.is_confirmed { first <= window.start.pairings + at < end }
+  }
+}
+
+spec fn has_same_fences(book: [Pairing], window: Window, first: Int, end: Int) -> Bool {
+  window.start.pairings <= first <= end <= window.end() <= book.size
+    and confirmed_of(book[..first]) == confirmed_of(book[..window.start.pairings])
+    and confirmed_of(book[end..]) == confirmed_of(book[window.end()..])
+}
+
+proof fn widening_passes_no_fence(book: [Pairing], window: Window, first: Int, end: Int) {
+  require window.is_in(book), first <= end
+  require starts_stretch(book, window.start.pairings, first), ends_stretch(book, end, window.end())
+  claim is_only_confirmed_in(window, first, end) and has_same_fences(book, window, first, end)
+
+  prove book[..first] == book[..window.start.pairings] + book[window.start.pairings..first]
+  prove book[end..] == book[end..window.end()] + book[window.end()..]
+
+  filter_none(book[window.start.pairings..first], pairing => pairing.is_confirmed)
+  filter_none(book[end..window.end()], pairing => pairing.is_confirmed)
 }

@@ -109,3 +109,10 @@ proof fn each_pairing_holds_itself(book: [Pairing], end: Int, from: Int, to: Int
 
   if end > 0 { each_pairing_holds_itself(book, end - 1, from, to) }
 }
+
+pub proof fn lists_a_slice(found: [Placed], book: [Pairing], from: Int, to: Int) {
+  require 0 <= from <= to <= book.size, lists(found, book, book.size, :pairings, from, to)
+  claim found.map(placed => placed.pairing) == book[from..to]
+
+  each_pairing_holds_itself(book, book.size, from, to)
+}
