@@ -20,7 +20,6 @@ pub fn between<T: Key>(before: [T], after: [T]) -> List<Hunk> {
   var hunks = List<Hunk>(), from = 0, new_from = 0
   changes = diff.items(before, after)
   for run in changes.chunks_by(change => change is :same(_, _)) {
-    invariant from >= 0 and new_from >= 0
     invariant if from <= before.size and new_from <= after.size {
       explain(hunks, before[..from], after[..new_from])
     }

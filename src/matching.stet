@@ -48,6 +48,7 @@ pub fn successors(before: [Text], after: [Text]) -> List<Size?> {
 
   var found = List<Size?>(), next: Size = 0
   for (from, to) in longest(before, after, exact_diff_changes) {
+    // The claims hold of both texts as far as the latest match.
     invariant found.size <= before.size and next <= after.size
     invariant if found.last() is some(last) { last is some(j) and j + 1 == next } else { next == 0 }
     invariant is_matching(before[..found.size], after[..next], found)

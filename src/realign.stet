@@ -44,6 +44,7 @@ pub spec fn draft_stretches(draft: [Piece]) -> List<List<Piece>> {
 
 // Whether no other arrangement of the same sentences costs less.
 pub spec fn is_cheapest(pairings: [Pairing]) -> Bool {
+  opaque
   english = measured(paired_text(pairings, :en))
   french = measured(paired_text(pairings, :fr))
   own = pairings.map(pairing => shape_of(pairing))
@@ -56,6 +57,7 @@ pub spec fn is_cheapest(pairings: [Pairing]) -> Bool {
 
 // A stretch that has a loose piece gets a cheapest arrangement. Any other stays just as it is.
 pub spec fn is_settled(stretch: [Piece], pairings: [Pairing]) -> Bool {
+  opaque
   paired_text(pairings, :en) == draft_text(stretch, :en)
     and paired_text(pairings, :fr) == draft_text(stretch, :fr)
     and if stretch.any(piece => piece is :loose(_, _)) {
@@ -66,6 +68,7 @@ pub spec fn is_settled(stretch: [Piece], pairings: [Pairing]) -> Bool {
 }
 
 pub spec fn is_realigned(draft: [Piece], pairings: [Pairing]) -> Bool {
+  opaque
   (given, made) = (draft_stretches(draft), stretches(pairings))
   given.size == made.size and every at in 0..given.size { is_settled(given[at], made[at]) }
 }

@@ -182,6 +182,7 @@ fn places_for(fates: [Size?], new_size: Size) -> List<Place> {
 
   var found = List<Place>(), next: Size = 0
   for at in 0..fates.size + 1 {
+    // Sentences that have gone wait for their places until the next one that's still there.
     invariant found.size <= at and are_places(found, fates, new_size)
     invariant every k in found.size..at { k < fates.size and fates[k] is none }
     invariant every place in found { place.end <= next }

@@ -515,8 +515,6 @@ fn Store.put_back_realigned(edit self, window: Window, draft: [Piece]) {
 
   prove every shelf: Shelf {
     if window.is_in(@book(shelf)) { is_cut_by(@book(shelf), window) }
-  } by {
-    cut_window(@book(shelf), window)
   }
 
   @put_back(window, realign(draft))
@@ -560,8 +558,6 @@ fn Store.holders(self, language: Language, span: Span) -> (Size, Size) {
     if succeeds and @is_sound(shelf) {
       are_holders(@book(shelf), result.0, result.1, language, span)
     }
-  } by {
-    tallies_grow(@book(shelf), :sentences(language))
   }
 
   @check_reaches(language, span.to)

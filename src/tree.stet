@@ -375,7 +375,6 @@ fn links_to_rewrite(links: [Link], from: Size, to: Size) -> (Size, Size) {
   var first = 0, end = 1, start = 0
   for at, link in links {
     invariant start == size_below(links[..at]) and 0 <= first < end <= max(at, 1)
-    invariant size_below(links[..first]) <= from
     invariant at == 0 or end == at or to <= size_below(links[..end])
 
     if start <= from { first = at }
@@ -449,7 +448,6 @@ fn Tree.write_branches(edit self, links: [Link]) -> List<Link> {
   count = links.size.ceil_div(@node_bytes / link_bytes)
   var branches = List<Link>(), start: Size = 0
   while start < links.size {
-    invariant start <= links.size
     invariant every shelf: Shelf {
       if reads_back(shelf) and shelf.are_counted(links) {
         shelf.hold(branches, shelf.below_all(links[..start]))
@@ -458,7 +456,6 @@ fn Tree.write_branches(edit self, links: [Link]) -> List<Link> {
 
     end = links.size * (branches.size + 1) / count
     branches.push(@write(:branch(copy links[start..end])))
-    prove links[..end] == links[..start] + links[start..end]
     start = end
   }
 

@@ -15,14 +15,7 @@ proof fn split_at<T: Exact>(a: [T], fence: T, b: [T], f: fn(T) -> Bool) {
   claim identical((a + [fence] + b).split_where(f), a.split_where(f) + b.split_where(f))
   decreases a.size
 
-  whole = a + [fence] + b
-  if a.find_where(f) is some(at) {
-    find_at(whole, f, at)
-    prove identical(whole[at + 1..], a[at + 1..] + [fence] + b)
-    split_at(a[at + 1..], fence, b, f)
-  } else {
-    find_at(whole, f, a.size)
-  }
+  if a.find_where(f) is some(at) { split_at(a[at + 1..], fence, b, f) }
 }
 
 proof fn add_fence(draft: [Piece], pairings: [Pairing], fence: Pairing) {
@@ -43,7 +36,6 @@ proof fn add_stretch(draft: [Piece], pairings: [Pairing], stretch: [Piece], sett
 
   if draft.last() is some(fence) and pairings.last() is some(last) {
     (given, made) = (draft[..draft.size - 1], pairings[..pairings.size - 1])
-    prove draft == given + [fence] and pairings == made + [last]
     split_at(given, fence, [], piece => is_fence(piece))
     split_at(given, fence, stretch, piece => is_fence(piece))
     split_at(made, last, [], pairing => pairing.is_confirmed)

@@ -30,13 +30,6 @@ spec fn lies_before(places: [Place], at: Int, point: Int) -> Bool {
     and (at == 0 or places[at - 1].end <= point)
 }
 
-proof fn seam_is_here(places: [Place], fates: [Size?], new_size: Int, at: Int, point: Int) {
-  require places.size == fates.size + 1,
-    are_places(places, fates, new_size),
-    lies_before(places, at, point)
-  claim if is_seamless(fates, new_size, point) { meet_at(fates, new_size, at, point) }
-}
-
 proof fn find_change(
   places: [Place],
   fates: [Size?],
@@ -50,12 +43,6 @@ proof fn find_change(
   require lies_before(places, first, start), lies_before(places, first + count, end), start <= end
   claim borders_a_change(fates, new_size, start, end)
     or (end - start == count and every at in first..first + count { fates[at] is not none })
-
-  seam_is_here(places, fates, new_size, first, start)
-  seam_is_here(places, fates, new_size, first + count, end)
-  if count == 2 {
-    seam_is_here(places, fates, new_size, first + 1, places[first].end)
-  }
 }
 
 proof fn survivors_read_the_same(
@@ -75,9 +62,6 @@ proof fn survivors_read_the_same(
     prove paired_text(pairings, language) == paired_text(earlier, language) + last.side(language)
     survivors_read_the_same(earlier, language, fates, was, now)
     prove last.side(language) == was[first..first + last.side(language).size]
-    prove if survivor(last, language, first, fates, now) is some(kept) {
-      reads_the_same(last, kept, language)
-    }
   }
 }
 
@@ -107,13 +91,6 @@ proof fn the_rest_survive(
 
   if pairings.last() is some(last) {
     earlier = pairings[..pairings.size - 1]
-    first = paired_text(earlier, language).size
-    end = first + last.side(language).size
-    prove paired_text(pairings, language) == paired_text(earlier, language) + last.side(language)
     the_rest_survive(earlier, language, fates, was, from, to, sentences, now)
-    prove last.side(language) == was[first..end]
-    prove if end <= from or to <= first or first == end {
-      survivor(last, language, first, fates, now) == last
-    }
   }
 }

@@ -86,8 +86,4 @@ proof fn widening_passes_no_fence(book: [Pairing], window: Window, first: Int, e
   claim is_only_confirmed_in(window, first, end) and has_same_fences(book, window, first, end)
 
   prove book[..first] == book[..window.start.pairings] + book[window.start.pairings..first]
-  prove book[end..] == book[end..window.end()] + book[window.end()..]
-
-  filter_none(book[window.start.pairings..first], pairing => pairing.is_confirmed)
-  filter_none(book[end..window.end()], pairing => pairing.is_confirmed)
 }

@@ -23,10 +23,7 @@ proof fn cut_links(shelf: Shelf, links: [Link], first: Int, end: Int) {
   claim left.size == size_below(links[..first])
     and left.size + middle.size == size_below(links[..end])
 
-  prove links == links[..first] + links[first..end] + links[end..]
   sizes_add_up(shelf, links)
-  sizes_add_up(shelf, links[..first])
-  sizes_add_up(shelf, links[first..end])
 }
 
 proof fn splice_inside(
@@ -86,8 +83,6 @@ proof fn step_over(
   claim is_step(book, before, counts, run, rest, measure, from, to)
 
   (at, end) = (before.pairings, before.pairings + run.size)
-  prove book[at..end] == run
-  prove book[..end] == book[..at] + run
   skip(book, at, end, measure, from, to)
 }
 
