@@ -20,6 +20,7 @@ data Header {
   root: PageId? = none,
   free_checksum: u32? = none,  // Each free page's payload is the checksum of the next.
   root_checksum: u32? = none,
+  commit_count: Size = 0,
 }
 
 Header is Bytes { is_saved = true }
@@ -89,6 +90,10 @@ fn decode_header(page: Page) -> Header? {
 
 fn Pager.recover(edit self) {
   left = journal.load(@folder) else return
+  if @is_newer_than(left) {
+    fail Damaged { detail: "its journal is older than its pages" }
+  }
+
   if @access is :read {
     @pending = left.pages
   } else {
@@ -96,6 +101,14 @@ fn Pager.recover(edit self) {
     @apply(left)
   }
 }
+
+// While a journal is being copied, the file's header may be torn or missing, and then can't say.
+fn Pager.is_newer_than(self, saved: Journal) -> Bool {
+  image = @file?.read_exact(0, page_bytes) else return false
+  commit_count(Page.decode(0, image)) > commit_count(saved.pages.get(0))
+}
+
+fn commit_count(header: Page?) -> Size { decode_header(header else return 0)?.commit_count else 0 }
 
 // The page file is only made here, under a saved journal. So one that's found empty with no journal
 // has been damaged, and isn't what an interrupted `create` left.
@@ -150,6 +163,7 @@ pub fn Pager.commit(take self) {
   claim before io.open_to_write(_, _, _) { io.save returned _ }
   claim before Journal.apply(_, _, _) { io.save returned _ }
 
+  @header.commit_count += 1
   @pending[0] = header_page(@header)
   change = Journal { old_page_count: @old_page_count, pages: replace(edit @pending, Map()) }
   change.save(@folder)

@@ -72,7 +72,13 @@ test "a damaged journal is reported, and isn't applied" {
   put(:create, "a")
   pages = io.read("store/pages")
   record = Page { payload: "b" }
-  header = header_page(Header { page_count: 2, root: 1, root_checksum: checksum([record]) })
+  header = header_page(Header {
+    page_count: 2,
+    root: 1,
+    root_checksum: checksum([record]),
+    commit_count: 2,
+  })
+
   Journal { old_page_count: 2, pages: Map.of_pairs([(0, header), (1, record)]) }.save("store")
   expect get() == "b"
 
@@ -106,6 +112,21 @@ test "any mix of older and newer pages is reported, and never read" {
     expect get() fails Damaged { .. }
     expect put(:write, records[0]) fails Damaged { .. }  // This needs every free page.
   }
+}
+
+test "a journal from before the latest change is reported, and isn't applied" {
+  put(:create, "first")
+  Fs.max_file_size = 2 * page_bytes
+  put(:write, "older".repeat(1000))
+  older = io.read("store/journal")
+  Fs.max_file_size = 3 * page_bytes
+  put(:write, "newer")
+  pages = io.read("store/pages")
+
+  io.save("store/journal", older)
+  expect get() fails Damaged { .. }
+  expect put(:write, "c") fails Damaged { .. }
+  expect io.read("store/pages") == pages
 }
 
 test "a lost page, a shared one and an endless chain are reported" {
