@@ -38,8 +38,23 @@ fn holders(model: [Pairing], measure: Measure) -> List<Int> {
   indexes
 }
 
+// The tree's proofs assume that a link always leads to the same node, though pages are used again.
+fn check_links_are_stable(tree: Tree, edit seen: Map<Link, Node>) {
+  var level = List<Link>()
+  if tree.root is some(root) { level.push(root) }
+  while not level.is_empty() {
+    for link in level {
+      node = tree.load(link)
+      earlier = seen.put(link, node)
+      expect earlier is none or earlier == node
+    }
+
+    (level, _) = tree.contents(level)
+  }
+}
+
 test "the tree agrees with a plain list" (seed: u32) {
-  var rng = random.new(seed), model = List<Pairing>()
+  var rng = random.new(seed), model = List<Pairing>(), seen = Map<Link, Node>()
   var tree = Tree(pagers.open("store", :create), small_nodes)
   for _ in 0..10 {
     from = rng.below(model.size + 1)
@@ -49,6 +64,7 @@ test "the tree agrees with a plain list" (seed: u32) {
     model = model[..from] + added + model[to..]
 
     tree.check()
+    check_links_are_stable(tree, edit seen)
     expect tree.range(:pairings, 0, model.size).map(placed => placed.pairing) == model
     for measure in measures {
       indexes = holders(model, measure)
