@@ -76,8 +76,14 @@ spec fn is_seamless(fates: [Size?], new_size: Int, point: Int) -> Bool {
   any at in 0..fates.size + 1 { meet_at(fates, new_size, at, point) }
 }
 
+// Whether the last of the first `count` old sentences is still there, and ends at this point.
+spec fn ends_at(fates: [Size?], count: Int, point: Int) -> Bool {
+  if count == 0 { return point == 0 }
+  fates.get(count - 1) is some(some(last)) and last == point - 1
+}
+
 spec fn meet_at(fates: [Size?], new_size: Int, at: Int, point: Int) -> Bool {
-  (if at == 0 { point == 0 } else { fates.get(at - 1) is some(some(left)) and left == point - 1 })
+  ends_at(fates, at, point)
     and if at == fates.size {
       point == new_size
     } else {
@@ -102,6 +108,15 @@ spec fn is_loose_only_at_changes(
   is_loose_only_at_changes(earlier, language, fates, new_size)
     and (last is :kept(_)
       or borders_a_change(fates, new_size, start, start + last.side(language).size))
+}
+
+// Whether this point in the new text is in a loose piece, or at its edge.
+spec fn is_loose_at(pieces: [Piece], language: Language, point: Int) -> Bool {
+  last = pieces.last() else return false
+  earlier = pieces[..pieces.size - 1]
+  start = draft_text(earlier, language).size
+  is_loose_at(earlier, language, point)
+    or (last is :loose(_, _) and start <= point <= start + last.side(language).size)
 }
 
 // Replaces sentences `from..to` of one language, counted from the start of `pairings`. A pairing is
@@ -131,6 +146,11 @@ pub fn draft(
 
   // Nothing is loosened, and so no stretch is realigned, away from where the text changed.
   claim is_loose_only_at_changes(result, language, found, revised.size)
+
+  // Wherever it did change, something is.
+  claim every point in 0..revised.size + 1 {
+    is_seamless(found, revised.size, point) or is_loose_at(result, language, point)
+  }
 
   was = pairings.flat_map(pairing => pairing.side(language))
   now = was[..from] + sentences + was[to..]
@@ -216,6 +236,9 @@ fn deal(pairings: [Pairing], language: Language, now: [Text], fates: [Size?]) ->
   claim draft_text(result, language.other()) == paired_text(pairings, language.other())
   claim confirmed_in(result) == confirmed_survivors(pairings, language, fates, now)
   claim is_loose_only_at_changes(result, language, fates, now.size)
+  claim every point in 0..now.size + 1 {
+    is_seamless(fates, now.size, point) or is_loose_at(result, language, point)
+  }
 
   places = places_for(fates, now.size)
   var pieces = List<Piece>(), seen = 0, dealt = 0
@@ -226,6 +249,10 @@ fn deal(pairings: [Pairing], language: Language, now: [Text], fates: [Size?]) ->
       and lies_before(places, seen, dealt)
     invariant confirmed_in(pieces) == confirmed_survivors(pairings[..at], language, fates, now)
     invariant is_loose_only_at_changes(pieces, language, fates, now.size)
+    invariant ends_at(fates, seen, dealt) or is_loose_at(pieces, language, dealt)
+    invariant every point in 0..dealt {
+      is_seamless(fates, now.size, point) or is_loose_at(pieces, language, point)
+    }
 
     count = pairing.side(language).size
     is_unedited = fates[seen..seen + count].all(fate => fate is not none)
@@ -253,6 +280,11 @@ fn deal(pairings: [Pairing], language: Language, now: [Text], fates: [Size?]) ->
       }
     }
 
+    prove if piece is :kept(_) and count > 0 and ends_at(fates, seen - count, start) {
+      meet_at(fates, now.size, seen - count, start)
+    }
+
+    prove if piece is :kept(_) and count == 2 { meet_at(fates, now.size, seen - 1, start + 1) }
     pieces.push(piece)
     dealt = end
   }

@@ -153,7 +153,14 @@ pub fn Store.insert(edit self, language: Language, position: Size, text: Str) {
     if succeeds and (old self).is_sound(shelf) {
       @is_sound(shelf) and any sentences.split_passage(given, _) returned added {
         given == text
-          and is_edit((old self).book(shelf), @book(shelf), language, position, position, added)
+          and is_careful_edit(
+            (old self).book(shelf),
+            @book(shelf),
+            language,
+            position,
+            position,
+            added,
+          )
       }
     }
   }
@@ -168,7 +175,14 @@ pub fn Store.replace(edit self, language: Language, span: Span, text: Str) {
     if succeeds and (old self).is_sound(shelf) {
       @is_sound(shelf) and any sentences.split_passage(given, _) returned added {
         given == text
-          and is_edit((old self).book(shelf), @book(shelf), language, span.from, span.to, added)
+          and is_careful_edit(
+            (old self).book(shelf),
+            @book(shelf),
+            language,
+            span.from,
+            span.to,
+            added,
+          )
       }
     }
   }
@@ -218,7 +232,7 @@ pub fn Store.revise(edit self, language: Language, text: Str) {
     was = (old self).book(shelf)
     if succeeds and (old self).is_sound(shelf) {
       @is_sound(shelf)
-        and is_edit(
+        and is_careful_edit(
           was,
           @book(shelf),
           language,
