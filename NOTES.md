@@ -5,6 +5,7 @@
 - **Who confirms a pairing?** Here only an editor does. So a new store is one long stretch, and each edit realigns all of it until something is confirmed.
 - **Which matches are doubtful?** Here, every unconfirmed pairing but one sentence against one of about the same length.
 - **Do two editors share one language?** The spec has one for each. Sentence numbers and `revise` apply to the text as it is when the command runs, so a file that was exported before someone else's edit to that language undoes that edit.
+- **Which sentence was edited, when new text doesn't say?** `revise` and `replace` take a reading in which the fewest sentences changed. Among sentences that read the same, or two that swap places, that may not be the one that the editor touched, so a confirmation may stay with a look-alike. A passage that's moved past a shorter one counts as the shorter one moving. Editing single sentences by number leaves no such doubt.
 
 ## Rules that always hold
 1. Every sentence belongs to exactly one pairing, and pairings never cross.
@@ -28,4 +29,5 @@
 - `confirm` and `unconfirm` of a range also cover the other language's unmatched sentences inside it. `unconfirm` realigns at once.
 - `pair` is refused if it would overlap or cross a confirmed pairing. A confirmed unmatched sentence holds its place in both texts, so nothing is paired across it either.
 - A change whose journal is saved is done, and exits with 0 and a warning if its pages can't be copied yet. After a kill or exit code 3 a change may have been made, so look before repeating it.
+- A `pages` file that's empty is a damaged store. `create` doesn't write over a damaged store.
 - Freed pages are used again, but the page file never shrinks.

@@ -51,35 +51,75 @@ written, and 4 for a damaged store.
 
 - **One tree** (src/tree.stet) holds the pairings in order, and each pairing holds its sentences. A
   link counts the English sentences, French sentences, confirmed pairings and doubtful ones below it.
-- **Pages** are 4 KB, with checksums (src/pager.stet). A command saves all that it changed to
-  `journal` before it touches `pages` (src/journal.stet). To back a store up, copy the whole folder
-  while no command is changing it.
-- **An edit** (src/store.stet) reads its stretch, loosens the pairings that it disturbs
-  (src/revision.stet), pairs the stretch up again (src/realign.stet), and writes what differs.
+- **Pages** are 4 KB, with checksums (src/pager.stet). A link also has a checksum of what it leads to.
+  A command saves all that it changed to `journal` before it touches `pages` (src/journal.stet). To
+  back a store up, copy the whole folder while no command is changing it.
+- **An edit** (src/store.stet) reads its stretch, finds the sentences that are still there
+  (src/matching.stet), loosens the pairings that it disturbs (src/revision.stet), pairs the stretch
+  up again (src/realign.stet), and writes what differs.
 - **Costs** follow Gale and Church (src/cost.stet), and the search is exact (src/align.stet).
 
 An exact search takes time that grows with the square of the stretch: about 1 s for 10,000 sentences,
 and 25 s and 360 MB for 50,000. With nothing confirmed, `create` and every edit pay that. With
-confirmed pairings nearby, an edit takes about 4 ms at either size, and a jump 2 ms.
+confirmed pairings nearby, an edit takes about 4 ms at either size, and a jump 2 ms. A `revise` that
+reorders text takes time that grows with the square of what moved: of 20,000 sentences, 0.1 s to move
+3,000, and 4 s to shuffle them all.
+
+A store from the first release is still read. It gets its links' checksums at its first change, and
+the first release can't open it after that.
 
 ## What's proved, and what's tested
 
+The proofs are about a request that succeeds, up to the point where it's committed. That a valid
+request is accepted is only tested.
+
 Proved:
-- No arrangement of a stretch's sentences costs less than the one that's picked for them. The cost
-  model and the measuring of lengths are only tested.
-- Realignment puts each sentence that it's given in exactly one pairing, in order, so pairings never
-  cross. It doesn't change, drop or add a confirmed pairing.
-- Within the pairings that were read, an edit changes just the sentences that it names, and a pairing
-  made by hand changes no text.
-- A commit copies its pages into place only after its journal is saved, and the journal is removed
-  only after the pages are synced.
+- **Cost.** A new store, and each stretch where an edit changes the text, gets an arrangement that no
+  other beats. A stretch that no change is in or next to keeps its pairings.
+- **Text.** Each sentence is in exactly one pairing, in order, so pairings never cross. `insert`,
+  `replace` and `revise` change just the sentences that they name. So does `delete`, apart from the
+  sentence before them. `confirm`, `unconfirm` and `pair` change no text.
+- **Confirmations.** An edit keeps a confirmed pairing just if its own sentences are found again, side
+  by side, and those that it didn't name always are. No edit leaves a wording confirmed that wasn't
+  confirmed against that translation. `confirm` and `unconfirm` change the confirmation of just the
+  pairings asked for, and `pair` keeps every confirmed pairing.
+- **The stretch.** An edit reads as far as the nearest confirmed pairings, and no further. Its result
+  replaces what it read, and every other pairing stays as it was.
+- **The tree.** A splice replaces just the pairings that it's given the range of, and keeps every count
+  right. `jump`, `doubtful` and `show` find just the right pairings, with the right sentence numbers.
+- **The journal.** A commit makes or touches the page file only after its journal is saved, and the
+  journal is removed only after the pages are synced.
 
-Only tested:
-- Finding the stretches to realign, deciding which pairings an edit disturbs, and writing the result
-  to the tree. Random edits are compared with a plain model.
-- That a kill, a power cut or a failing disk leaves all old or all new. Each kind of change is
-  simulated with a fault at its file operations, and the built program is killed for real.
-- That two commands at once act as if one ran after the other.
-- Splitting sentences, which matches are doubtful, and what the commands print.
+Where those proofs stop:
+- They assume that the store's counts are right when it's opened, and that each link leads to the
+  node that was written for it (`reads_back` in src/tree.stet). Encoding nodes, reusing pages, saving
+  the root and keeping the tree balanced are only tested.
+- They take the cost model, a sentence's length and wording, sentence splitting and the rule for what's
+  doubtful as given. Those are only tested.
+- That an edit finds as many of the old sentences as can be found is only tested.
+- So are these: `delete` changes only white space in the sentence before, `pair` confirms just the
+  sentences that it's given, and `unconfirm` and `pair` loosen the right stretches.
 
-Checked at run time: each page's checksum, and each node's counts against its parent's, on every read.
+Tested:
+- Random edits are compared with a plain model. They repeat and move sentences, skip doubtful pairings,
+  and commit and reopen. Half of the runs spoil every stretch first, to show which get realigned.
+- A kill, a power cut or a failing disk leaves all old or all new. Each kind of change is simulated
+  with a fault at its file operations, and the built program is killed for real.
+- Two commands at once act as if one ran after the other.
+- What the commands print, and that damage is reported: a changed byte, a page file that's cut short
+  or to nothing, and an older page or journal that's put back.
+
+Checked at run time:
+- On every read, each page's own checksum, and the checksum and the counts in the link that led to it.
+- A journal's checksum, and that it's no older than the pages.
+- On every change, that each diff matches only what's the same, and that the diff of sentences gives
+  none up that's still there between its neighbors. The proofs rest on these checks. If one fails, the
+  command panics and saves nothing.
+
+Damage that isn't noticed:
+- A command other than `check` notices damage only in the pages that it reads. If all of those are
+  from the same older copy, it shows that copy. A whole `pages` file that's put back passes `check`, as
+  a restored backup has to.
+- A folder that has lost its `pages` file, and has no journal, isn't a store.
+- In a store from the first release, an older page isn't noticed if it was put back before that
+  store's first change by this one.

@@ -375,6 +375,8 @@ fn links_to_rewrite(links: [Link], from: Size, to: Size) -> (Size, Size) {
   var first = 0, end = 1, start = 0
   for at, link in links {
     invariant start == size_below(links[..at]) and 0 <= first < end <= max(at, 1)
+
+    // The run grows until it reaches `to`.
     invariant at == 0 or end == at or to <= size_below(links[..end])
 
     if start <= from { first = at }
