@@ -83,10 +83,10 @@ Proved:
   by side, and those that it didn't name always are. No edit leaves a wording confirmed that wasn't
   confirmed against that translation. `confirm` and `unconfirm` change the confirmation of just the
   pairings asked for, and `pair` keeps every confirmed pairing.
-- **The stretch.** An edit reads as far as the nearest confirmed pairings, and no further. Its result
-  replaces what it read, and every other pairing stays as it was.
+- **The stretch.** The stretch around some pairings reaches to the nearest confirmed ones, and no
+  further. An edit's result replaces what it read, and every other pairing stays as it was.
 - **The tree.** A splice replaces just the pairings that it's given the range of, and keeps every count
-  right. `jump`, `doubtful` and `show` find just the right pairings, with the right sentence numbers.
+  right. The lookups behind `jump`, `doubtful` and `show` find just the right pairings and positions.
 - **The journal.** A commit makes or touches the page file only after its journal is saved, and the
   journal is removed only after the pages are synced.
 
@@ -97,8 +97,8 @@ Where those proofs stop:
 - They take the cost model, a sentence's length and wording, sentence splitting and the rule for what's
   doubtful as given. Those are only tested.
 - That an edit finds as many of the old sentences as can be found is only tested.
-- So are these: `delete` changes only white space in the sentence before, `pair` confirms just the
-  sentences that it's given, and `unconfirm` and `pair` loosen the right stretches.
+- So are these: `delete` changes only white space in the sentence before, and so leaves it confirmed;
+  `pair` confirms the sentences that it's given; and `unconfirm` and `pair` loosen the right stretches.
 
 Tested:
 - Random edits are compared with a plain model. They repeat and move sentences, skip doubtful pairings,
