@@ -129,6 +129,20 @@ test "a journal from before the latest change is reported, and isn't applied" {
   expect io.read("store/pages") == pages
 }
 
+test "a backup that's put back under a later journal isn't written over" {
+  put(:create, "backed up")
+  backup = io.read("store/pages")
+  put(:write, "later")
+  Fs.max_file_size = 2 * page_bytes
+  put(:write, "latest".repeat(1000))
+  Fs.max_file_size = 3 * page_bytes
+
+  io.save("store/pages", backup)
+  expect put(:write, "c") fails Damaged { .. }
+  io.remove("store/journal")
+  expect get() == "backed up"
+}
+
 test "a lost page, a shared one and an endless chain are reported" {
   var pager = open("store", :create)
   (a, b) = (pager.write("a"), pager.write("b"))
