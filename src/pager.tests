@@ -143,6 +143,62 @@ test "a backup that's put back under a later journal isn't written over" {
   expect get() == "backed up"
 }
 
+// A store's page file, or none if it has gone.
+fn set_pages(pages: [u8]?) {
+  if pages is some(image) { io.save("store/pages", image) } else { io.remove("store/pages") }
+}
+
+// One change: the page file as it was before and after, and the journal that a kill would leave.
+data Step { before: List<u8>, journal: List<u8>, after: List<u8>, record: Text }
+
+fn step_from(before: [u8], record: Str) -> Step {
+  set_pages(if before.is_empty() { none } else { before })
+  var pager = open("store", if before.is_empty() { :create } else { :write })
+  if pager.root() is some(root) { pager.free(root) }
+  first = pager.write(record)
+  pager.set_root(first)
+  Disk.resize.answer_next(:failed(:full))
+  pager.commit()
+
+  left = io.read("store/journal")
+  _ = open("store", :write)
+  Step { before, journal: left, after: io.read("store/pages"), record }
+}
+
+test "a journal finishes its own change, and never touches other pages" {
+  // Two stores, and one of them goes two ways from a backup.
+  var steps: List<Step> = [step_from([], "other"), step_from([], "a".repeat(9000))]
+  for (from, record) in [(1, "b"), (1, "fork"), (2, "c"), (3, "d".repeat(13_000)), (4, "e")] {
+    steps.push(step_from(steps[from].after, record))
+  }
+
+  step = steps[each(0..steps.size)]
+  whole = steps[each(0..steps.size)].after
+  pages = whole.slice(0, [whole.size, page_bytes, 0, -1][each(0..4)])
+  set_pages(pages)
+  io.save("store/journal", step.journal)
+
+  is_refused = {
+    _ = open("store", each(Access.read, Access.write))
+    false
+  } catch Damaged { .. } {
+    true
+  }
+
+  if is_refused {
+    expect pages != step.before and pages != step.after
+    expect io.read("store/journal") == step.journal
+    expect if pages is some(image) {
+      io.read("store/pages") == image
+    } else {
+      not io.exists("store/pages")
+    }
+  } else {
+    expect get() == step.record
+    expect step.before.starts_with(pages else []) or step.after.starts_with(pages else [])
+  }
+}
+
 test "a lost page, a shared one and an endless chain are reported" {
   var pager = open("store", :create)
   (a, b) = (pager.write("a"), pager.write("b"))
