@@ -53,7 +53,8 @@ written, and 4 for a damaged store.
   link counts the English sentences, French sentences, confirmed pairings and doubtful ones below it.
 - **Pages** are 4 KB, with checksums (src/pager.stet). A link also has a checksum of what it leads to.
   A command saves all that it changed to `journal` before it touches `pages` (src/journal.stet). To
-  back a store up, copy the whole folder while no command is changing it.
+  back a store up, copy the whole folder while no command is changing it. To restore it, replace the
+  whole folder, so that no later `journal` is left in it.
 - **An edit** (src/store.stet) reads its stretch, finds the sentences that are still there
   (src/matching.stet), loosens the pairings that it disturbs (src/revision.stet), pairs the stretch
   up again (src/realign.stet), and writes what differs.
@@ -107,11 +108,11 @@ Tested:
   with a fault at its file operations, and the built program is killed for real.
 - Two commands at once act as if one ran after the other.
 - What the commands print, and that damage is reported: a changed byte, a page file that's cut short
-  or to nothing, and an older page or journal that's put back.
+  or to nothing, an older page that's put back, and a journal beside pages that aren't its own.
 
 Checked at run time:
 - On every read, each page's own checksum, and the checksum and the counts in the link that led to it.
-- A journal's checksum, and that it's no older than the pages.
+- A journal's checksum, and that it was made from these pages. If it wasn't, neither file is touched.
 - On every change, that each diff matches only what's the same, and that the diff of sentences gives
   none up that's still there between its neighbors. The proofs rest on these checks. If one fails, the
   command panics and saves nothing.

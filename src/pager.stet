@@ -38,6 +38,7 @@ pub type Pager {
   access: Access,
   header: Header = Header {},
   old_page_count: PageId = 0,
+  old_header: Page = Page {},
   pending: Map<PageId, Page> = Map(),  // These are newer than the file's.
 }
 
@@ -56,7 +57,9 @@ pub fn open(folder: Path, access: Access) -> Pager {
   }
 
   if is_new { fail OpenError.no_store }
-  pager.header = decode_header(pager.page(0)) else fail Damaged { detail: "its format is unknown" }
+  pager.old_header = pager.page(0)
+  pager.header = decode_header(pager.old_header)
+    else fail Damaged { detail: "its format is unknown" }
   pager.old_page_count = pager.header.page_count
   if access is :write and pager.header.free_checksum is none {
     // An older store's free pages get their checksums by being freed again.
@@ -90,10 +93,7 @@ fn decode_header(page: Page) -> Header? {
 
 fn Pager.recover(edit self) {
   left = journal.load(@folder) else return
-  if @is_newer_than(left) {
-    fail Damaged { detail: "its journal is older than its pages" }
-  }
-
+  @check_belongs(left)
   if @access is :read {
     @pending = left.pages
   } else {
@@ -102,10 +102,25 @@ fn Pager.recover(edit self) {
   }
 }
 
-// While a journal is being copied, the file's header may be torn or missing, and then can't say.
-fn Pager.is_newer_than(self, saved: Journal) -> Bool {
-  image = @file?.read_exact(0, page_bytes) else return false
-  commit_count(Page.decode(0, image)) > commit_count(saved.pages.get(0))
+// A journal only completes the pages that it was made from. It would ruin any others, such as a
+// backup that has been put back.
+fn Pager.check_belongs(self, saved: Journal) {
+  for id in (@file?.size() else 0) / page_bytes..saved.old_page_count {
+    if not saved.pages.has(id) { fail Damaged { detail: "page {id} is missing" } }
+  }
+
+  // While a journal is being copied, the file's header may be torn or missing, and then can't say.
+  image = @file?.read_exact(0, page_bytes) else return
+  header = Page.decode(0, image) else return
+  belongs = if saved.old_header is some(old_header) {
+    header == old_header or header == saved.pages.get(0)
+  } else {
+    0 <= commit_count(saved.pages.get(0)) - commit_count(header) <= 1
+  }
+
+  if not belongs {
+    fail Damaged { detail: "its journal doesn't belong to its pages" }
+  }
 }
 
 fn commit_count(header: Page?) -> Size { decode_header(header else return 0)?.commit_count else 0 }
@@ -165,7 +180,12 @@ pub fn Pager.commit(take self) {
 
   @header.commit_count += 1
   @pending[0] = header_page(@header)
-  change = Journal { old_page_count: @old_page_count, pages: replace(edit @pending, Map()) }
+  change = Journal {
+    old_page_count: @old_page_count,
+    pages: replace(edit @pending, Map()),
+    old_header: @old_header,
+  }
+
   change.save(@folder)
 
   // The change has been made, so a failure from here on mustn't lead anyone to make it again.

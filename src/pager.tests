@@ -114,6 +114,12 @@ test "any mix of older and newer pages is reported, and never read" {
   }
 }
 
+// Saves the journal again as an earlier release would have.
+fn make_journal_old_style() {
+  left = journal.load("store") else panic("a change has left its journal")
+  Journal { ..left, old_header: none }.save("store")
+}
+
 test "a journal from before the latest change is reported, and isn't applied" {
   put(:create, "first")
   Fs.max_file_size = 2 * page_bytes
@@ -124,6 +130,7 @@ test "a journal from before the latest change is reported, and isn't applied" {
   pages = io.read("store/pages")
 
   io.save("store/journal", older)
+  if each(false, true) { make_journal_old_style() }
   expect get() fails Damaged { .. }
   expect put(:write, "c") fails Damaged { .. }
   expect io.read("store/pages") == pages
@@ -138,6 +145,7 @@ test "a backup that's put back under a later journal isn't written over" {
   Fs.max_file_size = 3 * page_bytes
 
   io.save("store/pages", backup)
+  if each(false, true) { make_journal_old_style() }
   expect put(:write, "c") fails Damaged { .. }
   io.remove("store/journal")
   expect get() == "backed up"
