@@ -53,7 +53,7 @@ fn check_links_are_stable(tree: Tree, edit seen: Map<Link, Node>) {
   }
 }
 
-test "the tree agrees with a plain list" (seed: u32) {
+fn splice_at_random(seed: u32) {
   var rng = random.new(seed), model = List<Pairing>(), seen = Map<Link, Node>()
   var tree = Tree(pagers.open("store", :create), small_nodes)
   for _ in 0..10 {
@@ -76,6 +76,12 @@ test "the tree agrees with a plain list" (seed: u32) {
       expect found.before.get(measure) == indexes.find(indexes[position])
     }
   }
+}
+
+test "the tree agrees with a plain list" (seed: u32) { splice_at_random(seed) }
+
+test "two versions of a branch on the same page get different links" {
+  splice_at_random(78577704)
 }
 
 test "a tree shrinks to nothing, from either end or the middle" {
