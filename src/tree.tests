@@ -1,3 +1,4 @@
+import io
 import random
 import system { FakeDisk }
 import ./cost { Shape }
@@ -80,9 +81,7 @@ fn splice_at_random(seed: u32) {
 
 test "the tree agrees with a plain list" (seed: u32) { splice_at_random(seed) }
 
-test "two versions of a branch on the same page get different links" {
-  splice_at_random(78577704)
-}
+test "two versions of a branch on the same page get different links" { splice_at_random(78577704) }
 
 test "a tree shrinks to nothing, from either end or the middle" {
   var rng = random.new(1), tree = Tree(pagers.open("store", :create), small_nodes)
@@ -115,6 +114,27 @@ test "a link whose counts are wrong is reported" {
   tree.root =
     tree.write(:branch([leaf, Link { ..leaf, counts: Counts { french: 1, pairings: 1 } }]))
   expect tree.find(:sentences(:fr), 0) fails Damaged { .. }
+}
+
+// The page file of a tree with a leaf for each word, and two levels of branches.
+fn saved_pages(folder: Path, words: [Text]) -> List<u8> {
+  var tree = Tree(pagers.open(folder, :create), small_nodes)
+  tree.splice(0, 0, words.map(word => Pairing { english: [word.repeat(100)], french: [] }))
+  tree.commit()
+  io.read("{folder}/pages")
+}
+
+fn check_saved(folder: Path) { Tree(pagers.open(folder, :read)).check() }
+
+test "a tree isn't taken for one that has its leaves in another order" {
+  var words = List.filled_by(12, at => at.hex(1))
+  older = saved_pages("older", words)
+
+  second = each(1..words.size)
+  words.swap(each(0..second), second)
+  newer = saved_pages("newer", words)
+  io.save("newer/pages", newer[..page.page_bytes] + older[page.page_bytes..])
+  expect check_saved("newer") fails Damaged { .. }
 }
 
 test "every link of an older tree gets its checksum" {
