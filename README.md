@@ -66,8 +66,8 @@ confirmed pairings nearby, an edit takes about 4 ms at either size, and a jump 2
 reorders text takes time that grows with the square of what moved: of 20,000 sentences, 0.1 s to move
 3,000, and 4 s to shuffle them all.
 
-A store from the first release is still read. It gets its links' checksums at its first change, and
-the first release can't open it after that.
+A store from an earlier release is still read. Once this one has changed it, an earlier release
+reports it as damaged.
 
 ## What's proved, and what's tested
 
@@ -123,4 +123,5 @@ Damage that isn't noticed:
   a restored backup has to.
 - A folder that has lost its `pages` file, and has no journal, isn't a store.
 - In a store from the first release, an older page isn't noticed if it was put back before that
-  store's first change by this one.
+  store's first change by this one. In one from the second, two changes can cancel out in a link's
+  checksum, until that link is written again.

@@ -139,6 +139,22 @@ test "a store from before links had checksums is read, and gets them at its firs
   })
 }
 
+// The second release made this in the same way.
+const second_release_pages: [u8] = embed "golden/second-release.pages"
+
+test "a store whose links have CRCs is read and changed" with scenarios {
+  with_book(() => {
+    write_file("book/pages", second_release_pages)
+    expect output("book export en") == english.repeat(30)
+    expect output("book check") == "ok\n"
+
+    _ = output("book confirm en 90")
+    expect output("book export en") == english.repeat(30)
+    expect output("book check") == "ok\n"
+    check_older_pages_are_reported()
+  })
+}
+
 test "a page file that's cut to nothing is damage, and isn't written over" with scenarios {
   with_book(() => {
     write_file("book/pages", "")

@@ -8,6 +8,7 @@
 import bytes { Bytes }
 import crc
 import io
+import xxh
 import ./journal { Journal }
 import ./page { Damaged, Page, PageId, page_bytes, payload_bytes }
 
@@ -228,12 +229,25 @@ fn Pager.record(self, address: Address) -> Chain {
 }
 
 fn check_version(pages: [Page], expected: u32?) {
-  if expected is some(sum) and checksum(pages) != sum {
+  if expected is some(sum) and checksum(pages) != sum and earlier_checksum(pages) != sum {
     fail Damaged { detail: "its pages aren't all from the same version" }
   }
 }
 
+// Records hold each other's checksums. Nested CRCs let changes in two places cancel out, so this
+// mustn't be one.
 fn checksum(pages: [Page]) -> u32 {
+  var hash = xxh.Xxh64.new()
+  for page in pages {
+    hash.add(u64(page.next).le_bytes())
+    hash.add(page.payload)
+  }
+
+  u32.wrap(hash.digest())
+}
+
+// What the second release wrote. It stays in a link until what that leads to is written again.
+fn earlier_checksum(pages: [Page]) -> u32 {
   var sum: u32 = 0
   for page in pages {
     sum = crc.crc32c(crc.crc32c(sum, u64(page.next).le_bytes()), page.payload)
