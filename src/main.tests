@@ -268,6 +268,25 @@ test "a pairing made by hand is confirmed, and its neighbors are realigned" with
   })
 }
 
+test "a sentence that's confirmed as unmatched frees its partner for the one before it"
+    with scenarios {
+  with_book(() => {
+    write_file(
+      "en",
+      "Read this chapter before your first shift starts. Wear gloves. See the note below.",
+    )
+    write_file(
+      "fr",
+      "Lisez ce chapitre avant le début de votre tout premier service ici. Portez bien vos gants.",
+    )
+    for language in ["en", "fr"] { _ = output("book revise {language} {language}") }
+    expect outline()[1] == "en 3 = fr 2"
+    _ = output("book pair --en 3")
+    expect outline().map(line => line.cut_text(" (").0)
+      == ["en 1 = fr 1", "en 2 = fr 2", "en 3 = nothing after fr 2"]
+  })
+}
+
 test "a pairing can't overlap or cross a confirmed one, or be too large" with scenarios {
   with_book(() => {
     _ = output("book confirm en 2")
