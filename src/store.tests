@@ -155,7 +155,37 @@ fn Model.pair(edit self, edit store: Store, english: Span?, french: Span?) {
   } else {
     store.pair(english, french)
     @confirmed.push_unique(wanted)
+    @check_cheapest_around(store, wanted)
   }
+}
+
+// The stretch that a new pairing was made in costs as little as it can with that pairing in it.
+fn Model.check_cheapest_around(self, store: Store, made: Sides) {
+  for stretch, _ in stretches(@previous) {
+    sentences = stretch.sentences
+    if not overlap(sentences, made) { continue }
+    var totals = List<Int>()
+    for (en_before, en_after) in cuts_around(sentences[0], made[0]) {
+      for (fr_before, fr_after) in cuts_around(sentences[1], made[1]) {
+        totals.push(plain_least(en_before, fr_before) + plain_least(en_after, fr_after))
+      }
+    }
+
+    rest = @arrangement(store).filter(row => row.sides != made and overlap(row.sides, sentences))
+    expect totals.min() == rest.sum(row => cost_of(row.sides))
+  }
+}
+
+fn overlap(some_sides: Sides, others: Sides) -> Bool {
+  Set.of(some_sides[0] + some_sides[1]).has_any(Set.of(others[0] + others[1]))
+}
+
+// The lengths before and after a part of a run. An empty part could be anywhere.
+fn cuts_around(run: [Sentence], part: [Sentence]) -> List<(List<cost.Length>, List<cost.Length>)> {
+  List
+    .filled_by(run.size + 1, at => at)
+    .filter(at => run[at..].first_items(part.size) == part)
+    .map(at => (lengths_of(run[..at]), lengths_of(run[at + part.size..])))
 }
 
 // The pairings from the first to the last that has one of these sentences.
