@@ -27,6 +27,7 @@
 - Inserted text joins the paragraph of the sentence that follows it. Replacing or deleting the end of a paragraph keeps the break.
 - `insert`, `replace` and `revise` refuse blank text. Use `delete`.
 - `confirm` and `unconfirm` of a range also cover the other language's unmatched sentences inside it. `unconfirm` realigns at once.
+- `pair` of one sentence puts it at the place in the other text that leaves the cheapest pairings around it.
 - `pair` is refused if it would overlap or cross a confirmed pairing. A confirmed unmatched sentence holds its place in both texts, so nothing is paired across it either.
 - A change whose journal is saved is done, and exits with 0 and a warning if its pages can't be copied yet. After a kill or exit code 3 a change may have been made, so look before repeating it.
 - A `pages` file that's empty is a damaged store. `create` doesn't write over a damaged store.

@@ -99,7 +99,8 @@ Where those proofs stop:
   doubtful as given. Those are only tested.
 - That an edit finds as many of the old sentences as can be found is only tested.
 - So are these: `delete` changes only white space in the sentence before, and so leaves it confirmed;
-  `pair` confirms the sentences that it's given; and `unconfirm` and `pair` loosen the right stretches.
+  `pair` confirms the sentences that it's given, and finds the cheapest place for one that's
+  unmatched; and `unconfirm` and `pair` loosen the right stretches.
 
 Tested:
 - Random edits are compared with a plain model. They repeat and move sentences, skip doubtful pairings,

@@ -1,5 +1,7 @@
 // A pairing that an editor makes, where lengths alone got it wrong.
-import ./pairing { Pairing }
+import ./align
+import ./cost { Language, Length }
+import ./pairing { Pairing, length }
 import ./realign { Piece, confirmed_in, draft_text, paired_text }
 
 // One side of the new pairing. An empty side still has a position.
@@ -30,4 +32,26 @@ pub fn draft(stretch: [Pairing], english: Side, french: Side) -> List<Piece> {
     :kept(chosen),
     :loose(en[en_end..], fr[fr_end..]),
   ]
+}
+
+// No sentence is worth pairing with one this long, and leaving it unmatched costs the usual amount.
+const unpairable: Length = 1 << 48
+
+// How many sentences of the other language come before sentence `at`, in the cheapest arrangement
+// of a stretch that leaves it unmatched.
+pub fn cheapest_place(stretch: [Pairing], language: Language, at: Size) -> Size {
+  var lengths: List<List<Length>> = Language.all.map(
+    each => stretch.flat_map(pairing => pairing.side(each)).map(sentence => length(sentence))
+  )
+  lengths[Int(language)][at] = unpairable
+
+  var i: Size = 0, j: Size = 0
+  for shape in align.cheapest(lengths[Int(Language.en)], lengths[Int(Language.fr)]) {
+    i += shape.english
+    j += shape.french
+    (own, other) = if language is :en { (i, j) } else { (j, i) }
+    if own > at { return other }
+  }
+
+  panic("an arrangement covers every sentence")
 }

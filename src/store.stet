@@ -356,16 +356,11 @@ pub fn Store.pair(edit self, english: Span?, french: Span?) {
     prove every at in first..end { @book(shelf)[at] == displaced[at - first].pairing }
   }
 
-  // An unmatched sentence steps out of its pairing: ahead of it if it came first, or else behind.
-  holder = displaced[0].before
-  is_ahead = english?.from == holder.english or french?.from == holder.french
-  empty_at = if is_ahead { holder } else { @counts_before(end) }
-
   window = @stretch_around(first, end)
   draft = by_hand.draft(
     window.pairings,
-    window.side(:en, english, empty_at),
-    window.side(:fr, french, empty_at),
+    window.side(:en, english, french),
+    window.side(:fr, french, english),
   )
 
   prove every shelf: Shelf {
@@ -452,10 +447,19 @@ spec fn Window.replaced(self, book: [Pairing], pairings: [Pairing]) -> [Pairing]
   if @end() > book.size { book } else { book[..@start.pairings] + pairings + book[@end()..] }
 }
 
-fn Window.side(self, language: Language, named: Span?, empty_at: Counts) -> Side {
-  skipped = @start.get(:sentences(language))
-  span = named else return Side { start: empty_at.get(:sentences(language)) - skipped, count: 0 }
-  Side { start: span.from - skipped, count: span.size() }
+// One side of a new pairing, given the sentences that were named for it and for the other side.
+fn Window.side(self, language: Language, named: Span?, opposite: Span?) -> Side {
+  if named is some(span) {
+    return Side { start: @offset(language, span), count: span.size() }
+  }
+
+  alone = opposite else panic("a pairing has a sentence")
+  other = language.other()
+  Side { start: by_hand.cheapest_place(@pairings, other, @offset(other, alone)), count: 0 }
+}
+
+fn Window.offset(self, language: Language, span: Span) -> Size {
+  span.from - @start.get(:sentences(language))
 }
 
 fn Store.window(self, first: Size, end: Size) -> Window {
