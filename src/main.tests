@@ -220,6 +220,22 @@ test "a revised file unconfirms what's reworded, and not what's only wrapped ane
   })
 }
 
+test "rewording a sentence doesn't move its confirmation to a look-alike" with scenarios {
+  with_book(() => {
+    write_file("en", "Open the lid. Wear gloves. Drain the tank. Wear gloves. Close it.")
+    write_file(
+      "fr",
+      "Ouvrez le capot. Mettez des gants. Videz le bac. Gardez vos gants. Fermez-le.",
+    )
+    write_file("new", "Open the top. Wear a mask. Drain the tray. Wear gloves. Shut it.")
+    for command in ["revise en en", "revise fr fr", "confirm en 1-5", "revise en new"] {
+      _ = output("book {command}")
+    }
+
+    expect outline().filter(line => line.ends_with("(confirmed)")) == ["en 4 = fr 4 (confirmed)"]
+  })
+}
+
 test "edits by number keep the layout" with scenarios {
   (command, expected) = each(
     ("delete en 2", "One.\n\nThree.\n"),
