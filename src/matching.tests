@@ -29,3 +29,30 @@ test "the most sentences are found on each side of the limit of exact diffs" {
   after = any_text(edit rng, size, kinds)
   expect successors(before, after).count(to => to is not none) == plain_common(before, after)[0][0]
 }
+
+// What an editor does to one passage of a text.
+type Edit = reword | cut | extend
+
+test "a sentence that wasn't touched is found as itself, and not as a look-alike" (seed: u32) {
+  var rng = random.new(seed), before = List<Text>(), after = List<Text>(), expected = List<Size?>()
+  for passage in 0..1 + rng.below(4) {
+    change = Edit.all[rng.below(Edit.all.size)]
+    size = rng.below(12)
+    for sentence in any_text(edit rng, size, kinds: 3) {
+      before.push(sentence)
+      is_reworded = change is :reword and rng.below(2) == 0
+      expected.push(if change is :cut or is_reworded { none } else { after.size })
+      if change is not :cut {
+        after.push(if is_reworded { "New {after.size}" } else { sentence })
+      }
+    }
+
+    if change is :extend { after.push("New {after.size}") }
+
+    expected.push(after.size)
+    before.push("Heading {passage}")
+    after.push("Heading {passage}")
+  }
+
+  expect successors(before, after) == expected
+}
