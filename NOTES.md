@@ -5,7 +5,7 @@
 - **Who confirms a pairing?** Here only an editor does. So a new store is one long stretch, and each edit realigns all of it until something is confirmed.
 - **Which matches are doubtful?** Here, every unconfirmed pairing but one sentence against one of about the same length.
 - **Do two editors share one language?** The spec has one for each. Sentence numbers and `revise` apply to the text as it is when the command runs, so a file that was exported before someone else's edit to that language undoes that edit.
-- **Which sentence was edited, when new text doesn't say?** `revise` and `replace` take a reading in which the fewest sentences changed. Among sentences that read the same, or two that swap places, that may not be the one that the editor touched, so a confirmation may stay with a look-alike. A passage that's moved past a shorter one counts as the shorter one moving. Editing single sentences by number leaves no such doubt.
+- **Which sentence was edited, when new text doesn't say?** `revise` and `replace` keep as many sentences as they can, and among look-alikes they take those that let the most others be reworded where they stand. That may still not be what the editor did: when one of two look-alikes is cut, when two sentences swap places, or in a run of over 2,000 sentences where none that's kept is unique. A confirmation may then stay with a look-alike. The alternative is to unconfirm every pairing that's in doubt. A passage that's moved past a shorter one counts as the shorter one moving. Editing single sentences by number leaves no such doubt.
 
 ## Rules that always hold
 1. Every sentence belongs to exactly one pairing, and pairings never cross.

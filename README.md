@@ -97,7 +97,8 @@ Where those proofs stop:
   the root and keeping the tree balanced are only tested.
 - They take the cost model, a sentence's length and wording, sentence splitting and the rule for what's
   doubtful as given. Those are only tested.
-- That an edit finds as many of the old sentences as can be found is only tested.
+- That an edit finds as many of the old sentences as can be found, and the right ones among those that
+  read the same, is only tested.
 - So are these: `delete` changes only white space in the sentence before, and so leaves it confirmed;
   `pair` confirms the sentences that it's given, and finds the cheapest place for one that's
   unmatched; and `unconfirm` and `pair` loosen the right stretches.

@@ -1,5 +1,6 @@
 // Works out which sentences of an old text are still there in a new one.
 import diff
+import ./look_alikes
 
 // `diff.items` only promises the shortest diff up to this many changes.
 const exact_diff_changes = 500
@@ -47,7 +48,7 @@ pub fn successors(before: [Text], after: [Text]) -> List<Size?> {
   claim is_matching(before, after, result) and is_complete(before, after, result)
 
   var found = List<Size?>(), next: Size = 0
-  for (from, to) in longest(before, after, exact_diff_changes) {
+  for (from, to) in look_alikes.choose(before, after, longest(before, after, exact_diff_changes)) {
     // The claims hold of both texts as far as the latest match.
     invariant found.size <= before.size and next <= after.size
     invariant if found.last() is some(last) { last is some(j) and j + 1 == next } else { next == 0 }

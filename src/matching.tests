@@ -56,3 +56,18 @@ test "a sentence that wasn't touched is found as itself, and not as a look-alike
 
   expect successors(before, after) == expected
 }
+
+test "choosing among look-alikes never finds fewer sentences" (seed: u32) {
+  var rng = random.new(seed)
+  (kinds, old_size, new_size) = ([2, 5, 30][rng.below(3)], rng.below(40), rng.below(40))
+  before = any_text(edit rng, old_size, kinds)
+  after = any_text(edit rng, new_size, kinds)
+  expect successors(before, after).count(to => to is not none) == plain_common(before, after)[0][0]
+}
+
+test "a text that's too repetitive to search still has all its sentences found" {
+  before: List<Text> = List.filled(2003, "Same")
+  var after = copy before
+  (after[0], after[2002]) = ("First", "Last")
+  expect successors(before, after).count(to => to is not none) == 2001
+}
