@@ -241,6 +241,7 @@ test "edits by number keep the layout" with scenarios {
     ("delete en 2", "One.\n\nThree.\n"),
     ("delete en 3", "One. Two.\n"),
     ("delete en 1-3", ""),
+    ("replace en 2 'New. '", "One. New.\n\nThree.\n"),
     ("replace en 2 'New. More.'", "One. New. More.\n\nThree.\n"),
     ("insert en 3 New.", "One. Two.\n\nNew. Three.\n"),
     ("insert en 1 Title", "Title\n\nOne. Two.\n\nThree.\n"),
@@ -254,6 +255,15 @@ test "edits by number keep the layout" with scenarios {
     _ = output("book {command}")
     expect output("book export en") == expected
     expect output("book export fr") == french
+  })
+}
+
+test "deleting across the end of a paragraph keeps the break" with scenarios {
+  with_book(() => {
+    write_file("short", "One. Two.\n\nThree. Four.\n")
+    _ = output("book revise en short")
+    _ = output("book delete en 2-3")
+    expect output("book export en") == "One.\n\nFour.\n"
   })
 }
 
