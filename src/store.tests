@@ -356,3 +356,37 @@ test "cutting a long chapter leaves the repeated sentences after it confirmed" {
   store.revise(:en, text[700..1999].join(""))
   expect store.totals().confirmed == 1299
 }
+
+// The last word of each paragraph, or of each line.
+fn last_words(text: Str, separator: Str) -> List<Text> {
+  text.split_text(separator).filter_map(part => part.words().last()).map(word => "{word}")
+}
+
+test "the end of a paragraph or a line outlasts the sentences that are deleted or replaced" {
+  gaps = List.filled_by(3, _ => each(" ", "\n", "\n\n"))
+  texts = List.filled_by(4, at => "No{at}.{gaps.get(at) else "\n"}")
+  to = each(1..=4)
+  span = Span { from: each(0..to), to }
+  var store = create("store", texts.join(""), "")
+
+  // Which sentence now ends a paragraph or a line that one of the old ones did.
+  var heirs: List<Text?> = texts.map(text => "{text.trim()}")
+  ending = each("delete", "", " ", "\n")
+  if ending == "delete" {
+    store.delete(:en, span)
+    for at in span.from..span.to { heirs[at] = heirs.get(span.from - 1) else none }
+  } else {
+    store.replace(:en, span, "New.{ending}")
+    for at in span.from..span.to {
+      heirs[at] = if at == span.to - 1 { "New." } else { none }
+    }
+  }
+
+  for separator in ["\n\n", "\n"] {
+    if ending == separator { continue }  // The new text brings a break of its own.
+    ends = List.filled_by(4, at => at).filter(at => at == 3 or texts[at].ends_with(separator))
+    var expected = ends.filter_map(at => heirs[at])
+    expected.dedup()
+    expect last_words(store.text(:en), separator) == expected
+  }
+}
