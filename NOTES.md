@@ -24,7 +24,7 @@
 - `export` gives a file back byte for byte, except that a byte-order mark is dropped, and a file of only white space is empty. It adds white space where an edit left two sentences that would read as one.
 - A change of white space that leaves the same sentences disturbs no pairing. A sentence that's moved counts as deleted and inserted.
 - Inserting between a pairing's two sentences counts as editing it. Inserting next to it doesn't.
-- Inserted text joins the paragraph of the sentence that follows it. Replacing or deleting the end of a paragraph keeps the break.
+- Inserted text joins the paragraph of the sentence that follows it. Deleting the end of a paragraph keeps the break. `replace` keeps the break after its last sentence, and those among its sentences are replaced too.
 - `insert`, `replace` and `revise` refuse blank text. Use `delete`.
 - `confirm` and `unconfirm` of a range also cover the other language's unmatched sentences inside it. `unconfirm` realigns at once.
 - `pair` of one sentence puts it at the place in the other text that leaves the cheapest pairings around it.

@@ -27,9 +27,11 @@ pub fn split(text: Str) -> List<Text> {
   found
 }
 
-// Splits a passage that's going into a document. It ends with `gap`, unless it has its own.
+// Splits a passage that's going into a document. It ends with `gap`, unless it has its own with as
+// many line breaks.
 pub fn split_passage(text: Str, gap: Str) -> List<Text> {
-  split(if cut_gap(text).1.is_empty() { text + gap } else { text })
+  (body, own_gap) = cut_gap(text)
+  split(if own_gap.is_empty() or own_gap.count("\n") < gap.count("\n") { body + gap } else { text })
 }
 
 // Undoes `split`. Where an edit has left two sentences that would read as one, this adds enough

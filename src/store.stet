@@ -188,7 +188,7 @@ pub fn Store.replace(edit self, language: Language, span: Span, text: Str) {
   }
 
   @check_reaches(language, span.to)
-  last = @sentence(language, span.to - 1)
+  last = @texts(language, span.to - 1, span.to)[0]
   @rewrite(language, span.from, span.to, sentences.split_passage(text, sentences.cut_gap(last).1))
 }
 
@@ -213,13 +213,18 @@ pub fn Store.delete(edit self, language: Language, span: Span) {
 
   @check_reaches(language, span.to)
 
-  // If these sentences end a paragraph or the text, the one before them now has to.
+  // If one of these sentences ends a line, a paragraph or the text, the one before them now has to.
   if span.from > 0 {
-    (previous, last) = (@sentence(language, span.from - 1), @sentence(language, span.to - 1))
-    (body, own_gap) = sentences.cut_gap(previous)
-    (_, gap) = sentences.cut_gap(last)
-    if gap.count("\n") > own_gap.count("\n") or span.to == @sentence_count(language) {
-      @rewrite(language, span.from - 1, span.from, [body + gap])
+    texts = @texts(language, span.from - 1, span.to)
+    gaps = texts.map(text => sentences.cut_gap(text).1)
+    gap = if span.to == @sentence_count(language) {
+      gaps[gaps.size - 1]
+    } else {
+      gaps.max_by(each => each.count("\n")) else panic("a span isn't empty")
+    }
+
+    if gap != gaps[0] {
+      @rewrite(language, span.from - 1, span.from, [sentences.cut_gap(texts[0]).0 + gap])
     }
   }
 
@@ -610,9 +615,14 @@ fn Store.counts_before(self, index: Size) -> Counts {
   if index < @totals().pairings { @tree.find(:pairings, index).before } else { @totals() }
 }
 
-fn Store.sentence(self, language: Language, position: Size) -> Text {
-  placed = @tree.find(:sentences(language), position)
-  placed.pairing.side(language)[position - placed.before.get(:sentences(language))]
+// Sentences `from..to` of one language.
+fn Store.texts(self, language: Language, from: Size, to: Size) -> List<Text> {
+  require from < to
+
+  found = @tree.range(:sentences(language), from, to)
+  skipped = found[0].before.get(:sentences(language))
+  held = found.flat_map(placed => placed.pairing.side(language))
+  copy held[from - skipped..to - skipped]
 }
 
 fn Store.sentence_count(self, language: Language) -> Size { @totals().get(:sentences(language)) }
