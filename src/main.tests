@@ -275,7 +275,11 @@ test "an edit that's refused changes nothing" with scenarios {
     }
 
     expect run_command("book replace en 1 ' '") == failure(2, "the new text is blank")
-    expect run_command("book revise en empty") == failure(2, "the new text is blank")
+    for blank in ["", "\u{a0}\n", "\u{202f} \u{3000}", "\u{b}"] {
+      write_file("blank", blank)
+      expect run_command("book revise en blank") == failure(2, "the new text is blank")
+    }
+
     expect read_file_bytes("book/pages") == pages
   })
 }
