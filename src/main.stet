@@ -2,6 +2,7 @@
 import cli
 import io
 import system
+import unicode
 import ./cost { Language, Shape }
 import ./page { Damaged }
 import ./pager { OpenError }
@@ -101,7 +102,7 @@ fn passage(argument: Str) -> Text {
 
 // An unset shell variable or a pipe whose writer failed mustn't delete anything.
 fn refuse_blank(text: Str) {
-  if text.trim().is_empty() { fail TextError.blank }
+  if unicode.trim(text).is_empty() { fail TextError.blank }
 }
 
 fn complain(exit_code: u8, message: Str) -> u8 {
