@@ -53,3 +53,7 @@ expect join(["Bring these.", "- a hat", "- a map\n"]) == "Bring these.\n- a hat\
 test "a long row of marks isn't read again for each mark" {
   expect split("Sign here" + " _".repeat(200_000)).size == 1
 }
+
+test "a long first word isn't read again for each line" {
+  expect split("x".repeat(2_000_000) + "\nab".repeat(200_000)).size == 1
+}
