@@ -14,13 +14,16 @@ const abbreviations: List<Text> = [
 // Text that's only white space has no sentences.
 pub fn split(text: Str) -> List<Text> {
   var found = List<Text>(), start = 0, word_start = text.skip(0, blank)
+  var is_heading = starts_heading(text)
   while word_start < text.size {
     word_end = word_start + first_word(text[word_start..]).size
     word_start = text.skip(word_end, blank)
     gap = text[word_end..word_start]
-    if word_start == text.size or is_boundary(text[start..word_end], gap, text[word_start..]) {
+    if word_start == text.size
+        or is_boundary(text[start..word_end], is_heading, gap, text[word_start..]) {
       found.push(text[start..word_start])
       start = word_start
+      is_heading = starts_heading(text[start..])
     }
   }
 
@@ -42,11 +45,12 @@ pub fn join(sentences: [Text]) -> Text {
     text.add(sentence)
     next = sentences.get(at + 1) else break
     (body, gap) = cut_gap(sentence)
-    if not gap.is_empty() and is_boundary(body, gap, next) { continue }
+    is_heading = starts_heading(body)
+    if not gap.is_empty() and is_boundary(body, is_heading, gap, next) { continue }
     text.add(
       if is_line_mark(first_word(next)) {
         "\n"
-      } else if is_boundary(body, " ", next) {
+      } else if is_boundary(body, is_heading, " ", next) {
         " "
       } else {
         "\n".repeat(2 - gap.count("\n"))
@@ -68,16 +72,16 @@ pub fn cut_gap(sentence: Str) -> (Str, Str) {
 pub fn wording(sentence: Str) -> Text { sentence.words().list().join(" ") }
 
 // Whether `sentence` is complete, given the white space and the text that come after it.
-fn is_boundary(sentence: Str, gap: Str, rest: Str) -> Bool {
+fn is_boundary(sentence: Str, is_heading: Bool, gap: Str, rest: Str) -> Bool {
   line_breaks = gap.count("\n")
   if line_breaks >= 2 { return true }
   next = first_word(rest)
-  if line_breaks == 1 and (is_heading_mark(first_word(sentence)) or is_line_mark(next)) {
-    return true
-  }
-
+  if line_breaks == 1 and (is_heading or is_line_mark(next)) { return true }
   can_open_sentence(next) and has_final_stop(sentence)
 }
+
+// The first word may be very long, so ask this once for each sentence.
+fn starts_heading(text: Str) -> Bool { is_heading_mark(first_word(text)) }
 
 fn first_word(text: Str) -> Str { text.words().first() else "" }
 
