@@ -88,8 +88,8 @@ Proved:
   further. An edit's result replaces what it read, and every other pairing stays as it was.
 - **The tree.** A splice replaces just the pairings that it's given the range of, and keeps every count
   right. The lookups behind `jump`, `doubtful` and `show` find just the right pairings and positions.
-- **The journal.** A commit makes or touches the page file only after its journal is saved, and the
-  journal is removed only after the pages are synced.
+- **The journal.** A commit makes or touches the page file only after its journal is saved and
+  synced, and is never reported as done before that. The journal is removed only after the pages are synced.
 
 Where those proofs stop:
 - They assume that the store's counts are right when it's opened, and that each link leads to the

@@ -176,8 +176,13 @@ pub fn Pager.commit(take self) {
   require @access is not :read
 
   // The page file isn't made or touched until the journal has been saved.
-  claim before io.open_to_write(_, _, _) { io.save returned _ }
-  claim before Journal.apply(_, _, _) { io.save returned _ }
+  claim before io.open_to_write(_, _, _) { io.save(durable: true) returned _ }
+  claim before io.File.write_at(_, _, _) { io.save(durable: true) returned _ }
+  claim before io.File.resize(_, _) { io.save(durable: true) returned _ }
+  claim before Journal.apply(_, _, _) { io.save(durable: true) returned _ }
+
+  // A commit that's reported as done has saved its journal.
+  claim if succeeds { io.save(durable: true) returned _ }
 
   @header.commit_count += 1
   @pending[0] = header_page(@header)
