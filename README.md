@@ -83,7 +83,8 @@ Proved:
 - **Confirmations.** An edit keeps a confirmed pairing just if its own sentences are found again, side
   by side, and those that it didn't name always are. No edit leaves a wording confirmed that wasn't
   confirmed against that translation. `confirm` and `unconfirm` change the confirmation of just the
-  pairings asked for, and `pair` keeps every confirmed pairing.
+  pairings asked for, and `pair` confirms the sentences that it's given and keeps every confirmed
+  pairing.
 - **The stretch.** The stretch around some pairings reaches to the nearest confirmed ones, and no
   further. An edit's result replaces what it read, and every other pairing stays as it was.
 - **The tree.** A splice replaces just the pairings that it's given the range of, and keeps every count
@@ -100,8 +101,8 @@ Where those proofs stop:
 - That an edit finds as many of the old sentences as can be found, and the right ones among those that
   read the same, is only tested.
 - So are these: `delete` changes only white space in the sentence before, and so leaves it confirmed;
-  `pair` confirms the sentences that it's given, and finds the cheapest place for one that's
-  unmatched; and `unconfirm` and `pair` loosen the right stretches.
+  `pair` finds the cheapest place for an unmatched sentence; and `unconfirm` and `pair` loosen the
+  right stretches.
 
 Tested:
 - Random edits are compared with a plain model. They repeat and move sentences, skip doubtful pairings,

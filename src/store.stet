@@ -71,6 +71,17 @@ spec fn are_holders(book: [Pairing], first: Int, end: Int, language: Language, s
     and holds_any(book, end - 1, :sentences(language), span.to - 1, span.to)
 }
 
+// Whether `side` is the sentences of a span, or is empty if there's no span.
+spec fn is_named(book: [Pairing], language: Language, named: Span?, side: [Text]) -> Bool {
+  span = named else return side.is_empty()
+  side.size == span.to - span.from and has_text_at(book, language, span.from, side)
+}
+
+spec fn has_text_at(book: [Pairing], language: Language, from: Int, part: [Text]) -> Bool {
+  text = paired_text(book, language)
+  0 <= from <= text.size - part.size and part == text[from..from + part.size]
+}
+
 // Whether a window that reaches to confirmed pairings has been replaced by a realigned draft, and
 // every pairing outside it is as it was.
 spec fn is_realignment(was: [Pairing], now: [Pairing], window: Window, draft: [Piece]) -> Bool {
@@ -338,6 +349,16 @@ pub fn Store.pair(edit self, english: Span?, french: Span?) {
     }
   }
 
+  // These sentences end up in a confirmed pairing of their own.
+  claim every shelf: Shelf {
+    (was, now) = ((old self).book(shelf), @book(shelf))
+    if succeeds and (old self).is_sound(shelf) {
+      any pairing in confirmed_of(now) {
+        is_named(was, :en, english, pairing.english) and is_named(was, :fr, french, pairing.french)
+      }
+    }
+  }
+
   var first: Size = @totals().pairings, end: Size = 0
   for (language, named) in [(Language.en, english), (Language.fr, french)] {
     span = named else continue
@@ -347,6 +368,27 @@ pub fn Store.pair(edit self, english: Span?, french: Span?) {
 
   displaced = @tree.range(:pairings, first, end)
   if displaced.first_where(placed => placed.pairing.is_confirmed) is some(confirmed) {
+    prove every shelf: Shelf {
+      if @is_sound(shelf) {
+        confirmed_of(@book(shelf)).has(confirmed.pairing)
+          and has_text_at(@book(shelf), :en, confirmed.before.english, confirmed.pairing.english)
+          and has_text_at(@book(shelf), :fr, confirmed.before.french, confirmed.pairing.french)
+      }
+    } by {
+      if @is_sound(shelf) {
+        window_text(
+          @book(shelf),
+          Window { start: confirmed.before, pairings: [confirmed.pairing] },
+          :en,
+        )
+        window_text(
+          @book(shelf),
+          Window { start: confirmed.before, pairings: [confirmed.pairing] },
+          :fr,
+        )
+      }
+    }
+
     if confirmed.span(:en) == english and confirmed.span(:fr) == french { return }
     fail InTheWay { confirmed }
   }
@@ -375,6 +417,17 @@ pub fn Store.pair(edit self, english: Span?, french: Span?) {
   } by {
     cut_window(@book(shelf), window)
     prove every pairing in window.pairings { not pairing.is_confirmed }
+  }
+
+  prove every shelf: Shelf {
+    if @is_sound(shelf) {
+      confirmed_in(draft) is [made]
+        and is_named(@book(shelf), :en, english, made.english)
+        and is_named(@book(shelf), :fr, french, made.french)
+    }
+  } by {
+    window_text(@book(shelf), window, :en)
+    window_text(@book(shelf), window, :fr)
   }
 
   @put_back_realigned(window, draft)

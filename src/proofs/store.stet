@@ -31,6 +31,18 @@ proof fn cut_window(book: [Pairing], window: Window) {
   }
 }
 
+proof fn window_text(book: [Pairing], window: Window, language: Language) {
+  require window.is_in(book)
+  claim has_text_at(
+    book,
+    language,
+    window.start.get(:sentences(language)),
+    paired_text(window.pairings, language),
+  )
+
+  cut_window(book, window)
+}
+
 proof fn edit_in_window(
   book: [Pairing],
   window: Window,
