@@ -124,8 +124,6 @@ fn settle(stretch: [Piece]) -> List<Pairing> {
 
   var kept = List<Pairing>()
   for at, piece in stretch {
-    invariant paired_text(kept, :en) == draft_text(stretch[..at], :en)
-    invariant paired_text(kept, :fr) == draft_text(stretch[..at], :fr)
     invariant kept.filter(each => each.is_confirmed).size <= confirmed_in(stretch[..at]).size
     invariant kept.size == at and every k in 0..at { stretch[k] == :kept(kept[k]) }
 

@@ -205,6 +205,8 @@ fn places_for(fates: [Size?], new_size: Size) -> List<Place> {
     // Sentences that have gone wait for their places until the next one that's still there.
     invariant found.size <= at and are_places(found, fates, new_size)
     invariant every k in found.size..at { k < fates.size and fates[k] is none }
+
+    // All that's been handed out is before `next`, and every sentence that's still to come isn't.
     invariant every place in found { place.end <= next }
     invariant at > fates.size or next <= new_size
     invariant every k in at..fates.size {
