@@ -6,6 +6,9 @@
 - **Which matches are doubtful?** Here, every unconfirmed pairing but one sentence against one of about the same length.
 - **Do two editors share one language?** The spec has one for each. Sentence numbers and `revise` apply to the text as it is when the command runs, so a file that was exported before someone else's edit to that language undoes that edit.
 - **Which sentence was edited, when new text doesn't say?** `revise` and `replace` keep as many sentences as they can, and among look-alikes they take those that let the most others be reworded where they stand. That may still not be what the editor did: when one of two look-alikes is cut, when two sentences swap places, or in a run of over 2,000 sentences where none that's kept is unique. A confirmation may then stay with a look-alike. The alternative is to unconfirm every pairing that's in doubt. A passage that's moved past a shorter one counts as the shorter one moving. Editing single sentences by number leaves no such doubt.
+- **May an editor confirm what they haven't seen?** `confirm` and `pair` act on the store as it is when they run. If the other editor has changed the translation since a `jump`, the new wording is what gets confirmed. The alternative is for them to take a version number, and refuse if the store has moved on.
+- **Should a confirmed unmatched sentence divide the other text too?** Here it ends a stretch in both texts. Text that's added or reworded right at that point goes to one side by its position, not by cost, and can land across from its translation until the unmatched sentence is unconfirmed. The alternative is to find its place again at each edit.
+- **May the rules for splitting sentences change?** They cut wrongly after `Ms.`, `No.`, `J.-P.` and `“Dr.`, and run `# Chapter 2. Safety` on into a line right below it. They're left so, since new rules would unconfirm such sentences in existing stores at the next `revise`.
 
 ## Rules that always hold
 1. Every sentence belongs to exactly one pairing, and pairings never cross.
@@ -18,10 +21,10 @@
 
 ## Other rules
 - A pairing is 1:1, 2:1, 1:2 or 2:2, or one unmatched sentence.
-- Lengths are in characters, with a run of white space as one. French is expected to be a tenth longer.
+- Lengths are in characters, with a run of ASCII white space as one. A no-break space counts as a character, so a line that has one isn't blank. French is expected to be a tenth longer.
 - A sentence ends at `.`, `!`, `?` or `…` and any closing quotes, unless a lower-case word follows, or the stop belongs to an initial, a section number or a common abbreviation.
-- A blank line always ends a sentence. A single line break does only around a `#` heading, or before a line that starts like a list item (`-`, `*`, `•`, `12.`, `12)`).
-- `export` gives a file back byte for byte, except that a byte-order mark is dropped, and a file of only white space is empty. It adds white space where an edit left two sentences that would read as one.
+- A blank line always ends a sentence. A single line break does only in a sentence that starts with a `#` heading's mark, or before a line that starts like a heading or a list item (`-`, `*`, `•`, `12.`, `12)`).
+- `export` gives a file back byte for byte, except that a byte-order mark is dropped, and a file of only ASCII white space is empty. It adds white space where an edit left two sentences that would read as one. A line break that's added is always LF.
 - A change of white space that leaves the same sentences disturbs no pairing. A sentence that's moved counts as deleted and inserted.
 - Inserting between a pairing's two sentences counts as editing it. Inserting next to it doesn't.
 - Inserted text joins the paragraph of the sentence that follows it. Deleting the end of a paragraph keeps the break. `replace` keeps the break after its last sentence, and those among its sentences are replaced too.
@@ -31,4 +34,5 @@
 - `pair` is refused if it would overlap or cross a confirmed pairing. A confirmed unmatched sentence holds its place in both texts, so nothing is paired across it either.
 - A change whose journal is saved is done, and exits with 0 and a warning if its pages can't be copied yet. After a kill or exit code 3 a change may have been made, so look before repeating it.
 - A `pages` file that's empty is a damaged store. `create` doesn't write over a damaged store.
+- A `journal` beside pages that it wasn't made from is a damaged store. If those pages are a restored backup, remove the journal.
 - Freed pages are used again, but the page file never shrinks.

@@ -56,8 +56,8 @@ written, and 4 for a damaged store.
   back a store up, copy the whole folder while no command is changing it. To restore it, replace the
   whole folder, so that no later `journal` is left in it.
 - **An edit** (src/store.stet) reads its stretch, finds the sentences that are still there
-  (src/matching.stet), loosens the pairings that it disturbs (src/revision.stet), pairs the stretch
-  up again (src/realign.stet), and writes what differs.
+  (src/matching.stet, src/look_alikes.stet), loosens the pairings that it disturbs
+  (src/revision.stet), pairs the stretch up again (src/realign.stet), and writes what differs.
 - **Costs** follow Gale and Church (src/cost.stet), and the search is exact (src/align.stet).
 
 An exact search takes time that grows with the square of the stretch: about 1 s for 10,000 sentences,
@@ -90,7 +90,7 @@ Proved:
 - **The tree.** A splice replaces just the pairings that it's given the range of, and keeps every count
   right. The lookups behind `jump`, `doubtful` and `show` find just the right pairings and positions.
 - **The journal.** A commit makes or touches the page file only after its journal is saved and
-  synced, and is never reported as done before that. The journal is removed only after the pages are synced.
+  synced, and doesn't succeed before that. The journal is removed only after the pages are synced.
 
 Where those proofs stop:
 - They assume that the store's counts are right when it's opened, and that each link leads to the
@@ -100,9 +100,10 @@ Where those proofs stop:
   doubtful as given. Those are only tested.
 - That an edit finds as many of the old sentences as can be found, and the right ones among those that
   read the same, is only tested.
-- So are these: `delete` changes only white space in the sentence before, and so leaves it confirmed;
-  `pair` finds the cheapest place for an unmatched sentence; and `unconfirm` and `pair` loosen the
-  right stretches.
+- `delete` is made of two edits, and what's said of cost and confirmations is proved of each. That the
+  first changes only white space in the sentence before, and so leaves it confirmed, is only tested.
+- So are these: `pair` finds the cheapest place for an unmatched sentence; `unconfirm` and `pair` loosen
+  the right stretches; paragraph breaks are kept; and a command's arguments reach the store unchanged.
 
 Tested:
 - Random edits are compared with a plain model. They repeat and move sentences, skip doubtful pairings,
@@ -115,7 +116,8 @@ Tested:
 
 Checked at run time:
 - On every read, each page's own checksum, and the checksum and the counts in the link that led to it.
-- A journal's checksum, and that it was made from these pages. If it wasn't, neither file is touched.
+- A journal's checksum, and that the page file's header, if it's whole, is the one from before or
+  after that journal's change. If it isn't, neither file is touched.
 - On every change, that each diff matches only what's the same, and that the diff of sentences gives
   none up that's still there between its neighbors. The proofs rest on these checks. If one fails, the
   command panics and saves nothing.
