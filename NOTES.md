@@ -1,13 +1,6 @@
 # Notes
 
 ## Open questions
-- **What happens to a confirmed pairing when one of its own sentences is edited?** The spec only protects those outside the stretch. Here it loses its confirmation and is realigned, since nobody has checked the new wording.
-- **Who confirms a pairing?** Here only an editor does. So a new store is one long stretch, and each edit realigns all of it until something is confirmed.
-- **Which matches are doubtful?** Here, every unconfirmed pairing but one sentence against one of about the same length.
-- **Do two editors share one language?** The spec has one for each. Sentence numbers and `revise` apply to the text as it is when the command runs, so a file that was exported before someone else's edit to that language undoes that edit.
-- **Which sentence was edited, when new text doesn't say?** `revise` and `replace` keep as many sentences as they can, and among look-alikes they take those that let the most others be reworded where they stand. That may still not be what the editor did: when one of two look-alikes is cut, when two sentences swap places, or in a run of over 2,000 sentences where none that's kept is unique. A confirmation may then stay with a look-alike. The alternative is to unconfirm every pairing that's in doubt. A passage that's moved past a shorter one counts as the shorter one moving. Editing single sentences by number leaves no such doubt.
-- **May an editor confirm what they haven't seen?** `confirm` and `pair` act on the store as it is when they run. If the other editor has changed the translation since a `jump`, the new wording is what gets confirmed. The alternative is for them to take a version number, and refuse if the store has moved on.
-- **Should a confirmed unmatched sentence divide the other text too?** Here it ends a stretch in both texts. Text that's added or reworded right at that point goes to one side by its position, not by cost, and can land across from its translation until the unmatched sentence is unconfirmed. The alternative is to find its place again at each edit.
 - **May the rules for splitting sentences change?** They cut wrongly after `Ms.`, `No.`, `J.-P.` and `“Dr.`, and run `# Chapter 2. Safety` on into a line right below it. They're left so, since new rules would unconfirm such sentences in existing stores at the next `revise`.
 
 ## Rules that always hold
@@ -21,6 +14,11 @@
 
 ## Other rules
 - A pairing is 1:1, 2:1, 1:2 or 2:2, or one unmatched sentence.
+- Only an editor confirms a pairing. So a new store is one long stretch, and each edit realigns all of it until something is confirmed.
+- Editing one of a pairing's own sentences unconfirms it, and it's realigned.
+- Every unconfirmed pairing is doubtful, except one sentence against one of about the same length.
+- Each language has one editor, and every command acts on the store as it is when it runs. So `confirm` and `pair` confirm a translation that has changed since a `jump`, and a `revise` from an older export undoes the edits to that language since.
+- `revise` and `replace` keep as many sentences as they can, and among look-alikes they take those that let the most others be reworded where they stand. That's a guess when one of two look-alikes is cut, when two sentences swap places, or in a run of over 2,000 sentences where none that's kept is unique. A confirmation may then stay with a look-alike. A passage that's moved past a shorter one counts as the shorter one moving. Editing single sentences by number leaves no such doubt.
 - Lengths are in characters, with a run of ASCII white space as one. A no-break space counts as a character, so a line that has one isn't blank. French is expected to be a tenth longer.
 - A sentence ends at `.`, `!`, `?` or `…` and any closing quotes, unless a lower-case word follows, or the stop belongs to an initial, a section number or a common abbreviation.
 - A blank line always ends a sentence. A single line break does only in a sentence that starts with a `#` heading's mark, or before a line that starts like a heading or a list item (`-`, `*`, `•`, `12.`, `12)`).
@@ -31,7 +29,8 @@
 - `insert`, `replace` and `revise` refuse blank text. Use `delete`.
 - `confirm` and `unconfirm` of a range also cover the other language's unmatched sentences inside it. `unconfirm` realigns at once.
 - `pair` of one sentence puts it at the place in the other text that leaves the cheapest pairings around it.
-- `pair` is refused if it would overlap or cross a confirmed pairing. A confirmed unmatched sentence holds its place in both texts, so nothing is paired across it either.
+- `pair` is refused if it would overlap or cross a confirmed pairing.
+- A confirmed unmatched sentence holds its place in both texts, and ends a stretch in both. Nothing is paired across it, even by `pair`, and text that's added or reworded right there goes to one side by its position, not by cost.
 - A change whose journal is saved is done, and exits with 0 and a warning if its pages can't be copied yet. After a kill or exit code 3 a change may have been made, so look before repeating it.
 - A `pages` file that's empty is a damaged store. `create` doesn't write over a damaged store.
 - A `journal` beside pages that it wasn't made from is a damaged store. If those pages are a restored backup, remove the journal.

@@ -47,6 +47,14 @@ number such as `7` or a range such as `7-9`, counted from 1. Text is UTF-8.
 The exit code is 1 for a request that's refused, 2 for a wrong argument, 3 if a file can't be read or
 written, and 4 for a damaged store.
 
+A confirmed unmatched sentence holds its place in both texts. Text that's added or reworded right at
+that place can land across from its translation, and nothing can be paired across it. To get round
+that, `unconfirm` that sentence, `pair` its neighbors, and confirm it as unmatched again:
+
+    $ tmp/main tmp/book unconfirm en 3
+    $ tmp/main tmp/book pair --en 2 --fr 2
+    $ tmp/main tmp/book pair --en 3
+
 ## How it works
 
 - **One tree** (src/tree.stet) holds the pairings in order, and each pairing holds its sentences. A

@@ -317,6 +317,37 @@ test "a sentence that's confirmed as unmatched frees its partner for the one bef
   })
 }
 
+test "neighbors are paired across an unmatched sentence by unconfirming it for a while"
+    with scenarios {
+  with_book(() => {
+    write_file("en", "Stop the press. See the note below, which is for this edition. Wear gloves.")
+    write_file("fr", "Arrêtez la presse. Portez des gants.")
+    for command in [
+      "revise en en",
+      "revise fr fr",
+      "pair --en 2",
+      "confirm en 1-3",
+      "insert fr 2 'Appelez un responsable.'",
+      "insert en 2 'Call a supervisor.'",
+    ] {
+      _ = output("book {command}")
+    }
+
+    expect run_command("book pair --en 2 --fr 2")
+      == failure(1, "a confirmed pairing is in the way: en 3 = nothing after fr 1")
+    for command in ["unconfirm en 3", "pair --en 2 --fr 2", "pair --en 3"] {
+      _ = output("book {command}")
+    }
+
+    expect outline() == [
+      "en 1 = fr 1 (confirmed)",
+      "en 2 = fr 2 (confirmed)",
+      "en 3 = nothing after fr 2 (confirmed)",
+      "en 4 = fr 3 (confirmed)",
+    ]
+  })
+}
+
 test "a pairing can't overlap or cross a confirmed one, or be too large" with scenarios {
   with_book(() => {
     _ = output("book confirm en 2")
