@@ -1,4 +1,6 @@
 // These tests run the real main on a simulated machine.
+import random
+import shlex
 import server/scenarios {
   CommandResult, check_all_or_nothing, check_concurrent, read_file_bytes, run_command, write_file,
 }
@@ -152,6 +154,111 @@ test "a store whose links have CRCs is read and changed" with scenarios {
     expect output("book export en") == english.repeat(30)
     expect output("book check") == "ok\n"
     check_older_pages_are_reported()
+  })
+}
+
+const chapter_english = "# Chapter 2. Safety\nAsk Ms. Roy for form No. 4. J.-P. Roy signs it. "
+  + "“Dr. Lee is in,” she said. See art. 5 of the Act.\n"
+
+const chapter_french = "# Chapitre 2. Sécurité\nDemandez à Mme Roy le formulaire no 4. J.-P. Roy "
+  + "le signe. « Le Dr Lee est là », dit-elle. Voir l’art. 5 de la Loi.\n"
+
+// The third release made this from those two texts, and then confirmed all of it.
+const third_release_pages: [u8] = embed "golden/third-release.pages"
+
+const third_release_listing = """
+  en 1 = fr 1 (confirmed)
+    en 1: # Chapter 2.
+    fr 1: # Chapitre 2.
+  en 2-3 = fr 2 (confirmed)
+    en 2: Safety Ask Ms.
+    en 3: Roy for form No.
+    fr 2: Sécurité Demandez à Mme Roy le formulaire no 4.
+  en 4 = fr 3 (confirmed)
+    en 4: 4. J.-P.
+    fr 3: J.-P.
+  en 5 = fr 4 (confirmed)
+    en 5: Roy signs it.
+    fr 4: Roy le signe.
+  en 6-7 = fr 5 (confirmed)
+    en 6: “Dr.
+    en 7: Lee is in,” she said.
+    fr 5: « Le Dr Lee est là », dit-elle.
+  en 8 = fr 6 (confirmed)
+    en 8: See art.
+    fr 6: Voir l’art.
+  en 9 = fr 7 (confirmed)
+    en 9: 5 of the Act.
+    fr 7: 5 de la Loi.
+
+  """
+
+test "an older store keeps its text and its confirmed pairings, even those that were cut wrongly"
+    with scenarios {
+  with_book(() => {
+    write_file("book/pages", third_release_pages)
+    for (language, text) in [("en", chapter_english), ("fr", chapter_french)] {
+      expect output("book export {language}") == text
+      write_file("own", text)
+      _ = output("book revise {language} own")
+      expect output("book show") == third_release_listing
+    }
+
+    revised = chapter_english.replace("signs", "files")
+    write_file("revised", revised)
+    _ = output("book revise en revised")
+    expect output("book export en") == revised
+    expect output("book show")
+      == third_release_listing.replace("signs", "files").replace("fr 4 (confirmed)", "fr 4")
+  })
+}
+
+// Words whose neighbors decide where a sentence ends.
+const awkward_words: List<Text> = [
+  "Go.", "Title", "and", "#", "-", "4.", "5", "Ms.", "No.", "l’art.", "J.-P.", "“Dr.", "“A.”", "»",
+]
+
+fn awkward_text(edit rng: random.Rng) -> Text {
+  gaps: List<Text> = [" ", " ", " ", "", "\n", "\r\n", "\n\n"]
+  var text = copy gaps[rng.below(gaps.size)]
+  for _ in 0..=rng.below(5) {
+    text.add(awkward_words[rng.below(awkward_words.size)] + gaps[rng.below(gaps.size)])
+  }
+
+  text
+}
+
+fn english_count() -> Int {
+  output("book status").cut(' ').0.to_int() else panic("the status starts with a count")
+}
+
+// Makes one edit to the English text, and leaves at least one sentence.
+fn edit_awkwardly(edit rng: random.Rng) {
+  count = english_count()
+  text = awkward_text(edit rng)
+  write_file("new", text + output("book export en"))
+  _ = output(match rng.below(if count > 1 { 4 } else { 3 }) {
+    0 => "book insert en {1 + rng.below(count + 1)} -- {shlex.quote(text)}"
+    1 => "book replace en {1 + rng.below(count)} -- {shlex.quote(text)}"
+    2 => "book revise en new"
+    else => "book delete en {1 + rng.below(count)}"
+  })
+}
+
+test "a revision with a store's own export changes nothing, whatever came before" (seed: u32)
+    with scenarios {
+  is_older = each(false, true)
+  with_book(() => {
+    if is_older { write_file("book/pages", third_release_pages) }
+    var rng = random.new(seed)
+    for _ in 0..4 {
+      for _ in 0..=rng.below(3) { edit_awkwardly(edit rng) }
+      _ = output("book confirm en 1-{1 + rng.below(english_count())}")
+      (shown, exported) = (output("book show"), output("book export en"))
+      write_file("own", exported)
+      _ = output("book revise en own")
+      expect (output("book show"), output("book export en")) == (shown, exported)
+    }
   })
 }
 
