@@ -163,7 +163,47 @@ const chapter_english = "# Chapter 2. Safety\nAsk Ms. Roy for form No. 4. J.-P. 
 const chapter_french = "# Chapitre 2. Sécurité\nDemandez à Mme Roy le formulaire no 4. J.-P. Roy "
   + "le signe. « Le Dr Lee est là », dit-elle. Voir l’art. 5 de la Loi.\n"
 
-// The third release made this from those two texts, and then confirmed all of it.
+// The sentences of one language, as `show` words them.
+fn shown_sentences(store: Str, language: Str) -> Text {
+  lines = output("{store} show")
+  own = lines.lines().filter(line => line.starts_with("  {language} "))
+  own.map(line => line.cut_text(": ").1 else panic("a sentence follows its number")).join("|")
+}
+
+test "headings and names aren't cut in two" with scenarios {
+  with_book(() => {
+    write_file("en", chapter_english)
+    write_file("fr", chapter_french)
+    totals = "5 English sentences and 5 French in 5 pairings: 0 confirmed, 0 doubtful\n"
+    expect output("new create en fr") == totals
+    expect shown_sentences("new", "en")
+      == "# Chapter 2. Safety|Ask Ms. Roy for form No. 4.|"
+        + "J.-P. Roy signs it.|“Dr. Lee is in,” she said.|See art. 5 of the Act."
+    expect shown_sentences("new", "fr")
+      == "# Chapitre 2. Sécurité|Demandez à Mme Roy le "
+        + "formulaire no 4.|J.-P. Roy le signe.|« Le Dr Lee est là », dit-elle.|Voir l’art. 5 de la Loi."
+
+    expect output("new replace en 2 'Ask Ms. Lee for form No. 12.'") == totals
+    expect output("new export en")
+      == chapter_english.replace("Roy for form No. 4", "Lee for form No. 12")
+  })
+}
+
+test "words that only look like abbreviations still end a sentence" with scenarios {
+  en = "Leave a gap of 5 mm.|Wait 50 ms.|Is it hot?|No.|Press “A.”|Printing is an art.|"
+    + "Mr. Roy and Mr. Lee wrote Sec. 3 of Vol. 2."
+  fr = "Laissez un jour de 5 mm.|Attendez 50 ms.|Est-ce chaud ?|Non.|Appuyez sur “A.”|"
+    + "Imprimer est un art.|MM. Roy et Lee ont écrit la sec. 3 du vol. 2."
+  with_book(() => {
+    write_file("en", en.replace("|", " ") + "\n")
+    write_file("fr", fr.replace("|", " ") + "\n")
+    expect output("new create en fr")
+      == "7 English sentences and 7 French in 7 pairings: 0 confirmed, 0 doubtful\n"
+    expect (shown_sentences("new", "en"), shown_sentences("new", "fr")) == (en, fr)
+  })
+}
+
+// The third release made this from the chapter above, and then confirmed all of it.
 const third_release_pages: [u8] = embed "golden/third-release.pages"
 
 const third_release_listing = """
