@@ -1,3 +1,5 @@
+import random
+
 fn cuts(text: Str) -> Text { split(text).map(sentence => wording(sentence)).join("|") }
 
 test cuts {
@@ -14,6 +16,109 @@ test cuts {
   "Say \"Stop.\" Then go."                   => "Say \"Stop.\"|Then go."
   "M. Roy dit : « Arrêtez ! » Êtes-vous prêt ? Oui." => "M. Roy dit : « Arrêtez ! »|Êtes-vous prêt ?|Oui."
   "« Non.\u{a0}» Écoutez. « Oui ! » dit-il." => "« Non.\u{a0}»|Écoutez.|« Oui ! » dit-il."
+}
+
+// What may stand right before an abbreviation or an initial.
+const lead_ins: List<Text> = [
+  "",
+  "(",
+  "\"",
+  "'",
+  "“",
+  "‘",
+  "«",
+  "«\u{a0}",
+  "l'",
+  "L'",
+  "l’",
+  "L’",
+  "d'",
+  "D'",
+  "d’",
+  "D’",
+  "“‘",
+  "«L’",
+  "d'“",
+  "(l'",
+  "so—“",
+]
+
+// Each has a stop inside it that doesn't end a sentence.
+const names: List<Text> = [
+  "Dr. Lee",
+  "Ms. Roy",
+  "MM. Roy",
+  "cf. Roy",
+  "c.-à-d. Roy",
+  "J. Roy",
+  "J.-P. Roy",
+  "É.-J.-M. Roy",
+  "J.\u{2011}P. Roy",
+  "No. 4",
+  "no. 4",
+  "NO. 4b",
+  "art. 5",
+  "Art. 12(1)",
+  "sec. 3",
+  "SEC. 3",
+  "vol. 2",
+  "Vol. 1990",
+]
+
+// Each ends a sentence, even before a digit.
+const endings: List<Text> = [
+  "it.",
+  "it?",
+  "50 ms.",
+  "5 mm.",
+  "MS.",
+  "Mm.",
+  "a piano.",
+  "“A.”",
+  "\"A.\"",
+  "'Dr.'",
+  "‘J.-P.’",
+  "(“Ms.”)",
+  "«A. »",
+  "«l'art.\u{a0}»",
+  "“No.”",
+  "“A”.",
+  "“4.",
+  "DON'T.",
+  "WORLD’S.",
+  "A-Z.",
+  "J.-p.",
+]
+
+// Each ends a sentence, unless a digit is next.
+const endings_before_words: List<Text> = ["No.", "an art.", "l’art.", "a sec.", "en VOL."]
+
+fn pick(edit rng: random.Rng, choices: [Text]) -> Text { choices[rng.below(choices.size)] }
+
+test "a text is cut into just the headings and sentences that it was made of" (seed: u32) {
+  var rng = random.new(seed), made = List<Text>(), may_start_with_digit = true
+  for _ in 0..20 {
+    is_heading = rng.below(4) == 0
+    var sentence = if may_start_with_digit { pick(edit rng, ["Ask", "300"]) } else { "Ask" }
+    if is_heading { sentence = "{pick(edit rng, ["#", "###"])} {sentence}" }
+    for _ in 0..rng.below(4) {
+      sentence.add(" " + pick(edit rng, lead_ins) + pick(edit rng, names))
+      if is_heading { sentence.add(" " + pick(edit rng, endings) + " Then") }
+    }
+
+    may_start_with_digit = rng.below(4) > 0
+    ending = pick(edit rng, if may_start_with_digit { endings } else { endings_before_words })
+    gap = pick(edit rng, if is_heading { ["\n", " \r\n"] } else { [" ", "\n"] })
+    made.push("{sentence} {ending}{gap}")
+  }
+
+  expect split(made.join("")) == made
+}
+
+test "a blank line or a list item ends a sentence, whatever stop comes before it" {
+  (first, _) = names[each(0..names.size)].cut(' ')
+  (gap, second) = each(("\n\n", "4 more"), ("\n", "4. More"), ("\n", "- more"), ("\n", "# More"))
+  expect split("See {first}{gap}{second}") == ["See {first}{gap}", second]
 }
 
 const tokens: List<Text> = [
