@@ -1,16 +1,17 @@
 # Notes
 
 ## Open questions
-- **May the rules for splitting sentences change?** They cut wrongly after `Ms.`, `No.`, `J.-P.` and `“Dr.`, and run `# Chapter 2. Safety` on into a line right below it. They're left so, since new rules would unconfirm such sentences in existing stores at the next `revise`.
+- **Should a closing quotation mark end a sentence after every initial or abbreviation?** `Press “A.” Then` ends there, as the owner asked. `Use “plan A.” Then` and `Tapez « A. » Puis` never did, and still don't, since the rules were to change only in the ways that were listed. Nor does `“Oh no.” 5 left`, since a digit is next.
 
 ## Rules that always hold
 1. Every sentence belongs to exactly one pairing, and pairings never cross.
 2. Realignment picks the lowest-cost arrangement within its stretch.
-3. A pairing that I confirmed stays, until I unconfirm it or someone edits its own sentences.
+3. A pairing that I confirmed stays, until I unconfirm it or someone edits its own sentences, even if the rules for splitting have changed since.
 4. An edit rewords only the sentences that I asked it to, and no pairing outside its stretch.
 5. A kill or a power cut leaves the old text with the old pairings, or the new with the new. A change that was reported as done stays done.
 6. Two commands that run at once don't lose each other's changes, or see half of one.
 7. A damaged store is reported, and never shown as if it were my text.
+8. A `revise` with a store's own export changes no sentence, pairing or confirmation, however old the store is and whatever edits came before.
 
 ## Other rules
 - A pairing is 1:1, 2:1, 1:2 or 2:2, or one unmatched sentence.
@@ -22,6 +23,11 @@
 - Lengths are in characters, with a run of ASCII white space as one. A no-break space counts as a character, so a line that has one isn't blank. French is expected to be a tenth longer.
 - A sentence ends at `.`, `!`, `?` or `…` and any closing quotes, unless a lower-case word follows, or the stop belongs to an initial, a section number or a common abbreviation.
 - A blank line always ends a sentence. A single line break does only in a sentence that starts with a `#` heading's mark, or before a line that starts like a heading or a list item (`-`, `*`, `•`, `12.`, `12)`).
+- These four rules don't apply in a store that was made before them:
+  - A sentence that starts with a heading's mark runs to the end of its line, whatever stops it holds.
+  - Initials joined by a hyphen count as an initial, if each has its stop: `J.-P.`, but not `A-Z.` The hyphen may be a non-breaking one. `Ms.` and `MM.`, with just those capitals, are abbreviations.
+  - `No.`, `art.`, `sec.` and `vol.`, in any case, don't end a sentence if the next word starts with a digit.
+  - An opening quotation mark (`"`, `'`, `“`, `‘`, `«`), or an elided `l'` or `d'` in either case and with either apostrophe, doesn't hide the abbreviation or initial after it, unless a closing quotation mark follows the stop. An apostrophe after other letters, as in `DON'T.`, is neither.
 - `export` gives a file back byte for byte, except that a byte-order mark is dropped, and a file of only ASCII white space is empty. It adds white space where an edit left two sentences that would read as one. A line break that's added is always LF.
 - A change of white space that leaves the same sentences disturbs no pairing. A sentence that's moved counts as deleted and inserted.
 - Inserting between a pairing's two sentences counts as editing it. Inserting next to it doesn't.

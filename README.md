@@ -55,6 +55,18 @@ that, `unconfirm` that sentence, `pair` its neighbors, and confirm it as unmatch
     $ tmp/main tmp/book pair --en 2 --fr 2
     $ tmp/main tmp/book pair --en 3
 
+## Where sentences end
+
+A sentence ends at a stop, a blank line or a list item, and a `#` heading at the end of its line. The
+stop of an initial (`J.`, `J.-P.`) or a common abbreviation (`Dr.`, `Ms.`, `MM.`, and `No.`, `art.`,
+`sec.` or `vol.` before a number) doesn't end one. NOTES.md has the rules. No rule always guesses right,
+so other abbreviations, such as `Sgt.`, may still be cut.
+
+A store keeps the rules that it was made with, for good. One from an earlier release shows and exports
+what it did, and keeps its confirmed pairings. It also goes on cutting in the old places, even in new
+text: inside a heading, after `Ms.`, `No.`, `J.-P.` or `“Dr.`, and so on. To get the new rules, `export`
+both texts and `create` a new store from them, which starts with nothing confirmed.
+
 ## How it works
 
 - **One tree** (src/tree.stet) holds the pairings in order, and each pairing holds its sentences. A
@@ -74,8 +86,8 @@ confirmed pairings nearby, an edit takes about 4 ms at either size, and a jump 2
 reorders text takes time that grows with the square of what moved: of 20,000 sentences, 0.1 s to move
 3,000, and 4 s to shuffle them all.
 
-A store from an earlier release is still read. Once this one has changed it, an earlier release
-reports it as damaged.
+A store from an earlier release is still read. Once this one has made or changed a store, an earlier
+release reports it as damaged.
 
 ## What's proved, and what's tested
 

@@ -253,6 +253,15 @@ test "an older store keeps its text and its confirmed pairings, even those that 
   })
 }
 
+test "an older store cuts new text by its own rules" with scenarios {
+  with_book(() => {
+    write_file("book/pages", third_release_pages)
+    _ = output("book replace en 1-9 'Ask Ms. Roy.'")
+    _ = output("book insert en 3 'See art. 5.'")
+    expect shown_sentences("book", "en") == "Ask Ms.|Roy.|See art.|5."
+  })
+}
+
 // Words whose neighbors decide where a sentence ends.
 const awkward_words: List<Text> = [
   "Go.", "Title", "and", "#", "-", "4.", "5", "Ms.", "No.", "l’art.", "J.-P.", "“Dr.", "“A.”", "»",

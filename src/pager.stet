@@ -11,6 +11,7 @@ import io
 import xxh
 import ./journal { Journal }
 import ./page { Damaged, Page, PageId, page_bytes, payload_bytes }
+import ./sentences { Rules }
 
 const magic = "bitext store 1\n"
 
@@ -22,6 +23,7 @@ data Header {
   free_checksum: u32? = none,  // Each free page's payload is the checksum of the next.
   root_checksum: u32? = none,
   commit_count: Size = 0,
+  splitting_rules: Rules = :first,
 }
 
 Header is Bytes { is_saved = true }
@@ -54,6 +56,7 @@ pub fn open(folder: Path, access: Access) -> Pager {
   is_new = pager.pending.is_empty() and pager.file is none
   if access is :create {
     if not is_new { fail OpenError.already_exists }
+    pager.header.splitting_rules = sentences.latest_rules
     return pager
   }
 
@@ -143,6 +146,8 @@ pub fn Pager.set_root(edit self, root: Address?) {
   @header.root = root?.page
   @header.root_checksum = root?.checksum
 }
+
+pub fn Pager.splitting_rules(self) -> Rules { @header.splitting_rules }
 
 pub fn Pager.read(self, address: Address) -> List<u8> {
   @record(address).pages.flat_map(page => page.payload)

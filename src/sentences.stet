@@ -3,6 +3,12 @@
 // A sentence carries the white space that follows it, so a document keeps its layout.
 import unicode
 
+// The rules for where a sentence ends. A store keeps those that it was made with, since others
+// would find different sentences in its own text. So to change a rule, add a case.
+pub type Rules = first | second
+
+pub const latest_rules = Rules.second
+
 const blank = ascii_set_where(c => c.is_space())
 
 // A full stop after one of these doesn't end a sentence.
@@ -11,8 +17,11 @@ const abbreviations: List<Text> = [
   "fig", "p", "pp", "chap", "approx", "env",
 ]
 
+// From the second rules on, nor does one after these, if a number is next.
+const number_labels: List<Text> = ["no", "art", "sec", "vol"]
+
 // Text that's only white space has no sentences.
-pub fn split(text: Str) -> List<Text> {
+pub fn split(text: Str, rules: Rules) -> List<Text> {
   var found = List<Text>(), start = 0, word_start = text.skip(0, blank)
   var is_heading = starts_heading(text)
   while word_start < text.size {
@@ -20,7 +29,7 @@ pub fn split(text: Str) -> List<Text> {
     word_start = text.skip(word_end, blank)
     gap = text[word_end..word_start]
     if word_start == text.size
-        or is_boundary(text[start..word_end], is_heading, gap, text[word_start..]) {
+        or is_boundary(text[start..word_end], is_heading, gap, text[word_start..], rules) {
       found.push(text[start..word_start])
       start = word_start
       is_heading = starts_heading(text[start..])
@@ -32,25 +41,26 @@ pub fn split(text: Str) -> List<Text> {
 
 // Splits a passage that's going into a document. It ends with `gap`, unless it has its own with as
 // many line breaks.
-pub fn split_passage(text: Str, gap: Str) -> List<Text> {
+pub fn split_passage(text: Str, gap: Str, rules: Rules) -> List<Text> {
   (body, own_gap) = cut_gap(text)
-  split(if own_gap.is_empty() or own_gap.count("\n") < gap.count("\n") { body + gap } else { text })
+  needs_gap = own_gap.is_empty() or own_gap.count("\n") < gap.count("\n")
+  split(if needs_gap { body + gap } else { text }, rules)
 }
 
 // Undoes `split`. Where an edit has left two sentences that would read as one, this adds enough
 // white space for `split` to find them both again.
-pub fn join(sentences: [Text]) -> Text {
+pub fn join(sentences: [Text], rules: Rules) -> Text {
   var text = ""
   for at, sentence in sentences {
     text.add(sentence)
     next = sentences.get(at + 1) else break
     (body, gap) = cut_gap(sentence)
     is_heading = starts_heading(body)
-    if not gap.is_empty() and is_boundary(body, is_heading, gap, next) { continue }
+    if not gap.is_empty() and is_boundary(body, is_heading, gap, next, rules) { continue }
     text.add(
       if is_line_mark(first_word(next)) {
         "\n"
-      } else if is_boundary(body, is_heading, " ", next) {
+      } else if is_boundary(body, is_heading, " ", next, rules) {
         " "
       } else {
         "\n".repeat(2 - gap.count("\n"))
@@ -72,12 +82,13 @@ pub fn cut_gap(sentence: Str) -> (Str, Str) {
 pub fn wording(sentence: Str) -> Text { sentence.words().list().join(" ") }
 
 // Whether `sentence` is complete, given the white space and the text that come after it.
-fn is_boundary(sentence: Str, is_heading: Bool, gap: Str, rest: Str) -> Bool {
+fn is_boundary(sentence: Str, is_heading: Bool, gap: Str, rest: Str, rules: Rules) -> Bool {
   line_breaks = gap.count("\n")
   if line_breaks >= 2 { return true }
   next = first_word(rest)
   if line_breaks == 1 and (is_heading or is_line_mark(next)) { return true }
-  can_open_sentence(next) and has_final_stop(sentence)
+  if is_heading and rules is not :first { return false }
+  can_open_sentence(next) and has_final_stop(sentence, next, rules)
 }
 
 // The first word may be very long, so ask this once for each sentence.
@@ -103,16 +114,45 @@ fn can_open_sentence(word: Str) -> Bool {
   not unicode.is_lower(first) and first is not '»' | '”' | ')' | '.' | '!' | '?' | ':' | ';' | ','
 }
 
-fn has_final_stop(sentence: Str) -> Bool {
-  (body, _) = unicode.split_suffix_where(sentence, c => is_closer(c) or c.is_space())
+fn has_final_stop(sentence: Str, next: Str, rules: Rules) -> Bool {
+  (body, closers) = unicode.split_suffix_where(sentence, c => is_closer(c) or c.is_space())
   if body.ends_with("!") or body.ends_with("?") or body.ends_with("…") { return true }
   stem = body.strip_suffix(".") else return false
   (earlier, word) = unicode.split_suffix_where(stem, c => not c.is_space() and c != '(')
-  is_initial = word.char_count() == 1 and word.chars.all(c => unicode.is_upper(c))
   is_section_number = word.bytes.all(c => c.is_digit() or c == '.')
     and earlier.bytes.all(c => blank.has(c) or c == '#')
 
-  not (is_initial or is_section_number or abbreviations.has(word.lower_ascii()))
+  if is_section_number { return false }
+  if rules is :first { return not is_short_form(word) }
+  bare = if closers.chars.any(c => is_closing_quote(c)) { word } else { without_lead_in(word) }
+  is_title = bare is "Ms" | "MM"  // In lower case, these are units.
+  labels_a_number = number_labels.has(bare.lower_ascii()) and next[0].is_digit()
+  not (is_short_form(bare) or is_hyphenated_initials(bare) or is_title or labels_a_number)
 }
 
-fn is_closer(c: Char) -> Bool { c is '"' | '\'' | '”' | '’' | '»' | ')' | ']' | '*' | '_' }
+fn is_short_form(word: Str) -> Bool { is_initial(word) or abbreviations.has(word.lower_ascii()) }
+
+fn is_initial(word: Str) -> Bool {
+  word.char_count() == 1 and word.chars.all(c => unicode.is_upper(c))
+}
+
+fn is_hyphenated_initials(word: Str) -> Bool {
+  plain = word.replace("\u{2010}", "-").replace("\u{2011}", "-")
+  plain.split_text(".-").all(part => is_initial(part))
+}
+
+// What follows a word's last opening quotation mark, or its elided l' or d'. An apostrophe after
+// other letters, as in DON'T, is neither.
+fn without_lead_in(word: Str) -> Str {
+  (lead_in, rest) = unicode.split_suffix_where(word, c => not is_opening_quote(c) and c != '’')
+  before = lead_in.strip_suffix("'") else lead_in.strip_suffix("’") else return rest
+  (_, letters) = unicode.split_suffix_where(before, c => unicode.is_letter(c) or c.is_digit())
+  is_quote = letters.is_empty() and lead_in.ends_with("'")
+  if is_quote or letters is "l" | "L" | "d" | "D" { rest } else { word }
+}
+
+fn is_opening_quote(c: Char) -> Bool { c is '"' | '\'' | '“' | '‘' | '«' }
+
+fn is_closing_quote(c: Char) -> Bool { c is '"' | '\'' | '”' | '’' | '»' }
+
+fn is_closer(c: Char) -> Bool { is_closing_quote(c) or c is ')' | ']' | '*' | '_' }

@@ -1,6 +1,15 @@
 import random
 
-fn cuts(text: Str) -> Text { split(text).map(sentence => wording(sentence)).join("|") }
+fn cuts_by(text: Str, rules: Rules) -> Text {
+  split(text, rules).map(sentence => wording(sentence)).join("|")
+}
+
+// For text that all the rules cut alike.
+fn cuts(text: Str) -> Text {
+  found = cuts_by(text, latest_rules)
+  for rules in Rules.all { expect cuts_by(text, rules) == found }
+  found
+}
 
 test cuts {
   ""                                         => ""
@@ -16,6 +25,18 @@ test cuts {
   "Say \"Stop.\" Then go."                   => "Say \"Stop.\"|Then go."
   "M. Roy dit : « Arrêtez ! » Êtes-vous prêt ? Oui." => "M. Roy dit : « Arrêtez ! »|Êtes-vous prêt ?|Oui."
   "« Non.\u{a0}» Écoutez. « Oui ! » dit-il." => "« Non.\u{a0}»|Écoutez.|« Oui ! » dit-il."
+  "Use “plan A.” Then go."                   => "Use “plan A.” Then go."
+  "Tapez « A. » Puis sortez."                => "Tapez « A. » Puis sortez."
+  "Ask Sgt. Roy."                            => "Ask Sgt.|Roy."
+}
+
+test cuts_by {
+  "# Part 2. Go! Now\nIt's hot.", :first  => "# Part 2.|Go!|Now It's hot."
+  "# Part 2. Go! Now\nIt's hot.", :second => "# Part 2. Go! Now|It's hot."
+  "Ms. Li, MM. Roy, J.-P. Roy", :first    => "Ms.|Li, MM.|Roy, J.-P.|Roy"
+  "Ms. Li, MM. Roy, J.-P. Roy", :second   => "Ms. Li, MM. Roy, J.-P. Roy"
+  "No. 4, “Dr. Li, l'art. 5", :first      => "No.|4, “Dr.|Li, l'art.|5"
+  "No. 4, “Dr. Li, l'art. 5", :second     => "No. 4, “Dr. Li, l'art. 5"
 }
 
 // What may stand right before an abbreviation or an initial.
@@ -112,13 +133,13 @@ test "a text is cut into just the headings and sentences that it was made of" (s
     made.push("{sentence} {ending}{gap}")
   }
 
-  expect split(made.join("")) == made
+  expect split(made.join(""), latest_rules) == made
 }
 
 test "a blank line or a list item ends a sentence, whatever stop comes before it" {
   (first, _) = names[each(0..names.size)].cut(' ')
   (gap, second) = each(("\n\n", "4 more"), ("\n", "4. More"), ("\n", "- more"), ("\n", "# More"))
-  expect split("See {first}{gap}{second}") == ["See {first}{gap}", second]
+  expect split("See {first}{gap}{second}", each(Rules.all)) == ["See {first}{gap}", second]
 }
 
 const tokens: List<Text> = [
@@ -126,6 +147,10 @@ const tokens: List<Text> = [
   "été",
   "Dr",
   "A",
+  "No",
+  "“",
+  "l'",
+  "-",
   "1",
   ".",
   ". ",
@@ -142,23 +167,28 @@ const tokens: List<Text> = [
 
 fn prose(picks: [u8]) -> Text { picks.map(pick => tokens[Int(pick) % tokens.size]).join("") }
 
-test "a document comes back byte for byte" (picks: List<u8>, other: Text) {
+test "a document comes back byte for byte" (picks: List<u8>, other: Text, rules: Rules) {
   for text in [prose(picks), other] {
-    expect join(split(text)) == if text.bytes.all(c => blank.has(c)) { "" } else { text }
+    expect join(split(text, rules), rules)
+      == if text.bytes.all(c => blank.has(c)) { "" } else { text }
   }
 }
 
-test "sentences from different places stay apart once they're joined" (parts: List<List<u8>>) {
-  mixed = parts.flat_map(picks => split(prose(picks)).reversed())
-  expect split(join(mixed)).map(s => wording(s)) == mixed.map(s => wording(s))
+test "sentences from different places stay apart once they're joined" (
+  parts: List<List<u8>>,
+  rules: Rules,
+) {
+  mixed = parts.flat_map(picks => split(prose(picks), rules).reversed())
+  expect split(join(mixed, rules), rules).map(s => wording(s)) == mixed.map(s => wording(s))
 }
 
-expect join(["Bring these.", "- a hat", "- a map\n"]) == "Bring these.\n- a hat\n- a map\n"
+expect join(["Bring these.", "- a hat", "- a map\n"], latest_rules)
+  == "Bring these.\n- a hat\n- a map\n"
 
 test "a long row of marks isn't read again for each mark" {
-  expect split("Sign here" + " _".repeat(200_000)).size == 1
+  expect split("Sign here" + " _".repeat(200_000), each(Rules.all)).size == 1
 }
 
 test "a long first word isn't read again for each line" {
-  expect split("x".repeat(2_000_000) + "\nab".repeat(200_000)).size == 1
+  expect split("x".repeat(2_000_000) + "\nab".repeat(200_000), each(Rules.all)).size == 1
 }

@@ -11,13 +11,13 @@ import ./realign {
   Piece, confirmed_in, draft_text, is_cheapest, is_realigned, pair_up, paired_text, realign,
 }
 import ./revision
-import ./sentences
+import ./sentences { Rules }
 import ./span { Span }
 import ./tree { Placed, Shelf, Tree, holds_any, lists, reads_back }
 
 part proofs/store
 
-pub type Store { tree: Tree }
+pub type Store { tree: Tree, rules: Rules }
 
 // All the pairings, in order.
 pub spec fn Store.book(self, shelf: Shelf) -> [Pairing] { @tree.book(shelf) }
@@ -106,21 +106,24 @@ pub fn create(folder: Path, english: Str, french: Str) -> Store {
     if succeeds and reads_back(shelf) {
       book = result.book(shelf)
       result.is_sound(shelf)
-        and paired_text(book, :en) == sentences.split(english)
-        and paired_text(book, :fr) == sentences.split(french)
+        and paired_text(book, :en) == sentences.split(english, result.rules)
+        and paired_text(book, :fr) == sentences.split(french, result.rules)
         and is_cheapest(book)
     }
   }
 
   var store = open(folder, :create)
-  store.tree.splice(0, 0, pair_up(sentences.split(english), sentences.split(french)))
+  pairings = pair_up(sentences.split(english, store.rules), sentences.split(french, store.rules))
+  store.tree.splice(0, 0, pairings)
   store
 }
 
 pub fn open(folder: Path, access: Access) -> Store {
-  var tree = Tree(pager.open(folder, access))
+  pages = pager.open(folder, access)
+  rules = pages.splitting_rules()
+  var tree = Tree(pages)
   if access is :write { tree.add_checksums() }
-  Store { tree }
+  Store { tree, rules }
 }
 
 pub fn Store.commit(take self) { (take @tree).commit() }
@@ -155,15 +158,16 @@ pub fn Store.holding(self, language: Language, span: Span) -> List<Placed> {
 }
 
 pub fn Store.text(self, language: Language) -> Text {
-  sentences.join(@list(:pairings).flat_map(placed => placed.pairing.side(language)))
+  sentences.join(@list(:pairings).flat_map(placed => placed.pairing.side(language)), @rules)
 }
 
 // Adds the sentences of `text` after the first `position` of a language.
 pub fn Store.insert(edit self, language: Language, position: Size, text: Str) {
   claim every shelf: Shelf {
     if succeeds and (old self).is_sound(shelf) {
-      @is_sound(shelf) and any sentences.split_passage(given, _) returned added {
+      @is_sound(shelf) and any sentences.split_passage(given, _, rules) returned added {
         given == text
+          and rules == old @rules
           and is_careful_edit(
             (old self).book(shelf),
             @book(shelf),
@@ -178,14 +182,15 @@ pub fn Store.insert(edit self, language: Language, position: Size, text: Str) {
 
   @check_reaches(language, position)
   gap = if position == @sentence_count(language) { "\n" } else { "" }
-  @rewrite(language, position, position, sentences.split_passage(text, gap))
+  @rewrite(language, position, position, sentences.split_passage(text, gap, @rules))
 }
 
 pub fn Store.replace(edit self, language: Language, span: Span, text: Str) {
   claim every shelf: Shelf {
     if succeeds and (old self).is_sound(shelf) {
-      @is_sound(shelf) and any sentences.split_passage(given, _) returned added {
+      @is_sound(shelf) and any sentences.split_passage(given, _, rules) returned added {
         given == text
+          and rules == old @rules
           and is_careful_edit(
             (old self).book(shelf),
             @book(shelf),
@@ -200,7 +205,8 @@ pub fn Store.replace(edit self, language: Language, span: Span, text: Str) {
 
   @check_reaches(language, span.to)
   last = @texts(language, span.to - 1, span.to)[0]
-  @rewrite(language, span.from, span.to, sentences.split_passage(text, sentences.cut_gap(last).1))
+  gap = sentences.cut_gap(last).1
+  @rewrite(language, span.from, span.to, sentences.split_passage(text, gap, @rules))
 }
 
 pub fn Store.delete(edit self, language: Language, span: Span) {
@@ -254,7 +260,7 @@ pub fn Store.revise(edit self, language: Language, text: Str) {
           language,
           0,
           paired_text(was, language).size,
-          sentences.split(text),
+          sentences.split(text, old @rules),
         )
     }
   }
@@ -265,7 +271,7 @@ pub fn Store.revise(edit self, language: Language, text: Str) {
     sentences_are_counted(@book(shelf), language)
   }
 
-  @rewrite(language, 0, @sentence_count(language), sentences.split(text))
+  @rewrite(language, 0, @sentence_count(language), sentences.split(text, @rules))
 }
 
 // Confirms the pairings that these sentences belong to. Any part of a cheapest arrangement is

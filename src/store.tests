@@ -288,7 +288,7 @@ fn spoil(edit store: Store) {
 }
 
 fn open_deep(access: Access) -> Store {
-  Store { tree: Tree(pager.open("store", access), node_bytes: 160) }
+  Store { tree: Tree(pager.open("store", access), node_bytes: 160), rules: sentences.latest_rules }
 }
 
 fn edit_at_random(seed: u32, is_spoiled: Bool) {

@@ -11,7 +11,7 @@ from pathlib import Path
 
 COMMAND = [os.environ["PROGRAM"], "book"]
 Path("fr").write_text("")
-for run, gap, word in itertools.product("x# 1_", " \n", ["ab", "Dr.", "_", "1.", "#"]):
+for run, gap, word in itertools.product("x# 1_'", " \n", ["ab", "Dr.", "_", "1.", "#", "l'art. 5"]):
     text = (run * 4_000_000 + (gap + word) * 100_000).encode()
     print(repr(run), repr(gap + word), flush=True)
     Path("en").write_bytes(text)
