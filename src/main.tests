@@ -83,6 +83,17 @@ test "each failure has its message and exit code" with scenarios {
   })
 }
 
+test "a count of a thousand is written as it's typed" with scenarios {
+  with_book(() => {
+    write_file("en", "Go. ".repeat(999) + "Go.\n")
+    write_file("fr", "Va. ".repeat(999) + "Va.\n")
+    totals = "1000 English sentences and 1000 French in 1000 pairings: 0 confirmed, 0 doubtful\n"
+    expect output("big create en fr") == totals
+    expect output("big status") == totals
+    expect run_command("big jump en 1001") == failure(1, "the English text has 1000 sentences")
+  })
+}
+
 test "a damaged page is reported, and never shown" (position: u16, is_cut: Bool) with scenarios {
   with_book(() => {
     var pages = read_file_bytes("book/pages") else panic("the store has a page file")
