@@ -5,3 +5,6 @@ limits src/main.stet
   may read args
   may edit $1
   only src/main, src/pager, src/journal may use files
+
+  // These put commas in a number, and editors type what we print back in.
+  nobody may use prelude.Int.with_commas, prelude.Int.with_noun
