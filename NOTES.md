@@ -40,4 +40,5 @@
 - A change whose journal is saved is done, and exits with 0 and a warning if its pages can't be copied yet. After a kill or exit code 3 a change may have been made, so look before repeating it.
 - A `pages` file that's empty is a damaged store. `create` doesn't write over a damaged store.
 - A `journal` beside pages that it wasn't made from is a damaged store. If those pages are a restored backup, remove the journal.
+- Every count is written as plain digits, in error messages too.
 - Freed pages are used again, but the page file never shrinks.

@@ -115,7 +115,7 @@ fn main() -> u8 {
   output = run(options.store.path(), options.command) catch failure {
     return match failure {
       NoSuchSentence(e) =>
-        complain(1, "the {e.language.title} text has {e.count.with_noun("sentence", "sentences")}")
+        complain(1, "the {e.language.title} text has {report.counted(e.count, "sentence")}")
       InTheWay(e) => complain(1, "a confirmed pairing is in the way: {report.heading(e.confirmed)}")
       TextError(:blank) => complain(2, "the new text is blank")
       TextError(:not_utf8) => complain(2, "TEXT isn't UTF-8")

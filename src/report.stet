@@ -6,10 +6,20 @@ import ./sentences
 import ./tree { Placed }
 
 pub fn totals(counts: Counts) -> Text {
-  english = counts.english.with_noun("English sentence", "English sentences")
-  pairings = counts.pairings.with_noun("pairing", "pairings")
+  english = counted(counts.english, "English sentence")
+  pairings = counted(counts.pairings, "pairing")
   "{english} and {counts.french} French in {pairings}: "
     + "{counts.confirmed} confirmed, {counts.doubtful} doubtful\n"
+}
+
+pub fn counted(count: Size, noun: Str) -> Text {
+  if count == 1 { "1 {noun}" } else { "{count} {noun}s" }
+}
+
+test counted {
+  0, "pairing"         => "0 pairings"
+  1, "pairing"         => "1 pairing"
+  1_234_567, "pairing" => "1234567 pairings"
 }
 
 pub fn listing(found: [Placed]) -> Text {
