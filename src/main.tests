@@ -273,6 +273,26 @@ test "an older store cuts new text by its own rules" with scenarios {
   })
 }
 
+test "a byte-order mark in a text's first sentence survives a revision" with scenarios {
+  with_book(() => {
+    _ = output("book replace en 1 '\u{feff}Stop the press.'")
+    _ = output("book confirm en 1-3")
+    own = output("book export en")
+    write_file("own", each("", "\u{feff}") + own)
+    expect output("book revise en own").ends_with("3 confirmed, 0 doubtful\n")
+    expect output("book export en") == own
+
+    write_file("revised", own.replace("gloves", "mitts"))
+    _ = output("book revise en revised")
+    expect outline()[0] == "en 1 = fr 1 (confirmed)"
+
+    // Before any other sentence, it's just the file's mark.
+    write_file("revised", own.replace("Stop the press. ", ""))
+    _ = output("book revise en revised")
+    expect output("book export en") == english.replace("Stop the press. ", "")
+  })
+}
+
 // Words whose neighbors decide where a sentence ends.
 const awkward_words: List<Text> = [
   "Go.", "Title", "and", "#", "-", "4.", "5", "Ms.", "No.", "l’art.", "J.-P.", "“Dr.", "“A.”", "»",
