@@ -298,10 +298,14 @@ const awkward_words: List<Text> = [
   "Go.", "Title", "and", "#", "-", "4.", "5", "Ms.", "No.", "l’art.", "J.-P.", "“Dr.", "“A.”", "»",
 ]
 
+// Characters that don't show, and that reading or writing a file might drop.
+const unseen: List<Text> = ["\u{feff}", "\u{a0}", "\u{b}", "\u{c}", "\r", "\u{2028}"]
+
 fn awkward_text(edit rng: random.Rng) -> Text {
   gaps: List<Text> = [" ", " ", " ", "", "\n", "\r\n", "\n\n"]
   var text = copy gaps[rng.below(gaps.size)]
   for _ in 0..=rng.below(5) {
+    while rng.below(3) == 0 { text.add(unseen[rng.below(unseen.size)]) }
     text.add(awkward_words[rng.below(awkward_words.size)] + gaps[rng.below(gaps.size)])
   }
 
@@ -327,12 +331,13 @@ fn edit_awkwardly(edit rng: random.Rng) {
 
 test "a revision with a store's own export changes nothing, whatever came before" (seed: u32)
     with scenarios {
-  is_older = each(false, true)
+  (is_older, opening) = (each(false, true), unseen[each(0..unseen.size)])
   with_book(() => {
     if is_older { write_file("book/pages", third_release_pages) }
     var rng = random.new(seed)
-    for _ in 0..4 {
-      for _ in 0..=rng.below(3) { edit_awkwardly(edit rng) }
+    _ = output("book insert en 1 '{opening}Go.'")
+    for edit_count in 0..5 {
+      for _ in 0..edit_count { edit_awkwardly(edit rng) }
       _ = output("book confirm en 1-{1 + rng.below(english_count())}")
       (shown, exported) = (output("book show"), output("book export en"))
       write_file("own", exported)
