@@ -128,6 +128,9 @@ Where those proofs stop:
 Tested:
 - Random edits are compared with a plain model. They repeat and move sentences, skip doubtful pairings,
   and commit and reopen. Half of the runs spoil every stretch first, to show which get realigned.
+- Random texts are cut into the headings and sentences that they were made of.
+- A `revise` with a store's own export changes nothing, after random edits of awkward text. That's
+  tried on a new store, and on one that an earlier release made, which has to keep its own rules.
 - A kill, a power cut or a failing disk leaves all old or all new. Each kind of change is simulated
   with a fault at its file operations, and the built program is killed for real.
 - Two commands at once act as if one ran after the other.

@@ -10,6 +10,8 @@ import ./report
 import ./span { Span }
 import ./store as stores { InTheWay, NoSuchSentence, Store }
 
+const byte_order_mark = "\u{feff}"
+
 // Keeps a document and its translation aligned, sentence by sentence.
 data Options { store: cli.File, command: Command }
 
@@ -63,9 +65,14 @@ fn run(folder: Path, command: Command) -> Text {
       change(folder, (edit store) => store.replace(language, span, passage(text)))
     :delete(language, span) => change(folder, (edit store) => store.delete(language, span))
     :revise(language, file) => {
-      text = read_document(file.path())  // This may be a pipe from `export`, so don't lock first.
+      whole = io.read_text(file.path())  // This may be a pipe from `export`, so don't lock first.
+      text = whole.trim_prefix(byte_order_mark)
       refuse_blank(text)
-      change(folder, (edit store) => store.revise(language, text))
+      change(folder, (edit store) => {
+        // A mark that `export` wrote belongs to the first sentence, and not to the file.
+        keeps_mark = text.size < whole.size and store.starts_like(language, whole)
+        store.revise(language, if keeps_mark { whole } else { text })
+      })
     }
     :confirm(language, span, options) =>
       change(folder, (edit store) => store.confirm(language, span, options.skip_doubtful))
@@ -92,7 +99,7 @@ fn save(take store: Store) -> Text {
   report.totals(totals)
 }
 
-fn read_document(path: Path) -> Text { io.read_text(path).trim_prefix("\u{feff}") }
+fn read_document(path: Path) -> Text { io.read_text(path).trim_prefix(byte_order_mark) }
 
 fn passage(argument: Str) -> Text {
   text = system.raw_name_bytes(argument).into_text() else fail TextError.not_utf8

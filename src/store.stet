@@ -161,6 +161,13 @@ pub fn Store.text(self, language: Language) -> Text {
   sentences.join(@list(:pairings).flat_map(placed => placed.pairing.side(language)), @rules)
 }
 
+// Whether the first sentence of `text` reads the same as a language's first.
+pub fn Store.starts_like(self, language: Language, text: Str) -> Bool {
+  found = sentences.split(text, @rules)
+  if found.is_empty() or @sentence_count(language) == 0 { return false }
+  sentences.wording(found[0]) == sentences.wording(@texts(language, 0, 1)[0])
+}
+
 // Adds the sentences of `text` after the first `position` of a language.
 pub fn Store.insert(edit self, language: Language, position: Size, text: Str) {
   claim every shelf: Shelf {
