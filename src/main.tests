@@ -329,9 +329,11 @@ fn edit_awkwardly(edit rng: random.Rng) {
   })
 }
 
-test "a revision with a store's own export changes nothing, whatever came before" (seed: u32)
-    with scenarios {
-  (is_older, opening) = (each(false, true), unseen[each(0..unseen.size)])
+test "a revision with a store's own export changes nothing, whatever came before" (
+  seed: u32,
+  is_older: Bool,
+) with scenarios {
+  opening = unseen[seed % unseen.size]
   with_book(() => {
     if is_older { write_file("book/pages", third_release_pages) }
     var rng = random.new(seed)
