@@ -29,7 +29,7 @@
   - `No.`, `art.`, `sec.` and `vol.`, in any case, don't end a sentence if the next word starts with a digit.
   - An opening quotation mark (`"`, `'`, `“`, `‘`, `«`), or an elided `l'` or `d'` in either case and with either apostrophe, doesn't hide the abbreviation or initial after it, unless a closing quotation mark follows the stop. An apostrophe after other letters, as in `DON'T.`, is neither.
 - `export` gives a file back byte for byte, except that a byte-order mark is dropped, and a file of only ASCII white space is empty. It adds white space where an edit left two sentences that would read as one. A line break that's added is always LF.
-- `revise` keeps a byte-order mark only if the store's first sentence has it too, and is otherwise unchanged.
+- `revise` drops a file's byte-order mark too, unless the file's first sentence, with that mark, reads the same as the store's.
 - A change of white space that leaves the same sentences disturbs no pairing. A sentence that's moved counts as deleted and inserted.
 - Inserting between a pairing's two sentences counts as editing it. Inserting next to it doesn't.
 - Inserted text joins the paragraph of the sentence that follows it. Deleting the end of a paragraph keeps the break. `replace` keeps the break after its last sentence, and those among its sentences are replaced too.
