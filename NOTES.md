@@ -1,7 +1,7 @@
 # Notes
 
 ## Open questions
-- **Should a closing quotation mark end a sentence after every initial or abbreviation?** `Press “A.” Then` ends there, as the owner asked. `Use “plan A.” Then` and `Tapez « A. » Puis` never did, and still don't, since the rules were to change only in the ways that were listed. Nor does `“Oh no.” 5 left`, since a digit is next.
+None.
 
 ## Rules that always hold
 1. Every sentence belongs to exactly one pairing, and pairings never cross.
@@ -12,14 +12,26 @@
 6. Two commands that run at once don't lose each other's changes, or see half of one.
 7. A damaged store is reported, and never shown as if it were my text.
 8. A `revise` with a store's own export changes no sentence, pairing or confirmation, however old the store is and whatever edits came before.
+9. No change slips off the list. `changes` shows every new sentence and every old wording until it's cleared or dropped by the rules below, whatever edits and realignments come between.
+10. A kill never leaves an edit without its entries on the list, and a confirmed pairing is never on it.
+11. The list never affects either text, or which sentences are paired.
 
 ## Other rules
 - A pairing is 1:1, 2:1, 1:2 or 2:2, or one unmatched sentence.
 - Only an editor confirms a pairing. So a new store is one long stretch, and each edit realigns all of it until something is confirmed.
 - Editing one of a pairing's own sentences unconfirms it, and it's realigned.
-- Every unconfirmed pairing is doubtful, except one sentence against one of about the same length.
-- Each language has one editor, and every command acts on the store as it is when it runs. So `confirm` and `pair` confirm a translation that has changed since a `jump`, and a `revise` from an older export undoes the edits to that language since.
-- `revise` and `replace` keep as many sentences as they can, and among look-alikes they take those that let the most others be reworded where they stand. That's a guess when one of two look-alikes is cut, when two sentences swap places, or in a run of over 2,000 sentences where none that's kept is unique. A confirmation may then stay with a look-alike. A passage that's moved past a shorter one counts as the shorter one moving. Editing single sentences by number leaves no such doubt.
+- Every unconfirmed pairing is doubtful, except one sentence against one of about the same length where neither language has changed.
+- The list of changes covers `insert`, `replace`, `delete` and `revise`, in both languages, whether or not the pairing was confirmed:
+  - A sentence that an edit adds or rewords is new. One that it keeps, even with other white space, stays as it was. Putting old wording back is an edit like any other.
+  - A sentence that's reworded or deleted hands on any old wording that it holds, and then its own, unless it was new.
+  - These go to the first sentence of the other language in its pairing, as that stood before the edit. If it was unmatched, they go to the first sentence that the edit puts between the same kept neighbors, or are dropped if there's none.
+  - Old wording stays with the sentence that holds it, however that's realigned.
+  - A language has changed in a pairing that has a new sentence of it, or holds old wording of it. The pairing's reasons for doubt are `en changed`, `fr changed` and then any other.
+  - Every listing prints old wording after a pairing's sentences, English first. Within a language it follows the listed order of the sentences that hold it, and then the order in which it arrived, which is text order within one edit.
+  - Sentences that `confirm` or `pair` confirms stop being new, and the old wording that they hold is forgotten. `unconfirm` adds nothing, and brings nothing back.
+  - A store that's just been made, or that comes from an earlier release, starts with an empty list.
+- Each language has one editor, and every command acts on the store as it is when it runs. So `confirm` and `pair` confirm a translation that has changed since a `jump`, and take that change off the list, and a `revise` from an older export undoes the edits to that language since.
+- `revise` and `replace` keep as many sentences as they can, and among look-alikes they take those that let the most others be reworded where they stand. That's a guess when one of two look-alikes is cut, when two sentences swap places, or in a run of over 2,000 sentences where none that's kept is unique. A confirmation, or an entry on the list, may then stay with a look-alike. A passage that's moved past a shorter one counts as the shorter one moving. Editing single sentences by number leaves no such doubt.
 - Lengths are in characters, with a run of ASCII white space as one. A no-break space counts as a character, so a line that has one isn't blank. French is expected to be a tenth longer.
 - A sentence ends at `.`, `!`, `?` or `…` and any closing quotes, unless a lower-case word follows, or the stop belongs to an initial, a section number or a common abbreviation.
 - A blank line always ends a sentence. A single line break does only in a sentence that starts with a `#` heading's mark, or before a line that starts like a heading or a list item (`-`, `*`, `•`, `12.`, `12)`).
@@ -28,6 +40,7 @@
   - Initials joined by a hyphen count as an initial, if each has its stop: `J.-P.`, but not `A-Z.` The hyphen may be a non-breaking one. `Ms.` and `MM.`, with just those capitals, are abbreviations.
   - `No.`, `art.`, `sec.` and `vol.`, in any case, don't end a sentence if the next word starts with a digit.
   - An opening quotation mark (`"`, `'`, `“`, `‘`, `«`), or an elided `l'` or `d'` in either case and with either apostrophe, doesn't hide the abbreviation or initial after it, unless a closing quotation mark follows the stop. An apostrophe after other letters, as in `DON'T.`, is neither.
+- Under those four rules, `Press “A.” Then` is cut after the quotation mark. `Use “plan A.” Then`, `Tapez « A. » Puis` and `“Oh no.” 5 left` aren't.
 - `export` gives a file back byte for byte, except that a byte-order mark is dropped, and a file of only ASCII white space is empty. It adds white space where an edit left two sentences that would read as one. A line break that's added is always LF.
 - `revise` drops a file's byte-order mark too, unless the file's first sentence, with that mark, reads the same as the store's.
 - A change of white space that leaves the same sentences disturbs no pairing. A sentence that's moved counts as deleted and inserted.
