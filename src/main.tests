@@ -273,6 +273,28 @@ test "an older store cuts new text by its own rules" with scenarios {
   })
 }
 
+// The fourth release made this from 40 copies of three sentences, confirmed all of it, and then
+// reworded English sentence 119 to this. It has a branch and two leaves.
+const fourth_release_pages: [u8] = embed "golden/fourth-release.pages"
+
+const fourth_release_edit =
+  "en 119 = fr 119\n  en 119: Call extension 215.\n" + "  fr 119: Appelez le poste 214.\n"
+
+test "a store from before the list of changes has nothing on it, and keeps its confirmations"
+    with scenarios {
+  with_book(() => {
+    write_file("book/pages", fourth_release_pages)
+    expect output("book status").ends_with("120 pairings: 119 confirmed, 0 doubtful\n")
+    expect output("book jump en 119") == fourth_release_edit
+
+    // This writes just a part of the tree again.
+    expect output("book confirm en 119").ends_with("120 confirmed, 0 doubtful\n")
+    expect output("book export fr")
+      == "Voyez Mme Roy. Appelez le poste 214. Portez des gants.\n".repeat(40)
+    expect output("book check") == "ok\n"
+  })
+}
+
 test "a byte-order mark in a text's first sentence survives a revision" with scenarios {
   with_book(() => {
     _ = output("book replace en 1 '\u{feff}Stop the press.'")
