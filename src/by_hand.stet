@@ -2,7 +2,7 @@
 import ./align
 import ./cost { Language, Length }
 import ./pairing { Pairing, length }
-import ./realign { Piece, confirmed_in, draft_text, paired_text }
+import ./realign { Piece, confirmed_in, draft_sentences, paired_sentences }
 
 // One side of the new pairing. An empty side still has a position.
 pub data Side { start: Size, count: Size } where count <= 2
@@ -10,13 +10,13 @@ pub data Side { start: Size, count: Size } where count <= 2
 // Pairs two sides within a stretch, and loosens all that's before and after them.
 pub fn draft(stretch: [Pairing], english: Side, french: Side) -> List<Piece> {
   // Neither text changes.
-  claim draft_text(result, :en) == paired_text(stretch, :en)
-  claim draft_text(result, :fr) == paired_text(stretch, :fr)
+  claim draft_sentences(result, :en) == paired_sentences(stretch, :en)
+  claim draft_sentences(result, :fr) == paired_sentences(stretch, :fr)
 
   // Just the sentences that were named are confirmed.
   claim confirmed_in(result) is [made]
-    and made.english == paired_text(stretch, :en)[english.start..english.start + english.count]
-    and made.french == paired_text(stretch, :fr)[french.start..french.start + french.count]
+    and made.english == paired_sentences(stretch, :en)[english.start..english.start + english.count]
+    and made.french == paired_sentences(stretch, :fr)[french.start..french.start + french.count]
 
   en = stretch.flat_map(pairing => pairing.side(:en))
   fr = stretch.flat_map(pairing => pairing.side(:fr))

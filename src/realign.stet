@@ -15,11 +15,11 @@ pub fn Piece.side(self, language: Language) -> [Text] {
   }
 }
 
-pub spec fn paired_text(pairings: [Pairing], language: Language) -> [Text] {
+pub spec fn paired_sentences(pairings: [Pairing], language: Language) -> [Text] {
   pairings.flat_map(pairing => pairing.side(language))
 }
 
-pub spec fn draft_text(draft: [Piece], language: Language) -> [Text] {
+pub spec fn draft_sentences(draft: [Piece], language: Language) -> [Text] {
   draft.flat_map(piece => piece.side(language))
 }
 
@@ -45,8 +45,8 @@ pub spec fn draft_stretches(draft: [Piece]) -> List<List<Piece>> {
 // Whether no other arrangement of the same sentences costs less.
 pub spec fn is_cheapest(pairings: [Pairing]) -> Bool {
   opaque
-  english = measured(paired_text(pairings, :en))
-  french = measured(paired_text(pairings, :fr))
+  english = measured(paired_sentences(pairings, :en))
+  french = measured(paired_sentences(pairings, :fr))
   own = pairings.map(pairing => shape_of(pairing))
   align.covers(own, english.size, french.size) and every other: List<Shape> {
     if align.covers(other, english.size, french.size) {
@@ -58,8 +58,8 @@ pub spec fn is_cheapest(pairings: [Pairing]) -> Bool {
 // A stretch that has a loose piece gets a cheapest arrangement. Any other stays just as it is.
 pub spec fn is_settled(stretch: [Piece], pairings: [Pairing]) -> Bool {
   opaque
-  paired_text(pairings, :en) == draft_text(stretch, :en)
-    and paired_text(pairings, :fr) == draft_text(stretch, :fr)
+  paired_sentences(pairings, :en) == draft_sentences(stretch, :en)
+    and paired_sentences(pairings, :fr) == draft_sentences(stretch, :fr)
     and if stretch.any(piece => piece is :loose(_, _)) {
       is_cheapest(pairings)
     } else {
@@ -76,8 +76,8 @@ pub spec fn is_realigned(draft: [Piece], pairings: [Pairing]) -> Bool {
 // Pairs up each stretch between confirmed pairings that has a loose piece, and keeps the others.
 pub fn realign(draft: [Piece]) -> List<Pairing> {
   // Each sentence ends up in exactly one pairing, in order.
-  claim paired_text(result, :en) == draft_text(draft, :en)
-  claim paired_text(result, :fr) == draft_text(draft, :fr)
+  claim paired_sentences(result, :en) == draft_sentences(draft, :en)
+  claim paired_sentences(result, :fr) == draft_sentences(draft, :fr)
 
   // No confirmed pairing is changed, dropped or added.
   claim result.filter(pairing => pairing.is_confirmed) == confirmed_in(draft)
@@ -88,8 +88,8 @@ pub fn realign(draft: [Piece]) -> List<Pairing> {
   var pairings = List<Pairing>(), start = 0
   for at, piece in draft {
     invariant 0 <= start <= at
-    invariant paired_text(pairings, :en) == draft_text(draft[..start], :en)
-    invariant paired_text(pairings, :fr) == draft_text(draft[..start], :fr)
+    invariant paired_sentences(pairings, :en) == draft_sentences(draft[..start], :en)
+    invariant paired_sentences(pairings, :fr) == draft_sentences(draft[..start], :fr)
     invariant pairings.filter(each => each.is_confirmed) == confirmed_in(draft[..start])
     invariant confirmed_in(draft[..at]) == confirmed_in(draft[..start])
     invariant every k in start..at { not is_fence(draft[k]) }
@@ -114,8 +114,8 @@ pub fn realign(draft: [Piece]) -> List<Pairing> {
 }
 
 fn settle(stretch: [Piece]) -> List<Pairing> {
-  claim paired_text(result, :en) == draft_text(stretch, :en)
-  claim paired_text(result, :fr) == draft_text(stretch, :fr)
+  claim paired_sentences(result, :en) == draft_sentences(stretch, :en)
+  claim paired_sentences(result, :fr) == draft_sentences(stretch, :fr)
   claim result.filter(pairing => pairing.is_confirmed).size <= confirmed_in(stretch).size
   claim is_settled(stretch, result)
   claim if not stretch.any(piece => is_fence(piece)) {
@@ -156,7 +156,7 @@ pub spec fn has_shape(pairing: Pairing, shape: Shape) -> Bool {
 // The lowest-cost pairings of one stretch.
 pub fn pair_up(english: [Text], french: [Text]) -> List<Pairing> {
   // Each sentence ends up in exactly one pairing, in order.
-  claim paired_text(result, :en) == english and paired_text(result, :fr) == french
+  claim paired_sentences(result, :en) == english and paired_sentences(result, :fr) == french
   claim every pairing in result { not pairing.is_confirmed }
 
   claim is_cheapest(result)
@@ -169,8 +169,8 @@ pub fn pair_up(english: [Text], french: [Text]) -> List<Pairing> {
   var pairings = List<Pairing>(), i = 0, j = 0
   for at, shape in align.cheapest(lengths(english), lengths(french)) {
     invariant 0 <= i <= english.size and 0 <= j <= french.size and align.covers(shapes[..at], i, j)
-    invariant paired_text(pairings, :en) == english[..i]
-      and paired_text(pairings, :fr) == french[..j]
+    invariant paired_sentences(pairings, :en) == english[..i]
+      and paired_sentences(pairings, :fr) == french[..j]
     invariant pairings.size == at and every k, pairing in pairings { has_shape(pairing, shapes[k]) }
 
     pairings.push(Pairing {

@@ -2,7 +2,7 @@
 import ./cost { Language }
 import ./matching { is_complete, is_matching, is_rising }
 import ./pairing { Pairing }
-import ./realign { Piece, confirmed_in, draft_text, paired_text }
+import ./realign { Piece, confirmed_in, draft_sentences, paired_sentences }
 import ./sentences { wording }
 
 part proofs/revision
@@ -36,7 +36,7 @@ spec fn confirmed_survivors(
   last = pairings.last() else return []
   earlier = pairings[..pairings.size - 1]
   kept = confirmed_survivors(earlier, language, fates, now)
-  first = paired_text(earlier, language).size
+  first = paired_sentences(earlier, language).size
   if last.is_confirmed and survivor(last, language, first, fates, now) is some(pairing) {
     kept + [pairing]
   } else {
@@ -53,7 +53,7 @@ pub spec fn spares_the_rest(
   to: Int,
 ) -> Bool {
   every at, pairing in pairings {
-    first = paired_text(pairings[..at], language).size
+    first = paired_sentences(pairings[..at], language).size
     end = first + pairing.side(language).size
     if pairing.is_confirmed and (end <= from or to <= first or first == end) { kept.has(pairing) }
   }
@@ -104,7 +104,7 @@ spec fn is_loose_only_at_changes(
 ) -> Bool {
   last = pieces.last() else return true
   earlier = pieces[..pieces.size - 1]
-  start = draft_text(earlier, language).size
+  start = draft_sentences(earlier, language).size
   is_loose_only_at_changes(earlier, language, fates, new_size)
     and (last is :kept(_)
       or borders_a_change(fates, new_size, start, start + last.side(language).size))
@@ -114,7 +114,7 @@ spec fn is_loose_only_at_changes(
 spec fn is_loose_at(pieces: [Piece], language: Language, point: Int) -> Bool {
   last = pieces.last() else return false
   earlier = pieces[..pieces.size - 1]
-  start = draft_text(earlier, language).size
+  start = draft_sentences(earlier, language).size
   is_loose_at(earlier, language, point)
     or (last is :loose(_, _) and start <= point <= start + last.side(language).size)
 }
@@ -129,15 +129,15 @@ pub fn draft(
   sentences: [Text],
 ) -> List<Piece> {
   // Only those sentences change, and the other language's text doesn't.
-  spec original = paired_text(pairings, language)
+  spec original = paired_sentences(pairings, language)
   claim to <= original.size
     and from <= original.size
-    and draft_text(result, language) == original[..from] + sentences + original[to..]
-  claim draft_text(result, language.other()) == paired_text(pairings, language.other())
+    and draft_sentences(result, language) == original[..from] + sentences + original[to..]
+  claim draft_sentences(result, language.other()) == paired_sentences(pairings, language.other())
 
   // A confirmed pairing stays confirmed just if its own sentences are still there, side by side.
   spec found = fates(original, from, to, sentences)
-  spec revised = draft_text(result, language)
+  spec revised = draft_sentences(result, language)
   claim confirmed_in(result) == confirmed_survivors(pairings, language, found, revised)
   claim spares_the_rest(pairings, confirmed_in(result), language, from, to)
 
@@ -233,9 +233,9 @@ fn places_for(fates: [Size?], new_size: Size) -> List<Place> {
 
 // Hands out the new text to the old pairings.
 fn deal(pairings: [Pairing], language: Language, now: [Text], fates: [Size?]) -> List<Piece> {
-  proved require is_matching(worded(paired_text(pairings, language)), worded(now), fates)
-  claim draft_text(result, language) == now
-  claim draft_text(result, language.other()) == paired_text(pairings, language.other())
+  proved require is_matching(worded(paired_sentences(pairings, language)), worded(now), fates)
+  claim draft_sentences(result, language) == now
+  claim draft_sentences(result, language.other()) == paired_sentences(pairings, language.other())
   claim confirmed_in(result) == confirmed_survivors(pairings, language, fates, now)
   claim is_loose_only_at_changes(result, language, fates, now.size)
   claim every point in 0..now.size + 1 {
@@ -245,9 +245,10 @@ fn deal(pairings: [Pairing], language: Language, now: [Text], fates: [Size?]) ->
   places = places_for(fates, now.size)
   var pieces = List<Piece>(), seen = 0, dealt = 0
   for at, pairing in pairings {
-    invariant 0 <= dealt <= now.size and draft_text(pieces, language) == now[..dealt]
-    invariant draft_text(pieces, language.other()) == paired_text(pairings[..at], language.other())
-    invariant seen == paired_text(pairings[..at], language).size
+    invariant 0 <= dealt <= now.size and draft_sentences(pieces, language) == now[..dealt]
+    invariant draft_sentences(pieces, language.other())
+      == paired_sentences(pairings[..at], language.other())
+    invariant seen == paired_sentences(pairings[..at], language).size
       and lies_before(places, seen, dealt)
     invariant confirmed_in(pieces) == confirmed_survivors(pairings[..at], language, fates, now)
     invariant is_loose_only_at_changes(pieces, language, fates, now.size)
@@ -270,7 +271,7 @@ fn deal(pairings: [Pairing], language: Language, now: [Text], fates: [Size?]) ->
 
     proof find_change(places, fates, now.size, seen - count, 0, dealt, start)
     if start != dealt { pieces.push(loose(language, now[dealt..start], [])) }
-    prove draft_text(pieces, language) == now[..start]
+    prove draft_sentences(pieces, language) == now[..start]
     prove is_loose_only_at_changes(pieces, language, fates, now.size)
     proof find_change(places, fates, now.size, seen - count, count, start, end)
     piece = with_side(pairing, language, now[start..end], is_unedited)

@@ -8,7 +8,8 @@ import ./hunks
 import ./pager { Access }
 import ./pairing { Pairing }
 import ./realign {
-  Piece, confirmed_in, draft_text, is_cheapest, is_realigned, pair_up, paired_text, realign,
+  Piece, confirmed_in, draft_sentences, is_cheapest, is_realigned, pair_up, paired_sentences,
+  realign,
 }
 import ./revision
 import ./sentences { Rules }
@@ -38,10 +39,10 @@ spec fn is_edit(
   to: Int,
   added: [Text],
 ) -> Bool {
-  text = paired_text(was, language)
+  text = paired_sentences(was, language)
   0 <= from <= to <= text.size
-    and paired_text(now, language) == text[..from] + added + text[to..]
-    and paired_text(now, language.other()) == paired_text(was, language.other())
+    and paired_sentences(now, language) == text[..from] + added + text[to..]
+    and paired_sentences(now, language.other()) == paired_sentences(was, language.other())
 }
 
 // The same, and a confirmed pairing that has none of those sentences stays, and nothing is
@@ -60,7 +61,8 @@ spec fn is_careful_edit(
 }
 
 spec fn has_same_text(was: [Pairing], now: [Pairing]) -> Bool {
-  paired_text(now, :en) == paired_text(was, :en) and paired_text(now, :fr) == paired_text(was, :fr)
+  paired_sentences(now, :en) == paired_sentences(was, :en)
+    and paired_sentences(now, :fr) == paired_sentences(was, :fr)
 }
 
 // Whether pairings `first..end` run from the one with a span's first sentence to that with its
@@ -78,7 +80,7 @@ spec fn is_named(book: [Pairing], language: Language, named: Span?, side: [Text]
 }
 
 spec fn has_text_at(book: [Pairing], language: Language, from: Int, part: [Text]) -> Bool {
-  text = paired_text(book, language)
+  text = paired_sentences(book, language)
   0 <= from <= text.size - part.size and part == text[from..from + part.size]
 }
 
@@ -106,8 +108,8 @@ pub fn create(folder: Path, english: Str, french: Str) -> Store {
     if succeeds and reads_back(shelf) {
       book = result.book(shelf)
       result.is_sound(shelf)
-        and paired_text(book, :en) == sentences.split(english, result.rules)
-        and paired_text(book, :fr) == sentences.split(french, result.rules)
+        and paired_sentences(book, :en) == sentences.split(english, result.rules)
+        and paired_sentences(book, :fr) == sentences.split(french, result.rules)
         and is_cheapest(book)
     }
   }
@@ -223,14 +225,14 @@ pub fn Store.delete(edit self, language: Language, span: Span) {
     from = max(span.from - 1, 0)
     if succeeds and (old self).is_sound(shelf) {
       @is_sound(shelf)
-        and span.from <= paired_text(now, language).size
+        and span.from <= paired_sentences(now, language).size
         and is_edit(
           (old self).book(shelf),
           now,
           language,
           from,
           span.to,
-          paired_text(now, language)[from..span.from],
+          paired_sentences(now, language)[from..span.from],
         )
     }
   }
@@ -266,14 +268,14 @@ pub fn Store.revise(edit self, language: Language, text: Str) {
           @book(shelf),
           language,
           0,
-          paired_text(was, language).size,
+          paired_sentences(was, language).size,
           sentences.split(text, old @rules),
         )
     }
   }
 
   prove every shelf: Shelf {
-    tally(@book(shelf), :sentences(language)) == paired_text(@book(shelf), language).size
+    tally(@book(shelf), :sentences(language)) == paired_sentences(@book(shelf), language).size
   } by {
     sentences_are_counted(@book(shelf), language)
   }
@@ -327,8 +329,8 @@ pub fn Store.unconfirm(edit self, language: Language, span: Span) {
   window = @stretch_around(first, end)
   var draft = List<Piece>()
   for at, pairing in window.pairings {
-    invariant draft_text(draft, :en) == paired_text(window.pairings[..at], :en)
-    invariant draft_text(draft, :fr) == paired_text(window.pairings[..at], :fr)
+    invariant draft_sentences(draft, :en) == paired_sentences(window.pairings[..at], :en)
+    invariant draft_sentences(draft, :fr) == paired_sentences(window.pairings[..at], :fr)
     invariant if is_only_confirmed_in(window, first, end) { confirmed_in(draft).size == 0 }
 
     is_released = first <= window.start.pairings + at < end and pairing.is_confirmed
@@ -586,7 +588,7 @@ fn Store.stretch_around(self, first: Size, end: Size) -> Window {
 // Pairs a window's sentences anew, from a draft that has the same text.
 fn Store.put_back_realigned(edit self, window: Window, draft: [Piece]) {
   proved require every language: Language {
-    draft_text(draft, language) == paired_text(window.pairings, language)
+    draft_sentences(draft, language) == paired_sentences(window.pairings, language)
   }
 
   claim every shelf: Shelf {

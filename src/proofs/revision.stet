@@ -53,13 +53,14 @@ proof fn survivors_read_the_same(
   now: [Text],
 ) {
   require is_matching(worded(was), worded(now), fates),
-    paired_text(pairings, language).is_prefix_of(was)
+    paired_sentences(pairings, language).is_prefix_of(was)
   claim were_confirmed(pairings, confirmed_survivors(pairings, language, fates, now), language)
 
   if pairings.last() is some(last) {
     earlier = pairings[..pairings.size - 1]
-    first = paired_text(earlier, language).size
-    prove paired_text(pairings, language) == paired_text(earlier, language) + last.side(language)
+    first = paired_sentences(earlier, language).size
+    prove paired_sentences(pairings, language)
+      == paired_sentences(earlier, language) + last.side(language)
     survivors_read_the_same(earlier, language, fates, was, now)
     prove last.side(language) == was[first..first + last.side(language).size]
   }
@@ -78,7 +79,7 @@ proof fn the_rest_survive(
   require 0 <= from <= to <= was.size,
     fates.size == was.size,
     keeps_the_rest(fates, from, to, sentences.size)
-  require paired_text(pairings, language).is_prefix_of(was)
+  require paired_sentences(pairings, language).is_prefix_of(was)
 
   require now.size <= Size.max_items(), now == was[..from] + sentences + was[to..]
   claim spares_the_rest(

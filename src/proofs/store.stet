@@ -12,7 +12,7 @@ proof fn tallies_grow(book: [Pairing], measure: Measure) {
 }
 
 proof fn sentences_are_counted(book: [Pairing], language: Language) {
-  claim tally(book, :sentences(language)) == paired_text(book, language).size
+  claim tally(book, :sentences(language)) == paired_sentences(book, language).size
 }
 
 spec fn is_cut_by(book: [Pairing], window: Window) -> Bool {
@@ -24,7 +24,7 @@ proof fn cut_window(book: [Pairing], window: Window) {
   require window.is_in(book)
   claim is_cut_by(book, window)
   claim every language: Language {
-    paired_text(book[..window.start.pairings], language).size
+    paired_sentences(book[..window.start.pairings], language).size
       == window.start.get(:sentences(language))
   } by {
     sentences_are_counted(book[..window.start.pairings], language)
@@ -37,7 +37,7 @@ proof fn window_text(book: [Pairing], window: Window, language: Language) {
     book,
     language,
     window.start.get(:sentences(language)),
-    paired_text(window.pairings, language),
+    paired_sentences(window.pairings, language),
   )
 
   cut_window(book, window)
@@ -72,9 +72,9 @@ proof fn edit_in_window(
   prove revision.were_confirmed(book, confirmed_of(now), language)
   prove every at in start..window.end() {
     book[at] == window.pairings[at - start]
-      and paired_text(book[..at], language).size
-        == paired_text(book[..start], language).size
-          + paired_text(window.pairings[..at - start], language).size
+      and paired_sentences(book[..at], language).size
+        == paired_sentences(book[..start], language).size
+          + paired_sentences(window.pairings[..at - start], language).size
   } by {
     prove book[..at] == book[..start] + window.pairings[..at - start]
   }
