@@ -41,7 +41,7 @@ const unpairable: Length = 1 << 48
 // of a stretch that leaves it unmatched.
 pub fn cheapest_place(stretch: [Pairing], language: Language, at: Size) -> Size {
   var lengths: List<List<Length>> = Language.all.map(
-    each => stretch.flat_map(pairing => pairing.side(each)).map(sentence => length(sentence))
+    each => stretch.flat_map(pairing => pairing.side(each)).map(sentence => length(sentence.text))
   )
   lengths[Int(language)][at] = unpairable
 

@@ -13,7 +13,10 @@ import ./journal { Journal }
 import ./page { Damaged, Page, PageId, page_bytes, payload_bytes }
 import ./sentences { Rules }
 
-const magic = "bitext store 1\n"
+// Earlier releases only know the first version. That stops them from editing the parts of a store
+// that they could still read.
+const magic = "bitext store 2\n"
+const first_magic = "bitext store 1\n"
 
 // The contents of page 0, after `magic`.
 data Header {
@@ -92,7 +95,8 @@ fn open_pages(folder: Path, access: Access) -> io.File? {
 fn header_page(header: Header) -> Page { Page { payload: concat([magic, bytes.encode(header)]) } }
 
 fn decode_header(page: Page) -> Header? {
-  bytes.try_decode<Header>(try page.payload.strip_prefix(magic))
+  body = page.payload.strip_prefix(magic) else page.payload.strip_prefix(first_magic)
+  bytes.try_decode<Header>(try body)
 }
 
 fn Pager.recover(edit self) {

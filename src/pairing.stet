@@ -4,12 +4,13 @@
 // there is no way to store a sentence that's in two pairings or in none, or two pairings that
 // cross.
 import ./cost { Language, Length, mismatch, weight }
+import ./sentence { Sentence }
 import ./sentences
 
 // A mismatch of two standard deviations, which about one true translation in twenty reaches.
 const doubtful_mismatch = 20_000
 
-pub data Pairing { english: List<Text>, french: List<Text>, is_confirmed: Bool = false }
+pub data Pairing { english: List<Sentence>, french: List<Sentence>, is_confirmed: Bool = false }
   where english.size <= 2 and french.size <= 2 and english.size + french.size > 0
 
 pub table Doubt  | text: Str {
@@ -18,7 +19,7 @@ pub table Doubt  | text: Str {
   regrouped      | "sentences split differently"
 }
 
-pub fn Pairing.side(self, language: Language) -> [Text] {
+pub fn Pairing.side(self, language: Language) -> [Sentence] {
   match language {
     :en => @english
     :fr => @french
@@ -41,7 +42,7 @@ pub fn Pairing.doubt(self) -> Doubt? {
 }
 
 fn Pairing.weight(self, language: Language) -> cost.Weight {
-  weight(language, @side(language).sum(sentence => length(sentence)))
+  weight(language, @side(language).sum(sentence => length(sentence.text)))
 }
 
 // The number of characters in a sentence, with each run of white space inside it counted as one.
@@ -50,7 +51,7 @@ pub fn length(sentence: Str) -> Length { sentences.wording(sentence).char_count(
 expect length("  Été\n  chaud.\n\n") == 10
 
 test "each kind of doubt" {
-  (short, long) = ("a".repeat(50), "a".repeat(100))
+  (short, long) = (Sentence { text: "a".repeat(50) }, Sentence { text: "a".repeat(100) })
   expect Pairing { english: [long], french: [long] }.doubt() is none
   expect Pairing { english: [], french: [long] }.doubt() == :unmatched
   expect Pairing { english: [short], french: [long] }.doubt() == :lengths_differ

@@ -2,25 +2,34 @@
 import ./align
 import ./cost { Language, Length, Shape }
 import ./pairing { Pairing, length }
+import ./sentence { Sentence, texts_of }
 
 part proofs/realign
 
 // A loose piece may be empty. It still has its stretch realigned.
-pub type Piece = kept(Pairing) | loose(english: List<Text>, french: List<Text>)
+pub type Piece = kept(Pairing) | loose(english: List<Sentence>, french: List<Sentence>)
 
-pub fn Piece.side(self, language: Language) -> [Text] {
+pub fn Piece.side(self, language: Language) -> [Sentence] {
   match self {
     :kept(pairing) => pairing.side(language)
     :loose(english, french) => if language is :en { english } else { french }
   }
 }
 
-pub spec fn paired_sentences(pairings: [Pairing], language: Language) -> [Text] {
+pub spec fn paired_sentences(pairings: [Pairing], language: Language) -> [Sentence] {
   pairings.flat_map(pairing => pairing.side(language))
 }
 
-pub spec fn draft_sentences(draft: [Piece], language: Language) -> [Text] {
+pub spec fn draft_sentences(draft: [Piece], language: Language) -> [Sentence] {
   draft.flat_map(piece => piece.side(language))
+}
+
+pub spec fn paired_text(pairings: [Pairing], language: Language) -> [Text] {
+  texts_of(paired_sentences(pairings, language))
+}
+
+pub spec fn draft_text(draft: [Piece], language: Language) -> [Text] {
+  texts_of(draft_sentences(draft, language))
 }
 
 pub spec fn confirmed_in(draft: [Piece]) -> [Pairing] {
@@ -154,7 +163,7 @@ pub spec fn has_shape(pairing: Pairing, shape: Shape) -> Bool {
 }
 
 // The lowest-cost pairings of one stretch.
-pub fn pair_up(english: [Text], french: [Text]) -> List<Pairing> {
+pub fn pair_up(english: [Sentence], french: [Sentence]) -> List<Pairing> {
   // Each sentence ends up in exactly one pairing, in order.
   claim paired_sentences(result, :en) == english and paired_sentences(result, :fr) == french
   claim every pairing in result { not pairing.is_confirmed }
@@ -186,15 +195,15 @@ pub fn pair_up(english: [Text], french: [Text]) -> List<Pairing> {
   pairings
 }
 
-fn lengths(sentences: [Text]) -> List<Length> {
+fn lengths(sentences: [Sentence]) -> List<Length> {
   claim result == measured(sentences)
 
-  sentences.map(sentence => length(sentence))
+  sentences.map(sentence => length(sentence.text))
 }
 
 // A proof can't suppose that `length` returns inside a `map`, but it can read an optional result.
 fn known_length(sentence: Str) -> Length? { length(sentence) }
 
-spec fn measured(sentences: [Text]) -> List<Length> {
-  sentences.map(sentence => known_length(sentence) else 0)
+spec fn measured(sentences: [Sentence]) -> List<Length> {
+  sentences.map(sentence => known_length(sentence.text) else 0)
 }

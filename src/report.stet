@@ -29,7 +29,7 @@ pub fn listing(found: [Placed]) -> Text {
     for language in Language.all {
       for at, sentence in placed.pairing.side(language) {
         number = placed.before.get(:sentences(language)) + at + 1
-        shown = printf.replace_control_chars(sentences.wording(sentence))
+        shown = printf.replace_control_chars(sentences.wording(sentence.text))
         text.add("  {language.name} {number}: {shown}\n")
       }
     }

@@ -2,7 +2,8 @@
 import ./cost { Language }
 import ./matching { is_complete, is_matching, is_rising }
 import ./pairing { Pairing }
-import ./realign { Piece, confirmed_in, draft_sentences, paired_sentences }
+import ./realign { Piece, confirmed_in, draft_sentences, draft_text, paired_sentences, paired_text }
+import ./sentence { Sentence, sentences_of, texts_of }
 import ./sentences { wording }
 
 part proofs/revision
@@ -14,7 +15,7 @@ spec fn survivor(
   language: Language,
   first: Int,
   fates: [Size?],
-  now: [Text],
+  now: [Sentence],
 ) -> Pairing? {
   count = pairing.side(language).size
   if count == 0 { return pairing }
@@ -31,7 +32,7 @@ spec fn confirmed_survivors(
   pairings: [Pairing],
   language: Language,
   fates: [Size?],
-  now: [Text],
+  now: [Sentence],
 ) -> [Pairing] {
   last = pairings.last() else return []
   earlier = pairings[..pairings.size - 1]
@@ -67,7 +68,7 @@ pub spec fn were_confirmed(pairings: [Pairing], kept: [Pairing], language: Langu
 }
 
 spec fn reads_the_same(was: Pairing, now: Pairing, language: Language) -> Bool {
-  worded(now.side(language)) == worded(was.side(language))
+  worded(texts_of(now.side(language))) == worded(texts_of(was.side(language)))
     and now.side(language.other()) == was.side(language.other())
 }
 
@@ -129,10 +130,10 @@ pub fn draft(
   sentences: [Text],
 ) -> List<Piece> {
   // Only those sentences change, and the other language's text doesn't.
-  spec original = paired_sentences(pairings, language)
+  spec original = paired_text(pairings, language)
   claim to <= original.size
     and from <= original.size
-    and draft_sentences(result, language) == original[..from] + sentences + original[to..]
+    and draft_text(result, language) == original[..from] + sentences + original[to..]
   claim draft_sentences(result, language.other()) == paired_sentences(pairings, language.other())
 
   // A confirmed pairing stays confirmed just if its own sentences are still there, side by side.
@@ -153,10 +154,10 @@ pub fn draft(
   }
 
   was = pairings.flat_map(pairing => pairing.side(language))
-  now = was[..from] + sentences + was[to..]
+  now = was[..from] + sentences_of(sentences) + was[to..]
   proof survivors_read_the_same(pairings, language, found, was, now)
   proof the_rest_survive(pairings, language, found, was, from, to, sentences, now)
-  deal(pairings, language, now, fates(was, from, to, sentences))
+  deal(pairings, language, now, fates(was.map(sentence => sentence.text), from, to, sentences))
 }
 
 spec fn keeps_the_rest(fates: [Size?], from: Int, to: Int, added: Int) -> Bool {
@@ -232,8 +233,8 @@ fn places_for(fates: [Size?], new_size: Size) -> List<Place> {
 }
 
 // Hands out the new text to the old pairings.
-fn deal(pairings: [Pairing], language: Language, now: [Text], fates: [Size?]) -> List<Piece> {
-  proved require is_matching(worded(paired_sentences(pairings, language)), worded(now), fates)
+fn deal(pairings: [Pairing], language: Language, now: [Sentence], fates: [Size?]) -> List<Piece> {
+  proved require is_matching(worded(paired_text(pairings, language)), worded(texts_of(now)), fates)
   claim draft_sentences(result, language) == now
   claim draft_sentences(result, language.other()) == paired_sentences(pairings, language.other())
   claim confirmed_in(result) == confirmed_survivors(pairings, language, fates, now)
@@ -297,7 +298,12 @@ fn deal(pairings: [Pairing], language: Language, now: [Text], fates: [Size?]) ->
   pieces
 }
 
-fn with_side(pairing: Pairing, language: Language, sentences: [Text], is_unedited: Bool) -> Piece {
+fn with_side(
+  pairing: Pairing,
+  language: Language,
+  sentences: [Sentence],
+  is_unedited: Bool,
+) -> Piece {
   claim result.side(language) == sentences
   claim result.side(language.other()) == pairing.side(language.other())
 
@@ -311,7 +317,7 @@ fn with_side(pairing: Pairing, language: Language, sentences: [Text], is_unedite
   }
 }
 
-fn loose(language: Language, own: [Text], other: [Text]) -> Piece {
+fn loose(language: Language, own: [Sentence], other: [Sentence]) -> Piece {
   if language is :en { :loose(own, other) } else { :loose(other, own) }
 }
 

@@ -1,24 +1,23 @@
+import ./fixtures { pairing_of }
 import ./realign { realign }
 
 // "ab=x c=!" is two pairings, with a letter for each sentence. The second one is confirmed.
 fn parse(outline: Str) -> List<Pairing> {
   outline.words().map(word => {
     (english, french) = word.trim_suffix("!").cut('=')
-    Pairing {
-      english: letters(english),
-      french: letters(french else ""),
-      is_confirmed: word.ends_with("!"),
-    }
+    pairing_of(letters(english), letters(french else ""), word.ends_with("!"))
   })
 }
 
 fn letters(word: Str) -> List<Text> { word.char_list().map(letter => "{letter}") }
 
+fn spelled(side: [Sentence]) -> Text { side.map(each => each.text).join("") }
+
 fn edit_english(outline: Str, from: Size, to: Size, sentences: Str) -> Text {
   realign(draft(parse(outline), :en, from, to, letters(sentences)))
     .map(pairing => {
       mark = if pairing.is_confirmed { "!" } else { "" }
-      "{pairing.english.join("")}={pairing.french.join("")}{mark}"
+      "{spelled(pairing.english)}={spelled(pairing.french)}{mark}"
     })
     .join(" ")
 }

@@ -9,9 +9,10 @@ import ./pager { Access }
 import ./pairing { Pairing }
 import ./realign {
   Piece, confirmed_in, draft_sentences, is_cheapest, is_realigned, pair_up, paired_sentences,
-  realign,
+  paired_text, realign,
 }
 import ./revision
+import ./sentence { Sentence, sentences_of, texts_of }
 import ./sentences { Rules }
 import ./span { Span }
 import ./tree { Placed, Shelf, Tree, holds_any, lists, reads_back }
@@ -39,10 +40,10 @@ spec fn is_edit(
   to: Int,
   added: [Text],
 ) -> Bool {
-  text = paired_sentences(was, language)
+  text = paired_text(was, language)
   0 <= from <= to <= text.size
-    and paired_sentences(now, language) == text[..from] + added + text[to..]
-    and paired_sentences(now, language.other()) == paired_sentences(was, language.other())
+    and paired_text(now, language) == text[..from] + added + text[to..]
+    and paired_text(now, language.other()) == paired_text(was, language.other())
 }
 
 // The same, and a confirmed pairing that has none of those sentences stays, and nothing is
@@ -61,8 +62,7 @@ spec fn is_careful_edit(
 }
 
 spec fn has_same_text(was: [Pairing], now: [Pairing]) -> Bool {
-  paired_sentences(now, :en) == paired_sentences(was, :en)
-    and paired_sentences(now, :fr) == paired_sentences(was, :fr)
+  paired_text(now, :en) == paired_text(was, :en) and paired_text(now, :fr) == paired_text(was, :fr)
 }
 
 // Whether pairings `first..end` run from the one with a span's first sentence to that with its
@@ -74,13 +74,13 @@ spec fn are_holders(book: [Pairing], first: Int, end: Int, language: Language, s
 }
 
 // Whether `side` is the sentences of a span, or is empty if there's no span.
-spec fn is_named(book: [Pairing], language: Language, named: Span?, side: [Text]) -> Bool {
+spec fn is_named(book: [Pairing], language: Language, named: Span?, side: [Sentence]) -> Bool {
   span = named else return side.is_empty()
-  side.size == span.to - span.from and has_text_at(book, language, span.from, side)
+  side.size == span.to - span.from and has_text_at(book, language, span.from, texts_of(side))
 }
 
 spec fn has_text_at(book: [Pairing], language: Language, from: Int, part: [Text]) -> Bool {
-  text = paired_sentences(book, language)
+  text = paired_text(book, language)
   0 <= from <= text.size - part.size and part == text[from..from + part.size]
 }
 
@@ -108,14 +108,17 @@ pub fn create(folder: Path, english: Str, french: Str) -> Store {
     if succeeds and reads_back(shelf) {
       book = result.book(shelf)
       result.is_sound(shelf)
-        and paired_sentences(book, :en) == sentences.split(english, result.rules)
-        and paired_sentences(book, :fr) == sentences.split(french, result.rules)
+        and paired_text(book, :en) == sentences.split(english, result.rules)
+        and paired_text(book, :fr) == sentences.split(french, result.rules)
         and is_cheapest(book)
     }
   }
 
   var store = open(folder, :create)
-  pairings = pair_up(sentences.split(english, store.rules), sentences.split(french, store.rules))
+  pairings = pair_up(
+    sentences_of(sentences.split(english, store.rules)),
+    sentences_of(sentences.split(french, store.rules)),
+  )
   store.tree.splice(0, 0, pairings)
   store
 }
@@ -160,7 +163,7 @@ pub fn Store.holding(self, language: Language, span: Span) -> List<Placed> {
 }
 
 pub fn Store.text(self, language: Language) -> Text {
-  sentences.join(@list(:pairings).flat_map(placed => placed.pairing.side(language)), @rules)
+  sentences.join(texts_in(@list(:pairings), language), @rules)
 }
 
 // Whether the first sentence of `text` reads the same as a language's first.
@@ -225,14 +228,14 @@ pub fn Store.delete(edit self, language: Language, span: Span) {
     from = max(span.from - 1, 0)
     if succeeds and (old self).is_sound(shelf) {
       @is_sound(shelf)
-        and span.from <= paired_sentences(now, language).size
+        and span.from <= paired_text(now, language).size
         and is_edit(
           (old self).book(shelf),
           now,
           language,
           from,
           span.to,
-          paired_sentences(now, language)[from..span.from],
+          paired_text(now, language)[from..span.from],
         )
     }
   }
@@ -268,14 +271,14 @@ pub fn Store.revise(edit self, language: Language, text: Str) {
           @book(shelf),
           language,
           0,
-          paired_sentences(was, language).size,
+          paired_text(was, language).size,
           sentences.split(text, old @rules),
         )
     }
   }
 
   prove every shelf: Shelf {
-    tally(@book(shelf), :sentences(language)) == paired_sentences(@book(shelf), language).size
+    tally(@book(shelf), :sentences(language)) == paired_text(@book(shelf), language).size
   } by {
     sentences_are_counted(@book(shelf), language)
   }
@@ -386,8 +389,18 @@ pub fn Store.pair(edit self, english: Span?, french: Span?) {
     prove every shelf: Shelf {
       if @is_sound(shelf) {
         confirmed_of(@book(shelf)).has(confirmed.pairing)
-          and has_text_at(@book(shelf), :en, confirmed.before.english, confirmed.pairing.english)
-          and has_text_at(@book(shelf), :fr, confirmed.before.french, confirmed.pairing.french)
+          and has_text_at(
+            @book(shelf),
+            :en,
+            confirmed.before.english,
+            texts_of(confirmed.pairing.english),
+          )
+          and has_text_at(
+            @book(shelf),
+            :fr,
+            confirmed.before.french,
+            texts_of(confirmed.pairing.french),
+          )
       }
     } by {
       if @is_sound(shelf) {
@@ -689,8 +702,11 @@ fn Store.texts(self, language: Language, from: Size, to: Size) -> List<Text> {
 
   found = @tree.range(:sentences(language), from, to)
   skipped = found[0].before.get(:sentences(language))
-  held = found.flat_map(placed => placed.pairing.side(language))
-  copy held[from - skipped..to - skipped]
+  copy texts_in(found, language)[from - skipped..to - skipped]
+}
+
+fn texts_in(found: [Placed], language: Language) -> List<Text> {
+  found.flat_map(placed => placed.pairing.side(language).map(sentence => sentence.text))
 }
 
 fn Store.sentence_count(self, language: Language) -> Size { @totals().get(:sentences(language)) }

@@ -2,15 +2,16 @@
 // plain model: two lists of sentences, and the pairings that have been confirmed.
 import random
 import system { FakeDisk }
+import ./fixtures { pairing_of }
 import ./plain { plain_cost, plain_least, plain_matchings }
 
 with Fs, Disk, FileInfo, FileControl = FakeDisk.new()
 
 // The id tells a sentence from others that read the same.
-data Sentence { id: Int, text: Text }
+data Tracked { id: Int, text: Text }
 
 // Some sentences of each language.
-type Sides = [List<Sentence>; 2]
+type Sides = [List<Tracked>; 2]
 
 data Model {
   rng: random.Rng,
@@ -23,7 +24,7 @@ data Model {
 
 const refrains: List<Text> = ["Wear gloves.", "Stop the press before you open it."]
 
-fn Model.compose(edit self, count: Size) -> List<Sentence> {
+fn Model.compose(edit self, count: Size) -> List<Tracked> {
   @number(List.filled_by(count, at => if @rng.below(100) < @repeated_percent {
     refrains[@rng.below(refrains.size)]
   } else {
@@ -31,12 +32,12 @@ fn Model.compose(edit self, count: Size) -> List<Sentence> {
   }))
 }
 
-fn Model.number(edit self, texts: [Text]) -> List<Sentence> {
+fn Model.number(edit self, texts: [Text]) -> List<Tracked> {
   @written += texts.size
-  List.filled_by(texts.size, at => Sentence { id: @written - at, text: texts[at] })
+  List.filled_by(texts.size, at => Tracked { id: @written - at, text: texts[at] })
 }
 
-fn texts_of(run: [Sentence]) -> List<Text> { run.map(sentence => sentence.text) }
+fn plain_texts(run: [Tracked]) -> List<Text> { run.map(sentence => sentence.text) }
 
 fn Model.any_span(edit self, language: Language, longest: Int) -> Span? {
   count = @texts[Int(language)].size
@@ -46,7 +47,7 @@ fn Model.any_span(edit self, language: Language, longest: Int) -> Span? {
 }
 
 // A pairing stays confirmed as long as its sentences are there, and side by side.
-fn Model.set_text(edit self, language: Language, text: [Sentence]) {
+fn Model.set_text(edit self, language: Language, text: [Tracked]) {
   @confirmed.retain(pair => {
     own = pair[Int(language)]
     own.is_empty() or (text.find(own[0]) is some(at) and text[at..].first_items(own.size) == own)
@@ -55,7 +56,7 @@ fn Model.set_text(edit self, language: Language, text: [Sentence]) {
   @texts[Int(language)] = text
 }
 
-fn Model.named(self, language: Language, span: Span?) -> List<Sentence> {
+fn Model.named(self, language: Language, span: Span?) -> List<Tracked> {
   if span is some(each) { copy @texts[Int(language)][each.from..each.to] } else { [] }
 }
 
@@ -79,7 +80,7 @@ fn Model.act(edit self, edit store: Store, action: Action, language: Language) {
   position = @rng.below(text.size + 1)
   longer = text[..position] + added + text[position..]
   if action is :insert {
-    store.insert(language, position, texts_of(added).join(" "))
+    store.insert(language, position, plain_texts(added).join(" "))
     return @set_text(language, longer)
   }
 
@@ -88,8 +89,8 @@ fn Model.act(edit self, edit store: Store, action: Action, language: Language) {
   match action {
     :insert => {}
     :replace => {
-      store.replace(language, span, texts_of(added).join(" "))
-      @follow_rewording(store, language, span, texts_of(added))
+      store.replace(language, span, plain_texts(added).join(" "))
+      @follow_rewording(store, language, span, plain_texts(added))
     }
     :delete => {
       store.delete(language, span)
@@ -122,10 +123,10 @@ fn Model.act(edit self, edit store: Store, action: Action, language: Language) {
   }
 }
 
-fn Model.revise(edit self, edit store: Store, language: Language, text: [Sentence]) {
-  store.revise(language, texts_of(text).join(" ").replace(" ", [" ", "\n"][@rng.below(2)]))
+fn Model.revise(edit self, edit store: Store, language: Language, text: [Tracked]) {
+  store.revise(language, plain_texts(text).join(" ").replace(" ", [" ", "\n"][@rng.below(2)]))
   whole = Span { from: 0, to: @texts[Int(language)].size }
-  @follow_rewording(store, language, whole, texts_of(text))
+  @follow_rewording(store, language, whole, plain_texts(text))
 }
 
 // New text doesn't say which of two alike sentences went, or which of two moved. The store may take
@@ -133,7 +134,7 @@ fn Model.revise(edit self, edit store: Store, language: Language, text: [Sentenc
 fn Model.follow_rewording(edit self, store: Store, language: Language, span: Span, texts: [Text]) {
   was = copy @texts[Int(language)]
   fresh = @number(texts)
-  for matching in plain_matchings(texts_of(was[span.from..span.to]), texts) {
+  for matching in plain_matchings(plain_texts(was[span.from..span.to]), texts) {
     var text = was[..span.from] + fresh + was[span.to..], reading = copy self
     for (from, to) in matching { text[span.from + to] = was[span.from + from] }
     reading.set_text(language, text)
@@ -181,7 +182,7 @@ fn overlap(some_sides: Sides, others: Sides) -> Bool {
 }
 
 // The lengths before and after a part of a run. An empty part could be anywhere.
-fn cuts_around(run: [Sentence], part: [Sentence]) -> List<(List<cost.Length>, List<cost.Length>)> {
+fn cuts_around(run: [Tracked], part: [Tracked]) -> List<(List<cost.Length>, List<cost.Length>)> {
   List
     .filled_by(run.size + 1, at => at)
     .filter(at => run[at..].first_items(part.size) == part)
@@ -189,7 +190,7 @@ fn cuts_around(run: [Sentence], part: [Sentence]) -> List<(List<cost.Length>, Li
 }
 
 // The pairings from the first to the last that has one of these sentences.
-fn Model.pairings_across(self, store: Store, named: [Sentence]) -> List<Sides> {
+fn Model.pairings_across(self, store: Store, named: [Tracked]) -> List<Sides> {
   all = @arrangement(store).map(row => row.sides)
   has_one = all.map(pair => (pair[0] + pair[1]).any(sentence => named.has(sentence)))
   (some(first), some(last)) =
@@ -205,8 +206,8 @@ data Row { sides: Sides, is_confirmed: Bool }
 fn Model.row(self, placed: Placed) -> Row {
   sides: Sides = [@named(:en, placed.span(:en)), @named(:fr, placed.span(:fr))]
   for language in Language.all {
-    expect placed.pairing.side(language).map(text => text.trim().replace("\n", " "))
-      == texts_of(sides[Int(language)])
+    expect placed.pairing.side(language).map(each => each.text.trim().replace("\n", " "))
+      == plain_texts(sides[Int(language)])
   }
 
   Row { sides, is_confirmed: placed.pairing.is_confirmed }
@@ -226,7 +227,7 @@ fn Model.is_doubtful(self, pair: Sides) -> Bool {
   not (is_even or @confirmed.has(pair))
 }
 
-fn lengths_of(run: [Sentence]) -> List<cost.Length> { run.map(sentence => sentence.text.size) }
+fn lengths_of(run: [Tracked]) -> List<cost.Length> { run.map(sentence => sentence.text.size) }
 
 fn cost_of(pair: Sides) -> Int { plain_cost(lengths_of(pair[0]), lengths_of(pair[1])) }
 
@@ -280,8 +281,8 @@ fn spoil(edit store: Store) {
       continue
     }
 
-    for text in pairing.french { spoiled.push(Pairing { english: [], french: [text] }) }
-    for text in pairing.english { spoiled.push(Pairing { english: [text], french: [] }) }
+    for each in pairing.french { spoiled.push(Pairing { english: [], french: [each] }) }
+    for each in pairing.english { spoiled.push(Pairing { english: [each], french: [] }) }
   }
 
   store.tree.splice(0, store.totals().pairings, spoiled)
@@ -296,7 +297,7 @@ fn edit_at_random(seed: u32, is_spoiled: Bool) {
   var store = open_deep(:create)
   for language in Language.all {
     model.set_text(language, model.compose(1 + model.rng.below(12)))
-    store.revise(language, texts_of(model.texts[Int(language)]).join(" "))
+    store.revise(language, plain_texts(model.texts[Int(language)]).join(" "))
   }
 
   for _ in 0..40 {
@@ -331,27 +332,19 @@ test "an edit realigns the stretches that it touches, and no others" (seed: u32)
 }
 
 test "an edit leaves even a poor arrangement alone beyond the nearest confirmed pairings" {
-  poor: List<Pairing> = [
-    Pairing { english: ["Stop. "], french: [] },
-    Pairing { english: [], french: ["Halte. "] },
-  ]
-  fence = Pairing { english: ["Yes. "], french: ["Oui. "], is_confirmed: true }
+  poor: List<Pairing> = [pairing_of(["Stop. "], []), pairing_of([], ["Halte. "])]
+  fence = pairing_of(["Yes. "], ["Oui. "], is_confirmed: true)
   var store = open("store", :create)
   store.tree.splice(0, 0, poor + [fence] + poor + [fence] + poor)
   store.replace(:en, Span { from: 2, to: 3 }, "Halt.")
-  expect pairings(store)
-    == poor + [fence, Pairing { english: ["Halt. "], french: ["Halte. "] }, fence] + poor
+  expect pairings(store) == poor + [fence, pairing_of(["Halt. "], ["Halte. "]), fence] + poor
 }
 
 test "cutting a long chapter leaves the repeated sentences after it confirmed" {
   var rng = random.new(1)
   text = List.filled_by(2000, _ => "Rule no{rng.below(30)}. ")
   var store = open("store", :create)
-  store.tree.splice(0, 0, text.map(each => Pairing {
-    english: [each],
-    french: [],
-    is_confirmed: true,
-  }))
+  store.tree.splice(0, 0, text.map(each => pairing_of([each], [], is_confirmed: true)))
 
   store.revise(:en, text[700..1999].join(""))
   expect store.totals().confirmed == 1299

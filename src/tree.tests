@@ -2,6 +2,7 @@ import io
 import random
 import system { FakeDisk }
 import ./cost { Shape }
+import ./fixtures { pairing_of }
 import ./pager as pagers
 
 with Fs, Disk, FileInfo, FileControl = FakeDisk.new()
@@ -14,11 +15,7 @@ const measures: List<Measure> = [:sentences(:en), :sentences(:fr), :pairings, :c
 fn any_pairing(edit rng: random.Rng) -> Pairing {
   shape = Shape.all[rng.below(Shape.all.size)]
   text = "{rng.below(1000)}.".repeat(if rng.below(100) == 0 { 1200 } else { 1 })
-  Pairing {
-    english: List.filled(shape.english, text),
-    french: List.filled(shape.french, text),
-    is_confirmed: rng.below(4) == 0,
-  }
+  pairing_of(List.filled(shape.english, text), List.filled(shape.french, text), rng.below(4) == 0)
 }
 
 // The index of the pairing that holds each item of a measure.
@@ -95,7 +92,7 @@ test "a tree shrinks to nothing, from either end or the middle" {
 }
 
 test "a small change is saved by writing a few pages" {
-  pairing = Pairing { english: ["Sentence. ".repeat(10)], french: ["Phrase. ".repeat(14)] }
+  pairing = pairing_of(["Sentence. ".repeat(10)], ["Phrase. ".repeat(14)])
   var tree = Tree(pagers.open("store", :create))
   tree.splice(0, 0, List.filled(3000, pairing))
   tree.commit()
@@ -110,7 +107,7 @@ test "a small change is saved by writing a few pages" {
 
 test "a link whose counts are wrong is reported" {
   var tree = Tree(pagers.open("store", :create))
-  leaf = tree.write(:leaf([Pairing { english: ["A."], french: [] }]))
+  leaf = tree.write(:leaf([pairing_of(["A."], [])]))
   tree.root =
     tree.write(:branch([leaf, Link { ..leaf, counts: Counts { french: 1, pairings: 1 } }]))
   expect tree.find(:sentences(:fr), 0) fails Damaged { .. }
@@ -119,7 +116,7 @@ test "a link whose counts are wrong is reported" {
 // The page file of a tree with a leaf for each word, and two levels of branches.
 fn saved_pages(folder: Path, words: [Text]) -> List<u8> {
   var tree = Tree(pagers.open(folder, :create), small_nodes)
-  tree.splice(0, 0, words.map(word => Pairing { english: [word.repeat(100)], french: [] }))
+  tree.splice(0, 0, words.map(word => pairing_of([word.repeat(100)], [])))
   tree.commit()
   io.read("{folder}/pages")
 }
@@ -139,7 +136,7 @@ test "a tree isn't taken for one that has its leaves in another order" {
 
 test "every link of an older tree gets its checksum" {
   var tree = Tree(pagers.open("store", :create), small_nodes)
-  pairings = List.filled_by(4, at => Pairing { english: ["{at}.".repeat(60)], french: [] })
+  pairings = List.filled_by(4, at => pairing_of(["{at}.".repeat(60)], []))
   links = pairings.map(pairing => Link { ..tree.write(:leaf([pairing])), checksum: none })
   tree.root = Link { ..tree.write(:branch(links)), checksum: none }
   tree.add_checksums()

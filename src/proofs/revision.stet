@@ -49,10 +49,10 @@ proof fn survivors_read_the_same(
   pairings: [Pairing],
   language: Language,
   fates: [Size?],
-  was: [Text],
-  now: [Text],
+  was: [Sentence],
+  now: [Sentence],
 ) {
-  require is_matching(worded(was), worded(now), fates),
+  require is_matching(worded(texts_of(was)), worded(texts_of(now)), fates),
     paired_sentences(pairings, language).is_prefix_of(was)
   claim were_confirmed(pairings, confirmed_survivors(pairings, language, fates, now), language)
 
@@ -70,18 +70,18 @@ proof fn the_rest_survive(
   pairings: [Pairing],
   language: Language,
   fates: [Size?],
-  was: [Text],
+  was: [Sentence],
   from: Int,
   to: Int,
   sentences: [Text],
-  now: [Text],
+  now: [Sentence],
 ) {
   require 0 <= from <= to <= was.size,
     fates.size == was.size,
     keeps_the_rest(fates, from, to, sentences.size)
   require paired_sentences(pairings, language).is_prefix_of(was)
 
-  require now.size <= Size.max_items(), now == was[..from] + sentences + was[to..]
+  require now.size <= Size.max_items(), now == was[..from] + sentences_of(sentences) + was[to..]
   claim spares_the_rest(
     pairings,
     confirmed_survivors(pairings, language, fates, now),

@@ -37,7 +37,7 @@ proof fn window_text(book: [Pairing], window: Window, language: Language) {
     book,
     language,
     window.start.get(:sentences(language)),
-    paired_sentences(window.pairings, language),
+    paired_text(window.pairings, language),
   )
 
   cut_window(book, window)
