@@ -27,8 +27,8 @@ pub spec fn share(pairing: Pairing, measure: Measure) -> Int {
   }
 }
 
-// A proof can't suppose that `doubt` returns inside a `sum`, but it can read an optional result.
-fn is_doubtful(pairing: Pairing) -> Bool? { pairing.doubt() is not none }
+// A proof can't suppose that the method returns inside a `sum`, but it can read an optional result.
+fn is_doubtful(pairing: Pairing) -> Bool? { pairing.is_doubtful() }
 
 pub spec fn Counts.are_of(self, pairings: [Pairing]) -> Bool {
   @pairings == pairings.size
@@ -43,7 +43,7 @@ pub fn Counts.of(pairing: Pairing) -> Counts {
     french: pairing.french.size,
     pairings: 1,
     confirmed: Int(pairing.is_confirmed),
-    doubtful: Int(pairing.doubt() is not none),
+    doubtful: Int(pairing.is_doubtful()),
   }
 }
 

@@ -194,7 +194,8 @@ test "headings and names aren't cut in two" with scenarios {
       == "# Chapitre 2. Sécurité|Demandez à Mme Roy le "
         + "formulaire no 4.|J.-P. Roy le signe.|« Le Dr Lee est là », dit-elle.|Voir l’art. 5 de la Loi."
 
-    expect output("new replace en 2 'Ask Ms. Lee for form No. 12.'") == totals
+    expect output("new replace en 2 'Ask Ms. Lee for form No. 12.'")
+      == totals.replace("0 doubtful", "1 doubtful")
     expect output("new export en")
       == chapter_english.replace("Roy for form No. 4", "Lee for form No. 12")
   })
@@ -259,8 +260,9 @@ test "an older store keeps its text and its confirmed pairings, even those that 
     write_file("revised", revised)
     _ = output("book revise en revised")
     expect output("book export en") == revised
-    expect output("book show")
-      == third_release_listing.replace("signs", "files").replace("fr 4 (confirmed)", "fr 4")
+    expect output("book show") == third_release_listing
+      .replace("signs", "files")
+      .replace("fr 4 (confirmed)", "fr 4 (doubtful: en changed)")
   })
 }
 
@@ -409,16 +411,16 @@ test "pairings are confirmed and unconfirmed by any of their sentences" with sce
   })
 }
 
-test "a new sentence is doubtful until it's translated" with scenarios {
+test "a new sentence is unmatched until it's translated" with scenarios {
   with_book(() => {
     _ = output("book confirm en 1-3")
     _ = output("book insert en 2 'Call a supervisor.'")
     expect output("book doubtful")
-      == "en 2 = nothing after fr 1 (doubtful: unmatched)\n  en 2: Call a supervisor.\n"
+      == "en 2 = nothing after fr 1 (doubtful: en changed, unmatched)\n  en 2: Call a supervisor.\n"
     _ = output("book insert fr 2 'Appelez un responsable.'")
     expect outline() == [
       "en 1 = fr 1 (confirmed)",
-      "en 2 = fr 2",
+      "en 2 = fr 2 (doubtful: en changed, fr changed)",
       "en 3 = fr 3-4 (confirmed)",
       "en 4 = fr 5 (confirmed)",
     ]
@@ -431,7 +433,11 @@ test "a revised file unconfirms what's reworded, and not what's only wrapped ane
     revised = english.replace("before\nyou ", "before you\n").replace("gloves", "thick gloves")
     write_file("revised", revised)
     _ = output("book revise en revised")
-    expect outline() == ["en 1 = fr 1 (confirmed)", "en 2 = fr 2-3 (confirmed)", "en 3 = fr 4"]
+    expect outline() == [
+      "en 1 = fr 1 (confirmed)",
+      "en 2 = fr 2-3 (confirmed)",
+      "en 3 = fr 4 (doubtful: en changed)",
+    ]
     expect output("book export en") == revised
   })
 }
@@ -526,7 +532,7 @@ test "a sentence that's confirmed as unmatched frees its partner for the one bef
       "Lisez ce chapitre avant le début de votre tout premier service ici. Portez bien vos gants.",
     )
     for language in ["en", "fr"] { _ = output("book revise {language} {language}") }
-    expect outline()[1] == "en 3 = fr 2"
+    expect outline()[1] == "en 3 = fr 2 (doubtful: en changed, fr changed)"
     _ = output("book pair --en 3")
     expect outline().map(line => line.cut_text(" (").0)
       == ["en 1 = fr 1", "en 2 = fr 2", "en 3 = nothing after fr 2"]
@@ -575,6 +581,24 @@ test "a pairing can't overlap or cross a confirmed one, or be too large" with sc
     for sides in ["", "--en 1-2", "--en 1-3 --fr 1"] {
       expect run_command("book pair {sides}").exit_code == 2
     }
+  })
+}
+
+test "a change is doubtful until it's confirmed, and unconfirming doesn't bring it back"
+    with scenarios {
+  with_book(() => {
+    _ = output("book replace en 1 'Stop the drill.'")
+    _ = output("book replace fr 4 'Portez un masque.'")
+    expect output("book confirm en 1-3 --skip-doubtful").ends_with("0 confirmed, 3 doubtful\n")
+    expect outline()[0] == "en 1 = fr 1 (doubtful: en changed)"
+
+    _ = output("book {each("confirm fr 1", "pair --en 1 --fr 1")}")
+    _ = output("book unconfirm en 1-3")
+    expect outline() == [
+      "en 1 = fr 1",
+      "en 2 = fr 2-3 (doubtful: sentences split differently)",
+      "en 3 = fr 4 (doubtful: fr changed)",
+    ]
   })
 }
 

@@ -4,14 +4,22 @@
 // there is no way to store a sentence that's in two pairings or in none, or two pairings that
 // cross.
 import ./cost { Language, Length, mismatch, weight }
-import ./sentence { Sentence }
+import ./sentence { Sentence, cleared }
 import ./sentences
 
 // A mismatch of two standard deviations, which about one true translation in twenty reaches.
 const doubtful_mismatch = 20_000
 
 pub data Pairing { english: List<Sentence>, french: List<Sentence>, is_confirmed: Bool = false }
-  where english.size <= 2 and french.size <= 2 and english.size + french.size > 0
+  where english.size <= 2 and french.size <= 2 and english.size + french.size > 0,
+    not is_confirmed or (is_unlisted(english) and is_unlisted(french))
+
+fn is_unlisted(side: [Sentence]) -> Bool { side.all(sentence => not sentence.is_listed()) }
+
+// Confirming sentences takes them off the list of changes.
+pub fn Pairing.confirmed(english: [Sentence], french: [Sentence]) -> Pairing {
+  Pairing { english: cleared(english), french: cleared(french), is_confirmed: true }
+}
 
 pub table Doubt  | text: Str {
   unmatched      | "unmatched"
@@ -26,8 +34,17 @@ pub fn Pairing.side(self, language: Language) -> [Sentence] {
   }
 }
 
-// Why an editor should look at this pairing, if they should. The tree saves how many pairings are
-// doubtful, so a change to this rule or to the costs needs a new version of the store's format.
+pub fn Pairing.has_changed(self, language: Language) -> Bool {
+  @side(language).any(sentence => sentence.is_new)
+}
+
+// Whether an editor should look at this pairing. The tree saves how many pairings are doubtful, so
+// a change to this rule or to the costs needs a new version of the store's format.
+pub fn Pairing.is_doubtful(self) -> Bool {
+  @has_changed(:en) or @has_changed(:fr) or @doubt() is not none
+}
+
+// Why these sentences may not belong together, if there's a reason.
 pub fn Pairing.doubt(self) -> Doubt? {
   claim if @is_confirmed { result is none }
 

@@ -53,5 +53,11 @@ fn position(placed: Placed, language: Language) -> Text {
 
 fn standing(placed: Placed) -> Text {
   if placed.pairing.is_confirmed { return " (confirmed)" }
-  if placed.pairing.doubt() is some(doubt) { " (doubtful: {doubt.text})" } else { "" }
+  var reasons = List<Text>()
+  for language in Language.all {
+    if placed.pairing.has_changed(language) { reasons.push("{language.name} changed") }
+  }
+
+  if placed.pairing.doubt() is some(doubt) { reasons.push(doubt.text) }
+  if reasons.is_empty() { "" } else { " (doubtful: {reasons.join(", ")})" }
 }

@@ -5,6 +5,7 @@ import ./pairing { Pairing }
 import ./realign { Piece, confirmed_in, draft_sentences, draft_text, paired_sentences, paired_text }
 import ./sentence { Sentence, sentences_of, texts_of }
 import ./sentences { wording }
+import ./work_list
 
 part proofs/revision
 
@@ -154,10 +155,12 @@ pub fn draft(
   }
 
   was = pairings.flat_map(pairing => pairing.side(language))
-  now = was[..from] + sentences_of(sentences) + was[to..]
+  texts = was.map(sentence => sentence.text)
+  fated = fates(texts, from, to, sentences)
+  now = work_list.revised(was, fated, texts[..from] + sentences + texts[to..])
   proof survivors_read_the_same(pairings, language, found, was, now)
   proof the_rest_survive(pairings, language, found, was, from, to, sentences, now)
-  deal(pairings, language, now, fates(was.map(sentence => sentence.text), from, to, sentences))
+  deal(pairings, language, now, fated)
 }
 
 spec fn keeps_the_rest(fates: [Size?], from: Int, to: Int, added: Int) -> Bool {

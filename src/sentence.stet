@@ -1,8 +1,10 @@
-// One sentence of a store.
+// One sentence of a store, with its entries on the list of changes.
 import bytes { Bytes }
 
-// `text` has the white space that follows it.
-pub data Sentence { text: Text }
+pub data Sentence {
+  text: Text,            // This has the white space that follows it.
+  is_new: Bool = false,  // An edit has added or reworded it, and it hasn't been confirmed since.
+}
 
 pub Sentence is Bytes {
   version = 2
@@ -11,6 +13,11 @@ pub Sentence is Bytes {
   fn upgrade(take text: Text) -> Sentence { Sentence { text } }
 }
 
+pub fn Sentence.is_listed(self) -> Bool { @is_new }
+
 pub spec fn texts_of(run: [Sentence]) -> [Text] { run.map(sentence => sentence.text) }
 
 pub fn sentences_of(texts: [Text]) -> List<Sentence> { texts.map(text => Sentence { text }) }
+
+// The same sentences, with their entries taken off the list.
+pub fn cleared(run: [Sentence]) -> List<Sentence> { run.map(each => Sentence { text: each.text }) }

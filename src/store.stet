@@ -8,8 +8,8 @@ import ./hunks
 import ./pager { Access }
 import ./pairing { Pairing }
 import ./realign {
-  Piece, confirmed_in, draft_sentences, is_cheapest, is_realigned, pair_up, paired_sentences,
-  paired_text, realign,
+  Piece, confirmed_in, draft_sentences, draft_text, is_cheapest, is_realigned, pair_up,
+  paired_sentences, paired_text, realign,
 }
 import ./revision
 import ./sentence { Sentence, sentences_of, texts_of }
@@ -299,7 +299,12 @@ pub fn Store.confirm(edit self, language: Language, span: Span, skips_doubtful: 
           are_holders(was, named.0, named.1, language, span) and every at, pairing in was {
             is_skipped = skips_doubtful and share(pairing, :doubtful) == 1
             is_chosen = named.0 <= at < named.1 and not is_skipped
-            now[at] == Pairing { ..pairing, is_confirmed: pairing.is_confirmed or is_chosen }
+            now[at]
+              == if is_chosen {
+                Pairing.confirmed(pairing.english, pairing.french)
+              } else {
+                pairing
+              }
           }
         }
     }
@@ -307,9 +312,10 @@ pub fn Store.confirm(edit self, language: Language, span: Span, skips_doubtful: 
 
   (first, end) = @holders(language, span)
   window = @window(first, end)
-  @put_back(window, window.pairings.map(pairing => Pairing {
-    ..pairing,
-    is_confirmed: not skips_doubtful or pairing.doubt() is none,
+  @put_back(window, window.pairings.map(pairing => if skips_doubtful and pairing.is_doubtful() {
+    pairing
+  } else {
+    Pairing.confirmed(pairing.english, pairing.french)
   }))
 }
 
@@ -601,7 +607,7 @@ fn Store.stretch_around(self, first: Size, end: Size) -> Window {
 // Pairs a window's sentences anew, from a draft that has the same text.
 fn Store.put_back_realigned(edit self, window: Window, draft: [Piece]) {
   proved require every language: Language {
-    draft_sentences(draft, language) == paired_sentences(window.pairings, language)
+    draft_text(draft, language) == paired_text(window.pairings, language)
   }
 
   claim every shelf: Shelf {

@@ -4,6 +4,7 @@ import random
 import system { FakeDisk }
 import ./fixtures { pairing_of }
 import ./plain { plain_cost, plain_least, plain_matchings }
+import ./sentence { cleared }
 
 with Fs, Disk, FileInfo, FileControl = FakeDisk.new()
 
@@ -18,6 +19,7 @@ data Model {
   repeated_percent: Int,
   texts: Sides = [[], []],
   confirmed: List<Sides> = [],
+  new: Set<Int> = Set(),  // The ids of the sentences that are new.
   written: Int = 0,
   previous: List<Row> = [],  // The store's arrangement before the latest action.
 }
@@ -53,7 +55,16 @@ fn Model.set_text(edit self, language: Language, text: [Tracked]) {
     own.is_empty() or (text.find(own[0]) is some(at) and text[at..].first_items(own.size) == own)
   })
 
+  for sentence in text {
+    if not @texts[Int(language)].has(sentence) { @new.add(sentence.id) }
+  }
+
   @texts[Int(language)] = text
+}
+
+fn Model.confirm(edit self, pair: Sides) {
+  @confirmed.push_unique(pair)
+  for sentence in pair[0] + pair[1] { _ = @new.swap_remove(sentence.id) }
 }
 
 fn Model.named(self, language: Language, span: Span?) -> List<Tracked> {
@@ -106,7 +117,7 @@ fn Model.act(edit self, edit store: Store, action: Action, language: Language) {
     }
     :confirm | :confirm_undoubted => {
       for pair in @pairings_across(store, @named(language, span)) {
-        if action is :confirm or not @is_doubtful(pair) { @confirmed.push_unique(pair) }
+        if action is :confirm or not @is_doubtful(pair) { @confirm(pair) }
       }
 
       store.confirm(language, span, skips_doubtful: action is :confirm_undoubted)
@@ -138,13 +149,15 @@ fn Model.follow_rewording(edit self, store: Store, language: Language, span: Spa
     var text = was[..span.from] + fresh + was[span.to..], reading = copy self
     for (from, to) in matching { text[span.from + to] = was[span.from + from] }
     reading.set_text(language, text)
-    if reading.agrees_on_confirmed(store) and reading.agrees_on_stretches(store) {
+    if reading.agrees_on_confirmed(store)
+        and reading.agrees_on_stretches(store)
+        and reading.agrees_on_list(store) {
       self = reading
       return
     }
   }
 
-  panic("no reading of the edit explains what's still confirmed and what was realigned")
+  panic("no reading of the edit explains what's confirmed, realigned and listed")
 }
 
 fn Model.pair(edit self, edit store: Store, english: Span?, french: Span?) {
@@ -155,7 +168,7 @@ fn Model.pair(edit self, edit store: Store, english: Span?, french: Span?) {
     expect store.pair(english, french) fails InTheWay { .. }
   } else {
     store.pair(english, french)
-    @confirmed.push_unique(wanted)
+    @confirm(wanted)
     @check_cheapest_around(store, wanted)
   }
 }
@@ -222,9 +235,20 @@ fn Model.agrees_on_confirmed(self, store: Store) -> Bool {
     == Set.of(@confirmed)
 }
 
+fn Model.agrees_on_list(self, store: Store) -> Bool {
+  Language.all.all(language => {
+    stored = pairings(store).flat_map(pairing => pairing.side(language))
+    stored.map(each => each.is_new) == @texts[Int(language)].map(each => @new.has(each.id))
+  })
+}
+
+fn Model.has_changed(self, pair: Sides, language: Language) -> Bool {
+  pair[Int(language)].any(sentence => @new.has(sentence.id))
+}
+
 fn Model.is_doubtful(self, pair: Sides) -> Bool {
   is_even = pair[0].size == 1 and pair[1].size == 1 and cost_of(pair) < 20_000
-  not (is_even or @confirmed.has(pair))
+  @has_changed(pair, :en) or @has_changed(pair, :fr) or not (is_even or @confirmed.has(pair))
 }
 
 fn lengths_of(run: [Tracked]) -> List<cost.Length> { run.map(sentence => sentence.text.size) }
@@ -240,6 +264,7 @@ fn Model.check(self, store: Store) {
   rows = @arrangement(store)
   expect joined(rows) == @texts
   expect @agrees_on_confirmed(store)
+  expect @agrees_on_list(store)
   expect store.list(:doubtful).map(placed => @row(placed))
     == rows.filter(row => @is_doubtful(row.sides))
 }
@@ -288,6 +313,19 @@ fn spoil(edit store: Store) {
   store.tree.splice(0, store.totals().pairings, spoiled)
 }
 
+// Empties the list of changes, and confirms nothing.
+fn forget_changes(edit store: Store) {
+  store.tree.splice(0, store.totals().pairings, unlisted(store))
+}
+
+fn unlisted(store: Store) -> List<Pairing> {
+  pairings(store).map(pairing => Pairing {
+    ..pairing,
+    english: cleared(pairing.english),
+    french: cleared(pairing.french),
+  })
+}
+
 fn open_deep(access: Access) -> Store {
   Store { tree: Tree(pager.open("store", access), node_bytes: 160), rules: sentences.latest_rules }
 }
@@ -299,6 +337,9 @@ fn edit_at_random(seed: u32, is_spoiled: Bool) {
     model.set_text(language, model.compose(1 + model.rng.below(12)))
     store.revise(language, plain_texts(model.texts[Int(language)]).join(" "))
   }
+
+  forget_changes(edit store)
+  model.new = Set()
 
   for _ in 0..40 {
     action = Action.all[model.rng.below(Action.all.size)]
@@ -323,7 +364,7 @@ fn edit_at_random(seed: u32, is_spoiled: Bool) {
   }
 }
 
-test "no sentence or confirmation is lost, and every stretch stays cheapest" (seed: u32) {
+test "no sentence, confirmation or change is lost, and every stretch stays cheapest" (seed: u32) {
   edit_at_random(seed, is_spoiled: false)
 }
 
@@ -337,7 +378,9 @@ test "an edit leaves even a poor arrangement alone beyond the nearest confirmed 
   var store = open("store", :create)
   store.tree.splice(0, 0, poor + [fence] + poor + [fence] + poor)
   store.replace(:en, Span { from: 2, to: 3 }, "Halt.")
-  expect pairings(store) == poor + [fence, pairing_of(["Halt. "], ["Halte. "]), fence] + poor
+  var realigned = pairing_of(["Halt. "], ["Halte. "])
+  realigned.english[0].is_new = true
+  expect pairings(store) == poor + [fence, realigned, fence] + poor
 }
 
 test "cutting a long chapter leaves the repeated sentences after it confirmed" {
