@@ -260,9 +260,11 @@ test "an older store keeps its text and its confirmed pairings, even those that 
     write_file("revised", revised)
     _ = output("book revise en revised")
     expect output("book export en") == revised
-    expect output("book show") == third_release_listing
-      .replace("signs", "files")
-      .replace("fr 4 (confirmed)", "fr 4 (doubtful: en changed)")
+    expect output("book show")
+      == third_release_listing
+        .replace("signs", "files")
+        .replace("fr 4 (confirmed)", "fr 4 (doubtful: en changed)")
+        .replace("le signe.\n", "le signe.\n  was en: Roy signs it.\n")
   })
 }
 
@@ -599,6 +601,47 @@ test "a change is doubtful until it's confirmed, and unconfirming doesn't bring 
       "en 2 = fr 2-3 (doubtful: sentences split differently)",
       "en 3 = fr 4 (doubtful: fr changed)",
     ]
+  })
+}
+
+// The store `new`, which is made from these texts.
+fn create_new(en: Str, fr: Str) {
+  write_file("en", en)
+  write_file("fr", fr)
+  _ = output("new create en fr")
+}
+
+test "after several edits, the wording from before the first is shown" with scenarios {
+  with_book(() => {
+    create_new("Call\n  extension 214.\u{1b}", "Appelez le poste 214.")
+    for number in [215, 214] { _ = output("new replace en 1 'Call extension {number}.'") }
+    expect output("new jump fr 1") == """
+      en 1 = fr 1 (doubtful: en changed)
+        en 1: Call extension 214.
+        fr 1: Appelez le poste 214.
+        was en: Call extension 214.\u{fffd}
+
+      """
+  })
+}
+
+test "an unmatched sentence's wording goes to the first that's put between the same neighbors"
+    with scenarios {
+  with_book(() => {
+    create_new("One. Two. Three. Four.", "")
+    write_file("revised", "Five. Six. Three.")
+    _ = output("new revise en revised")
+    expect output("new show") == """
+      en 1 = nothing at the start of fr (doubtful: en changed, unmatched)
+        en 1: Five.
+        was en: One.
+        was en: Two.
+      en 2 = nothing at the start of fr (doubtful: en changed, unmatched)
+        en 2: Six.
+      en 3 = nothing at the start of fr (doubtful: unmatched)
+        en 3: Three.
+
+      """
   })
 }
 

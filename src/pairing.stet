@@ -4,7 +4,7 @@
 // there is no way to store a sentence that's in two pairings or in none, or two pairings that
 // cross.
 import ./cost { Language, Length, mismatch, weight }
-import ./sentence { Sentence, cleared }
+import ./sentence { OldWording, Sentence, cleared }
 import ./sentences
 
 // A mismatch of two standard deviations, which about one true translation in twenty reaches.
@@ -35,7 +35,13 @@ pub fn Pairing.side(self, language: Language) -> [Sentence] {
 }
 
 pub fn Pairing.has_changed(self, language: Language) -> Bool {
-  @side(language).any(sentence => sentence.is_new)
+  @side(language).any(sentence => sentence.is_new) or not @old_wording(language).is_empty()
+}
+
+// The old wording of one language that a pairing's sentences hold, in the order that it's listed.
+pub fn Pairing.old_wording(self, language: Language) -> List<OldWording> {
+  held = @english.flat_map(sentence => sentence.held) + @french.flat_map(sentence => sentence.held)
+  held.filter(each => each.language == language)
 }
 
 // Whether an editor should look at this pairing. The tree saves how many pairings are doubtful, so

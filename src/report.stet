@@ -29,14 +29,21 @@ pub fn listing(found: [Placed]) -> Text {
     for language in Language.all {
       for at, sentence in placed.pairing.side(language) {
         number = placed.before.get(:sentences(language)) + at + 1
-        shown = printf.replace_control_chars(sentences.wording(sentence.text))
-        text.add("  {language.name} {number}: {shown}\n")
+        text.add("  {language.name} {number}: {shown(sentence.text)}\n")
+      }
+    }
+
+    for language in Language.all {
+      for earlier in placed.pairing.old_wording(language) {
+        text.add("  was {language.name}: {shown(earlier.text)}\n")
       }
     }
   }
 
   text
 }
+
+fn shown(sentence: Str) -> Text { printf.replace_control_chars(sentences.wording(sentence)) }
 
 pub fn heading(placed: Placed) -> Text { "{position(placed, :en)} = {position(placed, :fr)}" }
 

@@ -135,7 +135,7 @@ pub fn draft(
   claim to <= original.size
     and from <= original.size
     and draft_text(result, language) == original[..from] + sentences + original[to..]
-  claim draft_sentences(result, language.other()) == paired_sentences(pairings, language.other())
+  claim draft_text(result, language.other()) == paired_text(pairings, language.other())
 
   // A confirmed pairing stays confirmed just if its own sentences are still there, side by side.
   spec found = fates(original, from, to, sentences)
@@ -154,10 +154,10 @@ pub fn draft(
     is_seamless(found, revised.size, point) or is_loose_at(result, language, point)
   }
 
-  was = pairings.flat_map(pairing => pairing.side(language))
-  texts = was.map(sentence => sentence.text)
+  spec was = paired_sentences(pairings, language)
+  texts = pairings.flat_map(pairing => pairing.side(language)).map(sentence => sentence.text)
   fated = fates(texts, from, to, sentences)
-  now = work_list.revised(was, fated, texts[..from] + sentences + texts[to..])
+  now = work_list.revised(pairings, language, fated, texts[..from] + sentences + texts[to..])
   proof survivors_read_the_same(pairings, language, found, was, now)
   proof the_rest_survive(pairings, language, found, was, from, to, sentences, now)
   deal(pairings, language, now, fated)
@@ -239,7 +239,7 @@ fn places_for(fates: [Size?], new_size: Size) -> List<Place> {
 fn deal(pairings: [Pairing], language: Language, now: [Sentence], fates: [Size?]) -> List<Piece> {
   proved require is_matching(worded(paired_text(pairings, language)), worded(texts_of(now)), fates)
   claim draft_sentences(result, language) == now
-  claim draft_sentences(result, language.other()) == paired_sentences(pairings, language.other())
+  claim draft_text(result, language.other()) == paired_text(pairings, language.other())
   claim confirmed_in(result) == confirmed_survivors(pairings, language, fates, now)
   claim is_loose_only_at_changes(result, language, fates, now.size)
   claim every point in 0..now.size + 1 {
@@ -250,8 +250,7 @@ fn deal(pairings: [Pairing], language: Language, now: [Sentence], fates: [Size?]
   var pieces = List<Piece>(), seen = 0, dealt = 0
   for at, pairing in pairings {
     invariant 0 <= dealt <= now.size and draft_sentences(pieces, language) == now[..dealt]
-    invariant draft_sentences(pieces, language.other())
-      == paired_sentences(pairings[..at], language.other())
+    invariant draft_text(pieces, language.other()) == paired_text(pairings[..at], language.other())
     invariant seen == paired_sentences(pairings[..at], language).size
       and lies_before(places, seen, dealt)
     invariant confirmed_in(pieces) == confirmed_survivors(pairings[..at], language, fates, now)
@@ -262,7 +261,7 @@ fn deal(pairings: [Pairing], language: Language, now: [Sentence], fates: [Size?]
     }
 
     count = pairing.side(language).size
-    is_unedited = fates[seen..seen + count].all(fate => fate is not none)
+    own_fates = fates[seen..seen + count]
     start = if count == 0 { dealt } else { places[seen].start }
     var end = if count == 0 { dealt } else { places[seen + count - 1].end }
     seen += count
@@ -278,7 +277,7 @@ fn deal(pairings: [Pairing], language: Language, now: [Sentence], fates: [Size?]
     prove draft_sentences(pieces, language) == now[..start]
     prove is_loose_only_at_changes(pieces, language, fates, now.size)
     proof find_change(places, fates, now.size, seen - count, count, start, end)
-    piece = with_side(pairing, language, now[start..end], is_unedited)
+    piece = with_side(pairing, language, now[start..end], own_fates)
     prove if pairing.is_confirmed {
       if survivor(pairing, language, seen - count, fates, now) is some(kept) {
         piece == :kept(kept)
@@ -301,17 +300,13 @@ fn deal(pairings: [Pairing], language: Language, now: [Sentence], fates: [Size?]
   pieces
 }
 
-fn with_side(
-  pairing: Pairing,
-  language: Language,
-  sentences: [Sentence],
-  is_unedited: Bool,
-) -> Piece {
+fn with_side(pairing: Pairing, language: Language, sentences: [Sentence], fates: [Size?]) -> Piece {
   claim result.side(language) == sentences
-  claim result.side(language.other()) == pairing.side(language.other())
+  claim texts_of(result.side(language.other())) == texts_of(pairing.side(language.other()))
 
+  is_unedited = fates.all(fate => fate is not none)
   if not is_unedited or sentences.size != pairing.side(language).size {
-    return loose(language, sentences, pairing.side(language.other()))
+    return loose(language, sentences, work_list.told(pairing, language, fates))
   }
 
   match language {

@@ -1,9 +1,14 @@
 // One sentence of a store, with its entries on the list of changes.
 import bytes { Bytes }
+import ./cost { Language }
+
+// How a sentence read before it was reworded or deleted.
+pub data OldWording { language: Language, text: Text }
 
 pub data Sentence {
-  text: Text,            // This has the white space that follows it.
+  text: Text,  // This has the white space that follows it.
   is_new: Bool = false,  // An edit has added or reworded it, and it hasn't been confirmed since.
+  held: List<OldWording> = [],  // What edits have handed on to it, in the order of arrival.
 }
 
 pub Sentence is Bytes {
@@ -13,7 +18,7 @@ pub Sentence is Bytes {
   fn upgrade(take text: Text) -> Sentence { Sentence { text } }
 }
 
-pub fn Sentence.is_listed(self) -> Bool { @is_new }
+pub fn Sentence.is_listed(self) -> Bool { @is_new or not @held.is_empty() }
 
 pub spec fn texts_of(run: [Sentence]) -> [Text] { run.map(sentence => sentence.text) }
 

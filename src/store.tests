@@ -4,7 +4,7 @@ import random
 import system { FakeDisk }
 import ./fixtures { pairing_of }
 import ./plain { plain_cost, plain_least, plain_matchings }
-import ./sentence { cleared }
+import ./sentence { OldWording, cleared }
 
 with Fs, Disk, FileInfo, FileControl = FakeDisk.new()
 
@@ -19,7 +19,8 @@ data Model {
   repeated_percent: Int,
   texts: Sides = [[], []],
   confirmed: List<Sides> = [],
-  new: Set<Int> = Set(),  // The ids of the sentences that are new.
+  new: Set<Int> = Set(),                     // The ids of the sentences that are new.
+  held: Map<Int, List<OldWording>> = Map(),  // The old wording that each id holds.
   written: Int = 0,
   previous: List<Row> = [],  // The store's arrangement before the latest action.
 }
@@ -55,16 +56,45 @@ fn Model.set_text(edit self, language: Language, text: [Tracked]) {
     own.is_empty() or (text.find(own[0]) is some(at) and text[at..].first_items(own.size) == own)
   })
 
-  for sentence in text {
-    if not @texts[Int(language)].has(sentence) { @new.add(sentence.id) }
-  }
-
+  @remember(language, text)
   @texts[Int(language)] = text
 }
 
+// The ticket's rules for what's remembered, for an edit that leaves this text.
+fn Model.remember(edit self, language: Language, text: [Tracked]) {
+  was = copy @texts[Int(language)]
+  for sentence in text {
+    if not was.has(sentence) { @new.add(sentence.id) }
+  }
+
+  for gone in was.filter(sentence => not text.has(sentence)) {
+    var handed = @held.swap_remove(gone.id) else []
+    if not @new.has(gone.id) { handed.push(OldWording { language, text: gone.text }) }
+
+    row = @previous.first_where(row => row.sides[Int(language)].has(gone))
+      else panic("each sentence is in a pairing")
+    heir = row.sides[Int(language.other())].first() else text.first_where(sentence => {
+      not was.has(sentence) and kept_before(sentence, text, was) == kept_before(gone, was, text)
+    })
+
+    if heir is some(holder) { @held.get_or_insert(holder.id, []).append(handed) }
+  }
+}
+
+// How many sentences come before this one in its own version of a text, and are in the other too.
+fn kept_before(sentence: Tracked, own: [Tracked], other: [Tracked]) -> Int {
+  at = own.find(sentence) else panic("a sentence is in its own text")
+  own[..at].count(each => other.has(each))
+}
+
+fn Model.held_by(self, sentence: Tracked) -> List<OldWording> { @held.get(sentence.id) else [] }
+
 fn Model.confirm(edit self, pair: Sides) {
   @confirmed.push_unique(pair)
-  for sentence in pair[0] + pair[1] { _ = @new.swap_remove(sentence.id) }
+  for sentence in pair[0] + pair[1] {
+    _ = @new.swap_remove(sentence.id)
+    _ = @held.swap_remove(sentence.id)
+  }
 }
 
 fn Model.named(self, language: Language, span: Span?) -> List<Tracked> {
@@ -238,12 +268,19 @@ fn Model.agrees_on_confirmed(self, store: Store) -> Bool {
 fn Model.agrees_on_list(self, store: Store) -> Bool {
   Language.all.all(language => {
     stored = pairings(store).flat_map(pairing => pairing.side(language))
-    stored.map(each => each.is_new) == @texts[Int(language)].map(each => @new.has(each.id))
+    stored.map(each => (each.is_new, each.held.map(earlier => as_composed(earlier))))
+      == @texts[Int(language)].map(each => (@new.has(each.id), @held_by(each)))
   })
 }
 
+fn as_composed(earlier: OldWording) -> OldWording {
+  OldWording { ..earlier, text: earlier.text.trim().replace("\n", " ") }
+}
+
 fn Model.has_changed(self, pair: Sides, language: Language) -> Bool {
+  held = (pair[0] + pair[1]).flat_map(sentence => @held_by(sentence))
   pair[Int(language)].any(sentence => @new.has(sentence.id))
+    or held.any(earlier => earlier.language == language)
 }
 
 fn Model.is_doubtful(self, pair: Sides) -> Bool {
@@ -380,6 +417,7 @@ test "an edit leaves even a poor arrangement alone beyond the nearest confirmed 
   store.replace(:en, Span { from: 2, to: 3 }, "Halt.")
   var realigned = pairing_of(["Halt. "], ["Halte. "])
   realigned.english[0].is_new = true
+  realigned.english[0].held = [OldWording { language: :en, text: "Stop. " }]
   expect pairings(store) == poor + [fence, realigned, fence] + poor
 }
 
