@@ -17,8 +17,10 @@ data Options { store: cli.File, command: Command }
 
 type Command =
   | create(english: cli.File, french: cli.File)  // make a store from two text files, and align them
-  | jump(language: Language, sentences: Span)  // show what these sentences are paired with
-  | doubtful  // list the pairings that need a look
+  | jump(language: Language, sentences: Span)    // show what these sentences are paired with
+  | doubtful                                     // list the pairings that need a look
+  // list the pairings where a language has changed
+  | changes(language: Language?)
   | show  // list all the pairings
   | insert(language: Language, number: Number, text: Text)  // add text, starting at this number
   | replace(language: Language, sentences: Span, text: Text)  // reword these sentences
@@ -58,6 +60,10 @@ fn run(folder: Path, command: Command) -> Text {
       save(stores.create(folder, read_document(english.path()), read_document(french.path())))
     :jump(language, span) => report.listing(stores.open(folder, :read).holding(language, span))
     :doubtful => report.listing(stores.open(folder, :read).list(:doubtful))
+    :changes(language) => {
+      wanted = Language.all.filter(each => language is none or language == each)
+      report.listing(stores.open(folder, :read).changes(wanted))
+    }
     :show => report.listing(stores.open(folder, :read).list(:pairings))
     :insert(language, number, text) =>
       change(folder, (edit store) => store.insert(language, number - 1, passage(text)))

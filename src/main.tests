@@ -77,6 +77,7 @@ test "each failure has its message and exit code" with scenarios {
     expect run_command("other show") == failure(1, "there is no store at other")
     expect run_command("book jump en 0").exit_code == 2
     expect run_command("book jump de 1").exit_code == 2
+    expect run_command("book changes de").exit_code == 2
     expect run_command("other create en x") == failure(3, "x: no such file or folder")
     write_file("latin", [0xe9])
     expect run_command("other create en latin").exit_code == 3
@@ -290,11 +291,17 @@ test "a store from before the list of changes has nothing on it, and keeps its c
     write_file("book/pages", fourth_release_pages)
     expect output("book status").ends_with("120 pairings: 119 confirmed, 0 doubtful\n")
     expect output("book jump en 119") == fourth_release_edit
+    expect output("book changes") == ""
 
     // This writes just a part of the tree again.
     expect output("book confirm en 119").ends_with("120 confirmed, 0 doubtful\n")
     expect output("book export fr")
       == "Voyez Mme Roy. Appelez le poste 214. Portez des gants.\n".repeat(40)
+
+    expect output("book replace fr 1 'Voyez Mme Lee.'").ends_with("119 confirmed, 1 doubtful\n")
+    expect output("book changes")
+      == "en 1 = fr 1 (doubtful: fr changed)\n  en 1: Ask Ms. Roy.\n"
+        + "  fr 1: Voyez Mme Lee.\n  was fr: Voyez Mme Roy.\n"
     expect output("book check") == "ok\n"
   })
 }
@@ -609,6 +616,87 @@ fn create_new(en: Str, fr: Str) {
   write_file("en", en)
   write_file("fr", fr)
   _ = output("new create en fr")
+}
+
+const notice_english = "Press the red button.\nCall extension 214.\nThe first aid kit hangs by the "
+  + "door.\nWear gloves.\nReport every accident on the same day.\n"
+
+const notice_french =
+  "Appuyez sur le bouton rouge.\nAppelez le poste 214.\nLa trousse de secours est "
+    + "près de la porte.\nPortez des gants.\nSignalez tout accident le jour même.\n"
+
+test "each editor sees what the other has changed, until it's confirmed" with scenarios {
+  with_book(() => {
+    create_new(notice_english, notice_french)
+    five = "5 English sentences and 5 French in"
+    expect output("new status") == "{five} 5 pairings: 0 confirmed, 0 doubtful\n"
+    expect output("new changes") == ""
+    expect output("new confirm en 1-5") == "{five} 5 pairings: 5 confirmed, 0 doubtful\n"
+
+    write_file(
+      "en",
+      notice_english.replace("214", "999").replace("Wear gloves.\n", "") + "Tie back long hair.\n",
+    )
+    expect output("new revise en en") == "{five} 6 pairings: 3 confirmed, 3 doubtful\n"
+    expect output("new {each("changes", "changes en")}") == """
+      en 2 = fr 2 (doubtful: en changed)
+        en 2: Call extension 999.
+        fr 2: Appelez le poste 214.
+        was en: Call extension 214.
+      nothing after en 3 = fr 4 (doubtful: en changed, unmatched)
+        fr 4: Portez des gants.
+        was en: Wear gloves.
+      en 5 = nothing after fr 5 (doubtful: en changed, unmatched)
+        en 5: Tie back long hair.
+
+      """
+    expect output("new changes fr") == ""
+
+    write_file("fr", notice_french.replace("214", "999").replace("Portez des gants.\n", ""))
+    four = "5 English sentences and 4 French in 5 pairings:"
+    expect output("new revise fr fr") == "{four} 3 confirmed, 2 doubtful\n"
+    expect output("new confirm en 1-5 --skip-doubtful") == "{four} 3 confirmed, 2 doubtful\n"
+    expect output("new changes fr") == """
+      en 2 = fr 2 (doubtful: en changed, fr changed)
+        en 2: Call extension 999.
+        fr 2: Appelez le poste 999.
+        was en: Call extension 214.
+        was fr: Appelez le poste 214.
+
+      """
+
+    expect output("new confirm fr 2") == "{four} 4 confirmed, 1 doubtful\n"
+    expect output("new changes") == output("new jump en 5")
+  })
+}
+
+test "a sentence that's moved is listed in both places, and one that's wrapped anew isn't"
+    with scenarios {
+  with_book(() => {
+    create_new(notice_english, notice_french)
+    _ = output("new confirm en 1-5")
+    rest = notice_english.replace("Press the red button.\n", "").replace(" ", "\n")
+    write_file("en", rest + "Press the red button.\n")
+    _ = output("new revise en en")
+    expect output("new changes") == """
+      nothing at the start of en = fr 1 (doubtful: en changed, unmatched)
+        fr 1: Appuyez sur le bouton rouge.
+        was en: Press the red button.
+      en 5 = nothing after fr 5 (doubtful: en changed, unmatched)
+        en 5: Press the red button.
+
+      """
+  })
+}
+
+test "deleting a sentence and then its unmatched translation leaves no work" with scenarios {
+  with_book(() => {
+    _ = output("book confirm en 1-3")
+    _ = output("book delete en 3")
+    expect output("book changes").ends_with("  was en: Wear gloves.\n")
+    expect output("book delete fr 4").ends_with("2 confirmed, 0 doubtful\n")
+    expect output("book changes") == ""
+  })
 }
 
 test "after several edits, the wording from before the first is shown" with scenarios {

@@ -149,6 +149,11 @@ pub fn Store.list(self, measure: Measure) -> List<Placed> {
   @tree.range(measure, 0, @totals().get(measure))
 }
 
+// The pairings where one of these languages has changed. They're all doubtful.
+pub fn Store.changes(self, languages: [Language]) -> List<Placed> {
+  @list(:doubtful).filter(placed => languages.any(language => placed.pairing.has_changed(language)))
+}
+
 // The pairings that these sentences belong to.
 pub fn Store.holding(self, language: Language, span: Span) -> List<Placed> {
   claim every shelf: Shelf {

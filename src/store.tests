@@ -304,6 +304,13 @@ fn Model.check(self, store: Store) {
   expect @agrees_on_list(store)
   expect store.list(:doubtful).map(placed => @row(placed))
     == rows.filter(row => @is_doubtful(row.sides))
+  for language in Language.all {
+    expect store.changes([language]).map(placed => @row(placed))
+      == rows.filter(row => @has_changed(row.sides, language))
+  }
+
+  expect store.changes(Language.all).map(placed => @row(placed))
+    == rows.filter(row => @has_changed(row.sides, :en) or @has_changed(row.sides, :fr))
 }
 
 // An edit has left a stretch alone if it has the same sentences between the same confirmed
