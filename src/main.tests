@@ -744,11 +744,18 @@ table Change | command: Str {
   unconfirm  | "book unconfirm en 3"
 }
 
-test "whatever fails, text and pairings are both old or both new" with scenarios {
+// Leaves a confirmed pairing, a new sentence and old wording for a change to work on.
+fn begin_work() {
+  _ = output("book confirm en 3")
+  _ = output("book replace fr 2 \"Attendez l'arrêt total des rouleaux avant d'ouvrir le capot.\"")
+}
+
+test "whatever fails, text, pairings and the list of changes are all old or all new"
+    with scenarios {
   set_time_limit(5m)
   change = each(Change.all)
   with_book(() => {
-    _ = output("book confirm en 3")
+    begin_work()
     check_all_or_nothing(change.command, reads: ["book show", "book export en", "book check"])
   })
 }
@@ -756,7 +763,7 @@ test "whatever fails, text and pairings are both old or both new" with scenarios
 test "two commands at once act as if one ran after the other" (first: Change?, second: Change?)
     with scenarios {
   with_book(() => {
-    _ = output("book confirm en 3")
+    begin_work()
     check_concurrent(first?.command else "book show", second?.command else "book show", reads: [
       "book show", "book check",
     ])

@@ -358,7 +358,8 @@ fn spoil(edit store: Store) {
 }
 
 // Empties the list of changes, and confirms nothing.
-fn forget_changes(edit store: Store) {
+fn Model.forget_changes(edit self, edit store: Store) {
+  (@new, @held) = (Set(), Map())
   store.tree.splice(0, store.totals().pairings, unlisted(store))
 }
 
@@ -382,8 +383,7 @@ fn edit_at_random(seed: u32, is_spoiled: Bool) {
     store.revise(language, plain_texts(model.texts[Int(language)]).join(" "))
   }
 
-  forget_changes(edit store)
-  model.new = Set()
+  model.forget_changes(edit store)
 
   for _ in 0..40 {
     action = Action.all[model.rng.below(Action.all.size)]
@@ -414,6 +414,43 @@ test "no sentence, confirmation or change is lost, and every stretch stays cheap
 
 test "an edit realigns the stretches that it touches, and no others" (seed: u32) {
   edit_at_random(seed, is_spoiled: true)
+}
+
+// The twin's list is emptied before each action. `--skip-doubtful` is left out, since it's meant to
+// pass over what's on the list.
+test "the list of changes affects no text and no pairing" (seed: u32) {
+  var model = Model { rng: random.new(seed), repeated_percent: [0, 30, 70][seed % 3] }
+  var store = open("store", :create), twin = open("twin", :create)
+  actions = Action.all.filter(action => action is not :confirm_undoubted)
+  for _ in 0..30 {
+    action = actions[model.rng.below(actions.size)]
+    language = Language.all[model.rng.below(2)]
+    model.previous = model.arrangement(store)
+    var forgetful = copy model
+    forgetful.forget_changes(edit twin)
+
+    model.act(edit store, action, language)
+    forgetful.act(edit twin, action, language)
+    expect unlisted(store) == unlisted(twin)
+  }
+}
+
+test "with confirmed pairings nearby, an edit or a jump reads a few pages, however long the list" {
+  var store = open("store", :create)
+  book = List.filled_by(3000, at => {
+    pairing_of(["No{at}{"x".repeat(90)}. "], ["Nr{at}{"x".repeat(99)}. "], is_confirmed: true)
+  })
+
+  store.tree.splice(0, 0, book)
+  store.revise(:en, store.text(:en).replace("0x", "0y"))
+  expect store.changes([:en]).size == 300
+  store.commit()
+
+  reads = Disk.read_at.calls.size
+  store = open("store", :write)
+  store.replace(:fr, Span { from: 1500, to: 1501 }, "Autre chose.")
+  expect store.holding(:en, Span { from: 1500, to: 1501 })[0].pairing.english[0].held.size == 2
+  expect 0 < Disk.read_at.calls.size - reads <= 50
 }
 
 test "an edit leaves even a poor arrangement alone beyond the nearest confirmed pairings" {

@@ -48,9 +48,18 @@ assert f": Fr{middle} " in timed("jump", "en", str(middle))
 timed("replace", "en", str(middle), english[middle - 1].replace("x", "y"))
 timed("confirm", "en", f"1-{COUNT}", "--skip-doubtful")
 timed("replace", "en", str(middle), english[middle - 1])
+assert timed("changes").endswith(f"  was en: {english[middle - 1]}")
+
+# Every hundredth sentence is reworded, and the other editor is told of each.
+timed("confirm", "en", str(middle))
+reworded = [s.replace("x", "z") if at % 100 == 50 else s for at, s in enumerate(english)]
+Path("en").write_text("".join(reworded))
+timed("revise", "en", "en")
+lines = timed("changes", "en").splitlines(keepends=True)
+assert [line for line in lines if line.startswith("  was ")] == [f"  was en: {s}" for s in english[50::100]]
 
 # Each version differs from the other all through the book.
-Path("en2").write_text("".join(s + "More.\n" * (at % 20 == 19) for at, s in enumerate(english)))
+Path("en2").write_text("".join(s + "More.\n" * (at % 20 == 19) for at, s in enumerate(reworded)))
 states = {}
 for name in ["en2", "en"]:
     timed("revise", "en", name)
