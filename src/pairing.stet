@@ -4,7 +4,7 @@
 // there is no way to store a sentence that's in two pairings or in none, or two pairings that
 // cross.
 import ./cost { Language, Length, mismatch, weight }
-import ./sentence { OldWording, Sentence, cleared }
+import ./sentence { OldWording, Sentence, cleared, texts_of, unmarked }
 import ./sentences
 
 // A mismatch of two standard deviations, which about one true translation in twenty reaches.
@@ -18,6 +18,10 @@ fn is_unlisted(side: [Sentence]) -> Bool { side.all(sentence => not sentence.is_
 
 // Confirming sentences takes them off the list of changes.
 pub fn Pairing.confirmed(english: [Sentence], french: [Sentence]) -> Pairing {
+  claim result.is_confirmed
+    and result.english == unmarked(texts_of(english))
+    and result.french == unmarked(texts_of(french))
+
   Pairing { english: cleared(english), french: cleared(french), is_confirmed: true }
 }
 
@@ -34,8 +38,20 @@ pub fn Pairing.side(self, language: Language) -> [Sentence] {
   }
 }
 
+// Whether it has a new sentence of a language, or holds old wording of it.
+pub spec fn Pairing.has_entry(self, language: Language) -> Bool {
+  (any sentence in @side(language) { sentence.is_new }) or any sentence in @english + @french {
+    any earlier in sentence.held { earlier.language == language }
+  }
+}
+
 pub fn Pairing.has_changed(self, language: Language) -> Bool {
-  @side(language).any(sentence => sentence.is_new) or not @old_wording(language).is_empty()
+  claim result == @has_entry(language)
+  claim if @is_confirmed { not result }
+
+  @side(language).any(sentence => sentence.is_new)
+    or @english.any(sentence => sentence.holds(language))
+    or @french.any(sentence => sentence.holds(language))
 }
 
 // The old wording of one language that a pairing's sentences hold, in the order that it's listed.

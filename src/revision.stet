@@ -3,20 +3,20 @@ import ./cost { Language }
 import ./matching { is_complete, is_matching, is_rising }
 import ./pairing { Pairing }
 import ./realign { Piece, confirmed_in, draft_sentences, draft_text, paired_sentences, paired_text }
-import ./sentence { Sentence, sentences_of, texts_of }
+import ./sentence { Sentence, texts_of, unmarked }
 import ./sentences { wording }
 import ./work_list
 
 part proofs/revision
 
-// The pairing that starts at old sentence `first`, with its white space as it is now. It's none if
-// one of its sentences has gone, or another has come between them.
+// The confirmed pairing that starts at old sentence `first`, with its white space as it is now.
+// It's none if one of its sentences has gone, or another has come between them.
 spec fn survivor(
   pairing: Pairing,
   language: Language,
   first: Int,
   fates: [Size?],
-  now: [Sentence],
+  now: [Text],
 ) -> Pairing? {
   count = pairing.side(language).size
   if count == 0 { return pairing }
@@ -24,8 +24,8 @@ spec fn survivor(
   some(some(last)) = fates.get(first + count - 1) else return none
   if last != start + count - 1 or last >= now.size { return none }
   match language {
-    :en => Pairing { ..pairing, english: now[start..last + 1] }
-    :fr => Pairing { ..pairing, french: now[start..last + 1] }
+    :en => Pairing { ..pairing, english: unmarked(now[start..last + 1]) }
+    :fr => Pairing { ..pairing, french: unmarked(now[start..last + 1]) }
   }
 }
 
@@ -33,7 +33,7 @@ spec fn confirmed_survivors(
   pairings: [Pairing],
   language: Language,
   fates: [Size?],
-  now: [Sentence],
+  now: [Text],
 ) -> [Pairing] {
   last = pairings.last() else return []
   earlier = pairings[..pairings.size - 1]
@@ -71,6 +71,18 @@ pub spec fn were_confirmed(pairings: [Pairing], kept: [Pairing], language: Langu
 spec fn reads_the_same(was: Pairing, now: Pairing, language: Language) -> Bool {
   worded(texts_of(now.side(language))) == worded(texts_of(was.side(language)))
     and now.side(language.other()) == was.side(language.other())
+}
+
+// Whether each sentence that isn't marked as new reads like one that wasn't before.
+pub spec fn hides_no_change(was: [Sentence], now: [Sentence]) -> Bool {
+  opaque
+  every sentence in now {
+    sentence.is_new or any earlier in was { not earlier.is_new and reads_like(earlier, sentence) }
+  }
+}
+
+spec fn reads_like(one: Sentence, other: Sentence) -> Bool {
+  (known_wording(one.text) else one.text) == (known_wording(other.text) else other.text)
 }
 
 // Whether the sentences on each side of this point in the new text were neighbors in the old one.
@@ -139,12 +151,19 @@ pub fn draft(
 
   // A confirmed pairing stays confirmed just if its own sentences are still there, side by side.
   spec found = fates(original, from, to, sentences)
-  spec revised = draft_sentences(result, language)
+  spec revised = draft_text(result, language)
   claim confirmed_in(result) == confirmed_survivors(pairings, language, found, revised)
   claim spares_the_rest(pairings, confirmed_in(result), language, from, to)
 
   // No wording is shown as confirmed unless an editor confirmed it against that translation.
   claim were_confirmed(pairings, confirmed_in(result), language)
+
+  // Each sentence has just the entries on the list of changes that it's due.
+  claim work_list.is_revised(pairings, language, found, draft_sentences(result, language))
+  claim work_list.are_told(pairings, language, found, draft_sentences(result, language.other()))
+
+  // No wording gets into the text without being marked as new.
+  claim hides_no_change(paired_sentences(pairings, language), draft_sentences(result, language))
 
   // Nothing is loosened, and so no stretch is realigned, away from where the text changed.
   claim is_loose_only_at_changes(result, language, found, revised.size)
@@ -154,13 +173,12 @@ pub fn draft(
     is_seamless(found, revised.size, point) or is_loose_at(result, language, point)
   }
 
-  spec was = paired_sentences(pairings, language)
-  texts = pairings.flat_map(pairing => pairing.side(language)).map(sentence => sentence.text)
-  fated = fates(texts, from, to, sentences)
-  now = work_list.revised(pairings, language, fated, texts[..from] + sentences + texts[to..])
+  was = pairings.flat_map(pairing => pairing.side(language)).map(sentence => sentence.text)
+  now = was[..from] + sentences + was[to..]
+  fated = fates(was, from, to, sentences)
   proof survivors_read_the_same(pairings, language, found, was, now)
   proof the_rest_survive(pairings, language, found, was, from, to, sentences, now)
-  deal(pairings, language, now, fated)
+  deal(pairings, language, work_list.revised(pairings, language, fated, now), fated)
 }
 
 spec fn keeps_the_rest(fates: [Size?], from: Int, to: Int, added: Int) -> Bool {
@@ -240,7 +258,8 @@ fn deal(pairings: [Pairing], language: Language, now: [Sentence], fates: [Size?]
   proved require is_matching(worded(paired_text(pairings, language)), worded(texts_of(now)), fates)
   claim draft_sentences(result, language) == now
   claim draft_text(result, language.other()) == paired_text(pairings, language.other())
-  claim confirmed_in(result) == confirmed_survivors(pairings, language, fates, now)
+  claim confirmed_in(result) == confirmed_survivors(pairings, language, fates, texts_of(now))
+  claim work_list.are_told(pairings, language, fates, draft_sentences(result, language.other()))
   claim is_loose_only_at_changes(result, language, fates, now.size)
   claim every point in 0..now.size + 1 {
     is_seamless(fates, now.size, point) or is_loose_at(result, language, point)
@@ -253,7 +272,14 @@ fn deal(pairings: [Pairing], language: Language, now: [Sentence], fates: [Size?]
     invariant draft_text(pieces, language.other()) == paired_text(pairings[..at], language.other())
     invariant seen == paired_sentences(pairings[..at], language).size
       and lies_before(places, seen, dealt)
-    invariant confirmed_in(pieces) == confirmed_survivors(pairings[..at], language, fates, now)
+    invariant confirmed_in(pieces)
+      == confirmed_survivors(pairings[..at], language, fates, texts_of(now))
+    invariant work_list.are_told(
+      pairings[..at],
+      language,
+      fates,
+      draft_sentences(pieces, language.other()),
+    )
     invariant is_loose_only_at_changes(pieces, language, fates, now.size)
     invariant ends_at(fates, seen, dealt) or is_loose_at(pieces, language, dealt)
     invariant every point in 0..dealt {
@@ -279,7 +305,7 @@ fn deal(pairings: [Pairing], language: Language, now: [Sentence], fates: [Size?]
     proof find_change(places, fates, now.size, seen - count, count, start, end)
     piece = with_side(pairing, language, now[start..end], own_fates)
     prove if pairing.is_confirmed {
-      if survivor(pairing, language, seen - count, fates, now) is some(kept) {
+      if survivor(pairing, language, seen - count, fates, texts_of(now)) is some(kept) {
         piece == :kept(kept)
       } else {
         piece is :loose(_, _)
@@ -303,6 +329,7 @@ fn deal(pairings: [Pairing], language: Language, now: [Sentence], fates: [Size?]
 fn with_side(pairing: Pairing, language: Language, sentences: [Sentence], fates: [Size?]) -> Piece {
   claim result.side(language) == sentences
   claim texts_of(result.side(language.other())) == texts_of(pairing.side(language.other()))
+  claim work_list.is_told(pairing, language, fates, result.side(language.other()))
 
   is_unedited = fates.all(fate => fate is not none)
   if not is_unedited or sentences.size != pairing.side(language).size {

@@ -20,7 +20,14 @@ pub Sentence is Bytes {
 
 pub fn Sentence.is_listed(self) -> Bool { @is_new or not @held.is_empty() }
 
+pub fn Sentence.holds(self, language: Language) -> Bool {
+  @held.any(earlier => earlier.language == language)
+}
+
 pub spec fn texts_of(run: [Sentence]) -> [Text] { run.map(sentence => sentence.text) }
+
+// Sentences that read like this, and have nothing on the list.
+pub spec fn unmarked(texts: [Text]) -> [Sentence] { texts.map(text => Sentence { text }) }
 
 pub fn sentences_of(texts: [Text]) -> List<Sentence> { texts.map(text => Sentence { text }) }
 

@@ -47,7 +47,7 @@ spec fn is_edit(
 }
 
 // The same, and a confirmed pairing that has none of those sentences stays, and nothing is
-// confirmed that an editor didn't confirm with that wording.
+// confirmed that an editor didn't confirm with that wording, and all other wording is new.
 spec fn is_careful_edit(
   was: [Pairing],
   now: [Pairing],
@@ -59,10 +59,18 @@ spec fn is_careful_edit(
   is_edit(was, now, language, from, to, added)
     and revision.spares_the_rest(was, confirmed_of(now), language, from, to)
     and revision.were_confirmed(was, confirmed_of(now), language)
+    and revision.hides_no_change(paired_sentences(was, language), paired_sentences(now, language))
 }
 
 spec fn has_same_text(was: [Pairing], now: [Pairing]) -> Bool {
   paired_text(now, :en) == paired_text(was, :en) and paired_text(now, :fr) == paired_text(was, :fr)
+}
+
+// Whether a language's sentences have the entries on the list that they had, unless they're named.
+spec fn has_same_list(was: [Pairing], now: [Pairing], language: Language, named: Span?) -> Bool {
+  (before, after) = (paired_sentences(was, language), paired_sentences(now, language))
+  span = named else return after == before
+  by_hand.differs_only_in(before, after, span.from, span.to)
 }
 
 // Whether pairings `first..end` run from the one with a span's first sentence to that with its
@@ -114,6 +122,17 @@ pub fn create(folder: Path, english: Str, french: Str) -> Store {
     }
   }
 
+  // Its list of changes is empty.
+  claim every shelf: Shelf {
+    if succeeds and reads_back(shelf) {
+      every language: Language {
+        every sentence in paired_sentences(result.book(shelf), language) {
+          not sentence.is_listed()
+        }
+      }
+    }
+  }
+
   var store = open(folder, :create)
   pairings = pair_up(
     sentences_of(sentences.split(english, store.rules)),
@@ -149,8 +168,32 @@ pub fn Store.list(self, measure: Measure) -> List<Placed> {
   @tree.range(measure, 0, @totals().get(measure))
 }
 
+spec fn has_entry_of(pairing: Pairing, languages: [Language]) -> Bool {
+  any language in languages { pairing.has_entry(language) }
+}
+
 // The pairings where one of these languages has changed. They're all doubtful.
 pub fn Store.changes(self, languages: [Language]) -> List<Placed> {
+  // None is left out.
+  claim every shelf: Shelf {
+    if succeeds and @is_sound(shelf) {
+      every at, pairing in @book(shelf) {
+        if has_entry_of(pairing, languages) {
+          any placed in result { placed.before.pairings == at }
+        }
+      }
+    }
+  }
+
+  // Nothing else is listed.
+  claim every shelf: Shelf {
+    if succeeds and @is_sound(shelf) {
+      every placed in result {
+        placed.is_in(@book(shelf)) and has_entry_of(placed.pairing, languages)
+      }
+    }
+  }
+
   @list(:doubtful).filter(placed => languages.any(language => placed.pairing.has_changed(language)))
 }
 
@@ -326,12 +369,14 @@ pub fn Store.confirm(edit self, language: Language, span: Span, skips_doubtful: 
 
 // Withdraws any confirmation from these sentences' pairings, and realigns the stretch that opens.
 pub fn Store.unconfirm(edit self, language: Language, span: Span) {
-  // No text changes, and just those pairings stop being confirmed.
+  // Neither the text nor the list changes, and just those pairings stop being confirmed.
   claim every shelf: Shelf {
     (was, now) = ((old self).book(shelf), @book(shelf))
     if succeeds and (old self).is_sound(shelf) {
       @is_sound(shelf)
         and has_same_text(was, now)
+        and has_same_list(was, now, :en, none)
+        and has_same_list(was, now, :fr, none)
         and any Store.holders returned named {
           are_holders(was, named.0, named.1, language, span)
             and confirmed_of(now) == confirmed_of(was[..named.0]) + confirmed_of(was[named.1..])
@@ -354,7 +399,9 @@ pub fn Store.unconfirm(edit self, language: Language, span: Span) {
   prove every shelf: Shelf {
     book = @book(shelf)
     if @is_sound(shelf) {
-      is_only_confirmed_in(window, first, end) and has_same_fences(book, window, first, end)
+      is_only_confirmed_in(window, first, end)
+        and has_same_fences(book, window, first, end)
+        and is_cut_by(book, window)
     }
   } by {
     if @is_sound(shelf) { widening_passes_no_fence(@book(shelf), window, first, end) }
@@ -375,6 +422,14 @@ pub fn Store.pair(edit self, english: Span?, french: Span?) {
       @is_sound(shelf)
         and has_same_text(was, now)
         and every pairing in confirmed_of(was) { confirmed_of(now).has(pairing) }
+    }
+  }
+
+  // No other sentence comes off the list of changes.
+  claim every shelf: Shelf {
+    (was, now) = ((old self).book(shelf), @book(shelf))
+    if succeeds and (old self).is_sound(shelf) {
+      has_same_list(was, now, :en, english) and has_same_list(was, now, :fr, french)
     }
   }
 
@@ -544,6 +599,14 @@ spec fn Window.replaced(self, book: [Pairing], pairings: [Pairing]) -> [Pairing]
   if @end() > book.size { book } else { book[..@start.pairings] + pairings + book[@end()..] }
 }
 
+// One language's sentences, with a draft's in place of the window's.
+spec fn Window.around(self, book: [Pairing], draft: [Piece], language: Language) -> [Sentence] {
+  if @end() > book.size { return [] }
+  paired_sentences(book[..@start.pairings], language)
+    + draft_sentences(draft, language)
+    + paired_sentences(book[@end()..], language)
+}
+
 // One side of a new pairing, given the sentences that were named for it and for the other side.
 fn Window.side(self, language: Language, named: Span?, opposite: Span?) -> Side {
   if named is some(span) {
@@ -620,6 +683,9 @@ fn Store.put_back_realigned(edit self, window: Window, draft: [Piece]) {
     if succeeds and (old self).is_sound(shelf) and window.is_in(was) {
       @is_sound(shelf)
         and has_same_text(was, now)
+        and (every language: Language {
+          paired_sentences(now, language) == window.around(was, draft, language)
+        })
         and confirmed_of(now)
           == confirmed_of(was[..window.start.pairings])
             + confirmed_in(draft)
@@ -632,7 +698,15 @@ fn Store.put_back_realigned(edit self, window: Window, draft: [Piece]) {
     if window.is_in(@book(shelf)) { is_cut_by(@book(shelf), window) }
   }
 
-  @put_back(window, realign(draft))
+  realigned = realign(draft)
+  prove every shelf: Shelf {
+    book = @book(shelf)
+    if window.is_in(book) { has_same_text(book, window.replaced(book, realigned)) }
+  } by {
+    same_text_in_window(@book(shelf), window, realigned)
+  }
+
+  @put_back(window, realigned)
 }
 
 // Replaces a window's pairings. Most of a long stretch comes out as it was, and isn't written.

@@ -49,11 +49,11 @@ proof fn survivors_read_the_same(
   pairings: [Pairing],
   language: Language,
   fates: [Size?],
-  was: [Sentence],
-  now: [Sentence],
+  was: [Text],
+  now: [Text],
 ) {
-  require is_matching(worded(texts_of(was)), worded(texts_of(now)), fates),
-    paired_sentences(pairings, language).is_prefix_of(was)
+  require is_matching(worded(was), worded(now), fates),
+    paired_text(pairings, language).is_prefix_of(was)
   claim were_confirmed(pairings, confirmed_survivors(pairings, language, fates, now), language)
 
   if pairings.last() is some(last) {
@@ -62,7 +62,7 @@ proof fn survivors_read_the_same(
     prove paired_sentences(pairings, language)
       == paired_sentences(earlier, language) + last.side(language)
     survivors_read_the_same(earlier, language, fates, was, now)
-    prove last.side(language) == was[first..first + last.side(language).size]
+    prove texts_of(last.side(language)) == was[first..first + last.side(language).size]
   }
 }
 
@@ -70,18 +70,18 @@ proof fn the_rest_survive(
   pairings: [Pairing],
   language: Language,
   fates: [Size?],
-  was: [Sentence],
+  was: [Text],
   from: Int,
   to: Int,
   sentences: [Text],
-  now: [Sentence],
+  now: [Text],
 ) {
   require 0 <= from <= to <= was.size,
     fates.size == was.size,
     keeps_the_rest(fates, from, to, sentences.size)
-  require paired_sentences(pairings, language).is_prefix_of(was)
+  require paired_text(pairings, language).is_prefix_of(was)
 
-  require now.size <= Size.max_items(), now == was[..from] + sentences_of(sentences) + was[to..]
+  require now.size <= Size.max_items(), now == was[..from] + sentences + was[to..]
   claim spares_the_rest(
     pairings,
     confirmed_survivors(pairings, language, fates, now),

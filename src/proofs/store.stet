@@ -43,6 +43,13 @@ proof fn window_text(book: [Pairing], window: Window, language: Language) {
   cut_window(book, window)
 }
 
+proof fn same_text_in_window(book: [Pairing], window: Window, made: [Pairing]) {
+  require window.is_in(book), has_same_text(window.pairings, made)
+  claim has_same_text(book, window.replaced(book, made))
+
+  cut_window(book, window)
+}
+
 proof fn edit_in_window(
   book: [Pairing],
   window: Window,
