@@ -224,8 +224,9 @@ fn places_for(fates: [Size?], new_size: Size) -> List<Place> {
 
   var found = List<Place>(), next: Size = 0
   for at in 0..fates.size + 1 {
-    // Sentences that have gone wait for their places until the next one that's still there.
     invariant found.size <= at and are_places(found, fates, new_size)
+
+    // Sentences that have gone wait for their places until the next one that's still there.
     invariant every k in found.size..at { k < fates.size and fates[k] is none }
 
     // All that's been handed out is before `next`, and every sentence that's still to come isn't.
@@ -239,7 +240,6 @@ fn places_for(fates: [Size?], new_size: Size) -> List<Place> {
     while found.size < at {
       invariant found.size <= at and next <= start and are_places(found, fates, new_size)
       invariant every k in found.size..at { fates[k] is none }
-      invariant every place in found { place.end <= next }
 
       end = if found.size + 1 == at { start } else { min(next + 1, start) }
       found.push(Place { start: next, end })

@@ -68,9 +68,12 @@ spec fn has_same_text(was: [Pairing], now: [Pairing]) -> Bool {
 
 // Whether a language's sentences have the entries on the list that they had, unless they're named.
 spec fn has_same_list(was: [Pairing], now: [Pairing], language: Language, named: Span?) -> Bool {
-  (before, after) = (paired_sentences(was, language), paired_sentences(now, language))
-  span = named else return after == before
-  by_hand.differs_only_in(before, after, span.from, span.to)
+  has_same_entries(paired_sentences(was, language), paired_sentences(now, language), named)
+}
+
+spec fn has_same_entries(was: [Sentence], now: [Sentence], named: Span?) -> Bool {
+  span = named else return now == was
+  by_hand.differs_only_in(was, now, span.from, span.to)
 }
 
 // Whether pairings `first..end` run from the one with a span's first sentence to that with its
@@ -522,6 +525,18 @@ pub fn Store.pair(edit self, english: Span?, french: Span?) {
   } by {
     window_text(@book(shelf), window, :en)
     window_text(@book(shelf), window, :fr)
+  }
+
+  // What's true of the window's entries is true of the book's. This keeps the search short.
+  prove every shelf: Shelf {
+    book = @book(shelf)
+    if @is_sound(shelf) {
+      has_same_entries(paired_sentences(book, :en), window.around(book, draft, :en), english)
+        and has_same_entries(paired_sentences(book, :fr), window.around(book, draft, :fr), french)
+    }
+  } by {
+    entries_in_window(@book(shelf), window, draft, :en, english)
+    entries_in_window(@book(shelf), window, draft, :fr, french)
   }
 
   @put_back_realigned(window, draft)

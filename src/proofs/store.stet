@@ -50,6 +50,33 @@ proof fn same_text_in_window(book: [Pairing], window: Window, made: [Pairing]) {
   cut_window(book, window)
 }
 
+proof fn entries_in_window(
+  book: [Pairing],
+  window: Window,
+  draft: [Piece],
+  language: Language,
+  named: Span?,
+) {
+  spec was = paired_sentences(window.pairings, language)
+  spec now = draft_sentences(draft, language)
+  spec skipped = window.start.get(:sentences(language))
+
+  require window.is_in(book)
+  require if named is some(span) {
+    by_hand.differs_only_in(was, now, span.from - skipped, span.to - skipped)
+  } else {
+    now == was
+  }
+
+  claim has_same_entries(
+    paired_sentences(book, language),
+    window.around(book, draft, language),
+    named,
+  )
+
+  cut_window(book, window)
+}
+
 proof fn edit_in_window(
   book: [Pairing],
   window: Window,
