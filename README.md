@@ -2,7 +2,7 @@
 
 A paged store for an English document and its French translation. It pairs their sentences by
 length, lets an editor jump from one language to the other, and after an edit realigns only the
-stretch between the nearest confirmed pairings.
+stretch between the nearest confirmed pairings. It also tells each editor what the other has changed.
 
 ## Try it
 
@@ -19,10 +19,50 @@ stretch between the nearest confirmed pairings.
     $ tmp/main tmp/book insert en 4 'Tie back long hair.'
     11 English sentences and 10 French in 10 pairings: 9 confirmed, 1 doubtful
     $ tmp/main tmp/book doubtful
-    en 4 = nothing after fr 4 (doubtful: unmatched)
+    en 4 = nothing after fr 4 (doubtful: en changed, unmatched)
       en 4: Tie back long hair.
     $ tmp/main tmp/book insert fr 5 'Attachez vos cheveux.'
-    11 English sentences and 11 French in 10 pairings: 9 confirmed, 0 doubtful
+    11 English sentences and 11 French in 10 pairings: 9 confirmed, 1 doubtful
+    $ tmp/main tmp/book confirm fr 5
+    11 English sentences and 11 French in 10 pairings: 10 confirmed, 0 doubtful
+
+## Keeping up with the other editor
+
+Every edit goes on a list of changes, with the wording from before, until its pairing is confirmed.
+Here is one round. The English editor changes a number:
+
+    $ tmp/main tmp/book replace en 8 'Then call Dr. Roy on extension 999.'
+    11 English sentences and 11 French in 10 pairings: 9 confirmed, 1 doubtful
+
+The French editor asks what has changed in English, and brings the French into line:
+
+    $ tmp/main tmp/book changes en
+    en 8 = fr 9 (doubtful: en changed)
+      en 8: Then call Dr. Roy on extension 999.
+      fr 9: Appelez ensuite le Dr Roy au poste 214.
+      was en: Then call Dr. Roy on extension 214.
+    $ tmp/main tmp/book replace fr 9 'Appelez ensuite le Dr Roy au poste 999.'
+    11 English sentences and 11 French in 10 pairings: 9 confirmed, 1 doubtful
+
+Then they look once more, and confirm the pairing, which takes it off the list:
+
+    $ tmp/main tmp/book jump fr 9
+    en 8 = fr 9 (doubtful: en changed, fr changed)
+      en 8: Then call Dr. Roy on extension 999.
+      fr 9: Appelez ensuite le Dr Roy au poste 999.
+      was en: Then call Dr. Roy on extension 214.
+      was fr: Appelez ensuite le Dr Roy au poste 214.
+    $ tmp/main tmp/book confirm fr 9
+    11 English sentences and 11 French in 10 pairings: 10 confirmed, 0 doubtful
+    $ tmp/main tmp/book changes
+
+**`confirm` also clears a change that was made since you last looked,** and so does `pair`. The old
+wording is then gone for good, and `unconfirm` doesn't bring it back. So look just before you confirm.
+To confirm a long range, add `--skip-doubtful`, which leaves the list alone.
+
+Old wording is held by the sentence that was its translation, so it's shown wherever that's now paired.
+Deleting a sentence and then its unmatched translation leaves no work. A new store starts with an empty
+list, and so does one from an earlier release. NOTES.md has the rules.
 
 ## Commands
 
@@ -34,12 +74,13 @@ number such as `7` or a range such as `7-9`, counted from 1. Text is UTF-8.
 | `create ENGLISH FRENCH` | Makes a store from two text files, and aligns them |
 | `jump LANGUAGE SENTENCES` | Shows what these sentences are paired with |
 | `doubtful`, `show` | List the pairings that need a look, or all of them |
+| `changes [LANGUAGE]` | Lists the pairings where either language has changed, or where this one has |
 | `insert LANGUAGE NUMBER TEXT` | Adds sentences. The first gets this number |
 | `replace LANGUAGE SENTENCES TEXT` | Rewords sentences |
 | `delete LANGUAGE SENTENCES` | Removes sentences |
 | `export LANGUAGE` | Prints one text, with its layout |
 | `revise LANGUAGE FILE` | Takes a new version of a whole text. Only the sentences that differ count as edited |
-| `confirm LANGUAGE SENTENCES [--skip-doubtful]` | Keeps their pairings as they are |
+| `confirm LANGUAGE SENTENCES [--skip-doubtful]` | Keeps their pairings as they are, and takes them off the list of changes |
 | `unconfirm LANGUAGE SENTENCES` | Lets their pairings be realigned again |
 | `pair [--en SENTENCES] [--fr SENTENCES]` | Makes and confirms a pairing by hand. One sentence alone is confirmed as unmatched |
 | `status`, `check` | Print the counts, or read the whole store for damage |
@@ -65,7 +106,8 @@ so other abbreviations, such as `Sgt.`, may still be cut.
 A store keeps the rules that it was made with, for good. One from an earlier release shows and exports
 what it did, and keeps its confirmed pairings. It also goes on cutting in the old places, even in new
 text: inside a heading, after `Ms.`, `No.`, `J.-P.` or `“Dr.`, and so on. To get the new rules, `export`
-both texts and `create` a new store from them, which starts with nothing confirmed.
+both texts and `create` a new store from them, which starts with nothing confirmed and an empty
+list of changes.
 
 ## How it works
 
@@ -78,10 +120,12 @@ both texts and `create` a new store from them, which starts with nothing confirm
 - **An edit** (src/store.stet) reads its stretch, finds the sentences that are still there
   (src/matching.stet, src/look_alikes.stet), loosens the pairings that it disturbs
   (src/revision.stet), pairs the stretch up again (src/realign.stet), and writes what differs.
+- **The list of changes** is kept in the sentences (src/sentence.stet), so it's realigned and saved
+  with them. An edit adds to it (src/work_list.stet), and `changes` picks from the doubtful pairings.
 - **Costs** follow Gale and Church (src/cost.stet), and the search is exact (src/align.stet).
 
 An exact search takes time that grows with the square of the stretch: about 1 s for 10,000 sentences,
-and 25 s and 360 MB for 50,000. With nothing confirmed, `create` and every edit pay that. With
+and 25 s and 400 MB for 50,000. With nothing confirmed, `create` and every edit pay that. With
 confirmed pairings nearby, an edit takes about 4 ms at either size, and a jump 2 ms. A `revise` that
 reorders text takes time that grows with the square of what moved: of 20,000 sentences, 0.1 s to move
 3,000, and 4 s to shuffle them all.
@@ -105,6 +149,11 @@ Proved:
   confirmed against that translation. `confirm` and `unconfirm` change the confirmation of just the
   pairings asked for, and `pair` confirms the sentences that it's given and keeps every confirmed
   pairing.
+- **The list of changes.** A new store's is empty. In an edit, a sentence that's found again keeps its
+  entries, every other one is new, and just the old wording that's due is handed on, in order, to the
+  sentences that NOTES.md names. So no wording enters a text without being marked as new. Realignment
+  and `unconfirm` change no sentence's entries, and `confirm` and `pair` clear just those of the
+  sentences that they confirm. `changes` finds just the pairings where a language has changed.
 - **The stretch.** The stretch around some pairings reaches to the nearest confirmed ones, and no
   further. An edit's result replaces what it read, and every other pairing stays as it was.
 - **The tree.** A splice replaces just the pairings that it's given the range of, and keeps every count
@@ -120,19 +169,25 @@ Where those proofs stop:
   doubtful as given. Those are only tested.
 - That an edit finds as many of the old sentences as can be found, and the right ones among those that
   read the same, is only tested.
-- `delete` is made of two edits, and what's said of cost and confirmations is proved of each. That the
-  first changes only white space in the sentence before, and so leaves it confirmed, is only tested.
+- `delete` is made of two edits, and what's said of cost, confirmations and the list is proved of each.
+  That the first changes only white space in the sentence before, and so leaves it confirmed and adds
+  nothing to the list, is only tested.
 - So are these: `pair` finds the cheapest place for an unmatched sentence; `unconfirm` and `pair` loosen
-  the right stretches; paragraph breaks are kept; and a command's arguments reach the store unchanged.
+  the right stretches; paragraph breaks are kept; a command's arguments reach the store unchanged; the
+  list affects no pairing; listings print old wording, and in the right order; and an earlier store
+  starts with an empty list.
 
 Tested:
-- Random edits are compared with a plain model. They repeat and move sentences, skip doubtful pairings,
-  and commit and reopen. Half of the runs spoil every stretch first, to show which get realigned.
+- Random edits are compared with a plain model, which has the list of changes too. They repeat and move
+  sentences, skip doubtful pairings, and commit and reopen. Half of the runs spoil every stretch first,
+  to show which get realigned.
+- The same edits give the same texts and pairings in a store whose list is emptied before each one.
+- With confirmed pairings nearby, an edit or a jump reads only a few pages.
 - Random texts are cut into the headings and sentences that they were made of.
 - A `revise` with a store's own export changes nothing, after random edits of awkward text. That's
   tried on a new store, and on one that an earlier release made, which has to keep its own rules.
-- A kill, a power cut or a failing disk leaves all old or all new. Each kind of change is simulated
-  with a fault at its file operations, and the built program is killed for real.
+- A kill, a power cut or a failing disk leaves text, pairings and list all old or all new. Each kind
+  of change is simulated with a fault at its file operations, and the built program is killed for real.
 - Two commands at once act as if one ran after the other.
 - What the commands print, and that damage is reported: a changed byte, a page file that's cut short
   or to nothing, an older page that's put back, and a journal beside pages that aren't its own.
@@ -141,6 +196,7 @@ Checked at run time:
 - On every read, each page's own checksum, and the checksum and the counts in the link that led to it.
 - A journal's checksum, and that the page file's header, if it's whole, is the one from before or
   after that journal's change. If it isn't, neither file is touched.
+- Whenever a pairing is made or read, that a confirmed one has nothing on the list of changes.
 - On every change, that each diff matches only what's the same, and that the diff of sentences gives
   none up that's still there between its neighbors. The proofs rest on these checks. If one fails, the
   command panics and saves nothing.
