@@ -224,6 +224,7 @@ fn places_for(fates: [Size?], new_size: Size) -> List<Place> {
 
   var found = List<Place>(), next: Size = 0
   for at in 0..fates.size + 1 {
+    // The places so far are right.
     invariant found.size <= at and are_places(found, fates, new_size)
 
     // Sentences that have gone wait for their places until the next one that's still there.
@@ -239,6 +240,8 @@ fn places_for(fates: [Size?], new_size: Size) -> List<Place> {
     start = if at == fates.size { new_size } else { fates[at] else continue }
     while found.size < at {
       invariant found.size <= at and next <= start and are_places(found, fates, new_size)
+
+      // Only sentences that have gone are still waiting.
       invariant every k in found.size..at { fates[k] is none }
 
       end = if found.size + 1 == at { start } else { min(next + 1, start) }
