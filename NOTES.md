@@ -1,12 +1,12 @@
 # Notes
 
 ## Open questions
-None.
+- Should `correct` take a sentence that's already new off the list? The ticket says that a corrected sentence isn't new. But then fixing a typo in a sentence that was just added or reworded would hide that change from the other editor, against rule 9. So it stays new until it's confirmed.
 
 ## Rules that always hold
 1. Every sentence belongs to exactly one pairing, and pairings never cross.
 2. Realignment picks the lowest-cost arrangement within its stretch.
-3. A pairing that I confirmed stays, until I unconfirm it or someone edits its own sentences, even if the rules for splitting have changed since.
+3. A pairing that I confirmed stays, until I unconfirm it or someone edits its own sentences other than by `correct`, even if the rules for splitting have changed since.
 4. An edit rewords only the sentences that I asked it to, and no pairing outside its stretch.
 5. A kill or a power cut leaves the old text with the old pairings, or the new with the new. A change that was reported as done stays done.
 6. Two commands that run at once don't lose each other's changes, or see half of one.
@@ -15,11 +15,13 @@ None.
 9. No change slips off the list. `changes` shows every new sentence and every old wording until it's cleared or dropped by the rules below, whatever edits and realignments come between.
 10. A kill never leaves an edit without its entries on the list, and a confirmed pairing is never on it.
 11. The list never affects either text, or which sentences are paired.
+12. A correction never puts anything on the list.
+13. A correction never confirms or unconfirms a pairing, and rewords no other sentence.
 
 ## Other rules
 - A pairing is 1:1, 2:1, 1:2 or 2:2, or one unmatched sentence.
 - Only an editor confirms a pairing. So a new store is one long stretch, and each edit realigns all of it until something is confirmed.
-- Editing one of a pairing's own sentences unconfirms it, and it's realigned.
+- Editing one of a pairing's own sentences unconfirms it, and it's realigned. `correct` is the exception: a confirmed pairing of any shape stays confirmed, and nothing is realigned. An unconfirmed one has its stretch realigned with the new length.
 - Every unconfirmed pairing is doubtful, except one sentence against one of about the same length where neither language has changed.
 - The list of changes covers `insert`, `replace`, `delete` and `revise`, in both languages, whether or not the pairing was confirmed:
   - A sentence that an edit adds or rewords is new. One that it keeps, even with other white space, stays as it was. Putting old wording back is an edit like any other.
@@ -29,6 +31,7 @@ None.
   - A language has changed in a pairing that has a new sentence of it, or holds old wording of it. The pairing's reasons for doubt are `en changed`, `fr changed` and then any other.
   - Every listing prints old wording after a pairing's sentences, English first. Within a language it follows the listed order of the sentences that hold it, and then the order in which it arrived, which is text order within one edit.
   - Sentences that `confirm` or `pair` confirms stop being new, and the old wording that they hold is forgotten. `unconfirm` adds nothing, and brings nothing back.
+  - `correct` leaves every entry as it is. Its sentence is new just if it was before, and keeps the old wording that it holds. The wording that it replaces isn't kept, so a later edit hands on the corrected one. If it realigns a stretch, the entries there may be listed in other pairings.
   - A store that's just been made, or that comes from an earlier release, starts with an empty list.
 - Each language has one editor, and every command acts on the store as it is when it runs. So `confirm` and `pair` confirm a translation that has changed since a `jump`, and take that change off the list, and a `revise` from an older export undoes the edits to that language since.
 - `revise` and `replace` keep as many sentences as they can, and among look-alikes they take those that let the most others be reworded where they stand. That's a guess when one of two look-alikes is cut, when two sentences swap places, or in a run of over 2,000 sentences where none that's kept is unique. A confirmation, or an entry on the list, may then stay with a look-alike. A passage that's moved past a shorter one counts as the shorter one moving. Editing single sentences by number leaves no such doubt.
@@ -46,7 +49,8 @@ None.
 - A change of white space that leaves the same sentences disturbs no pairing. A sentence that's moved counts as deleted and inserted.
 - Inserting between a pairing's two sentences counts as editing it. Inserting next to it doesn't.
 - Inserted text joins the paragraph of the sentence that follows it. Deleting the end of a paragraph keeps the break. `replace` keeps the break after its last sentence, and those among its sentences are replaced too.
-- `insert`, `replace` and `revise` refuse blank text. Use `delete`.
+- `insert`, `replace`, `correct` and `revise` refuse blank text. Use `delete`.
+- `correct` keeps the break after its sentence, as `replace` does. Its text may differ by any amount, but has to be one sentence when it's read alone, by the store's own rules. Blank text is reported first, then a sentence that isn't there, and then text that's more than one sentence.
 - `confirm` and `unconfirm` of a range also cover the other language's unmatched sentences inside it. `unconfirm` realigns at once.
 - `pair` of one sentence puts it at the place in the other text that leaves the cheapest pairings around it.
 - `pair` is refused if it would overlap or cross a confirmed pairing.
