@@ -8,7 +8,7 @@ import ./page { Damaged }
 import ./pager { OpenError }
 import ./report
 import ./span { Span }
-import ./store as stores { InTheWay, NoSuchSentence, Store }
+import ./store as stores { InTheWay, NoSuchSentence, NotOneSentence, Store }
 
 const byte_order_mark = "\u{feff}"
 
@@ -21,9 +21,11 @@ type Command =
   | doubtful                                     // list the pairings that need a look
   // list the pairings where a language has changed
   | changes(language: Language?)
-  | show  // list all the pairings
-  | insert(language: Language, number: Number, text: Text)  // add text, starting at this number
+  | show                                                      // list all the pairings
+  | insert(language: Language, number: Number, text: Text)    // add text, starting at this number
   | replace(language: Language, sentences: Span, text: Text)  // reword these sentences
+  // fix a typo, without making work for the other editor
+  | correct(language: Language, number: Number, text: Text)
   | delete(language: Language, sentences: Span)  // remove these sentences
   | revise(language: Language, file: cli.File)  // take a new version of a whole text
   | confirm(language: Language, sentences: Span, Confirm)  // keep their pairings as they are
@@ -69,6 +71,8 @@ fn run(folder: Path, command: Command) -> Text {
       change(folder, (edit store) => store.insert(language, number - 1, passage(text)))
     :replace(language, span, text) =>
       change(folder, (edit store) => store.replace(language, span, passage(text)))
+    :correct(language, number, text) =>
+      change(folder, (edit store) => store.correct(language, number - 1, passage(text)))
     :delete(language, span) => change(folder, (edit store) => store.delete(language, span))
     :revise(language, file) => {
       whole = io.read_text(file.path())  // This may be a pipe from `export`, so don't lock first.
@@ -130,6 +134,7 @@ fn main() -> u8 {
       NoSuchSentence(e) =>
         complain(1, "the {e.language.title} text has {report.counted(e.count, "sentence")}")
       InTheWay(e) => complain(1, "a confirmed pairing is in the way: {report.heading(e.confirmed)}")
+      NotOneSentence(_) => complain(1, "a correction has to be one sentence")
       TextError(:blank) => complain(2, "the new text is blank")
       TextError(:not_utf8) => complain(2, "TEXT isn't UTF-8")
       OpenError(:no_store) => complain(1, "there is no store at {name}")

@@ -38,6 +38,16 @@ pub fn Pairing.side(self, language: Language) -> [Sentence] {
   }
 }
 
+// The same pairing, with other text in one sentence. Its confirmation and its entries stay.
+pub fn Pairing.corrected(self, language: Language, at: Size, text: Str) -> Pairing {
+  var side = copy @side(language)
+  side[at].text = text
+  match language {
+    :en => Pairing { ..self, english: side }
+    :fr => Pairing { ..self, french: side }
+  }
+}
+
 // Whether it has a new sentence of a language, or holds old wording of it.
 pub spec fn Pairing.has_entry(self, language: Language) -> Bool {
   (any sentence in @side(language) { sentence.is_new }) or any sentence in @english + @french {

@@ -114,6 +114,9 @@ pub data NoSuchSentence { language: Language, count: Size }
 // A new pairing would overlap or cross this confirmed one.
 pub data InTheWay { confirmed: Placed }
 
+// The text of a correction isn't one sentence, by the store's rules.
+pub data NotOneSentence {}
+
 pub fn create(folder: Path, english: Str, french: Str) -> Store {
   claim every shelf: Shelf {
     if succeeds and reads_back(shelf) {
@@ -266,10 +269,20 @@ pub fn Store.replace(edit self, language: Language, span: Span, text: Str) {
     }
   }
 
-  @check_reaches(language, span.to)
-  last = @texts(language, span.to - 1, span.to)[0]
-  gap = sentences.cut_gap(last).1
+  gap = @gap_after(language, span.to)
   @rewrite(language, span.from, span.to, sentences.split_passage(text, gap, @rules))
+}
+
+// Rewords the sentence after the first `position`, and makes no work for the other editor.
+pub fn Store.correct(edit self, language: Language, position: Size, text: Str) {
+  gap = @gap_after(language, position + 1)
+  [corrected] = sentences.split_passage(text, gap, @rules) else fail NotOneSentence {}
+
+  holder = @tree.find(:sentences(language), position)
+  at = holder.before.pairings
+  offset = position - holder.before.get(:sentences(language))
+  @tree.splice(at, at + 1, [holder.pairing.corrected(language, offset, corrected)])
+  if not holder.pairing.is_confirmed { @realign_around(at) }
 }
 
 pub fn Store.delete(edit self, language: Language, span: Span) {
@@ -542,7 +555,8 @@ pub fn Store.pair(edit self, english: Span?, french: Span?) {
   @put_back_realigned(window, draft)
 }
 
-// Every change to a text goes through here. It replaces sentences `from..to`, and realigns.
+// Every change to a text but a correction goes through here. It replaces sentences `from..to`, and
+// realigns.
 fn Store.rewrite(edit self, language: Language, from: Size, to: Size, replacement: [Text]) {
   require from <= to
   claim every shelf: Shelf {
@@ -687,6 +701,14 @@ fn Store.stretch_around(self, first: Size, end: Size) -> Window {
   @window(start, stop)
 }
 
+// Pairs up anew the stretch that an unconfirmed pairing is in.
+fn Store.realign_around(edit self, at: Size) {
+  window = @stretch_around(at, at + 1)
+  english = window.pairings.flat_map(pairing => pairing.side(:en))
+  french = window.pairings.flat_map(pairing => pairing.side(:fr))
+  @put_back(window, pair_up(english, french))
+}
+
 // Pairs a window's sentences anew, from a draft that has the same text.
 fn Store.put_back_realigned(edit self, window: Window, draft: [Piece]) {
   proved require every language: Language {
@@ -803,6 +825,12 @@ fn Store.texts(self, language: Language, from: Size, to: Size) -> List<Text> {
   found = @tree.range(:sentences(language), from, to)
   skipped = found[0].before.get(:sentences(language))
   copy texts_in(found, language)[from - skipped..to - skipped]
+}
+
+// The white space that follows the first `count` sentences of one language.
+fn Store.gap_after(self, language: Language, count: Size) -> Text {
+  @check_reaches(language, count)
+  sentences.cut_gap(@texts(language, count - 1, count)[0]).1
 }
 
 fn texts_in(found: [Placed], language: Language) -> List<Text> {
