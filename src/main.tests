@@ -4,6 +4,7 @@ import shlex
 import server/scenarios {
   CommandResult, check_all_or_nothing, check_concurrent, read_file_bytes, run_command, write_file,
 }
+import ./sentences
 
 const english = "Stop the press. Wait until the rollers have stopped turning before\nyou open the "
   + "cover, and never reach inside while the lamp is lit.\n\nWear gloves.\n"
@@ -306,6 +307,29 @@ test "a store from before the list of changes has nothing on it, and keeps its c
   })
 }
 
+test "a store from any earlier release takes a correction" with scenarios {
+  with_book(() => {
+    write_file(
+      "book/pages",
+      each(first_release_pages, second_release_pages, third_release_pages, fourth_release_pages),
+    )
+    _ = output("book confirm en 1")
+    (totals, shown) = (output("book status"), shown_sentences("book", "en"))
+    expect output("book correct en 1 Go.") == totals
+    expect shown_sentences("book", "en") == "Go." + shown[shown.find_or_end('|')..]
+    expect output("book changes") + output("book check") == "ok\n"
+  })
+}
+
+test "a correction has to be one sentence by the store's own rules" with scenarios {
+  with_book(() => {
+    _ = output("book correct en 1 'Ask Ms. Roy.'")
+    write_file("book/pages", third_release_pages)
+    expect run_command("book correct en 1 'Ask Ms. Roy.'")
+      == failure(1, "a correction has to be one sentence")
+  })
+}
+
 test "a byte-order mark in a text's first sentence survives a revision" with scenarios {
   with_book(() => {
     _ = output("book replace en 1 '\u{feff}Stop the press.'")
@@ -362,6 +386,13 @@ fn edit_awkwardly(edit rng: random.Rng) {
   })
 }
 
+// Corrects one English sentence, to the first that some awkward text has.
+fn correct_awkwardly(edit rng: random.Rng, rules: sentences.Rules) {
+  found = sentences.split(awkward_text(edit rng), rules)
+  text = found.first_where(each => not unicode.trim(each).is_empty()) else panic("it has a word")
+  _ = output("book correct en {1 + rng.below(english_count())} -- {shlex.quote(text)}")
+}
+
 test "a revision with a store's own export changes nothing, whatever came before" (
   seed: u32,
   is_older: Bool,
@@ -374,6 +405,10 @@ test "a revision with a store's own export changes nothing, whatever came before
     for edit_count in 0..5 {
       for _ in 0..edit_count { edit_awkwardly(edit rng) }
       _ = output("book confirm en 1-{1 + rng.below(english_count())}")
+      if rng.below(2) == 0 {
+        correct_awkwardly(edit rng, if is_older { :first } else { :second })
+      }
+
       (shown, exported) = (output("book show"), output("book export en"))
       write_file("own", exported)
       _ = output("book revise en own")
@@ -853,6 +888,7 @@ test "a correction that's refused changes nothing" with scenarios {
 table Change | command: Str {
   insert     | "book insert fr 2 Attention."
   replace    | "book replace en 2-3 'Wait. Then open the cover.'"
+  correct    | "book correct en 2 'Wait until the rollers stop.'"
   delete     | "book delete en 2"
   revise     | "book revise en long"
   confirm    | "book confirm en 1-2"

@@ -105,6 +105,7 @@ fn Model.named(self, language: Language, span: Span?) -> List<Tracked> {
 table Action        | longest: Int {
   insert            | 1
   replace           | 3
+  correct           | 1
   delete            | 3
   revise            | 2
   move              | 2
@@ -132,6 +133,10 @@ fn Model.act(edit self, edit store: Store, action: Action, language: Language) {
     :replace => {
       store.replace(language, span, plain_texts(added).join(" "))
       @follow_rewording(store, language, span, plain_texts(added))
+    }
+    :correct => {
+      store.correct(language, span.from, added[0].text)
+      @correct(language, span.from, added[0])
     }
     :delete => {
       store.delete(language, span)
@@ -162,6 +167,23 @@ fn Model.act(edit self, edit store: Store, action: Action, language: Language) {
       if language is :en { @pair(edit store, span, other) } else { @pair(edit store, other, span) }
     }
   }
+}
+
+// The corrected sentence takes over the old one's confirmation and entries.
+fn Model.correct(edit self, language: Language, at: Size, corrected: Tracked) {
+  typo = replace(edit @texts[Int(language)][at], corrected)
+  if @new.has(typo.id) { @new.add(corrected.id) }
+  @held[corrected.id] = @held_by(typo)
+  for edit pair in @confirmed { substitute(edit pair[Int(language)], typo, corrected) }
+
+  // The stretches next to a confirmed pairing don't count as touched.
+  for edit row in @previous {
+    if row.is_confirmed { substitute(edit row.sides[Int(language)], typo, corrected) }
+  }
+}
+
+fn substitute(edit run: [Tracked], was: Tracked, now: Tracked) {
+  if run.find(was) is some(at) { run[at] = now }
 }
 
 fn Model.revise(edit self, edit store: Store, language: Language, text: [Tracked]) {
@@ -450,6 +472,21 @@ test "with confirmed pairings nearby, an edit or a jump reads a few pages, howev
   store = open("store", :write)
   store.replace(:fr, Span { from: 1500, to: 1501 }, "Autre chose.")
   expect store.holding(:en, Span { from: 1500, to: 1501 })[0].pairing.english[0].held.size == 2
+  expect 0 < Disk.read_at.calls.size - reads <= 50
+}
+
+test "a correction to a confirmed pairing reads a few pages, however long the stretches beside it" {
+  var store = open("store", :create)
+  book = List.filled_by(3000, at => {
+    pairing_of(["No{at}{"x".repeat(90)}. "], ["Nr{at}{"x".repeat(99)}. "], is_confirmed: at == 1500)
+  })
+
+  store.tree.splice(0, 0, book)
+  store.commit()
+
+  reads = Disk.read_at.calls.size
+  store = open("store", :write)
+  store.correct(:fr, 1500, "Autre chose.")
   expect 0 < Disk.read_at.calls.size - reads <= 50
 }
 

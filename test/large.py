@@ -45,8 +45,10 @@ assert timed("export", "fr") == "".join(french)
 assert timed("doubtful").count("(doubtful") == COUNT // 20
 middle = COUNT // 2
 assert f": Fr{middle} " in timed("jump", "en", str(middle))
+timed("correct", "en", "1", english[0].replace("x", "y"))
 timed("replace", "en", str(middle), english[middle - 1].replace("x", "y"))
-timed("confirm", "en", f"1-{COUNT}", "--skip-doubtful")
+totals = timed("confirm", "en", f"1-{COUNT}", "--skip-doubtful")
+assert timed("correct", "en", "1", english[0]) == totals
 timed("replace", "en", str(middle), english[middle - 1])
 assert timed("changes").endswith(f"  was en: {english[middle - 1]}")
 
