@@ -62,6 +62,42 @@ spec fn is_careful_edit(
     and revision.hides_no_change(paired_sentences(was, language), paired_sentences(now, language))
 }
 
+// Whether one sentence now reads `text`, and no other text, and no entry on the list, has changed.
+spec fn is_correction(
+  was: [Pairing],
+  now: [Pairing],
+  language: Language,
+  position: Int,
+  text: Text,
+) -> Bool {
+  own = paired_sentences(was, language)
+  0 <= position < own.size
+    and paired_sentences(now, language)
+      == own[..position] + [Sentence { ..own[position], text }] + own[position + 1..]
+    and paired_sentences(now, language.other()) == paired_sentences(was, language.other())
+}
+
+// Whether pairing `at` has the shape and the confirmation that it had, and no other has changed.
+spec fn stays_in_place(was: [Pairing], now: [Pairing], at: Int) -> Bool {
+  0 <= at < was.size
+    and now.size == was.size
+    and now == was[..at] + [now[at]] + was[at + 1..]
+    and now[at].english.size == was[at].english.size
+    and now[at].french.size == was[at].french.size
+    and now[at].is_confirmed == was[at].is_confirmed
+}
+
+// Whether pairings `start..end` are the stretch around pairing `at`, and now have a cheapest
+// arrangement, and every other pairing is as it was.
+spec fn is_paired_anew(was: [Pairing], now: [Pairing], start: Int, at: Int, end: Int) -> Bool {
+  new_end = end + now.size - was.size
+  starts_stretch(was, start, at)
+    and ends_stretch(was, at + 1, end)
+    and start <= new_end
+    and now == was[..start] + now[start..new_end] + was[end..]
+    and is_cheapest(now[start..new_end])
+}
+
 spec fn has_same_text(was: [Pairing], now: [Pairing]) -> Bool {
   paired_text(now, :en) == paired_text(was, :en) and paired_text(now, :fr) == paired_text(was, :fr)
 }
@@ -275,14 +311,82 @@ pub fn Store.replace(edit self, language: Language, span: Span, text: Str) {
 
 // Rewords the sentence after the first `position`, and makes no work for the other editor.
 pub fn Store.correct(edit self, language: Language, position: Size, text: Str) {
+  // The text is one sentence. Nothing else is reworded, and nothing goes on the list or comes off.
+  claim every shelf: Shelf {
+    if succeeds and (old self).is_sound(shelf) {
+      @is_sound(shelf) and any sentences.split_passage(given, _, rules) returned added {
+        given == text
+          and rules == old @rules
+          and added.size == 1
+          and is_correction((old self).book(shelf), @book(shelf), language, position, added[0])
+      }
+    }
+  }
+
+  // Nothing is confirmed or unconfirmed, and a stretch is realigned just if the sentence is in one.
+  claim every shelf: Shelf {
+    (was, now) = ((old self).book(shelf), @book(shelf))
+    if succeeds and (old self).is_sound(shelf) {
+      any at, pairing in was {
+        holds_any(was, at, :sentences(language), position, position + 1)
+          and if pairing.is_confirmed {
+            stays_in_place(was, now, at)
+          } else {
+            confirmed_of(now) == confirmed_of(was)
+              and any Store.stretch_around returned window {
+                is_paired_anew(was, now, window.start.pairings, at, window.end())
+              }
+          }
+      }
+    }
+  }
+
   gap = @gap_after(language, position + 1)
   [corrected] = sentences.split_passage(text, gap, @rules) else fail NotOneSentence {}
 
   holder = @tree.find(:sentences(language), position)
   at = holder.before.pairings
   offset = position - holder.before.get(:sentences(language))
-  @tree.splice(at, at + 1, [holder.pairing.corrected(language, offset, corrected)])
-  if not holder.pairing.is_confirmed { @realign_around(at) }
+  pairing = holder.pairing.corrected(language, offset, corrected)
+  prove every shelf: Shelf {
+    book = @book(shelf)
+    if @is_sound(shelf) {
+      now = book[..at] + [pairing] + book[at + 1..]
+      is_correction(book, now, language, position, corrected)
+        and stays_in_place(book, now, at)
+        and (pairing.is_confirmed or confirmed_of(now) == confirmed_of(book))
+    }
+  } by {
+    correction_in_book(@book(shelf), holder, pairing, language, position, corrected)
+  }
+
+  spec untouched = self
+  @tree.splice(at, at + 1, [pairing])
+  if pairing.is_confirmed { return }
+
+  spec spliced = self
+  @realign_around(at)
+  prove every shelf: Shelf {
+    if untouched.is_sound(shelf) {
+      every Store.stretch_around returned window {
+        if is_paired_anew(
+          spliced.book(shelf),
+          @book(shelf),
+          window.start.pairings,
+          at,
+          window.end(),
+        ) {
+          is_paired_anew(
+            untouched.book(shelf),
+            @book(shelf),
+            window.start.pairings,
+            at,
+            window.end(),
+          )
+        }
+      }
+    }
+  }
 }
 
 pub fn Store.delete(edit self, language: Language, span: Span) {
@@ -703,10 +807,36 @@ fn Store.stretch_around(self, first: Size, end: Size) -> Window {
 
 // Pairs up anew the stretch that an unconfirmed pairing is in.
 fn Store.realign_around(edit self, at: Size) {
+  claim every shelf: Shelf {
+    (was, now) = ((old self).book(shelf), @book(shelf))
+    if succeeds and (old self).is_sound(shelf) and at < was.size and not was[at].is_confirmed {
+      @is_sound(shelf)
+        and has_same_list(was, now, :en, none)
+        and has_same_list(was, now, :fr, none)
+        and confirmed_of(now) == confirmed_of(was)
+        and any Store.stretch_around returned window {
+          is_paired_anew(was, now, window.start.pairings, at, window.end())
+        }
+    }
+  }
+
   window = @stretch_around(at, at + 1)
   english = window.pairings.flat_map(pairing => pairing.side(:en))
   french = window.pairings.flat_map(pairing => pairing.side(:fr))
-  @put_back(window, pair_up(english, french))
+  realigned = pair_up(english, french)
+  prove every shelf: Shelf {
+    book = @book(shelf)
+    if @is_sound(shelf) and at < book.size and not book[at].is_confirmed {
+      now = window.replaced(book, realigned)
+      has_same_list(book, now, :en, none)
+        and has_same_list(book, now, :fr, none)
+        and confirmed_of(now) == confirmed_of(book)
+    }
+  } by {
+    stretch_in_book(@book(shelf), window, realigned)
+  }
+
+  @put_back(window, realigned)
 }
 
 // Pairs a window's sentences anew, from a draft that has the same text.

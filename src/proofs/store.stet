@@ -114,6 +114,42 @@ proof fn edit_in_window(
   }
 }
 
+proof fn correction_in_book(
+  book: [Pairing],
+  holder: Placed,
+  made: Pairing,
+  language: Language,
+  position: Int,
+  text: Text,
+) {
+  spec at = holder.before.pairings
+  spec skipped = holder.before.get(:sentences(language))
+
+  require holder.is_in(book), made.is_confirmed == holder.pairing.is_confirmed
+  require is_correction([holder.pairing], [made], language, position - skipped, text)
+
+  spec now = book[..at] + [made] + book[at + 1..]
+  claim is_correction(book, now, language, position, text)
+  claim stays_in_place(book, now, at)
+  claim made.is_confirmed or confirmed_of(now) == confirmed_of(book)
+
+  cut_window(book, Window { start: holder.before, pairings: [holder.pairing] })
+}
+
+proof fn stretch_in_book(book: [Pairing], window: Window, made: [Pairing]) {
+  require window.is_in(book)
+  require has_same_list(window.pairings, made, :en, none),
+    has_same_list(window.pairings, made, :fr, none)
+  require every pairing in window.pairings { not pairing.is_confirmed }
+  require every pairing in made { not pairing.is_confirmed }
+
+  spec now = window.replaced(book, made)
+  claim has_same_list(book, now, :en, none) and has_same_list(book, now, :fr, none)
+  claim confirmed_of(now) == confirmed_of(book)
+
+  cut_window(book, window)
+}
+
 spec fn is_only_confirmed_in(window: Window, first: Int, end: Int) -> Bool {
   every at, pairing in window.pairings {
     if pairing.is_confirmed { first <= window.start.pairings + at < end }
