@@ -28,8 +28,8 @@ stretch between the nearest confirmed pairings. It also tells each editor what t
 
 ## Keeping up with the other editor
 
-Every edit goes on a list of changes, with the wording from before, until its pairing is confirmed.
-Here is one round. The English editor changes a number:
+Every edit but a correction goes on a list of changes, with the wording from before, until its pairing
+is confirmed. Here is one round. The English editor changes a number:
 
     $ tmp/main tmp/book replace en 8 'Then call Dr. Roy on extension 999.'
     11 English sentences and 11 French in 10 pairings: 9 confirmed, 1 doubtful
@@ -64,6 +64,16 @@ Old wording is held by the sentence that was its translation, so it's shown wher
 Deleting a sentence and then its unmatched translation leaves no work. A new store starts with an empty
 list, and so does one from an earlier release. NOTES.md has the rules.
 
+Use `correct` for a typo, or any change to one sentence that leaves nothing to translate, and `replace`
+when the other editor should look. A correction keeps its pairing's confirmation, and isn't listed:
+
+    $ tmp/main tmp/book correct en 4 'Tie long hair back.'
+    11 English sentences and 11 French in 10 pairings: 10 confirmed, 0 doubtful
+    $ tmp/main tmp/book changes
+
+You decide what's small, and the wording from before isn't kept. A change that's on the list already
+stays there, even if you correct its sentence.
+
 ## Commands
 
 Each follows the name of the store, which is a folder. LANGUAGE is `en` or `fr`. SENTENCES is a
@@ -77,6 +87,7 @@ number such as `7` or a range such as `7-9`, counted from 1. Text is UTF-8.
 | `changes [LANGUAGE]` | Lists the pairings where either language has changed, or where this one has |
 | `insert LANGUAGE NUMBER TEXT` | Adds sentences. The first gets this number |
 | `replace LANGUAGE SENTENCES TEXT` | Rewords sentences |
+| `correct LANGUAGE NUMBER TEXT` | Fixes a typo in one sentence, without making work for the other editor. TEXT has to be one sentence |
 | `delete LANGUAGE SENTENCES` | Removes sentences |
 | `export LANGUAGE` | Prints one text, with its layout |
 | `revise LANGUAGE FILE` | Takes a new version of a whole text. Only the sentences that differ count as edited |
@@ -120,6 +131,7 @@ list of changes.
 - **An edit** (src/store.stet) reads its stretch, finds the sentences that are still there
   (src/matching.stet, src/look_alikes.stet), loosens the pairings that it disturbs
   (src/revision.stet), pairs the stretch up again (src/realign.stet), and writes what differs.
+  A correction changes its sentence in place, and pairs the stretch up again only if it's in one.
 - **The list of changes** is kept in the sentences (src/sentence.stet), so it's realigned and saved
   with them. An edit adds to it (src/work_list.stet), and `changes` picks from the doubtful pairings.
 - **Costs** follow Gale and Church (src/cost.stet), and the search is exact (src/align.stet).
@@ -136,7 +148,8 @@ release reports it as damaged.
 ## What's proved, and what's tested
 
 The proofs are about a request that succeeds, up to the point where it's committed. That a valid
-request is accepted is only tested.
+request is accepted is only tested. In this section, an edit is an `insert`, `replace`, `delete` or
+`revise`, and not a correction.
 
 Proved:
 - **Cost.** A new store, and each stretch where an edit changes the text, gets an arrangement that no
@@ -151,9 +164,13 @@ Proved:
   pairing.
 - **The list of changes.** A new store's is empty. In an edit, a sentence that's found again keeps its
   entries, every other one is new, and just the old wording that's due is handed on, in order, to the
-  sentences that NOTES.md names. So no wording enters a text without being marked as new. Realignment
-  and `unconfirm` change no sentence's entries, and `confirm` and `pair` clear just those of the
-  sentences that they confirm. `changes` finds just the pairings where a language has changed.
+  sentences that NOTES.md names. So no edit puts wording in a text without marking it as new.
+  Realignment and `unconfirm` change no sentence's entries, and `confirm` and `pair` clear just those of
+  the sentences that they confirm. `changes` finds just the pairings where a language has changed.
+- **Corrections.** `correct` puts one sentence in the place of the one that it names, and changes no
+  other text. It puts nothing on the list, takes nothing off, and confirms or unconfirms nothing. If the
+  pairing is confirmed, it keeps its shape and no other changes. If it isn't, its stretch gets an
+  arrangement that no other beats, and every pairing outside that stays as it was.
 - **The stretch.** The stretch around some pairings reaches to the nearest confirmed ones, and no
   further. An edit's result replaces what it read, and every other pairing stays as it was.
 - **The tree.** A splice replaces just the pairings that it's given the range of, and keeps every count
@@ -178,14 +195,16 @@ Where those proofs stop:
   starts with an empty list.
 
 Tested:
-- Random edits are compared with a plain model, which has the list of changes too. They repeat and move
-  sentences, skip doubtful pairings, and commit and reopen. Half of the runs spoil every stretch first,
-  to show which get realigned.
+- Random edits and corrections are compared with a plain model, which has the list of changes too. They
+  repeat and move sentences, skip doubtful pairings, and commit and reopen. Half of the runs spoil every
+  stretch first, to show which get realigned.
 - The same edits give the same texts and pairings in a store whose list is emptied before each one.
-- With confirmed pairings nearby, an edit or a jump reads only a few pages.
+- With confirmed pairings nearby, an edit or a jump reads only a few pages. So does a correction to a
+  confirmed pairing, whatever is beside it.
+- A store from each earlier format takes a correction.
 - Random texts are cut into the headings and sentences that they were made of.
-- A `revise` with a store's own export changes nothing, after random edits of awkward text. That's
-  tried on a new store, and on one that an earlier release made, which has to keep its own rules.
+- A `revise` with a store's own export changes nothing, after random edits and corrections of awkward
+  text. That's tried on a new store, and on one that an earlier release made, which keeps its own rules.
 - A kill, a power cut or a failing disk leaves text, pairings and list all old or all new. Each kind
   of change is simulated with a fault at its file operations, and the built program is killed for real.
 - Two commands at once act as if one ran after the other.
