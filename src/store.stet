@@ -366,6 +366,8 @@ pub fn Store.correct(edit self, language: Language, position: Size, text: Str) {
 
   spec spliced = self
   @realign_around(at)
+
+  // The splice moved no edge of the stretch, and changed nothing outside it.
   prove every shelf: Shelf {
     if untouched.is_sound(shelf) {
       every Store.stretch_around returned window {
