@@ -149,50 +149,59 @@ release reports it as damaged.
 
 The proofs are about a request that succeeds, up to the point where it's committed. That a valid
 request is accepted is only tested. In this section, an edit is an `insert`, `replace`, `delete` or
-`revise`, and not a correction.
+`revise`, and not a correction. A stretch is all that lies between two confirmed pairings, or between
+one and an end of the text.
 
 Proved:
 - **Cost.** A new store, and each stretch where an edit changes the text, gets an arrangement that no
   other beats. A stretch that no change is in or next to keeps its pairings.
-- **Text.** Each sentence is in exactly one pairing, in order, so pairings never cross. `insert`,
-  `replace` and `revise` change just the sentences that they name. So does `delete`, apart from the
-  sentence before them. `confirm`, `unconfirm` and `pair` change no text.
-- **Confirmations.** An edit keeps a confirmed pairing just if its own sentences are found again, side
-  by side, and those that it didn't name always are. No edit leaves a wording confirmed that wasn't
-  confirmed against that translation. `confirm` and `unconfirm` change the confirmation of just the
-  pairings asked for, and `pair` confirms the sentences that it's given and keeps every confirmed
-  pairing.
+- **Text.** Each sentence is in exactly one pairing, in order, so pairings never cross. `insert` and
+  `replace` change just the sentences that they name. So does `delete`, apart from the sentence before
+  them. `revise` leaves just the sentences of its file, and the other language as it was. `confirm`,
+  `unconfirm` and `pair` change no text.
+- **Confirmations.** An edit keeps a confirmed pairing just if it finds that pairing's sentences
+  again, side by side. An edit by number always finds those that it didn't name. No edit leaves a
+  wording confirmed that wasn't confirmed against that translation. `confirm` and `unconfirm` change the
+  confirmation of just the pairings asked for, and `pair` confirms the sentences that it's given and
+  keeps every confirmed pairing.
 - **The list of changes.** A new store's is empty. In an edit, a sentence that's found again keeps its
   entries, every other one is new, and just the old wording that's due is handed on, in order, to the
   sentences that NOTES.md names. So no edit puts wording in a text without marking it as new.
   Realignment and `unconfirm` change no sentence's entries, and `confirm` and `pair` clear just those of
   the sentences that they confirm. `changes` finds just the pairings where a language has changed.
 - **Corrections.** `correct` puts one sentence in the place of the one that it names, and changes no
-  other text. It puts nothing on the list, takes nothing off, and confirms or unconfirms nothing. If the
-  pairing is confirmed, it keeps its shape and no other changes. If it isn't, its stretch gets an
-  arrangement that no other beats, and every pairing outside that stays as it was.
-- **The stretch.** The stretch around some pairings reaches to the nearest confirmed ones, and no
-  further. An edit's result replaces what it read, and every other pairing stays as it was.
+  other sentence. It adds no entry to the list, removes none, and confirms or unconfirms nothing. If the
+  pairing is confirmed, nothing is realigned. If it isn't, its stretch gets an arrangement that no other
+  beats, and every pairing outside that stays as it was. So the corrected sentence can be regrouped with
+  one that's on the list already, and then `changes` shows both.
+- **The stretch.** The search for a stretch stops at the nearest confirmed pairing on each side. An edit
+  changes no pairing outside the part of the text that it read.
 - **The tree.** A splice replaces just the pairings that it's given the range of, and keeps every count
   right. The lookups behind `jump`, `doubtful` and `show` find just the right pairings and positions.
 - **The journal.** A commit makes or touches the page file only after its journal is saved and
-  synced, and doesn't succeed before that. The journal is removed only after the pages are synced.
+  synced, and doesn't succeed before that. The step that copies a journal into the pages syncs them
+  before it removes the journal.
 
 Where those proofs stop:
+- They're about the stored sentences, and not the layout that `export` prints. That paragraph breaks are
+  kept is only tested. Indentation isn't always kept: an edit or a correction can change it, even on a
+  line that it didn't name (see REVIEWS.md).
+- For the journal, only the order of the steps is proved. That it holds the whole change, and that the
+  next command recovers it after a kill, is only tested.
 - They assume that the store's counts are right when it's opened, and that each link leads to the
   node that was written for it (`reads_back` in src/tree.stet). Encoding nodes, reusing pages, saving
   the root and keeping the tree balanced are only tested.
 - They take the cost model, a sentence's length and wording, sentence splitting and the rule for what's
   doubtful as given. Those are only tested.
-- That an edit finds as many of the old sentences as can be found, and the right ones among those that
-  read the same, is only tested.
+- That `revise` and `replace` find as many of the old sentences as they could, and the right ones among
+  those that read the same, is only tested. A sentence that they miss loses its confirmation.
 - `delete` is made of two edits, and what's said of cost, confirmations and the list is proved of each.
   That the first changes only white space in the sentence before, and so leaves it confirmed and adds
   nothing to the list, is only tested.
-- So are these: `pair` finds the cheapest place for an unmatched sentence; `unconfirm` and `pair` loosen
-  the right stretches; paragraph breaks are kept; a command's arguments reach the store unchanged; the
-  list affects no pairing; listings print old wording, and in the right order; and an earlier store
-  starts with an empty list.
+- These are only tested too: `pair` finds the cheapest place for an unmatched sentence; `unconfirm` and
+  `pair` realign the right stretches; a command's arguments reach the store unchanged; the list affects
+  no pairing; listings print old wording, and in the right order; and an earlier store starts with an
+  empty list.
 
 Tested:
 - Random edits and corrections are compared with a plain model, which has the list of changes too. They
