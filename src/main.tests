@@ -533,6 +533,39 @@ test "deleting across the end of a paragraph keeps the break" with scenarios {
   })
 }
 
+// Makes a store from one text, and expects these edits to leave another.
+fn check_layout(text: Str, commands: [Text], expected: Str) {
+  with_book(() => {
+    create_new(text, text)
+    for command in commands { _ = output("new {command}") }
+    expect output("new export en") == expected
+  })
+}
+
+const gear = "- Gear\n  - Gloves\n  - Boots\n- Press\n"
+
+test "an edit changes no other line's indentation" with scenarios {
+  (text, command, expected) = each(
+    (gear, "delete en 3", "- Gear\n  - Gloves\n- Press\n"),
+    (gear, "delete en 1", "  - Gloves\n  - Boots\n- Press\n"),
+    (gear, "insert en 3 '- Goggles'", "- Gear\n  - Gloves\n  - Goggles\n  - Boots\n- Press\n"),
+    (gear, "insert en 3 '  - Thick'", "- Gear\n  - Gloves\n    - Thick\n  - Boots\n- Press\n"),
+    (gear, "insert en 3 Or.", "- Gear\n  - Gloves\n\n  Or.\n  - Boots\n- Press\n"),
+    (gear, "correct en 2 '- Glove\n'", "- Gear\n  - Glove\n  - Boots\n- Press\n"),
+    (gear, "replace en 2-3 '- Mitts\n- Boots'", "- Gear\n  - Mitts\n  - Boots\n- Press\n"),
+    (gear, "replace en 2-3 '- Mitts\n\t- Boots'", "- Gear\n  - Mitts\n\t- Boots\n- Press\n"),
+    (gear, "replace en 3-4 '- Press'", "- Gear\n  - Gloves\n- Press\n"),
+    ("\tFrist one. Two.\n", "correct en 1 'First one.'", "\tFirst one. Two.\n"),
+    ("\n\n\tOne. Two.\n", "delete en 1", "\n\n\tTwo.\n"),
+    ("\n\n\tOne. Two.\n", "insert en 1 New.", "\n\n\tNew. One. Two.\n"),
+    ("\n\n\tOne. Two.\n", "insert en 1 Title", "\n\n\tTitle\n\n\tOne. Two.\n"),
+    ("One.\r\n\r\n    code\r\n\r\nNext.\r\n", "delete en 2", "One.\r\n\r\nNext.\r\n"),
+    ("One.\n\nTwo.\n\n    code\n", "delete en 2", "One.\n\n    code\n"),
+  )
+
+  check_layout(text, [command], expected)
+}
+
 test "an edit that's refused changes nothing" with scenarios {
   with_book(() => {
     pages = read_file_bytes("book/pages")
