@@ -545,3 +545,133 @@ test "the end of a paragraph or a line outlasts the sentences that are deleted o
     expect last_words(store.text(:en), separator) == expected
   }
 }
+
+// From here on, random edits to random outlines are judged by what `export` prints.
+
+// A sentence in an export, and the white space before it.
+data Printed { space: Text, words: Text }
+
+fn printed(store: Store) -> List<Printed> {
+  exported = store.text(:en)
+  var found = List<Printed>(), at = 0
+  for text in texts_in(store.list(:pairings), :en) {
+    rest = exported[at..].trim_start()
+    expect rest.starts_with(text.trim())
+    found.push(Printed { space: exported[at..exported.size - rest.size], words: text.trim() })
+    at = exported.size - rest.size + text.trim().size
+  }
+
+  found
+}
+
+fn last_line(text: Str) -> Str { text.cut_last('\n').1 else text }
+
+// This is none if there's no such sentence, or it doesn't start a line.
+fn indentation(text: [Printed], at: Int) -> Text? {
+  space = (try text.get(at)).space
+  if at == 0 or space.has('\n') { last_line(space) } else { none }
+}
+
+fn pick(edit rng: random.Rng, choices: [Text]) -> Text { choices[rng.below(choices.size)] }
+
+// Each `id` gives other words.
+fn any_words(edit rng: random.Rng, id: Str) -> Text {
+  mark = pick(edit rng, ["", "", "", "- ", "- ", "2. ", "# "])
+  "{mark}{pick(edit rng, ["Go", "Go", "Go", "go"])}{id}{pick(edit rng, [".", ".", ""])}"
+}
+
+const leads: List<Text> = ["", "", "", "", " ", "\t", "\n", "\n\n  "]
+const spaces: List<Text> = ["", "", " ", " ", "\t ", "\n", "\n", "\n  ", " \r\n\t", "\n\n", "\n\n "]
+
+// A confirmed text, with any white space that an earlier release's edits could have left.
+fn any_outline(edit rng: random.Rng) -> Store {
+  var store = open("store", :create)
+  store.rules = Rules.all[rng.below(Rules.all.size)]
+  book = List.filled_by(6, at => {
+    text = pick(edit rng, leads) + any_words(edit rng, "{at}") + pick(edit rng, spaces)
+    pairing_of([text], ["Va."], is_confirmed: true)
+  })
+
+  store.tree.splice(0, 0, book)
+  store
+}
+
+// An edit by number. It names sentences `from..to`, and its TEXT is `lead + body + ending`.
+data Edit { action: Action, from: Size, to: Size, lead: Text, body: Text, ending: Text }
+
+// Half of the replacements keep the last sentence that they name.
+fn any_edit(edit rng: random.Rng, text: [Printed], id: Str) -> Edit {
+  actions: List<Action> = [:insert, :insert, :replace, :correct, :delete]
+  action = if text.is_empty() { Action.insert } else { actions[rng.below(actions.size)] }
+  from = rng.below(text.size + Int(action is :insert))
+  to = if action is :insert { from } else { min(from + 1 + rng.below(action.longest), text.size) }
+
+  var parts = List.filled_by(1 + Int(action is not :correct and rng.below(3) == 0), at => {
+    any_words(edit rng, "{id}x{at}")
+  })
+
+  if action is :replace and rng.below(2) == 0 { parts[parts.size - 1] = text[to - 1].words }
+  body = parts.join(pick(edit rng, [" ", "\n", "\n\n"]))
+  lead = if action is :delete { "" } else { pick(edit rng, leads) }
+  Edit { action, from, to, lead, body, ending: pick(edit rng, spaces) }
+}
+
+fn Edit.apply(self, edit store: Store) {
+  text = @lead + @body + @ending
+  match @action {
+    :insert => store.insert(:en, @from, text)
+    :correct => store.correct(:en, @from, text)
+    :replace => store.replace(:en, Span { from: @from, to: @to }, text)
+    else => store.delete(:en, Span { from: @from, to: @to })
+  }
+}
+
+// Calls `check` with each edit, the text from before it, and the store that it leaves.
+fn edit_outline(seed: u32, check: fn(Edit, [Printed], Store)) {
+  var rng = random.new(seed), store = any_outline(edit rng)
+  for step in 0..12 {
+    was = printed(store)
+    change = any_edit(edit rng, was, "n{step}")
+    change.apply(edit store)
+    check(change, was, store)
+  }
+}
+
+test "a line keeps its indentation, and a sentence that takes another's place takes that one's" (
+  seed: u32,
+) {
+  edit_outline(seed, (change, was, store) => {
+    now = printed(store)
+    for at, sentence in now {
+      actual = indentation(now, at) else continue
+      own = indentation(was, was.find_where(each => each.words == sentence.words) else -1)
+      typed = if at == change.from { last_line(change.lead) } else { "" }
+      if own is some(kept) {
+        expect actual == kept + typed
+      } else if at == change.from and indentation(was, at) is some(taken) {
+        // Where several lines are deleted, the sentence after them takes the place of any one.
+        deleted = List.filled_by(change.to - at, offset => indentation(was, at + offset))
+        expect if change.action is :delete { deleted.has(actual) } else { actual == taken + typed }
+      }
+    }
+
+    if not was.is_empty() and not now.is_empty() {
+      expect now[0].space.count("\n")
+        == was[0].space.count("\n") + if change.from == 0 { change.lead.count("\n") } else { 0 }
+    }
+  })
+}
+
+test "keeping the layout makes no work on a sentence that the edit didn't name" (seed: u32) {
+  var named = Set<Text>()
+  edit_outline(seed, (change, was, store) => {
+    named.extend(was[change.from..change.to].map(sentence => sentence.words))
+    for pairing in pairings(store) {
+      for sentence in pairing.english {
+        words = sentence.text.trim()
+        is_original = not words.contains("x")
+        if is_original and not named.has(words) { expect pairing.is_confirmed }
+      }
+    }
+  })
+}
