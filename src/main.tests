@@ -311,7 +311,10 @@ test "a store from any earlier release takes a correction" with scenarios {
   with_book(() => {
     write_file(
       "book/pages",
-      each(first_release_pages, second_release_pages, third_release_pages, fourth_release_pages),
+      each(
+        first_release_pages, second_release_pages, third_release_pages, fourth_release_pages,
+        fifth_release_pages,
+      ),
     )
     _ = output("book confirm en 1")
     (totals, shown) = (output("book status"), shown_sentences("book", "en"))
@@ -564,6 +567,35 @@ test "an edit changes no other line's indentation" with scenarios {
   )
 
   check_layout(text, [command], expected)
+}
+
+test "a break that was typed is kept like one from the file" with scenarios {
+  (command, expected) = each(
+    ("correct en 3 'A new paragraph.'", "One. Two.\n\nA new paragraph. More.\n"),
+    ("replace en 3 New.", "One. Two.\n\nNew. More.\n"),
+    ("delete en 3", "One. Two.\n\nMore.\n"),
+    ("insert en 3 New.", "One. Two.\n\nNew. A new paragrpah. More.\n"),
+    ("correct en 2 Two", "One. Two\n\nA new paragrpah. More.\n"),
+  )
+
+  check_layout("One. Two.\n", ["insert en 3 '\nA new paragrpah. More.'", command], expected)
+}
+
+// The fifth release made this text by inserting `- Goggles.` and `\nA new paragrpah. More.`, and
+// then confirmed all of it.
+const fifth_release_pages: [u8] = embed "golden/fifth-release.pages"
+
+const fifth_release_text = "3. Safety\n3.1. Wear gloves.\n\n- Gloves.\n- Goggles.\n- Boots.\n\n"
+  + "One. Two.\n\nA new paragrpah. More.\n"
+
+test "a break that was typed into an older store is kept too" with scenarios {
+  with_book(() => {
+    write_file("book/pages", fifth_release_pages)
+    expect output("book export en") == fifth_release_text
+    totals = output("book status")
+    expect output("book correct en 8 'A new paragraph.'") == totals
+    expect output("book export en") == fifth_release_text.replace("paragrpah", "paragraph")
+  })
 }
 
 test "an edit that's refused changes nothing" with scenarios {
