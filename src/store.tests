@@ -675,3 +675,23 @@ test "keeping the layout makes no work on a sentence that the edit didn't name" 
     }
   })
 }
+
+// The twin gets the same text from a file before each edit.
+test "an edit treats white space that was typed just like a file's" (seed: u32) {
+  var rng = random.new(seed), store = any_outline(edit rng), twin = open("twin", :create)
+  twin.rules = store.rules
+  for step in 0..12 {
+    was = printed(store)
+    change = any_edit(edit rng, was, "n{step}")
+    twin.revise(:en, store.text(:en))
+
+    // What `export` adds to keep two sentences apart is neither typed nor from a file.
+    stored = texts_in(store.list(:pairings), :en)
+    near = stored[max(change.from - 1, 0)..min(change.to + 1, stored.size)]
+    is_padded = sentences.join(near, store.rules) != near.join("")
+
+    change.apply(edit store)
+    change.apply(edit twin)
+    if not is_padded { expect store.text(:en) == twin.text(:en) }
+  }
+}
