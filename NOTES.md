@@ -1,7 +1,7 @@
 # Notes
 
 ## Open questions
-- Should `correct` take a sentence that's already new off the list? The ticket says that a corrected sentence isn't new. But then fixing a typo in a sentence that was just added or reworded would hide that change from the other editor, against rule 9. So it stays new until it's confirmed.
+- How should the later lines of a TEXT be indented? They're left as typed, since it isn't clear whose place they take. But a sentence that `replace` keeps, and that's typed at the very start of a line, gets back the indentation that it had, as the ticket asks of any sentence. So moving one out to the margin takes a `revise`.
 
 ## Rules that always hold
 1. Every sentence belongs to exactly one pairing, and pairings never cross.
@@ -17,6 +17,7 @@
 11. The list never affects either text, or which sentences are paired.
 12. A correction never puts anything on the list.
 13. A correction never confirms or unconfirms a pairing, and rewords no other sentence.
+14. Keeping the layout never unconfirms another sentence's pairing, or puts it on the list of changes.
 
 ## Other rules
 - A pairing is 1:1, 2:1, 1:2 or 2:2, or one unmatched sentence.
@@ -49,6 +50,10 @@
 - A change of white space that leaves the same sentences disturbs no pairing. A sentence that's moved counts as deleted and inserted.
 - Inserting between a pairing's two sentences counts as editing it. Inserting next to it doesn't.
 - Inserted text joins the paragraph of the sentence that follows it. Deleting the end of a paragraph keeps the break. `replace` keeps the break after its last sentence, and those among its sentences are replaced too.
+- `insert`, `replace`, `correct` and `delete` keep the layout, in a store of any age:
+  - A sentence that starts a line both before and after keeps its indentation, whatever TEXT ends with. Any other that takes a sentence's place at the start of a line takes that one's. If several lines are deleted, that's the first after the widest break, or the text's first line if that goes too.
+  - White space that starts TEXT is added: its line breaks above the line, and the rest to the indentation. Blank lines at the top of a text stay, unless every sentence is deleted.
+  - A break that was typed is kept like one from a file. One that `export` adds to keep two sentences apart lasts only while it's needed, unless it's before a heading or an item.
 - `insert`, `replace`, `correct` and `revise` refuse blank text. Use `delete`.
 - `correct` keeps the break after its sentence, as `replace` does. Its text may differ by any amount, but has to be one sentence when it's read alone, by the store's own rules. Blank text is reported first, then a sentence that isn't there, and then text that's more than one sentence.
 - `confirm` and `unconfirm` of a range also cover the other language's unmatched sentences inside it. `unconfirm` realigns at once.

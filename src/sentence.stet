@@ -6,7 +6,7 @@ import ./cost { Language }
 pub data OldWording { language: Language, text: Text }
 
 pub data Sentence {
-  text: Text,  // This has the white space that follows it.
+  text: Text,  // This has the white space that follows it, and may have some before it.
   is_new: Bool = false,  // An edit has added or reworded it, and it hasn't been confirmed since.
   held: List<OldWording> = [],  // What edits have handed on to it, in the order of arrival.
 }

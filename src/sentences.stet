@@ -47,28 +47,35 @@ pub fn split_passage(text: Str, gap: Str, rules: Rules) -> List<Text> {
   split(if needs_gap { body + gap } else { text }, rules)
 }
 
-// Undoes `split`. Where an edit has left two sentences that would read as one, this adds enough
-// white space for `split` to find them both again.
+// Undoes `split`.
 pub fn join(sentences: [Text], rules: Rules) -> Text {
   var text = ""
   for at, sentence in sentences {
     text.add(sentence)
-    next = sentences.get(at + 1) else break
-    (body, gap) = cut_gap(sentence)
-    is_heading = starts_heading(body)
-    if not gap.is_empty() and is_boundary(body, is_heading, gap, next, rules) { continue }
-    text.add(
-      if is_line_mark(first_word(next)) {
-        "\n"
-      } else if is_boundary(body, is_heading, " ", next, rules) {
-        " "
-      } else {
-        "\n".repeat(2 - gap.count("\n"))
-      }
-    )
+    if sentences.get(at + 1) is some(next) { text.add(padding(sentence, next, rules)) }
   }
 
   text
+}
+
+// Where an edit has left two sentences that would read as one, this is enough white space for
+// `split` to find them both again.
+pub fn padding(sentence: Str, next: Str, rules: Rules) -> Text {
+  (body, gap) = cut_gap(sentence)
+  is_heading = starts_heading(body)
+  if not gap.is_empty() and is_boundary(body, is_heading, gap, next, rules) { return "" }
+  if starts_with_mark(next) { return "\n" }
+  if is_boundary(body, is_heading, " ", next, rules) {
+    " "
+  } else {
+    "\n".repeat(2 - gap.count("\n"))
+  }
+}
+
+// Separates a sentence from any white space that comes before it.
+pub fn cut_lead(sentence: Str) -> (Str, Str) {
+  start = sentence.skip(0, blank)
+  (sentence[..start], sentence[start..])
 }
 
 // Separates a sentence from the white space that follows it.
@@ -93,6 +100,9 @@ fn is_boundary(sentence: Str, is_heading: Bool, gap: Str, rest: Str, rules: Rule
 
 // The first word may be very long, so ask this once for each sentence.
 fn starts_heading(text: Str) -> Bool { is_heading_mark(first_word(text)) }
+
+// Whether this text is a heading or an item, if it starts a line.
+pub fn starts_with_mark(text: Str) -> Bool { is_line_mark(first_word(text)) }
 
 fn first_word(text: Str) -> Str { text.words().first() else "" }
 

@@ -5,6 +5,7 @@ import ./by_hand { Side }
 import ./cost { Language }
 import ./counts { Counts, Measure, share, tally }
 import ./hunks
+import ./layout { Site }
 import ./pager { Access }
 import ./pairing { Pairing }
 import ./realign {
@@ -282,9 +283,10 @@ pub fn Store.insert(edit self, language: Language, position: Size, text: Str) {
     }
   }
 
-  @check_reaches(language, position)
-  gap = if position == @sentence_count(language) { "\n" } else { "" }
-  @rewrite(language, position, position, sentences.split_passage(text, gap, @rules))
+  site = @site(language, position, position)
+  added = sentences.split_passage(text, site.gap_after_insertion(), @rules)
+  @rewrite(language, position, position, added)
+  @respace(language, position - site.from, site.laid_out(added))
 }
 
 pub fn Store.replace(edit self, language: Language, span: Span, text: Str) {
@@ -305,8 +307,10 @@ pub fn Store.replace(edit self, language: Language, span: Span, text: Str) {
     }
   }
 
-  gap = @gap_after(language, span.to)
-  @rewrite(language, span.from, span.to, sentences.split_passage(text, gap, @rules))
+  site = @site(language, span.from, span.to)
+  added = sentences.split_passage(text, site.gap_after_rewording(), @rules)
+  @rewrite(language, span.from, span.to, added)
+  @respace(language, span.from - site.from, site.laid_out(added))
 }
 
 // Rewords the sentence after the first `position`, and makes no work for the other editor.
@@ -341,9 +345,15 @@ pub fn Store.correct(edit self, language: Language, position: Size, text: Str) {
     }
   }
 
-  gap = @gap_after(language, position + 1)
-  [corrected] = sentences.split_passage(text, gap, @rules) else fail NotOneSentence {}
+  site = @site(language, position, position + 1)
+  added = sentences.split_passage(text, site.gap_after_rewording(), @rules)
+  [corrected] = added else fail NotOneSentence {}
+  @reword(language, position, corrected)
+  @respace(language, position - site.from, site.laid_out(added))
+}
 
+// Changes one sentence where it stands, and realigns its stretch if it's in one.
+fn Store.reword(edit self, language: Language, position: Size, corrected: Text) {
   holder = @tree.find(:sentences(language), position)
   at = holder.before.pairings
   offset = position - holder.before.get(:sentences(language))
@@ -410,24 +420,9 @@ pub fn Store.delete(edit self, language: Language, span: Span) {
     }
   }
 
-  @check_reaches(language, span.to)
-
-  // If one of these sentences ends a line, a paragraph or the text, the one before them now has to.
-  if span.from > 0 {
-    texts = @texts(language, span.from - 1, span.to)
-    gaps = texts.map(text => sentences.cut_gap(text).1)
-    gap = if span.to == @sentence_count(language) {
-      gaps[gaps.size - 1]
-    } else {
-      gaps.max_by(each => each.count("\n")) else panic("a span isn't empty")
-    }
-
-    if gap != gaps[0] {
-      @rewrite(language, span.from - 1, span.from, [sentences.cut_gap(texts[0]).0 + gap])
-    }
-  }
-
+  site = @site(language, span.from, span.to)
   @rewrite(language, span.from, span.to, [])
+  @respace(language, span.from - site.from, site.laid_out([]))
 }
 
 // Takes a new version of a whole text. Only the sentences that differ count as edited.
@@ -715,6 +710,24 @@ fn Store.rewrite(edit self, language: Language, from: Size, to: Size, replacemen
   @put_back(window, realigned)
 }
 
+// Gives the sentences from `start` on the white space that `texts` have. Nothing is realigned.
+fn Store.respace(edit self, language: Language, start: Size, texts: [Text]) {
+  for at, was in @texts(language, start, start + texts.size) {
+    if texts[at] != was { @respace_one(language, start + at, texts[at]) }
+  }
+}
+
+fn Store.respace_one(edit self, language: Language, position: Size, text: Text) {
+  holder = @tree.find(:sentences(language), position)
+  at = holder.before.pairings
+  offset = position - holder.before.get(:sentences(language))
+  if sentences.wording(text) != sentences.wording(holder.pairing.side(language)[offset].text) {
+    panic("keeping the layout changes only white space")
+  }
+
+  @tree.splice(at, at + 1, [holder.pairing.corrected(language, offset, text)])
+}
+
 // Some neighboring pairings that have been read from the tree, and the counts of all before them.
 data Window { start: Counts, pairings: List<Pairing> }
 
@@ -952,17 +965,17 @@ fn Store.counts_before(self, index: Size) -> Counts {
 
 // Sentences `from..to` of one language.
 fn Store.texts(self, language: Language, from: Size, to: Size) -> List<Text> {
-  require from < to
-
+  if from == to { return [] }
   found = @tree.range(:sentences(language), from, to)
   skipped = found[0].before.get(:sentences(language))
   copy texts_in(found, language)[from - skipped..to - skipped]
 }
 
-// The white space that follows the first `count` sentences of one language.
-fn Store.gap_after(self, language: Language, count: Size) -> Text {
-  @check_reaches(language, count)
-  sentences.cut_gap(@texts(language, count - 1, count)[0]).1
+// Sentences `from..to` of one language, and their neighbors.
+fn Store.site(self, language: Language, from: Size, to: Size) -> Site {
+  @check_reaches(language, to)
+  (start, end) = (max(from - 1, 0), min(to + 1, @sentence_count(language)))
+  Site { texts: @texts(language, start, end), from: from - start, to: to - start, rules: @rules }
 }
 
 fn texts_in(found: [Placed], language: Language) -> List<Text> {

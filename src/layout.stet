@@ -1,0 +1,105 @@
+// Works out the white space around an edit.
+//
+// What `export` prints between two sentences comes from three places: the end of the first, the
+// start of the second, and any padding that keeps them apart. An edit reads all three as one seam,
+// so it doesn't matter which of them a break or an indentation is in.
+import ./matching
+import ./sentences { Rules, cut_gap, cut_lead, padding, starts_with_mark, wording }
+
+// An edit names `texts[from..to]`. Those come with the sentence on each side, if the text has one.
+pub data Site { texts: List<Text>, from: Size, to: Size, rules: Rules }
+
+// The white space before a sentence, or at the end of a text.
+data Seam {
+  gap: Text,
+  indent: Text? = none,  // The sentence's, if it starts a line. This overrides any in `gap`.
+}
+
+// The least white space that follows a replacement or a correction.
+pub fn Site.gap_after_rewording(self) -> Text { @seam(@to).gap }
+
+// The least white space that follows an insertion.
+pub fn Site.gap_after_insertion(self) -> Text {
+  if @to == @texts.size { "\n" } else { "" }
+}
+
+// The site's sentences, with `added` in place of those that are named, and the layout kept.
+pub fn Site.laid_out(self, added: [Text]) -> List<Text> {
+  end = @from + added.size
+  var now = Site { ..self, texts: @texts[..@from] + added + @texts[@to..], to: end }
+  if added.is_empty() {
+    now.put(@from, @seam_after_deletion())
+    return now.texts
+  }
+
+  kept = @kept_indents(added)
+  opening = @seam(@from)
+  now.put(@from, Seam { ..opening, indent: kept[0] else opening.indent }, cut_lead(added[0]).0)
+  for at in 1..added.size {
+    gap = cut_gap(added[at - 1]).1
+    if gap.ends_with("\n") { now.put(@from + at, Seam { gap, indent: kept[at] }) }
+  }
+
+  now.put(end, Seam { ..@seam(@to), gap: cut_gap(added[added.size - 1]).1 })
+  now.texts
+}
+
+// For each added sentence that reads like a named one, the indentation that it had.
+fn Site.kept_indents(self, added: [Text]) -> List<Text?> {
+  var indents = List<Text?>()
+  indents.grow_to(added.size, none)
+  named = @texts[@from..@to].map(text => wording(text))
+  for at, fate in matching.successors(named, added.map(text => wording(text))) {
+    if fate is some(to) { indents[to] = @seam(@from + at).indent }
+  }
+
+  indents
+}
+
+// If a deleted sentence ends a line, a paragraph or the text, the one before it now has to.
+fn Site.seam_after_deletion(self) -> Seam {
+  closing = @seam(@to)
+  if @to == @texts.size { return closing }
+  seams = List.filled_by(if @from == 0 { 1 } else { @to - @from + 1 }, at => @seam(@from + at))
+  widest = seams.max_by(seam => seam.gap.count("\n")) else panic("there's a seam at each end")
+  Seam { ..widest, indent: closing.indent else widest.indent }
+}
+
+// The seam before sentence `at`.
+fn Site.seam(self, at: Size) -> Seam {
+  if at == 0 {
+    (breaks, indent) = cut_indent(cut_lead(@texts.first() else "").0)
+    return Seam { gap: breaks, indent }
+  }
+
+  gap = cut_gap(@texts[at - 1]).1
+  next = @texts.get(at) else return Seam { gap }
+  lead = cut_lead(next).0
+  printed = gap + padding(@texts[at - 1], next, @rules) + lead
+  if not printed.has('\n') { return Seam { gap: gap + lead } }
+
+  // Other padding isn't stored, so that it goes once an edit supplies the missing stop.
+  keeps_padding = lead.has('\n') or starts_with_mark(next)
+  Seam { gap: if keeps_padding { printed } else { gap }, indent: cut_indent(printed).1 }
+}
+
+// Makes this the seam before sentence `at`, and adds any white space that was typed there. The
+// indentation is stored with that sentence, so that padding can't come after it.
+fn Site.put(edit self, at: Size, seam: Seam, typed: Str = "") {
+  (typed_breaks, typed_indent) = cut_indent(typed)
+  is_overridden = seam.indent is not none and seam.gap.has('\n')
+  gap = (if is_overridden { cut_indent(seam.gap).0 } else { seam.gap }) + typed_breaks
+  if at > 0 { @texts[at - 1] = cut_gap(@texts[at - 1]).0 + gap }
+  if at == @texts.size { return }
+
+  next = cut_lead(@texts[at]).1
+  starts_line = at == 0 or (gap + padding(@texts[at - 1], next, @rules)).has('\n')
+  indent = if starts_line { seam.indent else "" } else { "" }
+  @texts[at] = (if at == 0 { gap } else { "" }) + indent + typed_indent + next
+}
+
+// Cuts white space after its last line break, or at its start if it has none.
+fn cut_indent(space: Str) -> (Str, Str) {
+  start = (space.find_last('\n') else -1) + 1
+  (space[..start], space[start..])
+}
