@@ -598,6 +598,20 @@ test "a break that was typed into an older store is kept too" with scenarios {
   })
 }
 
+test "a final space in TEXT doesn't pull up the next heading or item" with scenarios {
+  (text, command, expected) = each(
+    (
+      "# Gear\n\nWear gloves.\n\n# Press\n",
+      "insert en 3 'Tie back hair. '",
+      "# Gear\n\nWear gloves.\n\nTie back hair.\n# Press\n",
+    ),
+    ("1. Stop.\n2. Open it.\n", "insert en 2 'Wait \t'", "1. Stop.\nWait\n2. Open it.\n"),
+    (gear, "insert en 3 '- Hat. '", "- Gear\n  - Gloves\n  - Hat.\n  - Boots\n- Press\n"),
+  )
+
+  check_layout(text, [command], expected)
+}
+
 test "an edit that's refused changes nothing" with scenarios {
   with_book(() => {
     pages = read_file_bytes("book/pages")
