@@ -584,8 +584,8 @@ const leads: List<Text> = ["", "", "", "", " ", "\t", "\n", "\n\n  "]
 const spaces: List<Text> = ["", "", " ", " ", "\t ", "\n", "\n", "\n  ", " \r\n\t", "\n\n", "\n\n "]
 
 // A confirmed text, with any white space that an earlier release's edits could have left.
-fn any_outline(edit rng: random.Rng) -> Store {
-  var store = open("store", :create)
+fn any_outline(edit rng: random.Rng, folder: Path) -> Store {
+  var store = open(folder, :create)
   store.rules = Rules.all[rng.below(Rules.all.size)]
   book = List.filled_by(6, at => {
     text = pick(edit rng, leads) + any_words(edit rng, "{at}") + pick(edit rng, spaces)
@@ -628,7 +628,7 @@ fn Edit.apply(self, edit store: Store) {
 
 // Calls `check` with each edit, the text from before it, and the store that it leaves.
 fn edit_outline(seed: u32, check: fn(Edit, [Printed], Store)) {
-  var rng = random.new(seed), store = any_outline(edit rng)
+  var rng = random.new(seed), store = any_outline(edit rng, "store")
   for step in 0..12 {
     was = printed(store)
     change = any_edit(edit rng, was, "n{step}")
@@ -678,7 +678,7 @@ test "keeping the layout makes no work on a sentence that the edit didn't name" 
 
 // The twin gets the same text from a file before each edit.
 test "an edit treats white space that was typed just like a file's" (seed: u32) {
-  var rng = random.new(seed), store = any_outline(edit rng), twin = open("twin", :create)
+  var rng = random.new(seed), store = any_outline(edit rng, "store"), twin = open("twin", :create)
   twin.rules = store.rules
   for step in 0..12 {
     was = printed(store)
@@ -693,5 +693,44 @@ test "an edit treats white space that was typed just like a file's" (seed: u32) 
     change.apply(edit store)
     change.apply(edit twin)
     if not is_padded { expect store.text(:en) == twin.text(:en) }
+  }
+}
+
+fn is_item(words: Str) -> Bool { words.starts_with("- ") or words.starts_with("2. ") }
+
+fn is_heading_or_item(words: Str) -> Bool { words.starts_with("# ") or is_item(words) }
+
+fn starts_marked_line(text: [Printed], at: Int) -> Bool {
+  indentation(text, at) is not none and is_heading_or_item(text[at].words)
+}
+
+test "every heading and item that an edit didn't name starts its line, indented as before" (
+  seed: u32,
+) {
+  edit_outline(seed, (change, was, store) => {
+    now = printed(store)
+    for at, _ in was {
+      if change.from <= at < change.to or not starts_marked_line(was, at) { continue }
+      moved_to = if at < change.from { at } else { at + now.size - was.size }
+      expect indentation(now, moved_to) == indentation(was, at)
+    }
+  })
+}
+
+test "before a heading or item, spaces and tabs that end TEXT make no difference" (seed: u32) {
+  var rng = random.new(seed), twin_rng = random.new(seed)
+  var store = any_outline(edit rng, "store"), twin = any_outline(edit twin_rng, "twin")
+  for step in 0..12 {
+    was = printed(store)
+    change = any_edit(edit rng, was, "n{step}")
+    extra = if starts_marked_line(was, change.to) {
+      pick(edit rng, [" ", "\t", " \t "])
+    } else {
+      ""
+    }
+
+    change.apply(edit store)
+    Edit { ..change, ending: change.ending + extra }.apply(edit twin)
+    expect twin.text(:en) == store.text(:en)
   }
 }
