@@ -17,7 +17,8 @@
 11. The list never affects either text, or which sentences are paired.
 12. A correction never puts anything on the list.
 13. A correction never confirms or unconfirms a pairing, and rewords no other sentence.
-14. Keeping the layout never unconfirms another sentence's pairing, or puts it on the list of changes.
+14. An edit by number leaves every heading and list item that it didn't name at the start of its line, indented as before.
+15. Keeping the layout never unconfirms another sentence's pairing, or puts it on the list of changes.
 
 ## Other rules
 - A pairing is 1:1, 2:1, 1:2 or 2:2, or one unmatched sentence.
@@ -53,6 +54,7 @@
 - `insert`, `replace`, `correct` and `delete` keep the layout, in a store of any age:
   - A sentence that starts a line both before and after keeps its indentation, whatever TEXT ends with. Any other that takes a sentence's place at the start of a line takes that one's. If several lines are deleted, that's the first after the widest break, or the text's first line if that goes too.
   - White space that starts TEXT is added: its line breaks above the line, and the rest to the indentation. Blank lines at the top of a text stay, unless every sentence is deleted.
+  - Before a heading or an item that starts a line, spaces and tabs that end TEXT make no difference.
   - A break that was typed is kept like one from a file. One that `export` adds to keep two sentences apart lasts only while it's needed, unless it's before a heading or an item.
 - `insert`, `replace`, `correct` and `revise` refuse blank text. Use `delete`.
 - `correct` keeps the break after its sentence, as `replace` does. Its text may differ by any amount, but has to be one sentence when it's read alone, by the store's own rules. Blank text is reported first, then a sentence that isn't there, and then text that's more than one sentence.

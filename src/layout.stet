@@ -20,7 +20,8 @@ pub fn Site.gap_after_rewording(self) -> Text { @seam(@to).gap }
 
 // The least white space that follows an insertion.
 pub fn Site.gap_after_insertion(self) -> Text {
-  if @to == @texts.size { "\n" } else { "" }
+  next = @texts.get(@to) else return "\n"
+  if starts_with_mark(next) and @seam(@to).indent is not none { "\n" } else { "" }
 }
 
 // The site's sentences, with `added` in place of those that are named, and the layout kept.
