@@ -612,6 +612,23 @@ test "a final space in TEXT doesn't pull up the next heading or item" with scena
   check_layout(text, [command], expected)
 }
 
+test "an inserted item or heading doesn't run into its neighbors" with scenarios {
+  list = "- Gloves.\n- Boots.\n\nStart the press.\n"
+  parted = "- Gloves.\n- Boots.\n\n- Goggles.\n\nStart the press.\n"
+  (text, command, expected) = each(
+    (list, "insert en 3 '- Goggles.'", parted),
+    (list, "insert en 3 '- Goggles.\n'", parted),
+    (list, "insert en 2 '- Goggles.'", "- Gloves.\n- Goggles.\n- Boots.\n\nStart the press.\n"),
+    (list, "replace en 2 '- Boots.\n- Goggles.'", parted.replace("Boots.\n", "Boots.")),
+    ("One. Two.\n", "insert en 2 '# Heading'", "One.\n# Heading\n\nTwo.\n"),
+    ("One. Two.\n", "insert en 2 '  - Hat. Mind it. '", "One.\n  - Hat. Mind it.\n\nTwo.\n"),
+    ("One. Two.\n", "insert en 2 'Bring:\n1) A hat.'", "One. Bring:\n1) A hat.\n\nTwo.\n"),
+    ("One. ", "insert en 2 '- Hat.'", "One.\n- Hat.\n"),
+  )
+
+  check_layout(text, [command], expected)
+}
+
 test "an edit that's refused changes nothing" with scenarios {
   with_book(() => {
     pages = read_file_bytes("book/pages")
