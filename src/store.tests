@@ -734,3 +734,17 @@ test "before a heading or item, spaces and tabs that end TEXT make no difference
     expect twin.text(:en) == store.text(:en)
   }
 }
+
+test "an inserted heading or item starts a line, and takes in nothing that follows it" (seed: u32) {
+  edit_outline(seed, (change, was, store) => {
+    if change.action is not :insert { return }
+    now = printed(store)
+    if is_heading_or_item(change.body) { expect starts_marked_line(now, change.from) }
+
+    after = change.from + now.size - was.size
+    next = now.get(after) else return
+    last = last_line(change.body)
+    if is_heading_or_item(last) { expect next.space.has('\n') }
+    if is_item(last) and not is_heading_or_item(next.words) { expect next.space.count("\n") >= 2 }
+  })
+}
