@@ -50,11 +50,12 @@
 - `revise` drops a file's byte-order mark too, unless the file's first sentence, with that mark, reads the same as the store's.
 - A change of white space that leaves the same sentences disturbs no pairing. A sentence that's moved counts as deleted and inserted.
 - Inserting between a pairing's two sentences counts as editing it. Inserting next to it doesn't.
-- Inserted text joins the paragraph of the sentence that follows it. Deleting the end of a paragraph keeps the break. `replace` keeps the break after its last sentence, and those among its sentences are replaced too.
+- Inserted text joins the paragraph of the sentence that follows it, unless it ends with a heading or an item. Deleting the end of a paragraph keeps the break. `replace` keeps the break after its last sentence, and those among its sentences are replaced too.
 - `insert`, `replace`, `correct` and `delete` keep the layout, in a store of any age:
   - A sentence that starts a line both before and after keeps its indentation, whatever TEXT ends with. Any other that takes a sentence's place at the start of a line takes that one's. If several lines are deleted, that's the first after the widest break, or the text's first line if that goes too.
   - White space that starts TEXT is added: its line breaks above the line, and the rest to the indentation. Blank lines at the top of a text stay, unless every sentence is deleted.
   - Before a heading or an item that starts a line, spaces and tabs that end TEXT make no difference.
+  - Inserted TEXT that starts with a heading or an item starts a line. If its last line starts with an item's mark, a blank line parts it from the next sentence, unless that's a heading or an item too. The same goes for a heading with no line break of its own. `replace` and `correct` add no such breaks.
   - A break that was typed is kept like one from a file. One that `export` adds to keep two sentences apart lasts only while it's needed, unless it's before a heading or an item.
 - `insert`, `replace`, `correct` and `revise` refuse blank text. Use `delete`.
 - `correct` keeps the break after its sentence, as `replace` does. Its text may differ by any amount, but has to be one sentence when it's read alone, by the store's own rules. Blank text is reported first, then a sentence that isn't there, and then text that's more than one sentence.

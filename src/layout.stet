@@ -4,7 +4,9 @@
 // start of the second, and any padding that keeps them apart. An edit reads all three as one seam,
 // so it doesn't matter which of them a break or an indentation is in.
 import ./matching
-import ./sentences { Rules, cut_gap, cut_lead, padding, starts_with_mark, wording }
+import ./sentences {
+  Rules, cut_gap, cut_lead, padding, starts_heading, starts_item, starts_with_mark, wording,
+}
 
 // An edit names `texts[from..to]`. Those come with the sentence on each side, if the text has one.
 pub data Site { texts: List<Text>, from: Size, to: Size, rules: Rules }
@@ -18,10 +20,20 @@ data Seam {
 // The least white space that follows a replacement or a correction.
 pub fn Site.gap_after_rewording(self) -> Text { @seam(@to).gap }
 
-// The least white space that follows an insertion.
-pub fn Site.gap_after_insertion(self) -> Text {
+// The least white space that follows an insertion of `text`.
+pub fn Site.gap_after_insertion(self, text: Str) -> Text {
   next = @texts.get(@to) else return "\n"
-  if starts_with_mark(next) and @seam(@to).indent is not none { "\n" } else { "" }
+  (body, own_gap) = cut_gap(text)
+  last_line = body.cut_last('\n').1 else body
+
+  // Under later rules, `export` pads a heading that ends with a stop, like any other.
+  is_open_heading = @rules is :first and starts_heading(last_line) and not own_gap.has('\n')
+  runs_on = starts_item(last_line) or is_open_heading
+  if starts_with_mark(next) {
+    if runs_on or @seam(@to).indent is not none { "\n" } else { "" }
+  } else {
+    if runs_on { "\n\n" } else { "" }
+  }
 }
 
 // The site's sentences, with `added` in place of those that are named, and the layout kept.
@@ -34,8 +46,11 @@ pub fn Site.laid_out(self, added: [Text]) -> List<Text> {
   }
 
   kept = @kept_indents(added)
-  opening = @seam(@from)
-  now.put(@from, Seam { ..opening, indent: kept[0] else opening.indent }, cut_lead(added[0]).0)
+  now.put(
+    @from,
+    Seam { gap: @gap_before(added[0]), indent: kept[0] else @seam(@from).indent },
+    cut_lead(added[0]).0,
+  )
   for at in 1..added.size {
     gap = cut_gap(added[at - 1]).1
     if gap.ends_with("\n") { now.put(@from + at, Seam { gap, indent: kept[at] }) }
@@ -43,6 +58,13 @@ pub fn Site.laid_out(self, added: [Text]) -> List<Text> {
 
   now.put(end, Seam { ..@seam(@to), gap: cut_gap(added[added.size - 1]).1 })
   now.texts
+}
+
+// An inserted heading or item has to start a line.
+fn Site.gap_before(self, first: Str) -> Text {
+  gap = @seam(@from).gap
+  starts_line = @from == 0 or gap.has('\n') or cut_lead(first).0.has('\n')
+  if @from == @to and starts_with_mark(first) and not starts_line { "\n" } else { gap }
 }
 
 // For each added sentence that reads like a named one, the indentation that it had.

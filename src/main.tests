@@ -514,7 +514,7 @@ test "edits by number keep the layout" with scenarios {
     ("replace en 2 'New. More.'", "One. New. More.\n\nThree.\n"),
     ("insert en 3 New.", "One. Two.\n\nNew. Three.\n"),
     ("insert en 1 Title", "Title\n\nOne. Two.\n\nThree.\n"),
-    ("insert en 2 '# Title'", "One. # Title\n\nTwo.\n\nThree.\n"),
+    ("insert en 2 '# Title'", "One.\n# Title\n\nTwo.\n\nThree.\n"),
     ("insert en 4 Four.", "One. Two.\n\nThree.\nFour.\n"),
   )
 

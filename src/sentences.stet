@@ -99,7 +99,9 @@ fn is_boundary(sentence: Str, is_heading: Bool, gap: Str, rest: Str, rules: Rule
 }
 
 // The first word may be very long, so ask this once for each sentence.
-fn starts_heading(text: Str) -> Bool { is_heading_mark(first_word(text)) }
+pub fn starts_heading(text: Str) -> Bool { is_heading_mark(first_word(text)) }
+
+pub fn starts_item(text: Str) -> Bool { is_list_mark(first_word(text)) }
 
 // Whether this text is a heading or an item, if it starts a line.
 pub fn starts_with_mark(text: Str) -> Bool { is_line_mark(first_word(text)) }

@@ -284,7 +284,7 @@ pub fn Store.insert(edit self, language: Language, position: Size, text: Str) {
   }
 
   site = @site(language, position, position)
-  added = sentences.split_passage(text, site.gap_after_insertion(), @rules)
+  added = sentences.split_passage(text, site.gap_after_insertion(text), @rules)
   @rewrite(language, position, position, added)
   @respace(language, position - site.from, site.laid_out(added))
 }
