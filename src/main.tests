@@ -203,6 +203,16 @@ test "headings and names aren't cut in two" with scenarios {
   })
 }
 
+test "a section number stays with its clause" with scenarios {
+  with_book(() => {
+    create_new("3. Safety\n3.1. Wear gloves.\n", "99. Nut\n100. Washer\n")
+    expect shown_sentences("new", "en") == "3. Safety|3.1. Wear gloves."
+    expect shown_sentences("new", "fr") == "99. Nut|100. Washer"
+    _ = output("new replace en 1 '3. Safety rules'")
+    expect output("new export en") == "3. Safety rules\n3.1. Wear gloves.\n"
+  })
+}
+
 test "words that only look like abbreviations still end a sentence" with scenarios {
   en = "Leave a gap of 5 mm.|Wait 50 ms.|Is it hot?|No.|Press “A.”|Printing is an art.|"
     + "Mr. Roy and Mr. Lee wrote Sec. 3 of Vol. 2."
