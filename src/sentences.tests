@@ -142,6 +142,35 @@ test "a blank line or a list item ends a sentence, whatever stop comes before it
   expect split("See {first}{gap}{second}", each(Rules.all)) == ["See {first}{gap}", second]
 }
 
+test "a number that starts a line starts a sentence just if it's an item's mark" (seed: u32) {
+  var rng = random.new(seed)
+  for _ in 0..20 {
+    parts = List.filled_by(1 + rng.below(4), _ => pick(edit rng, [
+      "3", "10", "100", "007", "3", "1999", "", "b",
+    ]))
+    ending = pick(edit rng, [".", ")", "", ":"])
+    number = parts.join(".") + ending
+    if number.is_empty() or (ending == "" and parts.last() == "") { continue }
+    is_mark = ending is "." | ")" and parts.all(part => part is not "1999" | "" | "b")
+
+    title = "Safety" + pick(edit rng, ["\n", "\r\n", "\n  "])
+    text = "{title}{number} Wear gloves."
+    if is_mark {
+      expect split(text, latest_rules) == [title, "{number} Wear gloves."]
+    } else {
+      expect split(text, latest_rules) == split(text, :second)
+    }
+
+    // The older rules stay as they were.
+    was_mark = is_mark and number.size <= 3
+    expect Rules.all[..2].all(rules => (split(text, rules)[0] == title) == was_mark)
+
+    // So does every cut in the middle of a line.
+    line = "Safety {number} Wear gloves. {number} Go."
+    expect split(line, latest_rules) == split(line, :second)
+  }
+}
+
 const tokens: List<Text> = [
   "Word",
   "été",
