@@ -28,8 +28,8 @@ pub fn Site.gap_after_insertion(self, text: Str) -> Text {
 
   // Under later rules, `export` pads a heading that ends with a stop, like any other.
   is_open_heading = @rules is :first and starts_heading(last_line) and not own_gap.has('\n')
-  runs_on = starts_item(last_line) or is_open_heading
-  if starts_with_mark(next) {
+  runs_on = starts_item(last_line, @rules) or is_open_heading
+  if starts_with_mark(next, @rules) {
     if runs_on or @seam(@to).indent is not none { "\n" } else { "" }
   } else {
     if runs_on { "\n\n" } else { "" }
@@ -64,7 +64,7 @@ pub fn Site.laid_out(self, added: [Text]) -> List<Text> {
 fn Site.gap_before(self, first: Str) -> Text {
   gap = @seam(@from).gap
   starts_line = @from == 0 or gap.has('\n') or cut_lead(first).0.has('\n')
-  if @from == @to and starts_with_mark(first) and not starts_line { "\n" } else { gap }
+  if @from == @to and starts_with_mark(first, @rules) and not starts_line { "\n" } else { gap }
 }
 
 // For each added sentence that reads like a named one, the indentation that it had.
@@ -102,7 +102,7 @@ fn Site.seam(self, at: Size) -> Seam {
   if not printed.has('\n') { return Seam { gap: gap + lead } }
 
   // Other padding isn't stored, so that it goes once an edit supplies the missing stop.
-  keeps_padding = lead.has('\n') or starts_with_mark(next)
+  keeps_padding = lead.has('\n') or starts_with_mark(next, @rules)
   Seam { gap: if keeps_padding { printed } else { gap }, indent: cut_indent(printed).1 }
 }
 

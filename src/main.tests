@@ -365,7 +365,8 @@ test "a byte-order mark in a text's first sentence survives a revision" with sce
 
 // Words whose neighbors decide where a sentence ends.
 const awkward_words: List<Text> = [
-  "Go.", "Title", "and", "#", "-", "4.", "5", "Ms.", "No.", "l’art.", "J.-P.", "“Dr.", "“A.”", "»",
+  "Go.", "Title", "and", "#", "-", "4.", "3.1.", "5", "Ms.", "No.", "l’art.", "J.-P.", "“Dr.",
+  "“A.”", "»",
 ]
 
 // Characters that don't show, and that reading or writing a file might drop.
@@ -419,7 +420,7 @@ test "a revision with a store's own export changes nothing, whatever came before
       for _ in 0..edit_count { edit_awkwardly(edit rng) }
       _ = output("book confirm en 1-{1 + rng.below(english_count())}")
       if rng.below(2) == 0 {
-        correct_awkwardly(edit rng, if is_older { :first } else { :second })
+        correct_awkwardly(edit rng, if is_older { :first } else { sentences.latest_rules })
       }
 
       (shown, exported) = (output("book show"), output("book export en"))
@@ -608,6 +609,69 @@ test "a break that was typed into an older store is kept too" with scenarios {
   })
 }
 
+test "an older store goes on cutting section numbers in the old places" with scenarios {
+  with_book(() => {
+    write_file("book/pages", fifth_release_pages)
+    shown = output("book show")
+    write_file("own", fifth_release_text)
+    _ = output("book revise en own")
+    expect output("book show") == shown
+
+    _ = output("book replace en 3-9 '99. Nut\n100. Washer'")
+    expect shown_sentences("book", "en") == "3. Safety 3.1.|Wear gloves.|99. Nut 100.|Washer"
+  })
+}
+
+test "an outline outlasts a round of edits" with scenarios {
+  en = "3. Safety\n3.1. Read this chapter first.\n3.2. Bring your own gear:\n- Clothes\n"
+    + "  - A pair of leather gloves\n  - Steel boots\n- Tools\n\n"
+    + "Start the press only when the guard is down.\n"
+  fr = "3. Sécurité\n3.1. Lisez d’abord ce chapitre.\n3.2. Apportez votre matériel :\n"
+    + "- Vêtements\n  - Une paire de gants de cuir\n  - Bottes en acier\n- Outils\n\n"
+    + "Ne démarrez la presse que si le carter est baissé.\n"
+  with_book(() => {
+    create_new(en, fr)
+    expect output("new jump en 1-2") == """
+      en 1 = fr 1
+        en 1: 3. Safety
+        fr 1: 3. Sécurité
+      en 2 = fr 2
+        en 2: 3.1. Read this chapter first.
+        fr 2: 3.1. Lisez d’abord ce chapitre.
+
+      """
+    for (command, sentence_count, pairing_count, doubtful_count) in [
+      ("status", 8, 8, 0),
+      ("delete en 6", 7, 7, 1),
+      ("insert en 5 '- Safety goggles. '", 8, 8, 2),
+      ("insert en 8 '- A packed lunch for the night shift.'", 9, 8, 3),
+      ("insert en 10 '\nCall the forman if it jams. Then wait.'", 11, 10, 5),
+      ("correct en 10 'Call the foreman if it jams.'", 11, 10, 5),
+    ] {
+      expect output("new {command}")
+        == "{sentence_count} English sentences and 8 French in {pairing_count} pairings: "
+          + "0 confirmed, {doubtful_count} doubtful\n"
+    }
+
+    expect output("new export en") == """
+      3. Safety
+      3.1. Read this chapter first.
+      3.2. Bring your own gear:
+      - Clothes
+        - Safety goggles.
+        - A pair of leather gloves
+      - Tools
+
+      - A packed lunch for the night shift.
+
+      Start the press only when the guard is down.
+
+      Call the foreman if it jams. Then wait.
+
+      """
+  })
+}
+
 test "a final space in TEXT doesn't pull up the next heading or item" with scenarios {
   (text, command, expected) = each(
     (
@@ -616,6 +680,7 @@ test "a final space in TEXT doesn't pull up the next heading or item" with scena
       "# Gear\n\nWear gloves.\n\nTie back hair.\n# Press\n",
     ),
     ("1. Stop.\n2. Open it.\n", "insert en 2 'Wait \t'", "1. Stop.\nWait\n2. Open it.\n"),
+    ("3. Safety\n3.1. Stop.\n", "insert en 2 '3.0. Look. '", "3. Safety\n3.0. Look.\n3.1. Stop.\n"),
     (gear, "insert en 3 '- Hat. '", "- Gear\n  - Gloves\n  - Hat.\n  - Boots\n- Press\n"),
   )
 
@@ -816,7 +881,8 @@ test "a sentence that's moved is listed in both places, and one that's wrapped a
   with_book(() => {
     create_new(notice_english, notice_french)
     _ = output("new confirm en 1-5")
-    rest = notice_english.replace("Press the red button.\n", "").replace(" ", "\n")
+    wrapped = notice_english.replace("Press the red button.\n", "").replace(" ", "\n")
+    rest = wrapped.replace("\n214.", " 214.")  // At the start of a line, it's an item's mark.
     write_file("en", rest + "Press the red button.\n")
     _ = output("new revise en en")
     expect output("new changes") == """

@@ -5,9 +5,9 @@ import unicode
 
 // The rules for where a sentence ends. A store keeps those that it was made with, since others
 // would find different sentences in its own text. So to change a rule, add a case.
-pub type Rules = first | second
+pub type Rules = first | second | third
 
-pub const latest_rules = Rules.second
+pub const latest_rules = Rules.third
 
 const blank = ascii_set_where(c => c.is_space())
 
@@ -64,7 +64,7 @@ pub fn padding(sentence: Str, next: Str, rules: Rules) -> Text {
   (body, gap) = cut_gap(sentence)
   is_heading = starts_heading(body)
   if not gap.is_empty() and is_boundary(body, is_heading, gap, next, rules) { return "" }
-  if starts_with_mark(next) { return "\n" }
+  if starts_with_mark(next, rules) { return "\n" }
   if is_boundary(body, is_heading, " ", next, rules) {
     " "
   } else {
@@ -93,7 +93,7 @@ fn is_boundary(sentence: Str, is_heading: Bool, gap: Str, rest: Str, rules: Rule
   line_breaks = gap.count("\n")
   if line_breaks >= 2 { return true }
   next = first_word(rest)
-  if line_breaks == 1 and (is_heading or is_line_mark(next)) { return true }
+  if line_breaks == 1 and (is_heading or is_line_mark(next, rules)) { return true }
   if is_heading and rules is not :first { return false }
   can_open_sentence(next) and has_final_stop(sentence, next, rules)
 }
@@ -101,22 +101,29 @@ fn is_boundary(sentence: Str, is_heading: Bool, gap: Str, rest: Str, rules: Rule
 // The first word may be very long, so ask this once for each sentence.
 pub fn starts_heading(text: Str) -> Bool { is_heading_mark(first_word(text)) }
 
-pub fn starts_item(text: Str) -> Bool { is_list_mark(first_word(text)) }
+pub fn starts_item(text: Str, rules: Rules) -> Bool { is_list_mark(first_word(text), rules) }
 
 // Whether this text is a heading or an item, if it starts a line.
-pub fn starts_with_mark(text: Str) -> Bool { is_line_mark(first_word(text)) }
+pub fn starts_with_mark(text: Str, rules: Rules) -> Bool { is_line_mark(first_word(text), rules) }
 
 fn first_word(text: Str) -> Str { text.words().first() else "" }
 
 // Whether a line that starts with this word is a heading or an item of a list.
-fn is_line_mark(word: Str) -> Bool { is_heading_mark(word) or is_list_mark(word) }
+fn is_line_mark(word: Str, rules: Rules) -> Bool {
+  is_heading_mark(word) or is_list_mark(word, rules)
+}
 
 fn is_heading_mark(word: Str) -> Bool { word.bytes.all(c => c == '#') }
 
-fn is_list_mark(word: Str) -> Bool {
+fn is_list_mark(word: Str, rules: Rules) -> Bool {
   if word is "-" | "*" | "•" { return true }
   number = word.strip_suffix(".") else word.strip_suffix(")") else return false
-  1 <= number.size <= 2 and number.bytes.all(c => c.is_digit())  // A longer one may be a year.
+  if rules is :first | :second { return is_number(number, 2) }
+  number.split('.').all(part => is_number(part, 3))  // A longer one may be a year.
+}
+
+fn is_number(word: Str, max_digits: Size) -> Bool {
+  1 <= word.size <= max_digits and word.bytes.all(c => c.is_digit())
 }
 
 // French sets a space before some punctuation, which still belongs to the words before it.

@@ -31,12 +31,17 @@ test cuts {
 }
 
 test cuts_by {
-  "# Part 2. Go! Now\nIt's hot.", :first  => "# Part 2.|Go!|Now It's hot."
-  "# Part 2. Go! Now\nIt's hot.", :second => "# Part 2. Go! Now|It's hot."
-  "Ms. Li, MM. Roy, J.-P. Roy", :first    => "Ms.|Li, MM.|Roy, J.-P.|Roy"
-  "Ms. Li, MM. Roy, J.-P. Roy", :second   => "Ms. Li, MM. Roy, J.-P. Roy"
-  "No. 4, “Dr. Li, l'art. 5", :first      => "No.|4, “Dr.|Li, l'art.|5"
-  "No. 4, “Dr. Li, l'art. 5", :second     => "No. 4, “Dr. Li, l'art. 5"
+  "# Part 2. Go! Now\nIt's hot.", :first             => "# Part 2.|Go!|Now It's hot."
+  "# Part 2. Go! Now\nIt's hot.", :second            => "# Part 2. Go! Now|It's hot."
+  "Ms. Li, MM. Roy, J.-P. Roy", :first               => "Ms.|Li, MM.|Roy, J.-P.|Roy"
+  "Ms. Li, MM. Roy, J.-P. Roy", :second              => "Ms. Li, MM. Roy, J.-P. Roy"
+  "No. 4, “Dr. Li, l'art. 5", :first                 => "No.|4, “Dr.|Li, l'art.|5"
+  "No. 4, “Dr. Li, l'art. 5", :second                => "No. 4, “Dr. Li, l'art. 5"
+  "Parts\n10.2.3. Nut\n100) Pin", :second            => "Parts 10.2.3.|Nut 100) Pin"
+  "Parts\n10.2.3. Nut\n100) Pin", :third             => "Parts|10.2.3. Nut|100) Pin"
+  "Call extension\n214. Wait.", :third               => "Call extension|214. Wait."
+  "II. Go\n\n**1.** Go\n\nJ.R. Li, **Dr. Li", :third => "II.|Go|**1.**|Go|J.R.|Li, **Dr.|Li"
+  "Add\n3.1 ml since\n1999. Go", :third              => "Add 3.1 ml since 1999.|Go"
 }
 
 // What may stand right before an abbreviation or an initial.
