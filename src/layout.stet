@@ -38,6 +38,8 @@ pub fn Site.gap_after_insertion(self, text: Str) -> Text {
 
 // The site's sentences, with `added` in place of those that are named, and the layout kept.
 pub fn Site.laid_out(self, added: [Text]) -> List<Text> {
+  claim result.size == @texts.size - (@to - @from) + added.size
+
   end = @from + added.size
   var now = Site { ..self, texts: @texts[..@from] + added + @texts[@to..], to: end }
   if added.is_empty() {

@@ -81,7 +81,7 @@ pub spec fn hides_no_change(was: [Sentence], now: [Sentence]) -> Bool {
   }
 }
 
-spec fn reads_like(one: Sentence, other: Sentence) -> Bool {
+pub spec fn reads_like(one: Sentence, other: Sentence) -> Bool {
   (known_wording(one.text) else one.text) == (known_wording(other.text) else other.text)
 }
 

@@ -63,6 +63,51 @@ spec fn is_careful_edit(
     and revision.hides_no_change(paired_sentences(was, language), paired_sentences(now, language))
 }
 
+// Whether nothing has changed but the white space of sentences `from..to` of one language.
+spec fn is_respaced(
+  was: [Pairing],
+  now: [Pairing],
+  language: Language,
+  from: Int,
+  to: Int,
+) -> Bool {
+  opaque
+  now.size == was.size
+    and (every at, pairing in was { differs_only_in_space(pairing, now[at], language) })
+    and is_same_outside(paired_sentences(was, language), paired_sentences(now, language), from, to)
+}
+
+spec fn differs_only_in_space(was: Pairing, now: Pairing, language: Language) -> Bool {
+  now.is_confirmed == was.is_confirmed
+    and now.side(language.other()) == was.side(language.other())
+    and now.side(language).size == was.side(language).size
+    and every at, sentence in was.side(language) {
+      later = now.side(language)[at]
+      later.is_new == sentence.is_new
+        and later.held == sentence.held
+        and revision.reads_like(sentence, later)
+    }
+}
+
+spec fn is_same_outside(was: [Sentence], now: [Sentence], from: Int, to: Int) -> Bool {
+  now.size == was.size and every at, sentence in was { from <= at < to or now[at] == sentence }
+}
+
+// A careful edit, after which only the white space of `added` and of its two neighbors has changed.
+spec fn is_laid_out_edit(
+  was: [Pairing],
+  now: [Pairing],
+  language: Language,
+  from: Int,
+  to: Int,
+  added: [Text],
+) -> Bool {
+  any edited: [Pairing] {
+    is_careful_edit(was, edited, language, from, to, added)
+      and is_respaced(edited, now, language, from - 1, from + added.size + 1)
+  }
+}
+
 // Whether one sentence now reads `text`, and no other text, and no entry on the list, has changed.
 spec fn is_correction(
   was: [Pairing],
@@ -97,6 +142,25 @@ spec fn is_paired_anew(was: [Pairing], now: [Pairing], start: Int, at: Int, end:
     and start <= new_end
     and now == was[..start] + now[start..new_end] + was[end..]
     and is_cheapest(now[start..new_end])
+}
+
+// Whether nothing is confirmed or unconfirmed, and a stretch is realigned just if this sentence is
+// in one.
+spec fn is_settled_after_correction(
+  was: [Pairing],
+  now: [Pairing],
+  language: Language,
+  position: Int,
+) -> Bool {
+  any at, pairing in was {
+    holds_any(was, at, :sentences(language), position, position + 1)
+      and if pairing.is_confirmed {
+        stays_in_place(was, now, at)
+      } else {
+        confirmed_of(now) == confirmed_of(was)
+          and any start: Int, end: Int { is_paired_anew(was, now, start, at, end) }
+      }
+  }
 }
 
 spec fn has_same_text(was: [Pairing], now: [Pairing]) -> Bool {
@@ -271,7 +335,7 @@ pub fn Store.insert(edit self, language: Language, position: Size, text: Str) {
       @is_sound(shelf) and any sentences.split_passage(given, _, rules) returned added {
         given == text
           and rules == old @rules
-          and is_careful_edit(
+          and is_laid_out_edit(
             (old self).book(shelf),
             @book(shelf),
             language,
@@ -295,7 +359,7 @@ pub fn Store.replace(edit self, language: Language, span: Span, text: Str) {
       @is_sound(shelf) and any sentences.split_passage(given, _, rules) returned added {
         given == text
           and rules == old @rules
-          and is_careful_edit(
+          and is_laid_out_edit(
             (old self).book(shelf),
             @book(shelf),
             language,
@@ -317,30 +381,14 @@ pub fn Store.replace(edit self, language: Language, span: Span, text: Str) {
 pub fn Store.correct(edit self, language: Language, position: Size, text: Str) {
   // The text is one sentence. Nothing else is reworded, and nothing goes on the list or comes off.
   claim every shelf: Shelf {
+    was = (old self).book(shelf)
     if succeeds and (old self).is_sound(shelf) {
       @is_sound(shelf) and any sentences.split_passage(given, _, rules) returned added {
-        given == text
-          and rules == old @rules
-          and added.size == 1
-          and is_correction((old self).book(shelf), @book(shelf), language, position, added[0])
-      }
-    }
-  }
-
-  // Nothing is confirmed or unconfirmed, and a stretch is realigned just if the sentence is in one.
-  claim every shelf: Shelf {
-    (was, now) = ((old self).book(shelf), @book(shelf))
-    if succeeds and (old self).is_sound(shelf) {
-      any at, pairing in was {
-        holds_any(was, at, :sentences(language), position, position + 1)
-          and if pairing.is_confirmed {
-            stays_in_place(was, now, at)
-          } else {
-            confirmed_of(now) == confirmed_of(was)
-              and any Store.stretch_around returned window {
-                is_paired_anew(was, now, window.start.pairings, at, window.end())
-              }
-          }
+        given == text and rules == old @rules and added.size == 1 and any edited: [Pairing] {
+          is_correction(was, edited, language, position, added[0])
+            and is_settled_after_correction(was, edited, language, position)
+            and is_respaced(edited, @book(shelf), language, position - 1, position + 2)
+        }
       }
     }
   }
@@ -354,6 +402,15 @@ pub fn Store.correct(edit self, language: Language, position: Size, text: Str) {
 
 // Changes one sentence where it stands, and realigns its stretch if it's in one.
 fn Store.reword(edit self, language: Language, position: Size, corrected: Text) {
+  claim every shelf: Shelf {
+    (was, now) = ((old self).book(shelf), @book(shelf))
+    if succeeds and (old self).is_sound(shelf) {
+      @is_sound(shelf)
+        and is_correction(was, now, language, position, corrected)
+        and is_settled_after_correction(was, now, language, position)
+    }
+  }
+
   holder = @tree.find(:sentences(language), position)
   at = holder.before.pairings
   offset = position - holder.before.get(:sentences(language))
@@ -402,21 +459,10 @@ fn Store.reword(edit self, language: Language, position: Size, corrected: Text) 
 }
 
 pub fn Store.delete(edit self, language: Language, span: Span) {
-  // That the sentence before them changes only in its white space is just tested.
   claim every shelf: Shelf {
-    now = @book(shelf)
-    from = max(span.from - 1, 0)
     if succeeds and (old self).is_sound(shelf) {
       @is_sound(shelf)
-        and span.from <= paired_text(now, language).size
-        and is_edit(
-          (old self).book(shelf),
-          now,
-          language,
-          from,
-          span.to,
-          paired_text(now, language)[from..span.from],
-        )
+        and is_laid_out_edit((old self).book(shelf), @book(shelf), language, span.from, span.to, [])
     }
   }
 
@@ -712,12 +758,50 @@ fn Store.rewrite(edit self, language: Language, from: Size, to: Size, replacemen
 
 // Gives the sentences from `start` on the white space that `texts` have. Nothing is realigned.
 fn Store.respace(edit self, language: Language, start: Size, texts: [Text]) {
+  claim every shelf: Shelf {
+    if succeeds and (old self).is_sound(shelf) {
+      @is_sound(shelf)
+        and is_respaced((old self).book(shelf), @book(shelf), language, start, start + texts.size)
+    }
+  }
+
   for at, was in @texts(language, start, start + texts.size) {
-    if texts[at] != was { @respace_one(language, start + at, texts[at]) }
+    invariant every shelf: Shelf {
+      if (old self).is_sound(shelf) {
+        @is_sound(shelf)
+          and is_respaced((old self).book(shelf), @book(shelf), language, start, start + texts.size)
+      }
+    }
+
+    if texts[at] == was { continue }
+    spec so_far = self
+    @respace_one(language, start + at, texts[at])
+    prove every shelf: Shelf {
+      if (old self).is_sound(shelf) {
+        is_respaced((old self).book(shelf), @book(shelf), language, start, start + texts.size)
+      }
+    } by {
+      respacings_add_up(
+        (old self).book(shelf),
+        so_far.book(shelf),
+        @book(shelf),
+        language,
+        start,
+        start + texts.size,
+        start + at,
+      )
+    }
   }
 }
 
 fn Store.respace_one(edit self, language: Language, position: Size, text: Text) {
+  claim every shelf: Shelf {
+    if succeeds and (old self).is_sound(shelf) {
+      @is_sound(shelf)
+        and is_respaced((old self).book(shelf), @book(shelf), language, position, position + 1)
+    }
+  }
+
   holder = @tree.find(:sentences(language), position)
   at = holder.before.pairings
   offset = position - holder.before.get(:sentences(language))
@@ -725,7 +809,17 @@ fn Store.respace_one(edit self, language: Language, position: Size, text: Text) 
     panic("keeping the layout changes only white space")
   }
 
-  @tree.splice(at, at + 1, [holder.pairing.corrected(language, offset, text)])
+  pairing = holder.pairing.corrected(language, offset, text)
+  prove every shelf: Shelf {
+    book = @book(shelf)
+    if @is_sound(shelf) {
+      is_correction(book, book[..at] + [pairing] + book[at + 1..], language, position, text)
+    }
+  } by {
+    correction_in_book(@book(shelf), holder, pairing, language, position, text)
+  }
+
+  @tree.splice(at, at + 1, [pairing])
 }
 
 // Some neighboring pairings that have been read from the tree, and the counts of all before them.
@@ -973,6 +1067,11 @@ fn Store.texts(self, language: Language, from: Size, to: Size) -> List<Text> {
 
 // Sentences `from..to` of one language, and their neighbors.
 fn Store.site(self, language: Language, from: Size, to: Size) -> Site {
+  // It reaches no further than one sentence on each side.
+  claim if succeeds and from <= to {
+    result.from <= 1 and result.to - result.from == to - from and result.texts.size <= result.to + 1
+  }
+
   @check_reaches(language, to)
   (start, end) = (max(from - 1, 0), min(to + 1, @sentence_count(language)))
   Site { texts: @texts(language, start, end), from: from - start, to: to - start, rules: @rules }

@@ -169,3 +169,17 @@ proof fn widening_passes_no_fence(book: [Pairing], window: Window, first: Int, e
 
   prove book[..first] == book[..window.start.pairings] + book[window.start.pairings..first]
 }
+
+proof fn respacings_add_up(
+  was: [Pairing],
+  between: [Pairing],
+  now: [Pairing],
+  language: Language,
+  from: Int,
+  to: Int,
+  position: Int,
+) {
+  require is_respaced(was, between, language, from, to), from <= position < to
+  require is_respaced(between, now, language, position, position + 1)
+  claim is_respaced(was, now, language, from, to)
+}
