@@ -663,16 +663,12 @@ test "a line keeps its indentation, and a sentence that takes another's place ta
 }
 
 test "keeping the layout makes no work on a sentence that the edit didn't name" (seed: u32) {
-  var named = Set<Text>()
+  var untouched = List<Text>(), is_first = true
   edit_outline(seed, (change, was, store) => {
-    named.extend(was[change.from..change.to].map(sentence => sentence.words))
-    for pairing in pairings(store) {
-      for sentence in pairing.english {
-        words = sentence.text.trim()
-        is_original = not words.contains("x")
-        if is_original and not named.has(words) { expect pairing.is_confirmed }
-      }
-    }
+    if replace(edit is_first, false) { untouched = was.map(sentence => sentence.words) }
+    untouched.retain(words => was[change.from..change.to].all(named => named.words != words))
+    confirmed = texts_in(store.list(:confirmed), :en)
+    for words in untouched { expect confirmed.any(text => text.trim() == words) }
   })
 }
 
