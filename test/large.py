@@ -52,6 +52,12 @@ assert timed("correct", "en", "1", english[0]) == totals
 timed("replace", "en", str(middle), english[middle - 1])
 assert timed("changes").endswith(f"  was en: {english[middle - 1]}")
 
+# An item is added and removed, and the rest of the layout stays.
+timed("insert", "en", str(middle), "  - An item. ")
+assert run("export", "en") == "".join([*english[: middle - 1], "  - An item.\n\n", *english[middle - 1 :]])
+timed("delete", "en", str(middle))
+assert run("export", "en") == "".join([*english[: middle - 1], "\n", *english[middle - 1 :]])
+
 # Every hundredth sentence is reworded, and the other editor is told of each.
 timed("confirm", "en", str(middle))
 reworded = [s.replace("x", "z") if at % 100 == 50 else s for at, s in enumerate(english)]
