@@ -39,7 +39,7 @@
 - `revise` and `replace` keep as many sentences as they can, and among look-alikes they take those that let the most others be reworded where they stand. That's a guess when one of two look-alikes is cut, when two sentences swap places, or in a run of over 2,000 sentences where none that's kept is unique. A confirmation, or an entry on the list, may then stay with a look-alike. A passage that's moved past a shorter one counts as the shorter one moving. Editing single sentences by number leaves no such doubt.
 - Lengths are in characters, with a run of ASCII white space as one. A no-break space counts as a character, so a line that has one isn't blank. French is expected to be a tenth longer.
 - A sentence ends at `.`, `!`, `?` or `…` and any closing quotes, unless a lower-case word follows, or the stop belongs to an initial, a section number or a common abbreviation.
-- A blank line always ends a sentence. A single line break does only in a sentence that starts with a `#` heading's mark, or before a line that starts like a heading or a list item (`-`, `*`, `•`, `12.`, `12)`).
+- A blank line always ends a sentence. A single line break does only in a sentence that starts with a `#` heading's mark, or before a line that starts like a heading or a list item (`-`, `*`, `•`, or a number such as `12.` or `12)`).
 - In a store that's made now, an item's mark may be any number that has one or more parts of one to three digits, joined by stops, and ends in `.` or `)`. So `3.1.`, `10.2.3.` and `100.` are marks, and `1999.` and `3.1` aren't. An older store takes just one or two digits, for its cuts and for its layout.
 - These four rules don't apply in a store that was made before them:
   - A sentence that starts with a heading's mark runs to the end of its line, whatever stops it holds.

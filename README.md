@@ -107,18 +107,40 @@ that, `unconfirm` that sentence, `pair` its neighbors, and confirm it as unmatch
     $ tmp/main tmp/book pair --en 2 --fr 2
     $ tmp/main tmp/book pair --en 3
 
+## Layout
+
+An edit by number keeps a text's outline. Every other heading and list item stays at the start of its
+line, indented as before. New text takes the indentation of the line whose place it takes, and white
+space at the start of TEXT adds to that. Any later lines of TEXT are indented as you type them, but a
+sentence that `replace` keeps stays where it was if you type no indentation for it.
+
+An inserted heading or item starts a line, and a blank line parts an item from a plain sentence after
+it. A break that you type is kept like one from your file. NOTES.md has the rules.
+
+`insert` puts text right before the sentence that has its number, and so after any break that comes
+before that. **To add right at the end of a list or a paragraph, `replace` its last sentence** with
+that sentence and the new one. The sentence that you keep doesn't count as edited:
+
+    $ tmp/main tmp/list replace en 2 $'- Boots.\n- Goggles.'
+
 ## Where sentences end
 
 A sentence ends at a stop, a blank line or a list item, and a `#` heading at the end of its line. The
 stop of an initial (`J.`, `J.-P.`) or a common abbreviation (`Dr.`, `Ms.`, `MM.`, and `No.`, `art.`,
 `sec.` or `vol.` before a number) doesn't end one. NOTES.md has the rules. No rule always guesses right,
-so other abbreviations, such as `Sgt.`, may still be cut.
+so other abbreviations, such as `Sgt.`, may still be cut, and `II.`, `**1.**`, `J.R.` and `**Dr.` can
+still end a sentence.
+
+A line that starts with a number such as `12.`, `100)`, `3.1.` or `10.2.3.` is a list item, but not one
+that starts with `1999.` or `3.1`. Such a number starts a sentence even where wrapping put it first on a
+line, as with the `214.` of "Call extension 214."
 
 A store keeps the rules that it was made with, for good. One from an earlier release shows and exports
 what it did, and keeps its confirmed pairings. It also goes on cutting in the old places, even in new
-text: inside a heading, after `Ms.`, `No.`, `J.-P.` or `“Dr.`, and so on. To get the new rules, `export`
-both texts and `create` a new store from them, which starts with nothing confirmed and an empty
-list of changes.
+text: after a `3.1.` or `100.` that follows a line with no stop, and in the oldest stores inside a
+heading, after `Ms.`, `No.`, `J.-P.` or `“Dr.`, and so on. Its edits keep the layout like any other's,
+but only a number of one or two digits marks an item. To get the new rules, `export` both texts and
+`create` a new store from them, which starts with nothing confirmed and an empty list of changes.
 
 ## How it works
 
@@ -132,6 +154,7 @@ list of changes.
   (src/matching.stet, src/look_alikes.stet), loosens the pairings that it disturbs
   (src/revision.stet), pairs the stretch up again (src/realign.stet), and writes what differs.
   A correction changes its sentence in place, and pairs the stretch up again only if it's in one.
+  An edit by number then sets the white space around it (src/layout.stet), in place.
 - **The list of changes** is kept in the sentences (src/sentence.stet), so it's realigned and saved
   with them. An edit adds to it (src/work_list.stet), and `changes` picks from the doubtful pairings.
 - **Costs** follow Gale and Church (src/cost.stet), and the search is exact (src/align.stet).
@@ -142,8 +165,8 @@ confirmed pairings nearby, an edit takes about 4 ms at either size, and a jump 2
 reorders text takes time that grows with the square of what moved: of 20,000 sentences, 0.1 s to move
 3,000, and 4 s to shuffle them all.
 
-A store from an earlier release is still read. Once this one has made or changed a store, an earlier
-release reports it as damaged.
+A store from an earlier release is still read. An earlier release reports a store that this one has made
+as damaged, and one from before the list of changes does the same once this one has changed a store.
 
 ## What's proved, and what's tested
 
@@ -155,10 +178,12 @@ one and an end of the text.
 Proved:
 - **Cost.** A new store, and each stretch where an edit changes the text, gets an arrangement that no
   other beats. A stretch that no change is in or next to keeps its pairings.
-- **Text.** Each sentence is in exactly one pairing, in order, so pairings never cross. `insert` and
-  `replace` change just the sentences that they name. So does `delete`, apart from the sentence before
-  them. `revise` leaves just the sentences of its file, and the other language as it was. `confirm`,
+- **Text.** Each sentence is in exactly one pairing, in order, so pairings never cross. `insert`,
+  `replace` and `delete` change just the sentences that they name, and the white space of the one on each
+  side. `revise` leaves just the sentences of its file, and the other language as it was. `confirm`,
   `unconfirm` and `pair` change no text.
+- **Keeping the layout** is the last step of an edit by number or a correction. It realigns nothing, and
+  changes no confirmation and no entry on the list. That it rewords nothing is checked on every call.
 - **Confirmations.** An edit keeps a confirmed pairing just if it finds that pairing's sentences
   again, side by side. An edit by number always finds those that it didn't name. No edit leaves a
   wording confirmed that wasn't confirmed against that translation. `confirm` and `unconfirm` change the
@@ -170,12 +195,12 @@ Proved:
   Realignment and `unconfirm` change no sentence's entries, and `confirm` and `pair` clear just those of
   the sentences that they confirm. `changes` finds just the pairings where a language has changed.
 - **Corrections.** `correct` puts one sentence in the place of the one that it names, and changes no
-  other sentence. It adds no entry to the list, removes none, and confirms or unconfirms nothing. If the
-  pairing is confirmed, nothing is realigned. If it isn't, its stretch gets an arrangement that no other
-  beats, and every pairing outside that stays as it was. So the corrected sentence can be regrouped with
-  one that's on the list already, and then `changes` shows both.
+  other, but for its two neighbors' white space. It adds no entry to the list, removes none, and confirms
+  or unconfirms nothing. If the pairing is confirmed, nothing is realigned. If it isn't, its stretch gets
+  an arrangement that no other beats, and nothing outside that is realigned. So the corrected sentence can
+  be regrouped with one that's on the list already, and then `changes` shows both.
 - **The stretch.** The search for a stretch stops at the nearest confirmed pairing on each side. An edit
-  changes no pairing outside the part of the text that it read.
+  changes no pairing outside the part of the text that it read, but for its neighbors' white space.
 - **The tree.** A splice replaces just the pairings that it's given the range of, and keeps every count
   right. The lookups behind `jump`, `doubtful` and `show` find just the right pairings and positions.
 - **The journal.** A commit makes or touches the page file only after its journal is saved and
@@ -183,9 +208,8 @@ Proved:
   before it removes the journal.
 
 Where those proofs stop:
-- They're about the stored sentences, and not the layout that `export` prints. That paragraph breaks are
-  kept is only tested. Indentation isn't always kept: an edit or a correction can change it, even on a
-  line that it didn't name (see REVIEWS.md).
+- They're about the stored sentences, and not the layout that `export` prints. That breaks and
+  indentation are kept, and that headings and items start their lines, is only tested.
 - For the journal, only the order of the steps is proved. That it holds the whole change, and that the
   next command recovers it after a kill, is only tested.
 - They assume that the store's counts are right when it's opened, and that each link leads to the
@@ -195,9 +219,6 @@ Where those proofs stop:
   doubtful as given. Those are only tested.
 - That `revise` and `replace` find as many of the old sentences as they could, and the right ones among
   those that read the same, is only tested. A sentence that they miss loses its confirmation.
-- `delete` is made of two edits, and what's said of cost, confirmations and the list is proved of each.
-  That the first changes only white space in the sentence before, and so leaves it confirmed and adds
-  nothing to the list, is only tested.
 - These are only tested too: `pair` finds the cheapest place for an unmatched sentence; `unconfirm` and
   `pair` realign the right stretches; a command's arguments reach the store unchanged; the list affects
   no pairing; listings print old wording, and in the right order; and an earlier store starts with an
@@ -212,6 +233,9 @@ Tested:
   confirmed pairing, whatever is beside it.
 - A store from each earlier format takes a correction.
 - Random texts are cut into the headings and sentences that they were made of.
+- Random edits to random outlines, under each set of rules and with the white space that earlier releases
+  could leave, keep each line's indentation and each other heading and item, and treat a typed break like
+  a file's. An inserted heading or item stands apart from its neighbors.
 - A `revise` with a store's own export changes nothing, after random edits and corrections of awkward
   text. That's tried on a new store, and on one that an earlier release made, which keeps its own rules.
 - A kill, a power cut or a failing disk leaves text, pairings and list all old or all new. Each kind
@@ -225,9 +249,9 @@ Checked at run time:
 - A journal's checksum, and that the page file's header, if it's whole, is the one from before or
   after that journal's change. If it isn't, neither file is touched.
 - Whenever a pairing is made or read, that a confirmed one has nothing on the list of changes.
-- On every change, that each diff matches only what's the same, and that the diff of sentences gives
-  none up that's still there between its neighbors. The proofs rest on these checks. If one fails, the
-  command panics and saves nothing.
+- On every change, that each diff matches only what's the same, that the diff of sentences gives
+  none up that's still there between its neighbors, and that keeping the layout changes only white space.
+  The proofs rest on these checks. If one fails, the command panics and saves nothing.
 
 Damage that isn't noticed:
 - A command other than `check` notices damage only in the pages that it reads. If all of those are
