@@ -111,8 +111,7 @@ that, `unconfirm` that sentence, `pair` its neighbors, and confirm it as unmatch
 
 An edit by number keeps a text's outline. Every other heading and list item stays at the start of its
 line, indented as before. New text takes the indentation of the line whose place it takes, and white
-space at the start of TEXT adds to that. Any later lines of TEXT are indented as you type them, but a
-sentence that `replace` keeps stays where it was if you type no indentation for it.
+space at the start of TEXT adds to that.
 
 An inserted heading or item starts a line, and a blank line parts an item from a plain sentence after
 it. A break that you type is kept like one from your file. NOTES.md has the rules.
