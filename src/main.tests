@@ -672,6 +672,46 @@ test "an outline outlasts a round of edits" with scenarios {
   })
 }
 
+test "pairing by hand, a longer break and the later lines of TEXT, in one session" with scenarios {
+  with_book(() => {
+    create_new(
+      "- Gear\n  - Gloves\n  - Steel boots\n\nStop the press. See the note. Always wear a maks.\n"
+        + "Report every accident the same day.\n",
+      "- Matériel\n  - Des gants\n  - Bottes en acier\n\nArrêtez la presse. Portez bien un masque.\n"
+        + "Signalez tout accident le jour même.\n",
+    )
+    totals = "7 English sentences and 6 French in 6 pairings: 0 confirmed, 1 doubtful\n"
+    expect output("new status") == totals
+    expect output("new doubtful") == """
+      en 1-2 = fr 1 (doubtful: sentences split differently)
+        en 1: - Gear
+        en 2: - Gloves
+        fr 1: - Matériel
+
+      """
+    expect output("new pair --en 5")
+      == "7 English sentences and 6 French in 7 pairings: 1 confirmed, 0 doubtful\n"
+    expect run_command("new pair --en 4 --fr 5")
+      == failure(1, "a confirmed pairing is in the way: en 5 = nothing after fr 4")
+    expect output("new unconfirm en 5") == totals
+
+    expect output("new correct en 6 'Always wear a mask.\n\n'") == totals
+    expect output("new replace en 2-3 '- Mittens\n- Steel boots\n- Hat'")
+      == "8 English sentences and 6 French in 6 pairings: 0 confirmed, 2 doubtful\n"
+    expect output("new export en") == """
+      - Gear
+        - Mittens
+        - Steel boots
+      - Hat
+
+      Stop the press. See the note. Always wear a mask.
+
+      Report every accident the same day.
+
+      """
+  })
+}
+
 test "a final space in TEXT doesn't pull up the next heading or item" with scenarios {
   (text, command, expected) = each(
     (
