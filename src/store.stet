@@ -1,6 +1,10 @@
 // The engine's interface: a document, its translation and their pairings.
 //
 // A Store is one transaction. Nothing that's done to it is saved until `commit`.
+//
+// This file opens, reads and commits a store. The commands that change one are in store/edits.stet
+// and store/confirming.stet, and work on a Window (store/window.stet). The terms that their claims
+// use are in store/terms.stet.
 import ./by_hand { Side }
 import ./cost { Language }
 import ./counts { Counts, Measure, share, tally }
@@ -18,7 +22,7 @@ import ./sentences { Rules }
 import ./span { Span }
 import ./tree { Placed, Shelf, Tree, holds_any, lists, reads_back }
 
-part store/confirming, store/terms, store/window, proofs/store
+part store/edits, store/confirming, store/terms, store/window, proofs/store
 
 pub type Store { tree: Tree, rules: Rules }
 
@@ -137,313 +141,12 @@ pub fn Store.starts_like(self, language: Language, text: Str) -> Bool {
   sentences.wording(found[0]) == sentences.wording(@texts(language, 0, 1)[0])
 }
 
-// Adds the sentences of `text` after the first `position` of a language.
-pub fn Store.insert(edit self, language: Language, position: Size, text: Str) {
-  claim every shelf: Shelf {
-    if succeeds and (old self).is_sound(shelf) {
-      @is_sound(shelf) and any sentences.split_passage(given, _, rules) returned added {
-        given == text
-          and rules == old @rules
-          and is_laid_out_edit(
-            (old self).book(shelf),
-            @book(shelf),
-            language,
-            position,
-            position,
-            added,
-          )
-      }
-    }
-  }
-
-  site = @site(language, position, position)
-  added = sentences.split_passage(text, site.gap_after_insertion(text), @rules)
-  @rewrite(language, position, position, added)
-  @respace(language, position - site.from, site.laid_out(added))
-}
-
-pub fn Store.replace(edit self, language: Language, span: Span, text: Str) {
-  claim every shelf: Shelf {
-    if succeeds and (old self).is_sound(shelf) {
-      @is_sound(shelf) and any sentences.split_passage(given, _, rules) returned added {
-        given == text
-          and rules == old @rules
-          and is_laid_out_edit(
-            (old self).book(shelf),
-            @book(shelf),
-            language,
-            span.from,
-            span.to,
-            added,
-          )
-      }
-    }
-  }
-
-  site = @site(language, span.from, span.to)
-  added = sentences.split_passage(text, site.gap_after_rewording(), @rules)
-  @rewrite(language, span.from, span.to, added)
-  @respace(language, span.from - site.from, site.laid_out(added))
-}
-
-// Rewords the sentence after the first `position`, and makes no work for the other editor.
-pub fn Store.correct(edit self, language: Language, position: Size, text: Str) {
-  // The text is one sentence. Nothing else is reworded, and nothing goes on the list or comes off.
-  claim every shelf: Shelf {
-    was = (old self).book(shelf)
-    if succeeds and (old self).is_sound(shelf) {
-      @is_sound(shelf) and any sentences.split_passage(given, _, rules) returned added {
-        given == text and rules == old @rules and added.size == 1 and any edited: [Pairing] {
-          is_correction(was, edited, language, position, added[0])
-            and is_settled_after_correction(was, edited, language, position)
-            and is_respaced(edited, @book(shelf), language, position - 1, position + 2)
-        }
-      }
-    }
-  }
-
-  site = @site(language, position, position + 1)
-  added = sentences.split_passage(text, site.gap_after_rewording(), @rules)
-  [corrected] = added else fail NotOneSentence {}
-  @reword(language, position, corrected)
-  @respace(language, position - site.from, site.laid_out(added))
-}
-
-// Changes one sentence where it stands, and realigns its stretch if it's in one.
-fn Store.reword(edit self, language: Language, position: Size, corrected: Text) {
-  claim every shelf: Shelf {
-    (was, now) = ((old self).book(shelf), @book(shelf))
-    if succeeds and (old self).is_sound(shelf) {
-      @is_sound(shelf)
-        and is_correction(was, now, language, position, corrected)
-        and is_settled_after_correction(was, now, language, position)
-    }
-  }
-
-  holder = @tree.find(:sentences(language), position)
-  at = holder.before.pairings
-  offset = position - holder.before.get(:sentences(language))
-  pairing = holder.pairing.corrected(language, offset, corrected)
-  prove every shelf: Shelf {
-    book = @book(shelf)
-    if @is_sound(shelf) {
-      now = book[..at] + [pairing] + book[at + 1..]
-      is_correction(book, now, language, position, corrected)
-        and stays_in_place(book, now, at)
-        and (pairing.is_confirmed or confirmed_of(now) == confirmed_of(book))
-    }
-  } by {
-    correction_in_book(@book(shelf), holder, pairing, language, position, corrected)
-  }
-
-  spec untouched = self
-  @tree.splice(at, at + 1, [pairing])
-  if pairing.is_confirmed { return }
-
-  spec spliced = self
-  @realign_around(at)
-
-  // The splice moved no edge of the stretch, and changed nothing outside it.
-  prove every shelf: Shelf {
-    if untouched.is_sound(shelf) {
-      every Store.stretch_around returned window {
-        if is_paired_anew(
-          spliced.book(shelf),
-          @book(shelf),
-          window.start.pairings,
-          at,
-          window.end(),
-        ) {
-          is_paired_anew(
-            untouched.book(shelf),
-            @book(shelf),
-            window.start.pairings,
-            at,
-            window.end(),
-          )
-        }
-      }
-    }
-  }
-}
-
-pub fn Store.delete(edit self, language: Language, span: Span) {
-  claim every shelf: Shelf {
-    if succeeds and (old self).is_sound(shelf) {
-      @is_sound(shelf)
-        and is_laid_out_edit((old self).book(shelf), @book(shelf), language, span.from, span.to, [])
-    }
-  }
-
-  site = @site(language, span.from, span.to)
-  @rewrite(language, span.from, span.to, [])
-  @respace(language, span.from - site.from, site.laid_out([]))
-}
-
-// Takes a new version of a whole text. Only the sentences that differ count as edited.
-pub fn Store.revise(edit self, language: Language, text: Str) {
-  claim every shelf: Shelf {
-    was = (old self).book(shelf)
-    if succeeds and (old self).is_sound(shelf) {
-      @is_sound(shelf)
-        and is_careful_edit(
-          was,
-          @book(shelf),
-          language,
-          0,
-          paired_text(was, language).size,
-          sentences.split(text, old @rules),
-        )
-    }
-  }
-
-  prove every shelf: Shelf {
-    tally(@book(shelf), :sentences(language)) == paired_text(@book(shelf), language).size
-  } by {
-    sentences_are_counted(@book(shelf), language)
-  }
-
-  @rewrite(language, 0, @sentence_count(language), sentences.split(text, @rules))
-}
-
-// Every change to a text but a correction goes through here. It replaces sentences `from..to`, and
-// realigns.
-fn Store.rewrite(edit self, language: Language, from: Size, to: Size, replacement: [Text]) {
-  require from <= to
-  claim every shelf: Shelf {
-    (was, now) = ((old self).book(shelf), @book(shelf))
-    if succeeds and (old self).is_sound(shelf) {
-      @is_sound(shelf) and is_careful_edit(was, now, language, from, to, replacement)
-    }
-  }
-
-  // What's proved of the draft and its realignment is true of the book.
-  claim every shelf: Shelf {
-    if succeeds and (old self).is_sound(shelf) {
-      any Store.stretch_around returned window {
-        any revision.draft(pairings) returned draft {
-          pairings == window.pairings
-            and is_realignment((old self).book(shelf), @book(shelf), window, draft)
-        }
-      }
-    }
-  }
-
-  measure = Measure.sentences(language)
-  first = min(@index_past(measure, from), @index_of(measure, from))
-  end = max(@index_past(measure, to), @index_of(measure, to))
-  prove every shelf: Shelf {
-    if @is_sound(shelf) { first <= end <= @book(shelf).size }
-  } by {
-    tallies_grow(@book(shelf), measure)
-  }
-
-  window = @stretch_around(first, end)
-  skipped = window.start.get(measure)
-  draft = revision.draft(window.pairings, language, from - skipped, to - skipped, replacement)
-  realigned = realign(draft)
-  prove every shelf: Shelf {
-    if window.is_in(@book(shelf)) {
-      is_careful_edit(
-        @book(shelf),
-        window.replaced(@book(shelf), realigned),
-        language,
-        from,
-        to,
-        replacement,
-      )
-    }
-  } by {
-    edit_in_window(@book(shelf), window, realigned, language, from, to, replacement)
-  }
-
-  @put_back(window, realigned)
-}
-
-// Gives the sentences from `start` on the white space that `texts` have. Nothing is realigned.
-fn Store.respace(edit self, language: Language, start: Size, texts: [Text]) {
-  claim every shelf: Shelf {
-    if succeeds and (old self).is_sound(shelf) {
-      @is_sound(shelf)
-        and is_respaced((old self).book(shelf), @book(shelf), language, start, start + texts.size)
-    }
-  }
-
-  for at, was in @texts(language, start, start + texts.size) {
-    invariant every shelf: Shelf {
-      if (old self).is_sound(shelf) {
-        @is_sound(shelf)
-          and is_respaced((old self).book(shelf), @book(shelf), language, start, start + texts.size)
-      }
-    }
-
-    if texts[at] == was { continue }
-    spec so_far = self
-    @respace_one(language, start + at, texts[at])
-    prove every shelf: Shelf {
-      if (old self).is_sound(shelf) {
-        is_respaced((old self).book(shelf), @book(shelf), language, start, start + texts.size)
-      }
-    } by {
-      respacings_add_up(
-        (old self).book(shelf),
-        so_far.book(shelf),
-        @book(shelf),
-        language,
-        start,
-        start + texts.size,
-        start + at,
-      )
-    }
-  }
-}
-
-fn Store.respace_one(edit self, language: Language, position: Size, text: Text) {
-  claim every shelf: Shelf {
-    if succeeds and (old self).is_sound(shelf) {
-      @is_sound(shelf)
-        and is_respaced((old self).book(shelf), @book(shelf), language, position, position + 1)
-    }
-  }
-
-  holder = @tree.find(:sentences(language), position)
-  at = holder.before.pairings
-  offset = position - holder.before.get(:sentences(language))
-  if sentences.wording(text) != sentences.wording(holder.pairing.side(language)[offset].text) {
-    panic("keeping the layout changes only white space")
-  }
-
-  pairing = holder.pairing.corrected(language, offset, text)
-  prove every shelf: Shelf {
-    book = @book(shelf)
-    if @is_sound(shelf) {
-      is_correction(book, book[..at] + [pairing] + book[at + 1..], language, position, text)
-    }
-  } by {
-    correction_in_book(@book(shelf), holder, pairing, language, position, text)
-  }
-
-  @tree.splice(at, at + 1, [pairing])
-}
-
 // Sentences `from..to` of one language.
 fn Store.texts(self, language: Language, from: Size, to: Size) -> List<Text> {
   if from == to { return [] }
   found = @tree.range(:sentences(language), from, to)
   skipped = found[0].before.get(:sentences(language))
   copy texts_in(found, language)[from - skipped..to - skipped]
-}
-
-// Sentences `from..to` of one language, and their neighbors.
-fn Store.site(self, language: Language, from: Size, to: Size) -> Site {
-  // It reaches no further than one sentence on each side.
-  claim if succeeds and from <= to {
-    result.from <= 1 and result.to - result.from == to - from and result.texts.size <= result.to + 1
-  }
-
-  @check_reaches(language, to)
-  (start, end) = (max(from - 1, 0), min(to + 1, @sentence_count(language)))
-  Site { texts: @texts(language, start, end), from: from - start, to: to - start, rules: @rules }
 }
 
 fn texts_in(found: [Placed], language: Language) -> List<Text> {
