@@ -3,18 +3,10 @@ import ./align
 import ./cost { Language, Length }
 import ./pairing { Pairing, length }
 import ./realign { Piece, confirmed_in, draft_sentences, draft_text, paired_sentences, paired_text }
-import ./sentence { Sentence, texts_of }
+import ./sentence { differs_only_in, texts_of }
 
 // One side of the new pairing. An empty side still has a position.
 pub data Side { start: Size, count: Size } where count <= 2
-
-// Whether every sentence outside `from..to` is just as it was, with its entries on the list.
-pub spec fn differs_only_in(was: [Sentence], now: [Sentence], from: Int, to: Int) -> Bool {
-  0 <= from <= to <= was.size
-    and now.size == was.size
-    and now[..from] == was[..from]
-    and now[to..] == was[to..]
-}
 
 // Pairs two sides within a stretch, and loosens all that's before and after them.
 pub fn draft(stretch: [Pairing], english: Side, french: Side) -> List<Piece> {
@@ -32,12 +24,8 @@ pub fn draft(stretch: [Pairing], english: Side, french: Side) -> List<Piece> {
   // No other sentence comes off the list of changes.
   claim every language: Language {
     side = if language is :en { english } else { french }
-    differs_only_in(
-      paired_sentences(stretch, language),
-      draft_sentences(result, language),
-      side.start,
-      side.start + side.count,
-    )
+    (was, end) = (paired_sentences(stretch, language), side.start + side.count)
+    end <= was.size and differs_only_in(was, draft_sentences(result, language), side.start, end)
   }
 
   en = stretch.flat_map(pairing => pairing.side(:en))

@@ -29,6 +29,11 @@ pub spec fn texts_of(run: [Sentence]) -> [Text] { run.map(sentence => sentence.t
 // Sentences that read like this, and have nothing on the list.
 pub spec fn unmarked(texts: [Text]) -> [Sentence] { texts.map(text => Sentence { text }) }
 
+// Whether every sentence outside `from..to` is just as it was, with its entries on the list.
+pub spec fn differs_only_in(was: [Sentence], now: [Sentence], from: Int, to: Int) -> Bool {
+  now.size == was.size and every at, sentence in was { from <= at < to or now[at] == sentence }
+}
+
 pub fn sentences_of(texts: [Text]) -> List<Sentence> { texts.map(text => Sentence { text }) }
 
 // The same sentences, with their entries taken off the list.

@@ -17,7 +17,7 @@ import ./realign {
   paired_sentences, paired_text, realign,
 }
 import ./revision
-import ./sentence { Sentence, sentences_of, texts_of }
+import ./sentence { Sentence, differs_only_in, sentences_of, texts_of }
 import ./sentences { Rules }
 import ./span { Span }
 import ./tree { Placed, Shelf, Tree, holds_any, lists, reads_back }

@@ -63,7 +63,9 @@ proof fn entries_in_window(
 
   require window.is_in(book)
   require if named is some(span) {
-    by_hand.differs_only_in(was, now, span.from - skipped, span.to - skipped)
+    skipped <= span.from
+      and span.to - skipped <= was.size
+      and differs_only_in(was, now, span.from - skipped, span.to - skipped)
   } else {
     now == was
   }

@@ -75,7 +75,7 @@ spec fn is_respaced(
   opaque
   now.size == was.size
     and (every at, pairing in was { differs_only_in_space(pairing, now[at], language) })
-    and is_same_outside(paired_sentences(was, language), paired_sentences(now, language), from, to)
+    and differs_only_in(paired_sentences(was, language), paired_sentences(now, language), from, to)
 }
 
 spec fn differs_only_in_space(was: Pairing, now: Pairing, language: Language) -> Bool {
@@ -88,10 +88,6 @@ spec fn differs_only_in_space(was: Pairing, now: Pairing, language: Language) ->
         and later.held == sentence.held
         and revision.reads_like(sentence, later)
     }
-}
-
-spec fn is_same_outside(was: [Sentence], now: [Sentence], from: Int, to: Int) -> Bool {
-  now.size == was.size and every at, sentence in was { from <= at < to or now[at] == sentence }
 }
 
 // A careful edit, after which only the white space of `added` and of its two neighbors has changed.
@@ -175,7 +171,7 @@ spec fn has_same_list(was: [Pairing], now: [Pairing], language: Language, named:
 
 spec fn has_same_entries(was: [Sentence], now: [Sentence], named: Span?) -> Bool {
   span = named else return now == was
-  by_hand.differs_only_in(was, now, span.from, span.to)
+  span.to <= was.size and differs_only_in(was, now, span.from, span.to)
 }
 
 // Whether pairings `first..end` run from the one with a span's first sentence to that with its
