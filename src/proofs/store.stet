@@ -79,6 +79,92 @@ proof fn entries_in_window(
   cut_window(book, window)
 }
 
+// A confirmed pairing that was looked up is one of the book's, with the text that's at its place.
+proof fn placed_in_book(store: Store, placed: Placed) {
+  require placed.pairing.is_confirmed
+  claim every shelf: Shelf {
+    book = store.book(shelf)
+    if placed.is_in(book) {
+      confirmed_of(book).has(placed.pairing)
+        and has_text_at(book, :en, placed.before.english, texts_of(placed.pairing.english))
+        and has_text_at(book, :fr, placed.before.french, texts_of(placed.pairing.french))
+    }
+  } by {
+    window_text(store.book(shelf), Window { start: placed.before, pairings: [placed.pairing] }, :en)
+    window_text(store.book(shelf), Window { start: placed.before, pairings: [placed.pairing] }, :fr)
+  }
+}
+
+// The stretch around some unconfirmed pairings has no confirmed one.
+proof fn none_confirmed_in_stretch(store: Store, window: Window, first: Int, end: Int) {
+  claim every shelf: Shelf {
+    book = store.book(shelf)
+    if window.is_in(book)
+        and starts_stretch(book, window.start.pairings, first)
+        and ends_stretch(book, end, window.end())
+        and (every at in first..end { not book[at].is_confirmed }) {
+      confirmed_of(window.pairings).size == 0 and is_cut_by(book, window)
+    }
+  } by {
+    cut_window(store.book(shelf), window)
+    prove every pairing in window.pairings { not pairing.is_confirmed }
+  }
+}
+
+// Whether a draft confirms the named sentences of one language as `side`, and changes no other.
+spec fn Window.confirms(
+  self,
+  draft: [Piece],
+  language: Language,
+  named: Span?,
+  side: [Sentence],
+) -> Bool {
+  (was, now) = (paired_sentences(@pairings, language), draft_sentences(draft, language))
+  span = named else return side.is_empty() and now == was
+  skipped = @start.get(:sentences(language))
+  (from, to) = (span.from - skipped, span.to - skipped)
+  0 <= from
+    and to <= was.size
+    and texts_of(side) == paired_text(@pairings, language)[from..to]
+    and differs_only_in(was, now, from, to)
+}
+
+// What a draft confirms and clears in its window, it confirms and clears in the book.
+proof fn named_in_book(
+  store: Store,
+  window: Window,
+  draft: [Piece],
+  english: Span?,
+  french: Span?,
+) {
+  require confirmed_in(draft) is [made]
+    and window.confirms(draft, :en, english, made.english)
+    and window.confirms(draft, :fr, french, made.french)
+
+  claim every shelf: Shelf {
+    book = store.book(shelf)
+    if window.is_in(book) {
+      confirmed_in(draft) is [made]
+        and is_named(book, :en, english, made.english)
+        and is_named(book, :fr, french, made.french)
+    }
+  } by {
+    window_text(store.book(shelf), window, :en)
+    window_text(store.book(shelf), window, :fr)
+  }
+
+  claim every shelf: Shelf {
+    book = store.book(shelf)
+    if window.is_in(book) {
+      has_same_entries(paired_sentences(book, :en), window.around(book, draft, :en), english)
+        and has_same_entries(paired_sentences(book, :fr), window.around(book, draft, :fr), french)
+    }
+  } by {
+    entries_in_window(store.book(shelf), window, draft, :en, english)
+    entries_in_window(store.book(shelf), window, draft, :fr, french)
+  }
+}
+
 proof fn edit_in_window(
   book: [Pairing],
   window: Window,

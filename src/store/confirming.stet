@@ -63,6 +63,7 @@ pub fn Store.unconfirm(edit self, language: Language, span: Span) {
     draft.push(if is_released { :loose(pairing.english, pairing.french) } else { :kept(pairing) })
   }
 
+  // The pairings that were named are the only confirmed ones in the window.
   prove every shelf: Shelf {
     book = @book(shelf)
     if @is_sound(shelf) {
@@ -110,58 +111,14 @@ pub fn Store.pair(edit self, english: Span?, french: Span?) {
     }
   }
 
-  var first: Size = @totals().pairings, end: Size = 0
-  for (language, named) in [(Language.en, english), (Language.fr, french)] {
-    span = named else continue
-    (from, to) = @holders(language, span)
-    (first, end) = (min(first, from), max(end, to))
-  }
+  (first, end) = @holders_of_both(english, french)
+  if @first_confirmed(first, end) is some(confirmed) {
+    is_made_already = confirmed.span(:en) == english and confirmed.span(:fr) == french
+    if not is_made_already { fail InTheWay { confirmed } }
 
-  displaced = @tree.range(:pairings, first, end)
-  if displaced.first_where(placed => placed.pairing.is_confirmed) is some(confirmed) {
-    prove every shelf: Shelf {
-      if @is_sound(shelf) {
-        confirmed_of(@book(shelf)).has(confirmed.pairing)
-          and has_text_at(
-            @book(shelf),
-            :en,
-            confirmed.before.english,
-            texts_of(confirmed.pairing.english),
-          )
-          and has_text_at(
-            @book(shelf),
-            :fr,
-            confirmed.before.french,
-            texts_of(confirmed.pairing.french),
-          )
-      }
-    } by {
-      if @is_sound(shelf) {
-        window_text(
-          @book(shelf),
-          Window { start: confirmed.before, pairings: [confirmed.pairing] },
-          :en,
-        )
-        window_text(
-          @book(shelf),
-          Window { start: confirmed.before, pairings: [confirmed.pairing] },
-          :fr,
-        )
-      }
-    }
-
-    if confirmed.span(:en) == english and confirmed.span(:fr) == french { return }
-    fail InTheWay { confirmed }
-  }
-
-  prove every shelf: Shelf {
-    if @is_sound(shelf) {
-      first < end <= @book(shelf).size
-        and every at in first..end { not @book(shelf)[at].is_confirmed }
-    }
-  } by {
-    tree.lists_a_slice(displaced, @book(shelf), first, end)
-    prove every at in first..end { @book(shelf)[at] == displaced[at - first].pairing }
+    // Nothing changes, so the claims rest on this being the pairing that was asked for.
+    proof placed_in_book(self, confirmed)
+    return
   }
 
   window = @stretch_around(first, end)
@@ -171,39 +128,52 @@ pub fn Store.pair(edit self, english: Span?, french: Span?) {
     window.side(:fr, french, english),
   )
 
-  prove every shelf: Shelf {
-    if @is_sound(shelf) {
-      confirmed_of(window.pairings).size == 0 and is_cut_by(@book(shelf), window)
-    }
-  } by {
-    cut_window(@book(shelf), window)
-    prove every pairing in window.pairings { not pairing.is_confirmed }
-  }
+  // No confirmed pairing is loosened, since the stretch has none.
+  proof none_confirmed_in_stretch(self, window, first, end)
 
-  prove every shelf: Shelf {
-    if @is_sound(shelf) {
-      confirmed_in(draft) is [made]
-        and is_named(@book(shelf), :en, english, made.english)
-        and is_named(@book(shelf), :fr, french, made.french)
-    }
-  } by {
-    window_text(@book(shelf), window, :en)
-    window_text(@book(shelf), window, :fr)
-  }
-
-  // What's true of the window's entries is true of the book's. This keeps the search short.
-  prove every shelf: Shelf {
-    book = @book(shelf)
-    if @is_sound(shelf) {
-      has_same_entries(paired_sentences(book, :en), window.around(book, draft, :en), english)
-        and has_same_entries(paired_sentences(book, :fr), window.around(book, draft, :fr), french)
-    }
-  } by {
-    entries_in_window(@book(shelf), window, draft, :en, english)
-    entries_in_window(@book(shelf), window, draft, :fr, french)
-  }
-
+  // The draft's claims count sentences from the window's start, and ours from the book's.
+  proof named_in_book(self, window, draft, english, french)
   @put_back_realigned(window, draft)
+}
+
+// The range of pairings from the first to the last that has a named sentence of either language.
+fn Store.holders_of_both(self, english: Span?, french: Span?) -> (Size, Size) {
+  var first: Size = @totals().pairings, end: Size = 0
+  for (language, named) in [(Language.en, english), (Language.fr, french)] {
+    span = named else continue
+    (from, to) = @holders(language, span)
+    (first, end) = (min(first, from), max(end, to))
+  }
+
+  (first, end)
+}
+
+// The first of pairings `first..end` that's confirmed, if any is.
+fn Store.first_confirmed(self, first: Size, end: Size) -> Placed? {
+  claim every shelf: Shelf {
+    book = @book(shelf)
+    if succeeds and @is_sound(shelf) {
+      first <= end <= book.size
+        and if result is some(placed) {
+          placed.is_in(book) and placed.pairing.is_confirmed
+        } else {
+          every at in first..end { not book[at].is_confirmed }
+        }
+    }
+  }
+
+  found = @tree.range(:pairings, first, end)
+
+  // The lookup skips none of them.
+  prove every shelf: Shelf {
+    if @is_sound(shelf) {
+      every at in first..end { @book(shelf)[at] == found[at - first].pairing }
+    }
+  } by {
+    tree.lists_a_slice(found, @book(shelf), first, end)
+  }
+
+  found.first_where(placed => placed.pairing.is_confirmed)
 }
 
 // One side of a new pairing, given the sentences that were named for it and for the other side.
