@@ -39,7 +39,7 @@ pub fn Pairing.side(self, language: Language) -> [Sentence] {
 }
 
 // The same pairing, with other text in one sentence. Its confirmation and its entries stay.
-pub fn Pairing.corrected(self, language: Language, at: Size, text: Str) -> Pairing {
+pub fn Pairing.with_text(self, language: Language, at: Size, text: Str) -> Pairing {
   var side = copy @side(language)
   side[at].text = text
   match language {

@@ -8,6 +8,7 @@ import ./counts { Counts, Measure, tally }
 import ./page { Damaged, PageId, payload_bytes }
 import ./pager { Address, Pager }
 import ./pairing { Pairing }
+import ./sentence { Sentence }
 import ./span { Span }
 
 part proofs/tree
@@ -109,6 +110,15 @@ pub fn Placed.span(self, language: Language) -> Span? {
   from = @before.get(:sentences(language))
   count = @pairing.side(language).size
   if count == 0 { none } else { Span { from, to: from + count } }
+}
+
+// Where one of its sentences is in its own side, given where that is in the language's text.
+pub fn Placed.offset(self, language: Language, position: Size) -> Size {
+  position - @before.get(:sentences(language))
+}
+
+pub fn Placed.sentence(self, language: Language, position: Size) -> read Sentence {
+  @pairing.side(language)[@offset(language, position)]
 }
 
 pub fn Tree.new(take pager: Pager, node_bytes: NodeBytes = payload_bytes) -> Tree {

@@ -202,7 +202,7 @@ proof fn edit_in_window(
   }
 }
 
-proof fn correction_in_book(
+proof fn text_set_in_book(
   book: [Pairing],
   holder: Placed,
   made: Pairing,
@@ -214,10 +214,10 @@ proof fn correction_in_book(
   spec skipped = holder.before.get(:sentences(language))
 
   require holder.is_in(book), made.is_confirmed == holder.pairing.is_confirmed
-  require is_correction([holder.pairing], [made], language, position - skipped, text)
+  require is_text_set([holder.pairing], [made], language, position - skipped, text)
 
   spec now = book[..at] + [made] + book[at + 1..]
-  claim is_correction(book, now, language, position, text)
+  claim is_text_set(book, now, language, position, text)
   claim stays_in_place(book, now, at)
   claim made.is_confirmed or confirmed_of(now) == confirmed_of(book)
 

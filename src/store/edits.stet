@@ -1,4 +1,7 @@
 // The commands that change a text.
+//
+// A text changes in just two ways. `rewrite` counts as an edit: it unconfirms, lists and realigns
+// what differs. `set_text` doesn't, and so serves both a correction and keeping the layout.
 part of store
 
 // Adds the sentences of `text` after the first `position` of a language.
@@ -50,7 +53,7 @@ pub fn Store.replace(edit self, language: Language, span: Span, text: Str) {
   @respace(language, span.from - site.from, site.laid_out(added))
 }
 
-// Rewords the sentence after the first `position`, and makes no work for the other editor.
+// Corrects the sentence after the first `position`, and makes no work for the other editor.
 pub fn Store.correct(edit self, language: Language, position: Size, text: Str) {
   // The text is one sentence. Nothing else is reworded, and nothing goes on the list or comes off.
   claim every shelf: Shelf {
@@ -58,7 +61,7 @@ pub fn Store.correct(edit self, language: Language, position: Size, text: Str) {
     if succeeds and (old self).is_sound(shelf) {
       @is_sound(shelf) and any sentences.split_passage(given, _, rules) returned added {
         given == text and rules == old @rules and added.size == 1 and any edited: [Pairing] {
-          is_correction(was, edited, language, position, added[0])
+          is_text_set(was, edited, language, position, added[0])
             and is_settled_after_correction(was, edited, language, position)
             and is_respaced(edited, @book(shelf), language, position - 1, position + 2)
         }
@@ -69,7 +72,7 @@ pub fn Store.correct(edit self, language: Language, position: Size, text: Str) {
   site = @site(language, position, position + 1)
   added = sentences.split_passage(text, site.gap_after_rewording(), @rules)
   [corrected] = added else fail NotOneSentence {}
-  @reword(language, position, corrected)
+  @correct_in_place(language, position, corrected)
   @respace(language, position - site.from, site.laid_out(added))
 }
 
@@ -103,6 +106,7 @@ pub fn Store.revise(edit self, language: Language, text: Str) {
     }
   }
 
+  // The count that the tree keeps is the size of the whole text.
   prove every shelf: Shelf {
     tally(@book(shelf), :sentences(language)) == paired_text(@book(shelf), language).size
   } by {
@@ -124,8 +128,7 @@ fn Store.site(self, language: Language, from: Size, to: Size) -> Site {
   Site { texts: @texts(language, start, end), from: from - start, to: to - start, rules: @rules }
 }
 
-// Every change to a text but a correction goes through here. It replaces sentences `from..to`, and
-// realigns.
+// Replaces sentences `from..to`, puts what differs on the list of changes, and realigns.
 fn Store.rewrite(edit self, language: Language, from: Size, to: Size, replacement: [Text]) {
   require from <= to
   claim every shelf: Shelf {
@@ -150,6 +153,8 @@ fn Store.rewrite(edit self, language: Language, from: Size, to: Size, replacemen
   measure = Measure.sentences(language)
   first = min(@index_past(measure, from), @index_of(measure, from))
   end = max(@index_past(measure, to), @index_of(measure, to))
+
+  // A later sentence is never in an earlier pairing.
   prove every shelf: Shelf {
     if @is_sound(shelf) { first <= end <= @book(shelf).size }
   } by {
@@ -160,6 +165,8 @@ fn Store.rewrite(edit self, language: Language, from: Size, to: Size, replacemen
   skipped = window.start.get(measure)
   draft = revision.draft(window.pairings, language, from - skipped, to - skipped, replacement)
   realigned = realign(draft)
+
+  // An edit that's careful in the window is careful in the book.
   prove every shelf: Shelf {
     if window.is_in(@book(shelf)) {
       is_careful_edit(
@@ -178,58 +185,32 @@ fn Store.rewrite(edit self, language: Language, from: Size, to: Size, replacemen
   @put_back(window, realigned)
 }
 
-// Changes one sentence where it stands, and realigns its stretch if it's in one.
-fn Store.reword(edit self, language: Language, position: Size, corrected: Text) {
+// Corrects one sentence where it stands, and realigns its stretch if it's in one.
+fn Store.correct_in_place(edit self, language: Language, position: Size, corrected: Text) {
   claim every shelf: Shelf {
     (was, now) = ((old self).book(shelf), @book(shelf))
     if succeeds and (old self).is_sound(shelf) {
       @is_sound(shelf)
-        and is_correction(was, now, language, position, corrected)
+        and is_text_set(was, now, language, position, corrected)
         and is_settled_after_correction(was, now, language, position)
     }
   }
 
-  holder = @tree.find(:sentences(language), position)
-  at = holder.before.pairings
-  offset = position - holder.before.get(:sentences(language))
-  pairing = holder.pairing.corrected(language, offset, corrected)
-  prove every shelf: Shelf {
-    book = @book(shelf)
-    if @is_sound(shelf) {
-      now = book[..at] + [pairing] + book[at + 1..]
-      is_correction(book, now, language, position, corrected)
-        and stays_in_place(book, now, at)
-        and (pairing.is_confirmed or confirmed_of(now) == confirmed_of(book))
-    }
-  } by {
-    correction_in_book(@book(shelf), holder, pairing, language, position, corrected)
-  }
-
   spec untouched = self
-  @tree.splice(at, at + 1, [pairing])
-  if pairing.is_confirmed { return }
+  holder = @set_text(language, position, corrected)
+  if holder.pairing.is_confirmed { return }
 
   spec spliced = self
+  at = holder.before.pairings
   @realign_around(at)
 
-  // The splice moved no edge of the stretch, and changed nothing outside it.
+  // Setting the text moved no edge of the stretch, and changed nothing outside it.
   prove every shelf: Shelf {
     if untouched.is_sound(shelf) {
       every Store.stretch_around returned window {
-        if is_paired_anew(
-          spliced.book(shelf),
-          @book(shelf),
-          window.start.pairings,
-          at,
-          window.end(),
-        ) {
-          is_paired_anew(
-            untouched.book(shelf),
-            @book(shelf),
-            window.start.pairings,
-            at,
-            window.end(),
-          )
+        (start, end) = (window.start.pairings, window.end())
+        if is_paired_anew(spliced.book(shelf), @book(shelf), start, at, end) {
+          is_paired_anew(untouched.book(shelf), @book(shelf), start, at, end)
         }
       }
     }
@@ -255,7 +236,13 @@ fn Store.respace(edit self, language: Language, start: Size, texts: [Text]) {
 
     if texts[at] == was { continue }
     spec so_far = self
-    @respace_one(language, start + at, texts[at])
+    holder = @set_text(language, start + at, texts[at])
+    if sentences.wording(holder.sentence(language, start + at).text)
+        != sentences.wording(texts[at]) {
+      panic("keeping the layout changes only white space")
+    }
+
+    // One more sentence's white space has changed, and it's in the range.
     prove every shelf: Shelf {
       if (old self).is_sound(shelf) {
         is_respaced((old self).book(shelf), @book(shelf), language, start, start + texts.size)
@@ -274,30 +261,48 @@ fn Store.respace(edit self, language: Language, start: Size, texts: [Text]) {
   }
 }
 
-fn Store.respace_one(edit self, language: Language, position: Size, text: Text) {
+// Puts other text in one sentence, and leaves its pairing, its confirmation and its entries on the
+// list alone. Returns that pairing as it was.
+fn Store.set_text(edit self, language: Language, position: Size, text: Text) -> Placed {
+  claim every shelf: Shelf {
+    (was, now) = ((old self).book(shelf), @book(shelf))
+    if succeeds and (old self).is_sound(shelf) {
+      at = result.before.pairings
+      @is_sound(shelf)
+        and result.is_in(was)
+        and holds_any(was, at, :sentences(language), position, position + 1)
+        and is_text_set(was, now, language, position, text)
+        and stays_in_place(was, now, at)
+        and (result.pairing.is_confirmed or confirmed_of(now) == confirmed_of(was))
+    }
+  }
+
+  // If the wording is the same, this is only a change of white space.
   claim every shelf: Shelf {
     if succeeds and (old self).is_sound(shelf) {
-      @is_sound(shelf)
-        and is_respaced((old self).book(shelf), @book(shelf), language, position, position + 1)
+      if revision.reads_like(result.sentence(language, position), Sentence { text }) {
+        is_respaced((old self).book(shelf), @book(shelf), language, position, position + 1)
+      }
     }
   }
 
   holder = @tree.find(:sentences(language), position)
   at = holder.before.pairings
-  offset = position - holder.before.get(:sentences(language))
-  if sentences.wording(text) != sentences.wording(holder.pairing.side(language)[offset].text) {
-    panic("keeping the layout changes only white space")
-  }
+  pairing = holder.pairing.with_text(language, holder.offset(language, position), text)
 
-  pairing = holder.pairing.corrected(language, offset, text)
+  // What's true of the one pairing is true of the book.
   prove every shelf: Shelf {
     book = @book(shelf)
     if @is_sound(shelf) {
-      is_correction(book, book[..at] + [pairing] + book[at + 1..], language, position, text)
+      now = book[..at] + [pairing] + book[at + 1..]
+      is_text_set(book, now, language, position, text)
+        and stays_in_place(book, now, at)
+        and (pairing.is_confirmed or confirmed_of(now) == confirmed_of(book))
     }
   } by {
-    correction_in_book(@book(shelf), holder, pairing, language, position, text)
+    text_set_in_book(@book(shelf), holder, pairing, language, position, text)
   }
 
   @tree.splice(at, at + 1, [pairing])
+  holder
 }

@@ -106,7 +106,7 @@ spec fn is_laid_out_edit(
 }
 
 // Whether one sentence now reads `text`, and no other text, and no entry on the list, has changed.
-spec fn is_correction(
+spec fn is_text_set(
   was: [Pairing],
   now: [Pairing],
   language: Language,
