@@ -4,7 +4,7 @@
 // start of the second, and any padding that keeps them apart. An edit reads all three as one seam,
 // so it doesn't matter which of them a break or an indentation is in.
 import ./matching
-import ./sentences {
+import ./prose {
   Rules, cut_gap, cut_lead, padding, starts_heading, starts_item, starts_with_mark, wording,
 }
 

@@ -11,7 +11,7 @@ import io
 import xxh
 import ./journal { Journal }
 import ./page { Damaged, Page, PageId, page_bytes, payload_bytes }
-import ./sentences { Rules }
+import ./prose { Rules }
 
 // Earlier releases only know the first version. That stops them from editing the parts of a store
 // that they could still read.
@@ -59,7 +59,7 @@ pub fn open(folder: Path, access: Access) -> Pager {
   is_new = pager.pending.is_empty() and pager.file is none
   if access is :create {
     if not is_new { fail OpenError.already_exists }
-    pager.header.splitting_rules = sentences.latest_rules
+    pager.header.splitting_rules = prose.latest_rules
     return pager
   }
 

@@ -4,8 +4,8 @@
 // there is no way to store a sentence that's in two pairings or in none, or two pairings that
 // cross.
 import ./cost { Language, Length, mismatch, weight }
+import ./prose
 import ./sentence { OldWording, Sentence, cleared, texts_of, unmarked }
-import ./sentences
 
 // A mismatch of two standard deviations, which about one true translation in twenty reaches.
 const doubtful_mismatch = 20_000
@@ -95,7 +95,7 @@ fn Pairing.weight(self, language: Language) -> cost.Weight {
 }
 
 // The number of characters in a sentence, with each run of white space inside it counted as one.
-pub fn length(sentence: Str) -> Length { sentences.wording(sentence).char_count() }
+pub fn length(sentence: Str) -> Length { prose.wording(sentence).char_count() }
 
 expect length("  Été\n  chaud.\n\n") == 10
 

@@ -2,7 +2,7 @@
 import printf
 import ./cost { Language }
 import ./counts { Counts }
-import ./sentences
+import ./prose
 import ./tree { Placed }
 
 pub fn totals(counts: Counts) -> Text {
@@ -43,7 +43,7 @@ pub fn listing(found: [Placed]) -> Text {
   text
 }
 
-fn shown(sentence: Str) -> Text { printf.replace_control_chars(sentences.wording(sentence)) }
+fn shown(sentence: Str) -> Text { printf.replace_control_chars(prose.wording(sentence)) }
 
 pub fn heading(placed: Placed) -> Text { "{position(placed, :en)} = {position(placed, :fr)}" }
 

@@ -2,9 +2,9 @@
 import ./cost { Language }
 import ./matching { is_complete, is_matching, is_rising }
 import ./pairing { Pairing }
+import ./prose { wording }
 import ./realign { Piece, confirmed_in, draft_sentences, draft_text, paired_sentences, paired_text }
 import ./sentence { Sentence, texts_of, unmarked }
-import ./sentences { wording }
 import ./work_list
 
 part proofs/revision

@@ -12,13 +12,13 @@ import ./hunks
 import ./layout { Site }
 import ./pager { Access }
 import ./pairing { Pairing }
+import ./prose { Rules }
 import ./realign {
   Piece, confirmed_in, draft_sentences, draft_text, is_cheapest, is_realigned, pair_up,
   paired_sentences, paired_text, realign,
 }
 import ./revision
 import ./sentence { Sentence, differs_only_in, sentences_of, texts_of }
-import ./sentences { Rules }
 import ./span { Span }
 import ./tree { Placed, Shelf, Tree, holds_any, lists, reads_back }
 
@@ -40,8 +40,8 @@ pub fn create(folder: Path, english: Str, french: Str) -> Store {
     if succeeds and reads_back(shelf) {
       book = result.book(shelf)
       result.is_sound(shelf)
-        and paired_text(book, :en) == sentences.split(english, result.rules)
-        and paired_text(book, :fr) == sentences.split(french, result.rules)
+        and paired_text(book, :en) == prose.split(english, result.rules)
+        and paired_text(book, :fr) == prose.split(french, result.rules)
         and is_cheapest(book)
     }
   }
@@ -59,8 +59,8 @@ pub fn create(folder: Path, english: Str, french: Str) -> Store {
 
   var store = open(folder, :create)
   pairings = pair_up(
-    sentences_of(sentences.split(english, store.rules)),
-    sentences_of(sentences.split(french, store.rules)),
+    sentences_of(prose.split(english, store.rules)),
+    sentences_of(prose.split(french, store.rules)),
   )
   store.tree.splice(0, 0, pairings)
   store
@@ -131,14 +131,14 @@ pub fn Store.holding(self, language: Language, span: Span) -> List<Placed> {
 }
 
 pub fn Store.text(self, language: Language) -> Text {
-  sentences.join(texts_in(@list(:pairings), language), @rules)
+  prose.join(texts_in(@list(:pairings), language), @rules)
 }
 
 // Whether the first sentence of `text` reads the same as a language's first.
 pub fn Store.starts_like(self, language: Language, text: Str) -> Bool {
-  found = sentences.split(text, @rules)
+  found = prose.split(text, @rules)
   if found.is_empty() or @sentence_count(language) == 0 { return false }
-  sentences.wording(found[0]) == sentences.wording(@texts(language, 0, 1)[0])
+  prose.wording(found[0]) == prose.wording(@texts(language, 0, 1)[0])
 }
 
 // Sentences `from..to` of one language.

@@ -394,7 +394,7 @@ fn unlisted(store: Store) -> List<Pairing> {
 }
 
 fn open_deep(access: Access) -> Store {
-  Store { tree: Tree(pager.open("store", access), node_bytes: 160), rules: sentences.latest_rules }
+  Store { tree: Tree(pager.open("store", access), node_bytes: 160), rules: prose.latest_rules }
 }
 
 fn edit_at_random(seed: u32, is_spoiled: Bool) {
@@ -684,7 +684,7 @@ test "an edit treats white space that was typed just like a file's" (seed: u32) 
     // What `export` adds to keep two sentences apart is neither typed nor from a file.
     stored = texts_in(store.list(:pairings), :en)
     near = stored[max(change.from - 1, 0)..min(change.to + 1, stored.size)]
-    is_padded = sentences.join(near, store.rules) != near.join("")
+    is_padded = prose.join(near, store.rules) != near.join("")
 
     change.apply(edit store)
     change.apply(edit twin)

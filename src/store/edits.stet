@@ -8,7 +8,7 @@ part of store
 pub fn Store.insert(edit self, language: Language, position: Size, text: Str) {
   claim every shelf: Shelf {
     if succeeds and (old self).is_sound(shelf) {
-      @is_sound(shelf) and any sentences.split_passage(given, _, rules) returned added {
+      @is_sound(shelf) and any prose.split_passage(given, _, rules) returned added {
         given == text
           and rules == old @rules
           and is_laid_out_edit(
@@ -24,7 +24,7 @@ pub fn Store.insert(edit self, language: Language, position: Size, text: Str) {
   }
 
   site = @site(language, position, position)
-  added = sentences.split_passage(text, site.gap_after_insertion(text), @rules)
+  added = prose.split_passage(text, site.gap_after_insertion(text), @rules)
   @rewrite(language, position, position, added)
   @respace(language, position - site.from, site.laid_out(added))
 }
@@ -32,7 +32,7 @@ pub fn Store.insert(edit self, language: Language, position: Size, text: Str) {
 pub fn Store.replace(edit self, language: Language, span: Span, text: Str) {
   claim every shelf: Shelf {
     if succeeds and (old self).is_sound(shelf) {
-      @is_sound(shelf) and any sentences.split_passage(given, _, rules) returned added {
+      @is_sound(shelf) and any prose.split_passage(given, _, rules) returned added {
         given == text
           and rules == old @rules
           and is_laid_out_edit(
@@ -48,7 +48,7 @@ pub fn Store.replace(edit self, language: Language, span: Span, text: Str) {
   }
 
   site = @site(language, span.from, span.to)
-  added = sentences.split_passage(text, site.gap_after_rewording(), @rules)
+  added = prose.split_passage(text, site.gap_after_rewording(), @rules)
   @rewrite(language, span.from, span.to, added)
   @respace(language, span.from - site.from, site.laid_out(added))
 }
@@ -59,7 +59,7 @@ pub fn Store.correct(edit self, language: Language, position: Size, text: Str) {
   claim every shelf: Shelf {
     was = (old self).book(shelf)
     if succeeds and (old self).is_sound(shelf) {
-      @is_sound(shelf) and any sentences.split_passage(given, _, rules) returned added {
+      @is_sound(shelf) and any prose.split_passage(given, _, rules) returned added {
         given == text and rules == old @rules and added.size == 1 and any edited: [Pairing] {
           is_text_set(was, edited, language, position, added[0])
             and is_settled_after_correction(was, edited, language, position)
@@ -70,7 +70,7 @@ pub fn Store.correct(edit self, language: Language, position: Size, text: Str) {
   }
 
   site = @site(language, position, position + 1)
-  added = sentences.split_passage(text, site.gap_after_rewording(), @rules)
+  added = prose.split_passage(text, site.gap_after_rewording(), @rules)
   [corrected] = added else fail NotOneSentence {}
   @correct_in_place(language, position, corrected)
   @respace(language, position - site.from, site.laid_out(added))
@@ -101,7 +101,7 @@ pub fn Store.revise(edit self, language: Language, text: Str) {
           language,
           0,
           paired_text(was, language).size,
-          sentences.split(text, old @rules),
+          prose.split(text, old @rules),
         )
     }
   }
@@ -113,7 +113,7 @@ pub fn Store.revise(edit self, language: Language, text: Str) {
     sentences_are_counted(@book(shelf), language)
   }
 
-  @rewrite(language, 0, @sentence_count(language), sentences.split(text, @rules))
+  @rewrite(language, 0, @sentence_count(language), prose.split(text, @rules))
 }
 
 // Sentences `from..to` of one language, and their neighbors.
@@ -237,8 +237,7 @@ fn Store.respace(edit self, language: Language, start: Size, texts: [Text]) {
     if texts[at] == was { continue }
     spec so_far = self
     holder = @set_text(language, start + at, texts[at])
-    if sentences.wording(holder.sentence(language, start + at).text)
-        != sentences.wording(texts[at]) {
+    if prose.wording(holder.sentence(language, start + at).text) != prose.wording(texts[at]) {
       panic("keeping the layout changes only white space")
     }
 

@@ -199,10 +199,10 @@ const tokens: List<Text> = [
   "- ",
 ]
 
-fn prose(picks: [u8]) -> Text { picks.map(pick => tokens[Int(pick) % tokens.size]).join("") }
+fn text_of(picks: [u8]) -> Text { picks.map(pick => tokens[Int(pick) % tokens.size]).join("") }
 
 test "a document comes back byte for byte" (picks: List<u8>, other: Text, rules: Rules) {
-  for text in [prose(picks), other] {
+  for text in [text_of(picks), other] {
     expect join(split(text, rules), rules)
       == if text.bytes.all(c => blank.has(c)) { "" } else { text }
   }
@@ -212,7 +212,7 @@ test "sentences from different places stay apart once they're joined" (
   parts: List<List<u8>>,
   rules: Rules,
 ) {
-  mixed = parts.flat_map(picks => split(prose(picks), rules).reversed())
+  mixed = parts.flat_map(picks => split(text_of(picks), rules).reversed())
   expect split(join(mixed, rules), rules).map(s => wording(s)) == mixed.map(s => wording(s))
 }
 
