@@ -1,11 +1,19 @@
-// Works out the white space around an edit.
+// Decides all the white space that didn't come straight from a file. It does so at three times:
 //
-// What `export` prints between two sentences comes from three places: the end of the first, the
-// start of the second, and any padding that keeps them apart. An edit reads all three as one seam,
-// so it doesn't matter which of them a break or an indentation is in.
+// 1. Before an edit by number, `Site.passage` cuts TEXT into sentences, and decides the break that
+//    ends them.
+// 2. After the edit, `Site.laid_out` keeps that break, and decides the rest: the break before the
+//    new sentences or in place of deleted ones, and the indentation of each line that it touched.
+// 3. At export, `join` prints what's stored, and adds `padding` where two sentences would otherwise
+//    read as one. Padding is worked out anew each time.
+//
+// So what's printed between two sentences is the first one's gap, any padding, and the second one's
+// lead. Steps 1 and 2 read those three as one Seam, whichever of them a break or an indentation is
+// in.
 import ./matching
 import ./prose {
-  Rules, cut_gap, cut_lead, padding, starts_heading, starts_item, starts_with_mark, wording,
+  Rules, cut_gap, cut_lead, is_boundary, split, starts_heading, starts_item, starts_with_mark,
+  wording,
 }
 
 // An edit names `texts[from..to]`. Those come with the sentence on each side, if the text has one.
@@ -17,11 +25,19 @@ data Seam {
   indent: Text? = none,  // The sentence's, if it starts a line. This overrides any in `gap`.
 }
 
-// The least white space that follows a replacement or a correction.
-pub fn Site.gap_after_rewording(self) -> Text { @seam(@to).gap }
+// Cuts the TEXT of an edit into sentences. They end with the gap that the site needs, unless TEXT
+// has its own with as many line breaks.
+pub fn Site.passage(self, text: Str) -> List<Text> {
+  gap = if @is_insertion() { @gap_after_insertion(text) } else { @seam(@to).gap }
+  (body, own_gap) = cut_gap(text)
+  needs_gap = own_gap.is_empty() or own_gap.count("\n") < gap.count("\n")
+  split(if needs_gap { body + gap } else { text }, @rules)
+}
+
+fn Site.is_insertion(self) -> Bool { @from == @to }
 
 // The least white space that follows an insertion of `text`.
-pub fn Site.gap_after_insertion(self, text: Str) -> Text {
+fn Site.gap_after_insertion(self, text: Str) -> Text {
   next = @texts.get(@to) else return "\n"
   (body, own_gap) = cut_gap(text)
   last_line = body.cut_last('\n').1 else body
@@ -66,7 +82,7 @@ pub fn Site.laid_out(self, added: [Text]) -> List<Text> {
 fn Site.gap_before(self, first: Str) -> Text {
   gap = @seam(@from).gap
   starts_line = @from == 0 or gap.has('\n') or cut_lead(first).0.has('\n')
-  if @from == @to and starts_with_mark(first, @rules) and not starts_line { "\n" } else { gap }
+  if @is_insertion() and starts_with_mark(first, @rules) and not starts_line { "\n" } else { gap }
 }
 
 // For each added sentence that reads like a named one, the indentation that it had.
@@ -127,4 +143,29 @@ fn Site.put(edit self, at: Size, seam: Seam, typed: Str = "") {
 fn cut_indent(space: Str) -> (Str, Str) {
   start = (space.find_last('\n') else -1) + 1
   (space[..start], space[start..])
+}
+
+// Puts a text together again, and so undoes `split`.
+pub fn join(sentences: [Text], rules: Rules) -> Text {
+  var text = ""
+  for at, sentence in sentences {
+    text.add(sentence)
+    if sentences.get(at + 1) is some(next) { text.add(padding(sentence, next, rules)) }
+  }
+
+  text
+}
+
+// Where an edit has left two sentences that would read as one, this is enough white space for
+// `split` to find them both again.
+fn padding(sentence: Str, next: Str, rules: Rules) -> Text {
+  (body, gap) = cut_gap(sentence)
+  is_heading = starts_heading(body)
+  if not gap.is_empty() and is_boundary(body, is_heading, gap, next, rules) { return "" }
+  if starts_with_mark(next, rules) { return "\n" }
+  if is_boundary(body, is_heading, " ", next, rules) {
+    " "
+  } else {
+    "\n".repeat(2 - gap.count("\n"))
+  }
 }

@@ -1,6 +1,8 @@
-// Cuts English or French prose into sentences, and puts it together again.
+// Cuts English or French prose into sentences.
 //
-// A sentence carries the white space that follows it, so a document keeps its layout.
+// No white space is lost. A sentence may have some before its words, which is its lead, and some
+// after them, which is its gap. `split` leaves all that's between two sentences in the first one's
+// gap. An edit moves a line's indentation to the lead of the sentence that starts it (layout.stet).
 import unicode
 
 // The rules for where a sentence ends. A store keeps those that it was made with, since others
@@ -39,39 +41,6 @@ pub fn split(text: Str, rules: Rules) -> List<Text> {
   found
 }
 
-// Splits a passage that's going into a document. It ends with `gap`, unless it has its own with as
-// many line breaks.
-pub fn split_passage(text: Str, gap: Str, rules: Rules) -> List<Text> {
-  (body, own_gap) = cut_gap(text)
-  needs_gap = own_gap.is_empty() or own_gap.count("\n") < gap.count("\n")
-  split(if needs_gap { body + gap } else { text }, rules)
-}
-
-// Undoes `split`.
-pub fn join(sentences: [Text], rules: Rules) -> Text {
-  var text = ""
-  for at, sentence in sentences {
-    text.add(sentence)
-    if sentences.get(at + 1) is some(next) { text.add(padding(sentence, next, rules)) }
-  }
-
-  text
-}
-
-// Where an edit has left two sentences that would read as one, this is enough white space for
-// `split` to find them both again.
-pub fn padding(sentence: Str, next: Str, rules: Rules) -> Text {
-  (body, gap) = cut_gap(sentence)
-  is_heading = starts_heading(body)
-  if not gap.is_empty() and is_boundary(body, is_heading, gap, next, rules) { return "" }
-  if starts_with_mark(next, rules) { return "\n" }
-  if is_boundary(body, is_heading, " ", next, rules) {
-    " "
-  } else {
-    "\n".repeat(2 - gap.count("\n"))
-  }
-}
-
 // Separates a sentence from any white space that comes before it.
 pub fn cut_lead(sentence: Str) -> (Str, Str) {
   start = sentence.skip(0, blank)
@@ -89,7 +58,7 @@ pub fn cut_gap(sentence: Str) -> (Str, Str) {
 pub fn wording(sentence: Str) -> Text { sentence.words().list().join(" ") }
 
 // Whether `sentence` is complete, given the white space and the text that come after it.
-fn is_boundary(sentence: Str, is_heading: Bool, gap: Str, rest: Str, rules: Rules) -> Bool {
+pub fn is_boundary(sentence: Str, is_heading: Bool, gap: Str, rest: Str, rules: Rules) -> Bool {
   line_breaks = gap.count("\n")
   if line_breaks >= 2 { return true }
   next = first_word(rest)

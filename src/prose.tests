@@ -1,4 +1,5 @@
 import random
+import ./layout { join }
 
 fn cuts_by(text: Str, rules: Rules) -> Text {
   split(text, rules).map(sentence => wording(sentence)).join("|")

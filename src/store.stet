@@ -131,7 +131,7 @@ pub fn Store.holding(self, language: Language, span: Span) -> List<Placed> {
 }
 
 pub fn Store.text(self, language: Language) -> Text {
-  prose.join(texts_in(@list(:pairings), language), @rules)
+  layout.join(texts_in(@list(:pairings), language), @rules)
 }
 
 // Whether the first sentence of `text` reads the same as a language's first.

@@ -684,7 +684,7 @@ test "an edit treats white space that was typed just like a file's" (seed: u32) 
     // What `export` adds to keep two sentences apart is neither typed nor from a file.
     stored = texts_in(store.list(:pairings), :en)
     near = stored[max(change.from - 1, 0)..min(change.to + 1, stored.size)]
-    is_padded = prose.join(near, store.rules) != near.join("")
+    is_padded = layout.join(near, store.rules) != near.join("")
 
     change.apply(edit store)
     change.apply(edit twin)

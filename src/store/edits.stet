@@ -8,23 +8,24 @@ part of store
 pub fn Store.insert(edit self, language: Language, position: Size, text: Str) {
   claim every shelf: Shelf {
     if succeeds and (old self).is_sound(shelf) {
-      @is_sound(shelf) and any prose.split_passage(given, _, rules) returned added {
-        given == text
-          and rules == old @rules
-          and is_laid_out_edit(
-            (old self).book(shelf),
-            @book(shelf),
-            language,
-            position,
-            position,
-            added,
-          )
-      }
+      @is_sound(shelf)
+        and any Site.passage(at, given) returned added {
+          given == text
+            and at.rules == old @rules
+            and is_laid_out_edit(
+              (old self).book(shelf),
+              @book(shelf),
+              language,
+              position,
+              position,
+              added,
+            )
+        }
     }
   }
 
   site = @site(language, position, position)
-  added = prose.split_passage(text, site.gap_after_insertion(text), @rules)
+  added = site.passage(text)
   @rewrite(language, position, position, added)
   @respace(language, position - site.from, site.laid_out(added))
 }
@@ -32,23 +33,24 @@ pub fn Store.insert(edit self, language: Language, position: Size, text: Str) {
 pub fn Store.replace(edit self, language: Language, span: Span, text: Str) {
   claim every shelf: Shelf {
     if succeeds and (old self).is_sound(shelf) {
-      @is_sound(shelf) and any prose.split_passage(given, _, rules) returned added {
-        given == text
-          and rules == old @rules
-          and is_laid_out_edit(
-            (old self).book(shelf),
-            @book(shelf),
-            language,
-            span.from,
-            span.to,
-            added,
-          )
-      }
+      @is_sound(shelf)
+        and any Site.passage(at, given) returned added {
+          given == text
+            and at.rules == old @rules
+            and is_laid_out_edit(
+              (old self).book(shelf),
+              @book(shelf),
+              language,
+              span.from,
+              span.to,
+              added,
+            )
+        }
     }
   }
 
   site = @site(language, span.from, span.to)
-  added = prose.split_passage(text, site.gap_after_rewording(), @rules)
+  added = site.passage(text)
   @rewrite(language, span.from, span.to, added)
   @respace(language, span.from - site.from, site.laid_out(added))
 }
@@ -59,18 +61,19 @@ pub fn Store.correct(edit self, language: Language, position: Size, text: Str) {
   claim every shelf: Shelf {
     was = (old self).book(shelf)
     if succeeds and (old self).is_sound(shelf) {
-      @is_sound(shelf) and any prose.split_passage(given, _, rules) returned added {
-        given == text and rules == old @rules and added.size == 1 and any edited: [Pairing] {
-          is_text_set(was, edited, language, position, added[0])
-            and is_settled_after_correction(was, edited, language, position)
-            and is_respaced(edited, @book(shelf), language, position - 1, position + 2)
+      @is_sound(shelf)
+        and any Site.passage(at, given) returned added {
+          given == text and at.rules == old @rules and added.size == 1 and any edited: [Pairing] {
+            is_text_set(was, edited, language, position, added[0])
+              and is_settled_after_correction(was, edited, language, position)
+              and is_respaced(edited, @book(shelf), language, position - 1, position + 2)
+          }
         }
-      }
     }
   }
 
   site = @site(language, position, position + 1)
-  added = prose.split_passage(text, site.gap_after_rewording(), @rules)
+  added = site.passage(text)
   [corrected] = added else fail NotOneSentence {}
   @correct_in_place(language, position, corrected)
   @respace(language, position - site.from, site.laid_out(added))
