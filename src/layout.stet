@@ -19,11 +19,16 @@ import ./prose {
 // An edit names `texts[from..to]`. Those come with the sentence on each side, if the text has one.
 pub data Site { texts: List<Text>, from: Size, to: Size, rules: Rules }
 
-// The white space before a sentence, or at the end of a text.
-data Seam {
-  gap: Text,
-  indent: Text? = none,  // The sentence's, if it starts a line. This overrides any in `gap`.
+// The white space before a sentence, or at the end of a text. Only a sentence that starts a line
+// has an `indent`, and then that's the only place where its indentation is.
+data Seam { gap: Text, indent: Text? = none } where indent is none or not ends_with_indent(gap)
+
+// The seam before a line that has this indentation, in place of any that `gap` ends with.
+fn Seam.before_line(gap: Str, indent: Str) -> Seam {
+  Seam { gap: if ends_with_indent(gap) { cut_indent(gap).0 } else { gap }, indent }
 }
+
+fn ends_with_indent(gap: Str) -> Bool { gap.has('\n') and not gap.ends_with("\n") }
 
 // Cuts the TEXT of an edit into sentences. They end with the gap that the site needs, unless TEXT
 // has its own with as many line breaks.
@@ -74,7 +79,7 @@ pub fn Site.laid_out(self, added: [Text]) -> List<Text> {
     if gap.ends_with("\n") { now.put(@from + at, Seam { gap, indent: kept[at] }) }
   }
 
-  now.put(end, Seam { ..@seam(@to), gap: cut_gap(added[added.size - 1]).1 })
+  now.put(end, @seam_after(added[added.size - 1]))
   now.texts
 }
 
@@ -83,6 +88,12 @@ fn Site.gap_before(self, first: Str) -> Text {
   gap = @seam(@from).gap
   starts_line = @from == 0 or gap.has('\n') or cut_lead(first).0.has('\n')
   if @is_insertion() and starts_with_mark(first, @rules) and not starts_line { "\n" } else { gap }
+}
+
+// The last added sentence keeps its gap, and a line that follows it keeps its own indentation.
+fn Site.seam_after(self, last: Str) -> Seam {
+  gap = cut_gap(last).1
+  if @seam(@to).indent is some(indent) { Seam.before_line(gap, indent) } else { Seam { gap } }
 }
 
 // For each added sentence that reads like a named one, the indentation that it had.
@@ -121,15 +132,14 @@ fn Site.seam(self, at: Size) -> Seam {
 
   // Other padding isn't stored, so that it goes once an edit supplies the missing stop.
   keeps_padding = lead.has('\n') or starts_with_mark(next, @rules)
-  Seam { gap: if keeps_padding { printed } else { gap }, indent: cut_indent(printed).1 }
+  Seam.before_line(if keeps_padding { printed } else { gap }, cut_indent(printed).1)
 }
 
 // Makes this the seam before sentence `at`, and adds any white space that was typed there. The
 // indentation is stored with that sentence, so that padding can't come after it.
 fn Site.put(edit self, at: Size, seam: Seam, typed: Str = "") {
   (typed_breaks, typed_indent) = cut_indent(typed)
-  is_overridden = seam.indent is not none and seam.gap.has('\n')
-  gap = (if is_overridden { cut_indent(seam.gap).0 } else { seam.gap }) + typed_breaks
+  gap = seam.gap + typed_breaks
   if at > 0 { @texts[at - 1] = cut_gap(@texts[at - 1]).0 + gap }
   if at == @texts.size { return }
 
