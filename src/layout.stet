@@ -17,7 +17,8 @@ import ./prose {
 }
 
 // An edit names `texts[from..to]`. Those come with the sentence on each side, if the text has one.
-pub data Site { texts: List<Text>, from: Size, to: Size, rules: Rules }
+// `start` is the number of sentences before `texts`.
+pub data Site { start: Size, texts: List<Text>, from: Size, to: Size, rules: Rules }
 
 // The white space before a sentence, or at the end of a text. Only a sentence that starts a line
 // has an `indent`, and then that's the only place where its indentation is.

@@ -7,52 +7,34 @@ part of store
 // Adds the sentences of `text` after the first `position` of a language.
 pub fn Store.insert(edit self, language: Language, position: Size, text: Str) {
   claim every shelf: Shelf {
+    (was, now) = ((old self).book(shelf), @book(shelf))
     if succeeds and (old self).is_sound(shelf) {
       @is_sound(shelf)
-        and any Site.passage(at, given) returned added {
+        and any Site.passage(site, given) returned added {
           given == text
-            and at.rules == old @rules
-            and is_laid_out_edit(
-              (old self).book(shelf),
-              @book(shelf),
-              language,
-              position,
-              position,
-              added,
-            )
+            and site.rules == old @rules
+            and is_laid_out_edit(was, now, language, position, position, added)
         }
     }
   }
 
-  site = @site(language, position, position)
-  added = site.passage(text)
-  @rewrite(language, position, position, added)
-  @respace(language, position - site.from, site.laid_out(added))
+  @edit_by_number(language, position, position, :replace(text))
 }
 
 pub fn Store.replace(edit self, language: Language, span: Span, text: Str) {
   claim every shelf: Shelf {
+    (was, now) = ((old self).book(shelf), @book(shelf))
     if succeeds and (old self).is_sound(shelf) {
       @is_sound(shelf)
-        and any Site.passage(at, given) returned added {
+        and any Site.passage(site, given) returned added {
           given == text
-            and at.rules == old @rules
-            and is_laid_out_edit(
-              (old self).book(shelf),
-              @book(shelf),
-              language,
-              span.from,
-              span.to,
-              added,
-            )
+            and site.rules == old @rules
+            and is_laid_out_edit(was, now, language, span.from, span.to, added)
         }
     }
   }
 
-  site = @site(language, span.from, span.to)
-  added = site.passage(text)
-  @rewrite(language, span.from, span.to, added)
-  @respace(language, span.from - site.from, site.laid_out(added))
+  @edit_by_number(language, span.from, span.to, :replace(text))
 }
 
 // Corrects the sentence after the first `position`, and makes no work for the other editor.
@@ -62,8 +44,8 @@ pub fn Store.correct(edit self, language: Language, position: Size, text: Str) {
     was = (old self).book(shelf)
     if succeeds and (old self).is_sound(shelf) {
       @is_sound(shelf)
-        and any Site.passage(at, given) returned added {
-          given == text and at.rules == old @rules and added.size == 1 and any edited: [Pairing] {
+        and any Site.passage(site, given) returned added {
+          given == text and site.rules == old @rules and added.size == 1 and any edited: [Pairing] {
             is_text_set(was, edited, language, position, added[0])
               and is_settled_after_correction(was, edited, language, position)
               and is_respaced(edited, @book(shelf), language, position - 1, position + 2)
@@ -72,11 +54,7 @@ pub fn Store.correct(edit self, language: Language, position: Size, text: Str) {
     }
   }
 
-  site = @site(language, position, position + 1)
-  added = site.passage(text)
-  [corrected] = added else fail NotOneSentence {}
-  @correct_in_place(language, position, corrected)
-  @respace(language, position - site.from, site.laid_out(added))
+  @edit_by_number(language, position, position + 1, :correct(text))
 }
 
 pub fn Store.delete(edit self, language: Language, span: Span) {
@@ -87,9 +65,7 @@ pub fn Store.delete(edit self, language: Language, span: Span) {
     }
   }
 
-  site = @site(language, span.from, span.to)
-  @rewrite(language, span.from, span.to, [])
-  @respace(language, span.from - site.from, site.laid_out([]))
+  @edit_by_number(language, span.from, span.to, :delete)
 }
 
 // Takes a new version of a whole text. Only the sentences that differ count as edited.
@@ -119,16 +95,41 @@ pub fn Store.revise(edit self, language: Language, text: Str) {
   @rewrite(language, 0, @sentence_count(language), prose.split(text, @rules))
 }
 
+// What to do with the sentences that an edit names. An insertion names none, and replaces those.
+type Change = replace(Str) | correct(Str) | delete
+
+// Changes sentences `from..to`, and then keeps the layout around them.
+fn Store.edit_by_number(edit self, language: Language, from: Size, to: Size, change: Change) {
+  site = @site(language, from, to)
+  added: List<Text> = match change {
+    :replace(text) | :correct(text) => site.passage(text)
+    :delete => []
+  }
+
+  if change is :correct(_) {
+    [corrected] = added else fail NotOneSentence {}
+    @correct_in_place(language, from, corrected)
+  } else {
+    @rewrite(language, from, to, added)
+  }
+
+  @respace(language, site.start, site.laid_out(added))
+}
+
 // Sentences `from..to` of one language, and their neighbors.
 fn Store.site(self, language: Language, from: Size, to: Size) -> Site {
   // It reaches no further than one sentence on each side.
   claim if succeeds and from <= to {
-    result.from <= 1 and result.to - result.from == to - from and result.texts.size <= result.to + 1
+    result.start + result.from == from
+      and result.start + result.to == to
+      and result.from <= 1
+      and result.texts.size <= result.to + 1
   }
 
   @check_reaches(language, to)
   (start, end) = (max(from - 1, 0), min(to + 1, @sentence_count(language)))
-  Site { texts: @texts(language, start, end), from: from - start, to: to - start, rules: @rules }
+  texts = @texts(language, start, end)
+  Site { start, texts, from: from - start, to: to - start, rules: @rules }
 }
 
 // Replaces sentences `from..to`, puts what differs on the list of changes, and realigns.
