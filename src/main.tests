@@ -622,6 +622,26 @@ test "an older store goes on cutting section numbers in the old places" with sce
   })
 }
 
+// The sixth release made this with `- Gloves`, confirmed all of it, and then replaced that item.
+const sixth_release_pages: [u8] = embed "golden/sixth-release.pages"
+
+test "a store from the sixth release keeps its list, its indentation and its rules" with scenarios {
+  with_book(() => {
+    write_file("book/pages", sixth_release_pages)
+    expect output("book export en") == "3. Safety\n3.1. Ask Ms. Roy for:\n  - Mitts\n  - Boots\n"
+    expect output("book changes") == """
+      en 3 = fr 3 (doubtful: en changed)
+        en 3: - Mitts
+        fr 3: - Gants
+        was en: - Gloves
+
+      """
+
+    _ = output("book replace en 3-4 '99. Nut\n100. Washer'")
+    expect shown_sentences("book", "en") == "3. Safety|3.1. Ask Ms. Roy for:|99. Nut|100. Washer"
+  })
+}
+
 test "an outline outlasts a round of edits" with scenarios {
   en = "3. Safety\n3.1. Read this chapter first.\n3.2. Bring your own gear:\n- Clothes\n"
     + "  - A pair of leather gloves\n  - Steel boots\n- Tools\n\n"
