@@ -9,8 +9,8 @@ import io
 import ./page { Damaged, Page, PageId, page_bytes }
 
 // `old_page_count` is the size of the page file before the change. Every later page is in `pages`.
-// `old_header` is what page 0 held then. It's blank for a new store, and earlier releases left it
-// out.
+// `old_header` is what page 0 held then. It's blank for a new store, and releases before the
+// third left it out.
 pub data Journal { old_page_count: PageId, pages: Map<PageId, Page>, old_header: Page? = none }
 Journal is Bytes { is_saved = true }
 

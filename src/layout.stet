@@ -12,9 +12,9 @@
 // in.
 import ./matching
 import ./prose {
-  Rules, cut_gap, cut_lead, is_boundary, split, starts_heading, starts_item, starts_with_mark,
-  wording,
+  cut_gap, cut_lead, is_boundary, split, starts_heading, starts_item, starts_with_mark, wording,
 }
+import ./releases { Rules }
 
 // An edit names `texts[from..to]`. Those come with the sentence on each side, if the text has one.
 // `start` is the number of sentences before `texts`.
@@ -48,8 +48,9 @@ fn Site.gap_after_insertion(self, text: Str) -> Text {
   (body, own_gap) = cut_gap(text)
   last_line = body.cut_last('\n').1 else body
 
-  // Under later rules, `export` pads a heading that ends with a stop, like any other.
-  is_open_heading = @rules is :first and starts_heading(last_line) and not own_gap.has('\n')
+  // Where headings are kept whole, padding ends one that has a stop, like any other.
+  is_open_heading =
+    not @rules.keeps_headings_whole and starts_heading(last_line) and not own_gap.has('\n')
   runs_on = starts_item(last_line, @rules) or is_open_heading
   if starts_with_mark(next, @rules) {
     if runs_on or @seam(@to).indent is not none { "\n" } else { "" }

@@ -5,6 +5,7 @@ import server/scenarios {
   CommandResult, check_all_or_nothing, check_concurrent, read_file_bytes, run_command, write_file,
 }
 import ./prose
+import ./releases
 
 const english = "Stop the press. Wait until the rollers have stopped turning before\nyou open the "
   + "cover, and never reach inside while the lamp is lit.\n\nWear gloves.\n"
@@ -401,7 +402,7 @@ fn edit_awkwardly(edit rng: random.Rng) {
 }
 
 // Corrects one English sentence, to the first that some awkward text has.
-fn correct_awkwardly(edit rng: random.Rng, rules: prose.Rules) {
+fn correct_awkwardly(edit rng: random.Rng, rules: releases.Rules) {
   found = prose.split(awkward_text(edit rng), rules)
   text = found.first_where(each => not unicode.trim(each).is_empty()) else panic("it has a word")
   _ = output("book correct en {1 + rng.below(english_count())} -- {shlex.quote(text)}")
@@ -420,7 +421,7 @@ test "a revision with a store's own export changes nothing, whatever came before
       for _ in 0..edit_count { edit_awkwardly(edit rng) }
       _ = output("book confirm en 1-{1 + rng.below(english_count())}")
       if rng.below(2) == 0 {
-        correct_awkwardly(edit rng, if is_older { :first } else { prose.latest_rules })
+        correct_awkwardly(edit rng, if is_older { :basic } else { releases.latest.rules })
       }
 
       (shown, exported) = (output("book show"), output("book export en"))

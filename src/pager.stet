@@ -11,14 +11,9 @@ import io
 import xxh
 import ./journal { Journal }
 import ./page { Damaged, Page, PageId, page_bytes, payload_bytes }
-import ./prose { Rules }
+import ./releases { Release, Rules }
 
-// Earlier releases only know the first version. That stops them from editing the parts of a store
-// that they could still read.
-const magic = "bitext store 2\n"
-const first_magic = "bitext store 1\n"
-
-// The contents of page 0, after `magic`.
+// The contents of page 0, after the magic. releases.stet says which fields each release wrote.
 data Header {
   page_count: PageId = 1,
   first_free: PageId = 0,
@@ -26,12 +21,12 @@ data Header {
   free_checksum: u32? = none,  // Each free page's payload is the checksum of the next.
   root_checksum: u32? = none,
   commit_count: Size = 0,
-  splitting_rules: Rules = :first,
+  splitting_rules: Rules = :basic,
 }
 
 Header is Bytes { is_saved = true }
 
-// Where a record starts. It lacks a checksum only in a store from before those were kept.
+// Where a record starts. It lacks a checksum only in a store from the first release.
 pub data Address { page: PageId, checksum: u32? }
 
 pub type Access = read | write | create
@@ -59,7 +54,7 @@ pub fn open(folder: Path, access: Access) -> Pager {
   is_new = pager.pending.is_empty() and pager.file is none
   if access is :create {
     if not is_new { fail OpenError.already_exists }
-    pager.header.splitting_rules = prose.latest_rules
+    pager.header.splitting_rules = releases.latest.rules
     return pager
   }
 
@@ -69,7 +64,7 @@ pub fn open(folder: Path, access: Access) -> Pager {
     else fail Damaged { detail: "its format is unknown" }
   pager.old_page_count = pager.header.page_count
   if access is :write and pager.header.free_checksum is none {
-    // An older store's free pages get their checksums by being freed again.
+    // The first release's free pages get their checksums by being freed again.
     pager.free(Address { page: replace(edit pager.header.first_free, 0), checksum: none })
   }
 
@@ -92,11 +87,17 @@ fn open_pages(folder: Path, access: Access) -> io.File? {
   }
 }
 
-fn header_page(header: Header) -> Page { Page { payload: concat([magic, bytes.encode(header)]) } }
+fn header_page(header: Header) -> Page {
+  Page { payload: concat([releases.latest.magic, bytes.encode(header)]) }
+}
 
 fn decode_header(page: Page) -> Header? {
-  body = page.payload.strip_prefix(magic) else page.payload.strip_prefix(first_magic)
-  bytes.try_decode<Header>(try body)
+  for release in Release.all {
+    body = page.payload.strip_prefix(release.magic) else continue
+    return bytes.try_decode<Header>(body)
+  }
+
+  none
 }
 
 fn Pager.recover(edit self) {
@@ -243,7 +244,7 @@ fn Pager.record(self, address: Address) -> Chain {
 }
 
 fn check_version(pages: [Page], expected: u32?) {
-  if expected is some(sum) and checksum(pages) != sum and earlier_checksum(pages) != sum {
+  if expected is some(sum) and checksum(pages) != sum and second_release_checksum(pages) != sum {
     fail Damaged { detail: "its pages aren't all from the same version" }
   }
 }
@@ -260,8 +261,8 @@ fn checksum(pages: [Page]) -> u32 {
   u32.wrap(hash.digest())
 }
 
-// What the second release wrote. It stays in a link until what that leads to is written again.
-fn earlier_checksum(pages: [Page]) -> u32 {
+// This stays in a link until what that leads to is written again.
+fn second_release_checksum(pages: [Page]) -> u32 {
   var sum: u32 = 0
   for page in pages {
     sum = crc.crc32c(crc.crc32c(sum, u64(page.next).le_bytes()), page.payload)

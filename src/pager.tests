@@ -31,6 +31,13 @@ test "a store is created once, and only on purpose" {
   expect get() == "a"
 }
 
+test "each release wrote the magic and the rules that releases.stet gives" {
+  release = each(Release.all)
+  page = Page.decode(0, releases.pages_from(release)[..page_bytes]) else panic("page 0 is whole")
+  expect page.payload.starts_with(release.magic)
+  expect decode_header(page)?.splitting_rules == release.rules
+}
+
 test "freed pages are used again" {
   put(:create, "a".repeat(9000))
   for record in ["b", "c".repeat(9000), "d"] { put(:write, record) }

@@ -4,12 +4,7 @@
 // after them, which is its gap. `split` leaves all that's between two sentences in the first one's
 // gap. An edit moves a line's indentation to the lead of the sentence that starts it (layout.stet).
 import unicode
-
-// The rules for where a sentence ends. A store keeps those that it was made with, since others
-// would find different sentences in its own text. So to change a rule, add a case.
-pub type Rules = first | second | third
-
-pub const latest_rules = Rules.third
+import ./releases { Rules }
 
 const blank = ascii_set_where(c => c.is_space())
 
@@ -19,7 +14,7 @@ const abbreviations: List<Text> = [
   "fig", "p", "pp", "chap", "approx", "env",
 ]
 
-// From the second rules on, nor does one after these, if a number is next.
+// Under rules that keep names whole, nor does one after these, if a number is next.
 const number_labels: List<Text> = ["no", "art", "sec", "vol"]
 
 // Text that's only white space has no sentences.
@@ -63,7 +58,7 @@ pub fn is_boundary(sentence: Str, is_heading: Bool, gap: Str, rest: Str, rules: 
   if line_breaks >= 2 { return true }
   next = first_word(rest)
   if line_breaks == 1 and (is_heading or is_line_mark(next, rules)) { return true }
-  if is_heading and rules is not :first { return false }
+  if is_heading and rules.keeps_headings_whole { return false }
   can_open_sentence(next) and has_final_stop(sentence, next, rules)
 }
 
@@ -87,7 +82,7 @@ fn is_heading_mark(word: Str) -> Bool { word.bytes.all(c => c == '#') }
 fn is_list_mark(word: Str, rules: Rules) -> Bool {
   if word is "-" | "*" | "•" { return true }
   number = word.strip_suffix(".") else word.strip_suffix(")") else return false
-  if rules is :first | :second { return is_number(number, 2) }
+  if not rules.has_long_marks { return is_number(number, 2) }
   number.split('.').all(part => is_number(part, 3))  // A longer one may be a year.
 }
 
@@ -111,7 +106,7 @@ fn has_final_stop(sentence: Str, next: Str, rules: Rules) -> Bool {
     and earlier.bytes.all(c => blank.has(c) or c == '#')
 
   if is_section_number { return false }
-  if rules is :first { return not is_short_form(word) }
+  if not rules.keeps_names_whole { return not is_short_form(word) }
   bare = if closers.chars.any(c => is_closing_quote(c)) { word } else { without_lead_in(word) }
   is_title = bare is "Ms" | "MM"  // In lower case, these are units.
   labels_a_number = number_labels.has(bare.lower_ascii()) and next[0].is_digit()

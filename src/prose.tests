@@ -1,5 +1,6 @@
 import random
 import ./layout { join }
+import ./releases { latest }
 
 fn cuts_by(text: Str, rules: Rules) -> Text {
   split(text, rules).map(sentence => wording(sentence)).join("|")
@@ -7,7 +8,7 @@ fn cuts_by(text: Str, rules: Rules) -> Text {
 
 // For text that all the rules cut alike.
 fn cuts(text: Str) -> Text {
-  found = cuts_by(text, latest_rules)
+  found = cuts_by(text, latest.rules)
   for rules in Rules.all { expect cuts_by(text, rules) == found }
   found
 }
@@ -32,17 +33,17 @@ test cuts {
 }
 
 test cuts_by {
-  "# Part 2. Go! Now\nIt's hot.", :first             => "# Part 2.|Go!|Now It's hot."
-  "# Part 2. Go! Now\nIt's hot.", :second            => "# Part 2. Go! Now|It's hot."
-  "Ms. Li, MM. Roy, J.-P. Roy", :first               => "Ms.|Li, MM.|Roy, J.-P.|Roy"
-  "Ms. Li, MM. Roy, J.-P. Roy", :second              => "Ms. Li, MM. Roy, J.-P. Roy"
-  "No. 4, “Dr. Li, l'art. 5", :first                 => "No.|4, “Dr.|Li, l'art.|5"
-  "No. 4, “Dr. Li, l'art. 5", :second                => "No. 4, “Dr. Li, l'art. 5"
-  "Parts\n10.2.3. Nut\n100) Pin", :second            => "Parts 10.2.3.|Nut 100) Pin"
-  "Parts\n10.2.3. Nut\n100) Pin", :third             => "Parts|10.2.3. Nut|100) Pin"
-  "Call extension\n214. Wait.", :third               => "Call extension|214. Wait."
-  "II. Go\n\n**1.** Go\n\nJ.R. Li, **Dr. Li", :third => "II.|Go|**1.**|Go|J.R.|Li, **Dr.|Li"
-  "Add\n3.1 ml since\n1999. Go", :third              => "Add 3.1 ml since 1999.|Go"
+  "# Part 2. Go! Now\nIt's hot.", :basic                       => "# Part 2.|Go!|Now It's hot."
+  "# Part 2. Go! Now\nIt's hot.", :whole_names                 => "# Part 2. Go! Now|It's hot."
+  "Ms. Li, MM. Roy, J.-P. Roy", :basic                         => "Ms.|Li, MM.|Roy, J.-P.|Roy"
+  "Ms. Li, MM. Roy, J.-P. Roy", :whole_names                   => "Ms. Li, MM. Roy, J.-P. Roy"
+  "No. 4, “Dr. Li, l'art. 5", :basic                           => "No.|4, “Dr.|Li, l'art.|5"
+  "No. 4, “Dr. Li, l'art. 5", :whole_names                     => "No. 4, “Dr. Li, l'art. 5"
+  "Parts\n10.2.3. Nut\n100) Pin", :whole_names                 => "Parts 10.2.3.|Nut 100) Pin"
+  "Parts\n10.2.3. Nut\n100) Pin", :section_numbers             => "Parts|10.2.3. Nut|100) Pin"
+  "Call extension\n214. Wait.", :section_numbers               => "Call extension|214. Wait."
+  "II. Go\n\n**1.** Go\n\nJ.R. Li, **Dr. Li", :section_numbers => "II.|Go|**1.**|Go|J.R.|Li, **Dr.|Li"
+  "Add\n3.1 ml since\n1999. Go", :section_numbers              => "Add 3.1 ml since 1999.|Go"
 }
 
 // What may stand right before an abbreviation or an initial.
@@ -139,7 +140,7 @@ test "a text is cut into just the headings and sentences that it was made of" (s
     made.push("{sentence} {ending}{gap}")
   }
 
-  expect split(made.join(""), latest_rules) == made
+  expect split(made.join(""), latest.rules) == made
 }
 
 test "a blank line or a list item ends a sentence, whatever stop comes before it" {
@@ -162,9 +163,9 @@ test "a number that starts a line starts a sentence just if it's an item's mark"
     title = "Safety" + pick(edit rng, ["\n", "\r\n", "\n  "])
     text = "{title}{number} Wear gloves."
     if is_mark {
-      expect split(text, latest_rules) == [title, "{number} Wear gloves."]
+      expect split(text, latest.rules) == [title, "{number} Wear gloves."]
     } else {
-      expect split(text, latest_rules) == split(text, :second)
+      expect split(text, latest.rules) == split(text, :whole_names)
     }
 
     // The older rules stay as they were.
@@ -173,7 +174,7 @@ test "a number that starts a line starts a sentence just if it's an item's mark"
 
     // So does every cut in the middle of a line.
     line = "Safety {number} Wear gloves. {number} Go."
-    expect split(line, latest_rules) == split(line, :second)
+    expect split(line, latest.rules) == split(line, :whole_names)
   }
 }
 
@@ -217,7 +218,7 @@ test "sentences from different places stay apart once they're joined" (
   expect split(join(mixed, rules), rules).map(s => wording(s)) == mixed.map(s => wording(s))
 }
 
-expect join(["Bring these.", "- a hat", "- a map\n"], latest_rules)
+expect join(["Bring these.", "- a hat", "- a map\n"], latest.rules)
   == "Bring these.\n- a hat\n- a map\n"
 
 test "a long row of marks isn't read again for each mark" {

@@ -14,7 +14,7 @@ pub data Sentence {
 pub Sentence is Bytes {
   version = 2
 
-  // Earlier releases saved just the text.
+  // Releases before the fifth saved just the text.
   fn upgrade(take text: Text) -> Sentence { Sentence { text } }
 }
 

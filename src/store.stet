@@ -12,11 +12,12 @@ import ./hunks
 import ./layout { Site }
 import ./pager { Access }
 import ./pairing { Pairing }
-import ./prose { Rules }
+import ./prose
 import ./realign {
   Piece, confirmed_in, draft_sentences, draft_text, is_cheapest, is_realigned, pair_up,
   paired_sentences, paired_text, realign,
 }
+import ./releases { Rules }
 import ./revision
 import ./sentence { Sentence, differs_only_in, sentences_of, texts_of }
 import ./span { Span }

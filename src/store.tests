@@ -394,7 +394,7 @@ fn unlisted(store: Store) -> List<Pairing> {
 }
 
 fn open_deep(access: Access) -> Store {
-  Store { tree: Tree(pager.open("store", access), node_bytes: 160), rules: prose.latest_rules }
+  Store { tree: Tree(pager.open("store", access), node_bytes: 160), rules: releases.latest.rules }
 }
 
 fn edit_at_random(seed: u32, is_spoiled: Bool) {

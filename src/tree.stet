@@ -128,7 +128,7 @@ pub fn Tree.new(take pager: Pager, node_bytes: NodeBytes = payload_bytes) -> Tre
   Tree { pager, root, node_bytes }
 }
 
-// Writes the whole tree again if it's from before links had checksums.
+// Writes the whole tree again if it's from the first release, whose links had no checksums.
 pub fn Tree.add_checksums(edit self) {
   if @root is some(root) and root.checksum is none {
     count = root.counts.pairings
