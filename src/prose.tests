@@ -1,4 +1,5 @@
 import random
+import ./fixtures { pick }
 import ./layout { join }
 import ./releases { latest }
 
@@ -120,8 +121,6 @@ const endings: List<Text> = [
 
 // Each ends a sentence, unless a digit is next.
 const endings_before_words: List<Text> = ["No.", "an art.", "l’art.", "a sec.", "en VOL."]
-
-fn pick(edit rng: random.Rng, choices: [Text]) -> Text { choices[rng.below(choices.size)] }
 
 test "a text is cut into just the headings and sentences that it was made of" (seed: u32) {
   var rng = random.new(seed), made = List<Text>(), may_start_with_digit = true
