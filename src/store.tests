@@ -1,5 +1,6 @@
 // Random edits on a store with a deep tree. After each one, the spec's rules are checked against a
-// plain model: two lists of sentences, and the pairings that have been confirmed.
+// plain model: two lists of sentences, and the pairings that have been confirmed. The tests at the
+// end are of stores that are too large or too odd for it. store/edits.tests has those of layout.
 import random
 import system { FakeDisk }
 import ./fixtures { pairing_of }
@@ -60,7 +61,7 @@ fn Model.set_text(edit self, language: Language, text: [Tracked]) {
   @texts[Int(language)] = text
 }
 
-// The ticket's rules for what's remembered, for an edit that leaves this text.
+// The rules for the list of changes in NOTES.md, for an edit that leaves this text.
 fn Model.remember(edit self, language: Language, text: [Tracked]) {
   was = copy @texts[Int(language)]
   for sentence in text {
@@ -457,13 +458,18 @@ test "the list of changes affects no text and no pairing" (seed: u32) {
   }
 }
 
-test "with confirmed pairings nearby, an edit or a jump reads a few pages, however long the list" {
+// A new store of 3,000 pairings, which fill many pages.
+fn long_store(is_confirmed: fn(Size) -> Bool) -> Store {
   var store = open("store", :create)
-  book = List.filled_by(3000, at => {
-    pairing_of(["No{at}{"x".repeat(90)}. "], ["Nr{at}{"x".repeat(99)}. "], is_confirmed: true)
-  })
+  store.tree.splice(0, 0, List.filled_by(3000, at => {
+    pairing_of(["No{at}{"x".repeat(90)}. "], ["Nr{at}{"x".repeat(99)}. "], is_confirmed(at))
+  }))
 
-  store.tree.splice(0, 0, book)
+  store
+}
+
+test "with confirmed pairings nearby, an edit or a jump reads a few pages, however long the list" {
+  var store = long_store(_ => true)
   store.revise(:en, store.text(:en).replace("0x", "0y"))
   expect store.changes([:en]).size == 300
   store.commit()
@@ -476,16 +482,10 @@ test "with confirmed pairings nearby, an edit or a jump reads a few pages, howev
 }
 
 test "a correction to a confirmed pairing reads a few pages, however long the stretches beside it" {
-  var store = open("store", :create)
-  book = List.filled_by(3000, at => {
-    pairing_of(["No{at}{"x".repeat(90)}. "], ["Nr{at}{"x".repeat(99)}. "], is_confirmed: at == 1500)
-  })
-
-  store.tree.splice(0, 0, book)
-  store.commit()
+  long_store(at => at == 1500).commit()
 
   reads = Disk.read_at.calls.size
-  store = open("store", :write)
+  var store = open("store", :write)
   store.correct(:fr, 1500, "Autre chose.")
   expect 0 < Disk.read_at.calls.size - reads <= 50
 }
