@@ -16,19 +16,21 @@ const french = "Arrêtez la presse. Attendez l'arrêt complet des rouleaux avant
 // Enough to need new pages.
 const long = english.repeat(60)
 
-// Runs a test's commands on a machine that has those texts in the store `book`.
-fn with_book(scene: fn()) {
-  scenarios.run(
-    main,
-    autostart: false,
-    files: [("en", english), ("fr", french), ("empty", ""), ("long", long)],
-    () => {
-      expect output("book create en fr")
-        == "3 English sentences and 4 French in 3 pairings: 0 confirmed, 1 doubtful\n"
-      scene()
-    },
-  )
+// Runs a test's commands on a machine that has these files, and no store.
+fn with_files(files: [(Str, [u8])], scene: fn()) {
+  scenarios.run(main, autostart: false, files: files, scene)
 }
+
+// The machine has the store `book`, which is made from the files `en` and `fr`, with these texts.
+fn with_texts(en: Str, fr: Str, scene: fn()) {
+  with_files([("en", en), ("fr", fr)], () => {
+    _ = output("book create en fr")
+    scene()
+  })
+}
+
+// The machine has the store `book`, which is made from `english` and `french`.
+fn with_book(scene: fn()) { with_texts(english, french, scene) }
 
 fn output(command: Str) -> Text {
   ran = run_command(command)
@@ -49,7 +51,9 @@ const middle = """
   """
 
 test "a new store is aligned, and can be read from either language" with scenarios {
-  with_book(() => {
+  with_files([("en", english), ("fr", french)], () => {
+    expect output("book create en fr")
+      == "3 English sentences and 4 French in 3 pairings: 0 confirmed, 1 doubtful\n"
     expect output("book jump en 2") == middle
     expect output("book jump fr 3") == middle
     expect output("book jump fr 4")
@@ -63,7 +67,7 @@ test "a new store is aligned, and can be read from either language" with scenari
 }
 
 test "either text may be empty" with scenarios {
-  with_book(() => {
+  with_files([("en", english), ("empty", "")], () => {
     _ = output("half create en empty")
     expect output("half jump en 1")
       == "en 1 = nothing at the start of fr (doubtful: unmatched)\n  en 1: Stop the press.\n"
@@ -87,9 +91,7 @@ test "each failure has its message and exit code" with scenarios {
 }
 
 test "a count of a thousand is written as it's typed" with scenarios {
-  with_book(() => {
-    write_file("en", "Go. ".repeat(999) + "Go.\n")
-    write_file("fr", "Va. ".repeat(999) + "Va.\n")
+  with_files([("en", "Go. ".repeat(999) + "Go.\n"), ("fr", "Va. ".repeat(999) + "Va.\n")], () => {
     totals = "1000 English sentences and 1000 French in 1000 pairings: 0 confirmed, 0 doubtful\n"
     expect output("big create en fr") == totals
     expect output("big status") == totals
@@ -129,9 +131,10 @@ fn check_older_pages_are_reported() {
 }
 
 test "an older copy of a page is reported, and never shown" with scenarios {
-  text = each("en", "long")
+  text = each(english, long)
   with_book(() => {
-    _ = output("book revise en {text}")
+    write_file("revised", text)
+    _ = output("book revise en revised")
     check_older_pages_are_reported()
   })
 }
@@ -178,39 +181,36 @@ const chapter_french = "# Chapitre 2. Sécurité\nDemandez à Mme Roy le formula
   + "le signe. « Le Dr Lee est là », dit-elle. Voir l’art. 5 de la Loi.\n"
 
 // The sentences of one language, as `show` words them.
-fn shown_sentences(store: Str, language: Str) -> Text {
-  lines = output("{store} show")
+fn shown_sentences(language: Str) -> Text {
+  lines = output("book show")
   own = lines.lines().filter(line => line.starts_with("  {language} "))
   own.map(line => line.cut_text(": ").1 else panic("a sentence follows its number")).join("|")
 }
 
 test "headings and names aren't cut in two" with scenarios {
-  with_book(() => {
-    write_file("en", chapter_english)
-    write_file("fr", chapter_french)
+  with_texts(chapter_english, chapter_french, () => {
     totals = "5 English sentences and 5 French in 5 pairings: 0 confirmed, 0 doubtful\n"
-    expect output("new create en fr") == totals
-    expect shown_sentences("new", "en")
+    expect output("book status") == totals
+    expect shown_sentences("en")
       == "# Chapter 2. Safety|Ask Ms. Roy for form No. 4.|"
         + "J.-P. Roy signs it.|“Dr. Lee is in,” she said.|See art. 5 of the Act."
-    expect shown_sentences("new", "fr")
+    expect shown_sentences("fr")
       == "# Chapitre 2. Sécurité|Demandez à Mme Roy le "
         + "formulaire no 4.|J.-P. Roy le signe.|« Le Dr Lee est là », dit-elle.|Voir l’art. 5 de la Loi."
 
-    expect output("new replace en 2 'Ask Ms. Lee for form No. 12.'")
+    expect output("book replace en 2 'Ask Ms. Lee for form No. 12.'")
       == totals.replace("0 doubtful", "1 doubtful")
-    expect output("new export en")
+    expect output("book export en")
       == chapter_english.replace("Roy for form No. 4", "Lee for form No. 12")
   })
 }
 
 test "a section number stays with its clause" with scenarios {
-  with_book(() => {
-    create_new("3. Safety\n3.1. Wear gloves.\n", "99. Nut\n100. Washer\n")
-    expect shown_sentences("new", "en") == "3. Safety|3.1. Wear gloves."
-    expect shown_sentences("new", "fr") == "99. Nut|100. Washer"
-    _ = output("new replace en 1 '3. Safety rules'")
-    expect output("new export en") == "3. Safety rules\n3.1. Wear gloves.\n"
+  with_texts("3. Safety\n3.1. Wear gloves.\n", "99. Nut\n100. Washer\n", () => {
+    expect shown_sentences("en") == "3. Safety|3.1. Wear gloves."
+    expect shown_sentences("fr") == "99. Nut|100. Washer"
+    _ = output("book replace en 1 '3. Safety rules'")
+    expect output("book export en") == "3. Safety rules\n3.1. Wear gloves.\n"
   })
 }
 
@@ -219,12 +219,10 @@ test "words that only look like abbreviations still end a sentence" with scenari
     + "Mr. Roy and Mr. Lee wrote Sec. 3 of Vol. 2."
   fr = "Laissez un jour de 5 mm.|Attendez 50 ms.|Est-ce chaud ?|Non.|Appuyez sur “A.”|"
     + "Imprimer est un art.|MM. Roy et Lee ont écrit la sec. 3 du vol. 2."
-  with_book(() => {
-    write_file("en", en.replace("|", " ") + "\n")
-    write_file("fr", fr.replace("|", " ") + "\n")
-    expect output("new create en fr")
+  with_texts(en.replace("|", " ") + "\n", fr.replace("|", " ") + "\n", () => {
+    expect output("book status")
       == "7 English sentences and 7 French in 7 pairings: 0 confirmed, 0 doubtful\n"
-    expect (shown_sentences("new", "en"), shown_sentences("new", "fr")) == (en, fr)
+    expect (shown_sentences("en"), shown_sentences("fr")) == (en, fr)
   })
 }
 
@@ -286,7 +284,7 @@ test "an older store cuts new text by its own rules" with scenarios {
     write_file("book/pages", third_release_pages)
     _ = output("book replace en 1-9 'Ask Ms. Roy.'")
     _ = output("book insert en 3 'See art. 5.'")
-    expect shown_sentences("book", "en") == "Ask Ms.|Roy.|See art.|5."
+    expect shown_sentences("en") == "Ask Ms.|Roy.|See art.|5."
   })
 }
 
@@ -328,9 +326,9 @@ test "a store from any earlier release takes a correction" with scenarios {
       ),
     )
     _ = output("book confirm en 1")
-    (totals, shown) = (output("book status"), shown_sentences("book", "en"))
+    (totals, shown) = (output("book status"), shown_sentences("en"))
     expect output("book correct en 1 Go.") == totals
-    expect shown_sentences("book", "en") == "Go." + shown[shown.find_or_end('|')..]
+    expect shown_sentences("en") == "Go." + shown[shown.find_or_end('|')..]
     expect output("book changes") + output("book check") == "ok\n"
   })
 }
@@ -444,11 +442,15 @@ test "a page file that's cut to nothing is damage, and isn't written over" with 
 }
 
 test "a store is created whole or not at all" with scenarios {
-  with_book(() => check_all_or_nothing("new create en fr", reads: ["new show", "new check"]))
+  with_files([("en", english), ("fr", french)], () => {
+    check_all_or_nothing("book create en fr", reads: ["book show", "book check"])
+  })
 }
 
 test "only one of two runs creates a store" with scenarios {
-  with_book(() => check_concurrent("new create en fr", "new create en empty", reads: ["new show"]))
+  with_files([("en", english), ("fr", french), ("empty", "")], () => {
+    check_concurrent("book create en fr", "book create en empty", reads: ["book show"])
+  })
 }
 
 // The first line of each pairing in the book.
@@ -502,17 +504,12 @@ test "a revised file unconfirms what's reworded, and not what's only wrapped ane
 }
 
 test "rewording a sentence doesn't move its confirmation to a look-alike" with scenarios {
-  with_book(() => {
-    write_file("en", "Open the lid. Wear gloves. Drain the tank. Wear gloves. Close it.")
-    write_file(
-      "fr",
-      "Ouvrez le capot. Mettez des gants. Videz le bac. Gardez vos gants. Fermez-le.",
-    )
+  en = "Open the lid. Wear gloves. Drain the tank. Wear gloves. Close it."
+  fr = "Ouvrez le capot. Mettez des gants. Videz le bac. Gardez vos gants. Fermez-le."
+  with_texts(en, fr, () => {
+    _ = output("book confirm en 1-5")
     write_file("new", "Open the top. Wear a mask. Drain the tray. Wear gloves. Shut it.")
-    for command in ["revise en en", "revise fr fr", "confirm en 1-5", "revise en new"] {
-      _ = output("book {command}")
-    }
-
+    _ = output("book revise en new")
     expect outline().filter(line => line.ends_with("(confirmed)")) == ["en 4 = fr 4 (confirmed)"]
   })
 }
@@ -530,30 +527,20 @@ test "edits by number keep the layout" with scenarios {
     ("insert en 4 Four.", "One. Two.\n\nThree.\nFour.\n"),
   )
 
-  with_book(() => {
-    write_file("short", "One. Two.\n\nThree.\n")
-    _ = output("book revise en short")
-    _ = output("book {command}")
-    expect output("book export en") == expected
-    expect output("book export fr") == french
-  })
+  check_layout("One. Two.\n\nThree.\n", [command], expected)
 }
 
 test "deleting across the end of a paragraph keeps the break" with scenarios {
-  with_book(() => {
-    write_file("short", "One. Two.\n\nThree. Four.\n")
-    _ = output("book revise en short")
-    _ = output("book delete en 2-3")
-    expect output("book export en") == "One.\n\nFour.\n"
-  })
+  check_layout("One. Two.\n\nThree. Four.\n", ["delete en 2-3"], "One.\n\nFour.\n")
 }
 
-// Makes a store from one text, and expects these edits to leave another.
+// Makes a store with one text in both languages, and expects these edits to leave another in
+// English.
 fn check_layout(text: Str, commands: [Text], expected: Str) {
-  with_book(() => {
-    create_new(text, text)
-    for command in commands { _ = output("new {command}") }
-    expect output("new export en") == expected
+  with_texts(text, text, () => {
+    for command in commands { _ = output("book {command}") }
+    expect output("book export en") == expected
+    expect output("book export fr") == text
   })
 }
 
@@ -619,7 +606,7 @@ test "an older store goes on cutting section numbers in the old places" with sce
     expect output("book show") == shown
 
     _ = output("book replace en 3-9 '99. Nut\n100. Washer'")
-    expect shown_sentences("book", "en") == "3. Safety 3.1.|Wear gloves.|99. Nut 100.|Washer"
+    expect shown_sentences("en") == "3. Safety 3.1.|Wear gloves.|99. Nut 100.|Washer"
   })
 }
 
@@ -639,7 +626,7 @@ test "a store from the sixth release keeps its list, its indentation and its rul
       """
 
     _ = output("book replace en 3-4 '99. Nut\n100. Washer'")
-    expect shown_sentences("book", "en") == "3. Safety|3.1. Ask Ms. Roy for:|99. Nut|100. Washer"
+    expect shown_sentences("en") == "3. Safety|3.1. Ask Ms. Roy for:|99. Nut|100. Washer"
   })
 }
 
@@ -650,9 +637,8 @@ test "an outline outlasts a round of edits" with scenarios {
   fr = "3. Sécurité\n3.1. Lisez d’abord ce chapitre.\n3.2. Apportez votre matériel :\n"
     + "- Vêtements\n  - Une paire de gants de cuir\n  - Bottes en acier\n- Outils\n\n"
     + "Ne démarrez la presse que si le carter est baissé.\n"
-  with_book(() => {
-    create_new(en, fr)
-    expect output("new jump en 1-2") == """
+  with_texts(en, fr, () => {
+    expect output("book jump en 1-2") == """
       en 1 = fr 1
         en 1: 3. Safety
         fr 1: 3. Sécurité
@@ -669,12 +655,12 @@ test "an outline outlasts a round of edits" with scenarios {
       ("insert en 10 '\nCall the forman if it jams. Then wait.'", 11, 10, 5),
       ("correct en 10 'Call the foreman if it jams.'", 11, 10, 5),
     ] {
-      expect output("new {command}")
+      expect output("book {command}")
         == "{sentence_count} English sentences and 8 French in {pairing_count} pairings: "
           + "0 confirmed, {doubtful_count} doubtful\n"
     }
 
-    expect output("new export en") == """
+    expect output("book export en") == """
       3. Safety
       3.1. Read this chapter first.
       3.2. Bring your own gear:
@@ -694,32 +680,31 @@ test "an outline outlasts a round of edits" with scenarios {
 }
 
 test "pairing by hand, a longer break and the later lines of TEXT, in one session" with scenarios {
-  with_book(() => {
-    create_new(
-      "- Gear\n  - Gloves\n  - Steel boots\n\nStop the press. See the note. Always wear a maks.\n"
-        + "Report every accident the same day.\n",
-      "- Matériel\n  - Des gants\n  - Bottes en acier\n\nArrêtez la presse. Portez bien un masque.\n"
-        + "Signalez tout accident le jour même.\n",
-    )
+  en = "- Gear\n  - Gloves\n  - Steel boots\n\nStop the press. See the note. Always wear a maks.\n"
+    + "Report every accident the same day.\n"
+  fr =
+    "- Matériel\n  - Des gants\n  - Bottes en acier\n\nArrêtez la presse. Portez bien un masque.\n"
+      + "Signalez tout accident le jour même.\n"
+  with_texts(en, fr, () => {
     totals = "7 English sentences and 6 French in 6 pairings: 0 confirmed, 1 doubtful\n"
-    expect output("new status") == totals
-    expect output("new doubtful") == """
+    expect output("book status") == totals
+    expect output("book doubtful") == """
       en 1-2 = fr 1 (doubtful: sentences split differently)
         en 1: - Gear
         en 2: - Gloves
         fr 1: - Matériel
 
       """
-    expect output("new pair --en 5")
+    expect output("book pair --en 5")
       == "7 English sentences and 6 French in 7 pairings: 1 confirmed, 0 doubtful\n"
-    expect run_command("new pair --en 4 --fr 5")
+    expect run_command("book pair --en 4 --fr 5")
       == failure(1, "a confirmed pairing is in the way: en 5 = nothing after fr 4")
-    expect output("new unconfirm en 5") == totals
+    expect output("book unconfirm en 5") == totals
 
-    expect output("new correct en 6 'Always wear a mask.\n\n'") == totals
-    expect output("new replace en 2-3 '- Mittens\n- Steel boots\n- Hat'")
+    expect output("book correct en 6 'Always wear a mask.\n\n'") == totals
+    expect output("book replace en 2-3 '- Mittens\n- Steel boots\n- Hat'")
       == "8 English sentences and 6 French in 6 pairings: 0 confirmed, 2 doubtful\n"
-    expect output("new export en") == """
+    expect output("book export en") == """
       - Gear
         - Mittens
         - Steel boots
@@ -798,31 +783,20 @@ test "a pairing made by hand is confirmed, and its neighbors are realigned" with
 
 test "a sentence that's confirmed as unmatched frees its partner for the one before it"
     with scenarios {
-  with_book(() => {
-    write_file(
-      "en",
-      "Read this chapter before your first shift starts. Wear gloves. See the note below.",
-    )
-    write_file(
-      "fr",
-      "Lisez ce chapitre avant le début de votre tout premier service ici. Portez bien vos gants.",
-    )
-    for language in ["en", "fr"] { _ = output("book revise {language} {language}") }
-    expect outline()[1] == "en 3 = fr 2 (doubtful: en changed, fr changed)"
+  en = "Read this chapter before your first shift starts. Wear gloves. See the note below."
+  fr = "Lisez ce chapitre avant le début de votre tout premier service ici. Portez bien vos gants."
+  with_texts(en, fr, () => {
+    expect outline()[1] == "en 3 = fr 2"
     _ = output("book pair --en 3")
-    expect outline().map(line => line.cut_text(" (").0)
-      == ["en 1 = fr 1", "en 2 = fr 2", "en 3 = nothing after fr 2"]
+    expect outline() == ["en 1 = fr 1", "en 2 = fr 2", "en 3 = nothing after fr 2 (confirmed)"]
   })
 }
 
 test "neighbors are paired across an unmatched sentence by unconfirming it for a while"
     with scenarios {
-  with_book(() => {
-    write_file("en", "Stop the press. See the note below, which is for this edition. Wear gloves.")
-    write_file("fr", "Arrêtez la presse. Portez des gants.")
+  en = "Stop the press. See the note below, which is for this edition. Wear gloves."
+  with_texts(en, "Arrêtez la presse. Portez des gants.", () => {
     for command in [
-      "revise en en",
-      "revise fr fr",
       "pair --en 2",
       "confirm en 1-3",
       "insert fr 2 'Appelez un responsable.'",
@@ -878,13 +852,6 @@ test "a change is doubtful until it's confirmed, and unconfirming doesn't bring 
   })
 }
 
-// The store `new`, which is made from these texts.
-fn create_new(en: Str, fr: Str) {
-  write_file("en", en)
-  write_file("fr", fr)
-  _ = output("new create en fr")
-}
-
 const notice_english = "Press the red button.\nCall extension 214.\nThe first aid kit hangs by the "
   + "door.\nWear gloves.\nReport every accident on the same day.\n"
 
@@ -893,19 +860,18 @@ const notice_french =
     + "près de la porte.\nPortez des gants.\nSignalez tout accident le jour même.\n"
 
 test "each editor sees what the other has changed, until it's confirmed" with scenarios {
-  with_book(() => {
-    create_new(notice_english, notice_french)
+  with_texts(notice_english, notice_french, () => {
     five = "5 English sentences and 5 French in"
-    expect output("new status") == "{five} 5 pairings: 0 confirmed, 0 doubtful\n"
-    expect output("new changes") == ""
-    expect output("new confirm en 1-5") == "{five} 5 pairings: 5 confirmed, 0 doubtful\n"
+    expect output("book status") == "{five} 5 pairings: 0 confirmed, 0 doubtful\n"
+    expect output("book changes") == ""
+    expect output("book confirm en 1-5") == "{five} 5 pairings: 5 confirmed, 0 doubtful\n"
 
     write_file(
       "en",
       notice_english.replace("214", "999").replace("Wear gloves.\n", "") + "Tie back long hair.\n",
     )
-    expect output("new revise en en") == "{five} 6 pairings: 3 confirmed, 3 doubtful\n"
-    expect output("new {each("changes", "changes en")}") == """
+    expect output("book revise en en") == "{five} 6 pairings: 3 confirmed, 3 doubtful\n"
+    expect output("book {each("changes", "changes en")}") == """
       en 2 = fr 2 (doubtful: en changed)
         en 2: Call extension 999.
         fr 2: Appelez le poste 214.
@@ -917,13 +883,13 @@ test "each editor sees what the other has changed, until it's confirmed" with sc
         en 5: Tie back long hair.
 
       """
-    expect output("new changes fr") == ""
+    expect output("book changes fr") == ""
 
     write_file("fr", notice_french.replace("214", "999").replace("Portez des gants.\n", ""))
     four = "5 English sentences and 4 French in 5 pairings:"
-    expect output("new revise fr fr") == "{four} 3 confirmed, 2 doubtful\n"
-    expect output("new confirm en 1-5 --skip-doubtful") == "{four} 3 confirmed, 2 doubtful\n"
-    expect output("new changes fr") == """
+    expect output("book revise fr fr") == "{four} 3 confirmed, 2 doubtful\n"
+    expect output("book confirm en 1-5 --skip-doubtful") == "{four} 3 confirmed, 2 doubtful\n"
+    expect output("book changes fr") == """
       en 2 = fr 2 (doubtful: en changed, fr changed)
         en 2: Call extension 999.
         fr 2: Appelez le poste 999.
@@ -932,21 +898,20 @@ test "each editor sees what the other has changed, until it's confirmed" with sc
 
       """
 
-    expect output("new confirm fr 2") == "{four} 4 confirmed, 1 doubtful\n"
-    expect output("new changes") == output("new jump en 5")
+    expect output("book confirm fr 2") == "{four} 4 confirmed, 1 doubtful\n"
+    expect output("book changes") == output("book jump en 5")
   })
 }
 
 test "a sentence that's moved is listed in both places, and one that's wrapped anew isn't"
     with scenarios {
-  with_book(() => {
-    create_new(notice_english, notice_french)
-    _ = output("new confirm en 1-5")
+  with_texts(notice_english, notice_french, () => {
+    _ = output("book confirm en 1-5")
     wrapped = notice_english.replace("Press the red button.\n", "").replace(" ", "\n")
     rest = wrapped.replace("\n214.", " 214.")  // At the start of a line, it's an item's mark.
     write_file("en", rest + "Press the red button.\n")
-    _ = output("new revise en en")
-    expect output("new changes") == """
+    _ = output("book revise en en")
+    expect output("book changes") == """
       nothing at the start of en = fr 1 (doubtful: en changed, unmatched)
         fr 1: Appuyez sur le bouton rouge.
         was en: Press the red button.
@@ -968,10 +933,9 @@ test "deleting a sentence and then its unmatched translation leaves no work" wit
 }
 
 test "after several edits, the wording from before the first is shown" with scenarios {
-  with_book(() => {
-    create_new("Call\n  extension 214.\u{1b}", "Appelez le poste 214.")
-    for number in [215, 214] { _ = output("new replace en 1 'Call extension {number}.'") }
-    expect output("new jump fr 1") == """
+  with_texts("Call\n  extension 214.\u{1b}", "Appelez le poste 214.", () => {
+    for number in [215, 214] { _ = output("book replace en 1 'Call extension {number}.'") }
+    expect output("book jump fr 1") == """
       en 1 = fr 1 (doubtful: en changed)
         en 1: Call extension 214.
         fr 1: Appelez le poste 214.
@@ -983,11 +947,10 @@ test "after several edits, the wording from before the first is shown" with scen
 
 test "an unmatched sentence's wording goes to the first that's put between the same neighbors"
     with scenarios {
-  with_book(() => {
-    create_new("One. Two. Three. Four.", "")
+  with_texts("One. Two. Three. Four.", "", () => {
     write_file("revised", "Five. Six. Three.")
-    _ = output("new revise en revised")
-    expect output("new show") == """
+    _ = output("book revise en revised")
+    expect output("book show") == """
       en 1 = nothing at the start of fr (doubtful: en changed, unmatched)
         en 1: Five.
         was en: One.
@@ -1006,25 +969,24 @@ test "a correction makes no work, and is the old wording of a later edit" with s
     + "Keep the floor around the press dry.\n\nReport every accident the same day.\n"
   fr = "# Avant de commencer\n\nLisez ce chapitre avant votre premier service. Portez des gants.\n"
     + "Gardez le sol sec autour de la prese.\n\nSignalez tout accident le jour même.\n"
-  with_book(() => {
-    create_new(en, fr)
+  with_texts(en, fr, () => {
     five = "5 English sentences and 5 French in 5 pairings:"
-    expect output("new status") == "{five} 0 confirmed, 0 doubtful\n"
+    expect output("book status") == "{five} 0 confirmed, 0 doubtful\n"
     for command in [
       "confirm en 1-3",
       "correct en 2 'Read this chapter before your first shift.'",
       "correct fr 4 'Gardez le sol sec autour de la presse.'",
     ] {
-      expect output("new {command}") == "{five} 3 confirmed, 0 doubtful\n"
+      expect output("book {command}") == "{five} 3 confirmed, 0 doubtful\n"
     }
 
-    expect run_command("new correct fr 3 'Portez des gants. Et des lunettes.'")
+    expect run_command("book correct fr 3 'Portez des gants. Et des lunettes.'")
       == failure(1, "a correction has to be one sentence")
-    expect output("new export fr") == fr.replace("prese", "presse")
+    expect output("book export fr") == fr.replace("prese", "presse")
 
-    expect output("new replace en 2 'Read this chapter before your second shift.'")
+    expect output("book replace en 2 'Read this chapter before your second shift.'")
       == "{five} 2 confirmed, 1 doubtful\n"
-    expect output("new changes") == """
+    expect output("book changes") == """
       en 2 = fr 2 (doubtful: en changed)
         en 2: Read this chapter before your second shift.
         fr 2: Lisez ce chapitre avant votre premier service.
@@ -1049,7 +1011,7 @@ test "a confirmed pairing of any shape stays, however much a correction differs"
     pairings = outline()
     expect output("book correct en {number} Go.") == totals
     expect outline() == pairings
-    expect shown_sentences("book", "en").split('|').get(number - 1) == "Go."
+    expect shown_sentences("en").split('|').get(number - 1) == "Go."
   })
 }
 
@@ -1089,10 +1051,10 @@ test "a correction takes no earlier change off the list" with scenarios {
 test "a correction leaves the layout that a replacement does" with scenarios {
   arguments = "en {each(1..=3)} '{each("New.", " New. ", "New.\n\n", "no stop")}'"
   with_book(() => {
-    create_new(english, french)
+    _ = output("twin create en fr")
     _ = output("book correct {arguments}")
-    _ = output("new replace {arguments}")
-    expect output("book export en") == output("new export en")
+    _ = output("twin replace {arguments}")
+    expect output("book export en") == output("twin export en")
   })
 }
 
@@ -1129,8 +1091,10 @@ table Change | command: Str {
   unconfirm  | "book unconfirm en 3"
 }
 
-// Leaves a confirmed pairing, a new sentence and old wording for a change to work on.
+// Leaves a confirmed pairing, a new sentence and old wording for a change to work on, and
+// the file that `revise` reads.
 fn begin_work() {
+  write_file("long", long)
   _ = output("book confirm en 3")
   _ = output("book replace fr 2 \"Attendez l'arrêt total des rouleaux avant d'ouvrir le capot.\"")
 }
