@@ -4,8 +4,9 @@ import shlex
 import server/scenarios {
   CommandResult, check_all_or_nothing, check_concurrent, read_file_bytes, run_command, write_file,
 }
+import ./fixtures { pick }
 import ./prose
-import ./releases
+import ./releases { Release, Rules, pages_from }
 
 const english = "Stop the press. Wait until the rollers have stopped turning before\nyou open the "
   + "cover, and never reach inside while the lamp is lit.\n\nWear gloves.\n"
@@ -31,6 +32,11 @@ fn with_texts(en: Str, fr: Str, scene: fn()) {
 
 // The machine has the store `book`, which is made from `english` and `french`.
 fn with_book(scene: fn()) { with_texts(english, french, scene) }
+
+// The machine has the store `book`, as this release left it.
+fn with_older_book(release: Release, scene: fn()) {
+  with_files([("book/pages", pages_from(release))], scene)
+}
 
 fn output(command: Str) -> Text {
   ran = run_command(command)
@@ -139,32 +145,13 @@ test "an older copy of a page is reported, and never shown" with scenarios {
   })
 }
 
-// The first release made this from `long` and `french`, and then deleted English sentences 91-180.
-// It has a branch, two leaves and free pages.
-const first_release_pages: [u8] = embed "golden/first-release.pages"
-
-test "a store from before links had checksums is read, and gets them at its first change"
+// The first two releases each made a store from `long` and `french`, and then deleted English
+// sentences 91-180. It has a branch, two leaves and free pages.
+test "a store whose links have no checksums, or CRCs, is read, and is protected after a change"
     with scenarios {
-  with_book(() => {
-    write_file("book/pages", first_release_pages)
+  with_older_book(each(Release.first, Release.second), () => {
     expect output("book export en") == english.repeat(30)
     expect output("book export fr") == french
-    expect output("book check") == "ok\n"
-
-    _ = output("book confirm en 90")
-    expect output("book export en") == english.repeat(30)
-    expect output("book check") == "ok\n"
-    check_older_pages_are_reported()
-  })
-}
-
-// The second release made this in the same way.
-const second_release_pages: [u8] = embed "golden/second-release.pages"
-
-test "a store whose links have CRCs is read and changed" with scenarios {
-  with_book(() => {
-    write_file("book/pages", second_release_pages)
-    expect output("book export en") == english.repeat(30)
     expect output("book check") == "ok\n"
 
     _ = output("book confirm en 90")
@@ -226,9 +213,7 @@ test "words that only look like abbreviations still end a sentence" with scenari
   })
 }
 
-// The third release made this from the chapter above, and then confirmed all of it.
-const third_release_pages: [u8] = embed "golden/third-release.pages"
-
+// The third release made its store from the chapter, and then confirmed all of it.
 const third_release_listing = """
   en 1 = fr 1 (confirmed)
     en 1: # Chapter 2.
@@ -258,8 +243,7 @@ const third_release_listing = """
 
 test "an older store keeps its text and its confirmed pairings, even those that were cut wrongly"
     with scenarios {
-  with_book(() => {
-    write_file("book/pages", third_release_pages)
+  with_older_book(:third, () => {
     for (language, text) in [("en", chapter_english), ("fr", chapter_french)] {
       expect output("book export {language}") == text
       write_file("own", text)
@@ -280,25 +264,21 @@ test "an older store keeps its text and its confirmed pairings, even those that 
 }
 
 test "an older store cuts new text by its own rules" with scenarios {
-  with_book(() => {
-    write_file("book/pages", third_release_pages)
+  with_older_book(:third, () => {
     _ = output("book replace en 1-9 'Ask Ms. Roy.'")
     _ = output("book insert en 3 'See art. 5.'")
     expect shown_sentences("en") == "Ask Ms.|Roy.|See art.|5."
   })
 }
 
-// The fourth release made this from 40 copies of three sentences, confirmed all of it, and then
-// reworded English sentence 119 to this. It has a branch and two leaves.
-const fourth_release_pages: [u8] = embed "golden/fourth-release.pages"
-
+// The fourth release made its store from 40 copies of three sentences, confirmed all of it, and
+// then reworded English sentence 119 to this. It has a branch and two leaves.
 const fourth_release_edit =
   "en 119 = fr 119\n  en 119: Call extension 215.\n" + "  fr 119: Appelez le poste 214.\n"
 
 test "a store from before the list of changes has nothing on it, and keeps its confirmations"
     with scenarios {
-  with_book(() => {
-    write_file("book/pages", fourth_release_pages)
+  with_older_book(:fourth, () => {
     expect output("book status").ends_with("120 pairings: 119 confirmed, 0 doubtful\n")
     expect output("book jump en 119") == fourth_release_edit
     expect output("book changes") == ""
@@ -317,14 +297,7 @@ test "a store from before the list of changes has nothing on it, and keeps its c
 }
 
 test "a store from any earlier release takes a correction" with scenarios {
-  with_book(() => {
-    write_file(
-      "book/pages",
-      each(
-        first_release_pages, second_release_pages, third_release_pages, fourth_release_pages,
-        fifth_release_pages,
-      ),
-    )
+  with_older_book(each(Release.first, :second, :third, :fourth, :fifth), () => {
     _ = output("book confirm en 1")
     (totals, shown) = (output("book status"), shown_sentences("en"))
     expect output("book correct en 1 Go.") == totals
@@ -336,7 +309,7 @@ test "a store from any earlier release takes a correction" with scenarios {
 test "a correction has to be one sentence by the store's own rules" with scenarios {
   with_book(() => {
     _ = output("book correct en 1 'Ask Ms. Roy.'")
-    write_file("book/pages", third_release_pages)
+    write_file("book/pages", pages_from(:third))
     expect run_command("book correct en 1 'Ask Ms. Roy.'")
       == failure(1, "a correction has to be one sentence")
   })
@@ -373,10 +346,10 @@ const unseen: List<Text> = ["\u{feff}", "\u{a0}", "\u{b}", "\u{c}", "\r", "\u{20
 
 fn awkward_text(edit rng: random.Rng) -> Text {
   gaps: List<Text> = [" ", " ", " ", "", "\n", "\r\n", "\n\n"]
-  var text = copy gaps[rng.below(gaps.size)]
+  var text = pick(edit rng, gaps)
   for _ in 0..=rng.below(5) {
-    while rng.below(3) == 0 { text.add(unseen[rng.below(unseen.size)]) }
-    text.add(awkward_words[rng.below(awkward_words.size)] + gaps[rng.below(gaps.size)])
+    while rng.below(3) == 0 { text.add(pick(edit rng, unseen)) }
+    text.add(pick(edit rng, awkward_words) + pick(edit rng, gaps))
   }
 
   text
@@ -400,34 +373,37 @@ fn edit_awkwardly(edit rng: random.Rng) {
 }
 
 // Corrects one English sentence, to the first that some awkward text has.
-fn correct_awkwardly(edit rng: random.Rng, rules: releases.Rules) {
+fn correct_awkwardly(edit rng: random.Rng, rules: Rules) {
   found = prose.split(awkward_text(edit rng), rules)
   text = found.first_where(each => not unicode.trim(each).is_empty()) else panic("it has a word")
   _ = output("book correct en {1 + rng.below(english_count())} -- {shlex.quote(text)}")
+}
+
+// Edits the book in rounds, and after each one revises it with its own export.
+fn check_own_export_changes_nothing(seed: u32, rules: Rules) {
+  var rng = random.new(seed)
+  _ = output("book insert en 1 '{unseen[seed % unseen.size]}Go.'")
+  for edit_count in 0..5 {
+    for _ in 0..edit_count { edit_awkwardly(edit rng) }
+    _ = output("book confirm en 1-{1 + rng.below(english_count())}")
+    if rng.below(2) == 0 { correct_awkwardly(edit rng, rules) }
+
+    (shown, exported) = (output("book show"), output("book export en"))
+    write_file("own", exported)
+    _ = output("book revise en own")
+    expect (output("book show"), output("book export en")) == (shown, exported)
+  }
 }
 
 test "a revision with a store's own export changes nothing, whatever came before" (
   seed: u32,
   is_older: Bool,
 ) with scenarios {
-  opening = unseen[seed % unseen.size]
-  with_book(() => {
-    if is_older { write_file("book/pages", third_release_pages) }
-    var rng = random.new(seed)
-    _ = output("book insert en 1 '{opening}Go.'")
-    for edit_count in 0..5 {
-      for _ in 0..edit_count { edit_awkwardly(edit rng) }
-      _ = output("book confirm en 1-{1 + rng.below(english_count())}")
-      if rng.below(2) == 0 {
-        correct_awkwardly(edit rng, if is_older { :basic } else { releases.latest.rules })
-      }
-
-      (shown, exported) = (output("book show"), output("book export en"))
-      write_file("own", exported)
-      _ = output("book revise en own")
-      expect (output("book show"), output("book export en")) == (shown, exported)
-    }
-  })
+  if is_older {
+    with_older_book(:third, () => check_own_export_changes_nothing(seed, Release.third.rules))
+  } else {
+    with_book(() => check_own_export_changes_nothing(seed, releases.latest.rules))
+  }
 }
 
 test "a page file that's cut to nothing is damage, and isn't written over" with scenarios {
@@ -582,14 +558,11 @@ test "a break that was typed is kept like one from the file" with scenarios {
 
 // The fifth release made this text by inserting `- Goggles.` and `\nA new paragrpah. More.`, and
 // then confirmed all of it.
-const fifth_release_pages: [u8] = embed "golden/fifth-release.pages"
-
 const fifth_release_text = "3. Safety\n3.1. Wear gloves.\n\n- Gloves.\n- Goggles.\n- Boots.\n\n"
   + "One. Two.\n\nA new paragrpah. More.\n"
 
 test "a break that was typed into an older store is kept too" with scenarios {
-  with_book(() => {
-    write_file("book/pages", fifth_release_pages)
+  with_older_book(:fifth, () => {
     expect output("book export en") == fifth_release_text
     totals = output("book status")
     expect output("book correct en 8 'A new paragraph.'") == totals
@@ -598,8 +571,7 @@ test "a break that was typed into an older store is kept too" with scenarios {
 }
 
 test "an older store goes on cutting section numbers in the old places" with scenarios {
-  with_book(() => {
-    write_file("book/pages", fifth_release_pages)
+  with_older_book(:fifth, () => {
     shown = output("book show")
     write_file("own", fifth_release_text)
     _ = output("book revise en own")
@@ -610,12 +582,10 @@ test "an older store goes on cutting section numbers in the old places" with sce
   })
 }
 
-// The sixth release made this with `- Gloves`, confirmed all of it, and then replaced that item.
-const sixth_release_pages: [u8] = embed "golden/sixth-release.pages"
-
+// The sixth release made its store with `- Gloves`, confirmed all of it, and then replaced that
+// item.
 test "a store from the sixth release keeps its list, its indentation and its rules" with scenarios {
-  with_book(() => {
-    write_file("book/pages", sixth_release_pages)
+  with_older_book(:sixth, () => {
     expect output("book export en") == "3. Safety\n3.1. Ask Ms. Roy for:\n  - Mitts\n  - Boots\n"
     expect output("book changes") == """
       en 3 = fr 3 (doubtful: en changed)
