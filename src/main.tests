@@ -326,7 +326,7 @@ test "a byte-order mark in a text's first sentence survives a revision" with sce
 
     write_file("revised", own.replace("gloves", "mitts"))
     _ = output("book revise en revised")
-    expect outline()[0] == "en 1 = fr 1 (confirmed)"
+    expect pairing_lines()[0] == "en 1 = fr 1 (confirmed)"
 
     // Before any other sentence, it's just the file's mark.
     write_file("revised", own.replace("Stop the press. ", ""))
@@ -430,20 +430,20 @@ test "only one of two runs creates a store" with scenarios {
 }
 
 // The first line of each pairing in the book.
-fn outline() -> List<Text> {
+fn pairing_lines() -> List<Text> {
   output("book show").lines().filter(line => not line.starts_with(" ")).map(line => "{line}")
 }
 
 test "pairings are confirmed and unconfirmed by any of their sentences" with scenarios {
   with_book(() => {
-    original = outline()
+    original = pairing_lines()
     expect output("book confirm en 1-3 --skip-doubtful").ends_with("2 confirmed, 1 doubtful\n")
     _ = output("book confirm fr 3")
-    expect outline()
+    expect pairing_lines()
       == ["en 1 = fr 1 (confirmed)", "en 2 = fr 2-3 (confirmed)", "en 3 = fr 4 (confirmed)"]
     expect output("book doubtful") == ""
     _ = output("book unconfirm fr 1-2")
-    expect outline() == [original[0], original[1], "en 3 = fr 4 (confirmed)"]
+    expect pairing_lines() == [original[0], original[1], "en 3 = fr 4 (confirmed)"]
     expect run_command("book confirm fr 4-5") == failure(1, "the French text has 4 sentences")
   })
 }
@@ -455,7 +455,7 @@ test "a new sentence is unmatched until it's translated" with scenarios {
     expect output("book doubtful")
       == "en 2 = nothing after fr 1 (doubtful: en changed, unmatched)\n  en 2: Call a supervisor.\n"
     _ = output("book insert fr 2 'Appelez un responsable.'")
-    expect outline() == [
+    expect pairing_lines() == [
       "en 1 = fr 1 (confirmed)",
       "en 2 = fr 2 (doubtful: en changed, fr changed)",
       "en 3 = fr 3-4 (confirmed)",
@@ -470,7 +470,7 @@ test "a revised file unconfirms what's reworded, and not what's only wrapped ane
     revised = english.replace("before\nyou ", "before you\n").replace("gloves", "thick gloves")
     write_file("revised", revised)
     _ = output("book revise en revised")
-    expect outline() == [
+    expect pairing_lines() == [
       "en 1 = fr 1 (confirmed)",
       "en 2 = fr 2-3 (confirmed)",
       "en 3 = fr 4 (doubtful: en changed)",
@@ -486,7 +486,8 @@ test "rewording a sentence doesn't move its confirmation to a look-alike" with s
     _ = output("book confirm en 1-5")
     write_file("new", "Open the top. Wear a mask. Drain the tray. Wear gloves. Shut it.")
     _ = output("book revise en new")
-    expect outline().filter(line => line.ends_with("(confirmed)")) == ["en 4 = fr 4 (confirmed)"]
+    expect pairing_lines().filter(line => line.ends_with("(confirmed)"))
+      == ["en 4 = fr 4 (confirmed)"]
   })
 }
 
@@ -740,14 +741,14 @@ test "an edit that's refused changes nothing" with scenarios {
 test "a pairing made by hand is confirmed, and its neighbors are realigned" with scenarios {
   with_book(() => {
     _ = output("book pair --fr 3")
-    expect outline() == [
+    expect pairing_lines() == [
       "en 1 = fr 1",
       "en 2 = fr 2 (doubtful: lengths differ)",
       "nothing after en 2 = fr 3 (confirmed)",
       "en 3 = fr 4",
     ]
     for _ in 0..2 { _ = output("book pair --en 1-2 --fr 1-2") }
-    expect outline()[0] == "en 1-2 = fr 1-2 (confirmed)"
+    expect pairing_lines()[0] == "en 1-2 = fr 1-2 (confirmed)"
   })
 }
 
@@ -756,9 +757,10 @@ test "a sentence that's confirmed as unmatched frees its partner for the one bef
   en = "Read this chapter before your first shift starts. Wear gloves. See the note below."
   fr = "Lisez ce chapitre avant le début de votre tout premier service ici. Portez bien vos gants."
   with_texts(en, fr, () => {
-    expect outline()[1] == "en 3 = fr 2"
+    expect pairing_lines()[1] == "en 3 = fr 2"
     _ = output("book pair --en 3")
-    expect outline() == ["en 1 = fr 1", "en 2 = fr 2", "en 3 = nothing after fr 2 (confirmed)"]
+    expect pairing_lines()
+      == ["en 1 = fr 1", "en 2 = fr 2", "en 3 = nothing after fr 2 (confirmed)"]
   })
 }
 
@@ -781,7 +783,7 @@ test "neighbors are paired across an unmatched sentence by unconfirming it for a
       _ = output("book {command}")
     }
 
-    expect outline() == [
+    expect pairing_lines() == [
       "en 1 = fr 1 (confirmed)",
       "en 2 = fr 2 (confirmed)",
       "en 3 = nothing after fr 2 (confirmed)",
@@ -810,11 +812,11 @@ test "a change is doubtful until it's confirmed, and unconfirming doesn't bring 
     _ = output("book replace en 1 'Stop the drill.'")
     _ = output("book replace fr 4 'Portez un masque.'")
     expect output("book confirm en 1-3 --skip-doubtful").ends_with("0 confirmed, 3 doubtful\n")
-    expect outline()[0] == "en 1 = fr 1 (doubtful: en changed)"
+    expect pairing_lines()[0] == "en 1 = fr 1 (doubtful: en changed)"
 
     _ = output("book {each("confirm fr 1", "pair --en 1 --fr 1")}")
     _ = output("book unconfirm en 1-3")
-    expect outline() == [
+    expect pairing_lines() == [
       "en 1 = fr 1",
       "en 2 = fr 2-3 (doubtful: sentences split differently)",
       "en 3 = fr 4 (doubtful: fr changed)",
@@ -978,9 +980,9 @@ test "a confirmed pairing of any shape stays, however much a correction differs"
 
   with_book(() => {
     totals = output("book pair {sides}")
-    pairings = outline()
+    pairings = pairing_lines()
     expect output("book correct en {number} Go.") == totals
-    expect outline() == pairings
+    expect pairing_lines() == pairings
     expect shown_sentences("en").split('|').get(number - 1) == "Go."
   })
 }
@@ -989,7 +991,7 @@ test "an unconfirmed pairing is realigned with a correction's length" with scena
   with_book(() => {
     _ = output("book correct en 2 'Wait until the rollers stop before you open the cover.'")
     _ = output("book correct en 3 'Never reach inside while the lamp is lit, and wear gloves.'")
-    expect outline()
+    expect pairing_lines()
       == ["en 1 = fr 1", "en 2 = fr 2", "en 3 = fr 3-4 (doubtful: sentences split differently)"]
     expect output("book changes") == ""
   })
