@@ -1,29 +1,39 @@
-// These tests run the real main on a simulated machine.
+// These tests run the real main on a simulated machine. Here are the helpers for that, and the
+// tests of making and reading a store. Each other subject has a file in commands/.
 import random
 import shlex
-import server/scenarios {
-  CommandResult, check_all_or_nothing, check_concurrent, read_file_bytes, run_command, write_file,
-}
+import server/scenarios { CommandResult, read_file_bytes, run_command, write_file }
 import ./fixtures { pick }
 import ./prose
 import ./releases { Release, Rules, pages_from }
+import ./commands/damage { check_older_pages_are_reported }
 
-const english = "Stop the press. Wait until the rollers have stopped turning before\nyou open the "
-  + "cover, and never reach inside while the lamp is lit.\n\nWear gloves.\n"
+pub const english =
+  "Stop the press. Wait until the rollers have stopped turning before\nyou open the "
+    + "cover, and never reach inside while the lamp is lit.\n\nWear gloves.\n"
 
-const french = "Arrêtez la presse. Attendez l'arrêt complet des rouleaux avant d'ouvrir le capot. "
-  + "N'y mettez jamais la main tant que le voyant est allumé.\n\nPortez des gants.\n"
+pub const french =
+  "Arrêtez la presse. Attendez l'arrêt complet des rouleaux avant d'ouvrir le capot. "
+    + "N'y mettez jamais la main tant que le voyant est allumé.\n\nPortez des gants.\n"
 
 // Enough to need new pages.
-const long = english.repeat(60)
+pub const long = english.repeat(60)
+
+// The basic rules cut these in the wrong places.
+pub const chapter_english = "# Chapter 2. Safety\nAsk Ms. Roy for form No. 4. J.-P. Roy signs it. "
+  + "“Dr. Lee is in,” she said. See art. 5 of the Act.\n"
+
+pub const chapter_french =
+  "# Chapitre 2. Sécurité\nDemandez à Mme Roy le formulaire no 4. J.-P. Roy "
+    + "le signe. « Le Dr Lee est là », dit-elle. Voir l’art. 5 de la Loi.\n"
 
 // Runs a test's commands on a machine that has these files, and no store.
-fn with_files(files: [(Str, [u8])], scene: fn()) {
+pub fn with_files(files: [(Str, [u8])], scene: fn()) {
   scenarios.run(main, autostart: false, files: files, scene)
 }
 
 // The machine has the store `book`, which is made from the files `en` and `fr`, with these texts.
-fn with_texts(en: Str, fr: Str, scene: fn()) {
+pub fn with_texts(en: Str, fr: Str, scene: fn()) {
   with_files([("en", en), ("fr", fr)], () => {
     _ = output("book create en fr")
     scene()
@@ -31,21 +41,33 @@ fn with_texts(en: Str, fr: Str, scene: fn()) {
 }
 
 // The machine has the store `book`, which is made from `english` and `french`.
-fn with_book(scene: fn()) { with_texts(english, french, scene) }
+pub fn with_book(scene: fn()) { with_texts(english, french, scene) }
 
 // The machine has the store `book`, as this release left it.
-fn with_older_book(release: Release, scene: fn()) {
+pub fn with_older_book(release: Release, scene: fn()) {
   with_files([("book/pages", pages_from(release))], scene)
 }
 
-fn output(command: Str) -> Text {
+pub fn output(command: Str) -> Text {
   ran = run_command(command)
   expect (ran.exit_code, ran.stderr) == (0, "")
   ran.stdout
 }
 
-fn failure(exit_code: u8, message: Str) -> CommandResult {
+pub fn failure(exit_code: u8, message: Str) -> CommandResult {
   CommandResult { exit_code, stderr: "bitext: {message}\n" }
+}
+
+// The sentences of one language, as `show` words them.
+pub fn shown_sentences(language: Str) -> Text {
+  lines = output("book show")
+  own = lines.lines().filter(line => line.starts_with("  {language} "))
+  own.map(line => line.cut_text(": ").1 else panic("a sentence follows its number")).join("|")
+}
+
+// The first line of each pairing in the book.
+pub fn pairing_lines() -> List<Text> {
+  output("book show").lines().filter(line => not line.starts_with(" ")).map(line => "{line}")
 }
 
 const middle = """
@@ -105,46 +127,6 @@ test "a count of a thousand is written as it's typed" with scenarios {
   })
 }
 
-test "a damaged page is reported, and never shown" (position: u16, is_cut: Bool) with scenarios {
-  with_book(() => {
-    var pages = read_file_bytes("book/pages") else panic("the store has a page file")
-    at = Int(position) % pages.size
-    if is_cut { pages.truncate(at) } else { pages[at] ^= 1 }
-    write_file("book/pages", pages)
-    problem = if is_cut { "is missing" } else { "fails its checksum" }
-    for command in ["book check", "book export en"] {
-      expect run_command(command) == failure(4, "book is damaged: page {at / 4096} {problem}")
-    }
-  })
-}
-
-// Rewords a sentence, and puts back each page that changed in turn, as a lost write would.
-fn check_older_pages_are_reported() {
-  older = read_file_bytes("book/pages") else panic("the store has a page file")
-  _ = output("book replace en 1 'Stop the drill.'")
-  newer = read_file_bytes("book/pages") else panic("the store has a page file")
-  shown = CommandResult { stdout: output("book show") }
-  damaged = failure(4, "book is damaged: its pages aren't all from the same version")
-  for at in 0..older.size by 4096 {
-    mixed = concat([newer[..at], older[at..at + 4096], newer[at + 4096..]])
-    if mixed == newer { continue }
-    write_file("book/pages", mixed)
-    expect run_command("book check") == damaged
-
-    // A free page holds just a checksum, and only `check` and a change read it.
-    expect run_command("book show") == if newer.le16(at + 12) == 4 { shown } else { damaged }
-  }
-}
-
-test "an older copy of a page is reported, and never shown" with scenarios {
-  text = each(english, long)
-  with_book(() => {
-    write_file("revised", text)
-    _ = output("book revise en revised")
-    check_older_pages_are_reported()
-  })
-}
-
 // The first two releases each made a store from `long` and `french`, and then deleted English
 // sentences 91-180. It has a branch, two leaves and free pages.
 test "a store whose links have no checksums, or CRCs, is read, and is protected after a change"
@@ -159,19 +141,6 @@ test "a store whose links have no checksums, or CRCs, is read, and is protected 
     expect output("book check") == "ok\n"
     check_older_pages_are_reported()
   })
-}
-
-const chapter_english = "# Chapter 2. Safety\nAsk Ms. Roy for form No. 4. J.-P. Roy signs it. "
-  + "“Dr. Lee is in,” she said. See art. 5 of the Act.\n"
-
-const chapter_french = "# Chapitre 2. Sécurité\nDemandez à Mme Roy le formulaire no 4. J.-P. Roy "
-  + "le signe. « Le Dr Lee est là », dit-elle. Voir l’art. 5 de la Loi.\n"
-
-// The sentences of one language, as `show` words them.
-fn shown_sentences(language: Str) -> Text {
-  lines = output("book show")
-  own = lines.lines().filter(line => line.starts_with("  {language} "))
-  own.map(line => line.cut_text(": ").1 else panic("a sentence follows its number")).join("|")
 }
 
 test "headings and names aren't cut in two" with scenarios {
@@ -404,34 +373,6 @@ test "a revision with a store's own export changes nothing, whatever came before
   } else {
     with_book(() => check_own_export_changes_nothing(seed, releases.latest.rules))
   }
-}
-
-test "a page file that's cut to nothing is damage, and isn't written over" with scenarios {
-  with_book(() => {
-    write_file("book/pages", "")
-    for command in ["book check", "book status", "book insert en 1 New."] {
-      expect run_command(command) == failure(4, "book is damaged: page 0 is missing")
-    }
-
-    expect run_command("book create en fr") == failure(1, "there is already a store at book")
-  })
-}
-
-test "a store is created whole or not at all" with scenarios {
-  with_files([("en", english), ("fr", french)], () => {
-    check_all_or_nothing("book create en fr", reads: ["book show", "book check"])
-  })
-}
-
-test "only one of two runs creates a store" with scenarios {
-  with_files([("en", english), ("fr", french), ("empty", "")], () => {
-    check_concurrent("book create en fr", "book create en empty", reads: ["book show"])
-  })
-}
-
-// The first line of each pairing in the book.
-fn pairing_lines() -> List<Text> {
-  output("book show").lines().filter(line => not line.starts_with(" ")).map(line => "{line}")
 }
 
 test "pairings are confirmed and unconfirmed by any of their sentences" with scenarios {
@@ -1048,45 +989,5 @@ test "a correction that's refused changes nothing" with scenarios {
     }
 
     expect read_file_bytes("book/pages") == pages
-  })
-}
-
-// Every kind of command that changes a store.
-table Change | command: Str {
-  insert     | "book insert fr 2 Attention."
-  replace    | "book replace en 2-3 'Wait. Then open the cover.'"
-  correct    | "book correct en 2 'Wait until the rollers stop.'"
-  delete     | "book delete en 2"
-  revise     | "book revise en long"
-  confirm    | "book confirm en 1-2"
-  pair       | "book pair --en 2 --fr 2"
-  unconfirm  | "book unconfirm en 3"
-}
-
-// Leaves a confirmed pairing, a new sentence and old wording for a change to work on, and
-// the file that `revise` reads.
-fn begin_work() {
-  write_file("long", long)
-  _ = output("book confirm en 3")
-  _ = output("book replace fr 2 \"Attendez l'arrêt total des rouleaux avant d'ouvrir le capot.\"")
-}
-
-test "whatever fails, text, pairings and the list of changes are all old or all new"
-    with scenarios {
-  set_time_limit(5m)
-  change = each(Change.all)
-  with_book(() => {
-    begin_work()
-    check_all_or_nothing(change.command, reads: ["book show", "book export en", "book check"])
-  })
-}
-
-test "two commands at once act as if one ran after the other" (first: Change?, second: Change?)
-    with scenarios {
-  with_book(() => {
-    begin_work()
-    check_concurrent(first?.command else "book show", second?.command else "book show", reads: [
-      "book show", "book check",
-    ])
   })
 }
