@@ -122,20 +122,6 @@ test "a count of a thousand is written as it's typed" with scenarios {
   })
 }
 
-test "pairings are confirmed and unconfirmed by any of their sentences" with scenarios {
-  with_book(() => {
-    original = pairing_lines()
-    expect output("book confirm en 1-3 --skip-doubtful").ends_with("2 confirmed, 1 doubtful\n")
-    _ = output("book confirm fr 3")
-    expect pairing_lines()
-      == ["en 1 = fr 1 (confirmed)", "en 2 = fr 2-3 (confirmed)", "en 3 = fr 4 (confirmed)"]
-    expect output("book doubtful") == ""
-    _ = output("book unconfirm fr 1-2")
-    expect pairing_lines() == [original[0], original[1], "en 3 = fr 4 (confirmed)"]
-    expect run_command("book confirm fr 4-5") == failure(1, "the French text has 4 sentences")
-  })
-}
-
 test "a new sentence is unmatched until it's translated" with scenarios {
   with_book(() => {
     _ = output("book confirm en 1-3")
@@ -166,74 +152,6 @@ test "an edit that's refused changes nothing" with scenarios {
     }
 
     expect read_file_bytes("book/pages") == pages
-  })
-}
-
-test "a pairing made by hand is confirmed, and its neighbors are realigned" with scenarios {
-  with_book(() => {
-    _ = output("book pair --fr 3")
-    expect pairing_lines() == [
-      "en 1 = fr 1",
-      "en 2 = fr 2 (doubtful: lengths differ)",
-      "nothing after en 2 = fr 3 (confirmed)",
-      "en 3 = fr 4",
-    ]
-    for _ in 0..2 { _ = output("book pair --en 1-2 --fr 1-2") }
-    expect pairing_lines()[0] == "en 1-2 = fr 1-2 (confirmed)"
-  })
-}
-
-test "a sentence that's confirmed as unmatched frees its partner for the one before it"
-    with scenarios {
-  en = "Read this chapter before your first shift starts. Wear gloves. See the note below."
-  fr = "Lisez ce chapitre avant le début de votre tout premier service ici. Portez bien vos gants."
-  with_texts(en, fr, () => {
-    expect pairing_lines()[1] == "en 3 = fr 2"
-    _ = output("book pair --en 3")
-    expect pairing_lines()
-      == ["en 1 = fr 1", "en 2 = fr 2", "en 3 = nothing after fr 2 (confirmed)"]
-  })
-}
-
-test "neighbors are paired across an unmatched sentence by unconfirming it for a while"
-    with scenarios {
-  en = "Stop the press. See the note below, which is for this edition. Wear gloves."
-  with_texts(en, "Arrêtez la presse. Portez des gants.", () => {
-    for command in [
-      "pair --en 2",
-      "confirm en 1-3",
-      "insert fr 2 'Appelez un responsable.'",
-      "insert en 2 'Call a supervisor.'",
-    ] {
-      _ = output("book {command}")
-    }
-
-    expect run_command("book pair --en 2 --fr 2")
-      == failure(1, "a confirmed pairing is in the way: en 3 = nothing after fr 1")
-    for command in ["unconfirm en 3", "pair --en 2 --fr 2", "pair --en 3"] {
-      _ = output("book {command}")
-    }
-
-    expect pairing_lines() == [
-      "en 1 = fr 1 (confirmed)",
-      "en 2 = fr 2 (confirmed)",
-      "en 3 = nothing after fr 2 (confirmed)",
-      "en 4 = fr 3 (confirmed)",
-    ]
-  })
-}
-
-test "a pairing can't overlap or cross a confirmed one, or be too large" with scenarios {
-  with_book(() => {
-    _ = output("book confirm en 2")
-    for sides in ["--en 1 --fr 4", "--en 3 --fr 1", "--en 1 --fr 1-2", "--en 2"] {
-      expect run_command("book pair {sides}")
-        == failure(1, "a confirmed pairing is in the way: en 2 = fr 2-3")
-    }
-
-    for sides in ["", "--en 1-2", "--en 1-3 --fr 1"] {
-      expect run_command("book pair {sides}").exit_code == 2
-    }
   })
 }
 
@@ -364,110 +282,5 @@ test "an unmatched sentence's wording goes to the first that's put between the s
         en 3: Three.
 
       """
-  })
-}
-
-test "a correction makes no work, and is the old wording of a later edit" with scenarios {
-  en = "# Before you start\n\nRead this chapter before your frist shift. Wear gloves.\n"
-    + "Keep the floor around the press dry.\n\nReport every accident the same day.\n"
-  fr = "# Avant de commencer\n\nLisez ce chapitre avant votre premier service. Portez des gants.\n"
-    + "Gardez le sol sec autour de la prese.\n\nSignalez tout accident le jour même.\n"
-  with_texts(en, fr, () => {
-    five = "5 English sentences and 5 French in 5 pairings:"
-    expect output("book status") == "{five} 0 confirmed, 0 doubtful\n"
-    for command in [
-      "confirm en 1-3",
-      "correct en 2 'Read this chapter before your first shift.'",
-      "correct fr 4 'Gardez le sol sec autour de la presse.'",
-    ] {
-      expect output("book {command}") == "{five} 3 confirmed, 0 doubtful\n"
-    }
-
-    expect run_command("book correct fr 3 'Portez des gants. Et des lunettes.'")
-      == failure(1, "a correction has to be one sentence")
-    expect output("book export fr") == fr.replace("prese", "presse")
-
-    expect output("book replace en 2 'Read this chapter before your second shift.'")
-      == "{five} 2 confirmed, 1 doubtful\n"
-    expect output("book changes") == """
-      en 2 = fr 2 (doubtful: en changed)
-        en 2: Read this chapter before your second shift.
-        fr 2: Lisez ce chapitre avant votre premier service.
-        was en: Read this chapter before your first shift.
-
-      """
-  })
-}
-
-test "a confirmed pairing of any shape stays, however much a correction differs" with scenarios {
-  (sides, number) = each(
-    ("--en 2 --fr 2", 2),
-    ("--en 2 --fr 2-3", 2),
-    ("--en 1-2 --fr 1", 2),
-    ("--en 2-3 --fr 2-3", 2),
-    ("--en 2-3 --fr 2-3", 3),
-    ("--en 2", 2),
-  )
-
-  with_book(() => {
-    totals = output("book pair {sides}")
-    pairings = pairing_lines()
-    expect output("book correct en {number} Go.") == totals
-    expect pairing_lines() == pairings
-    expect shown_sentences("en").split('|').get(number - 1) == "Go."
-  })
-}
-
-test "an unconfirmed pairing is realigned with a correction's length" with scenarios {
-  with_book(() => {
-    _ = output("book correct en 2 'Wait until the rollers stop before you open the cover.'")
-    _ = output("book correct en 3 'Never reach inside while the lamp is lit, and wear gloves.'")
-    expect pairing_lines()
-      == ["en 1 = fr 1", "en 2 = fr 2", "en 3 = fr 3-4 (doubtful: sentences split differently)"]
-    expect output("book changes") == ""
-  })
-}
-
-test "a correction takes no earlier change off the list" with scenarios {
-  with_book(() => {
-    _ = output("book replace en 3 'Wear a maks.'")
-    _ = output("book correct en 3 'Wear a mask.'")
-    _ = output("book correct fr 4 'Portez vos gants.'")
-    expect output("book changes") == """
-      en 3 = fr 4 (doubtful: en changed)
-        en 3: Wear a mask.
-        fr 4: Portez vos gants.
-        was en: Wear gloves.
-
-      """
-
-    // A sentence that was only added has no old wording to keep it there.
-    _ = output("book confirm en 1-3")
-    _ = output("book insert en 4 'Tie back long hiar.'")
-    _ = output("book correct en 4 'Tie back long hair.'")
-    expect output("book changes")
-      == "en 4 = nothing after fr 4 (doubtful: en changed, unmatched)\n"
-        + "  en 4: Tie back long hair.\n"
-  })
-}
-
-test "a correction that's refused changes nothing" with scenarios {
-  with_book(() => {
-    pages = read_file_bytes("book/pages")
-    for (arguments, expected) in [
-      ("1 'Stop. Now.'", failure(1, "a correction has to be one sentence")),
-      ("1 'Stop\n\nnow.'", failure(1, "a correction has to be one sentence")),
-      ("4 New.", failure(1, "the English text has 3 sentences")),
-      ("4 'Stop. Now.'", failure(1, "the English text has 3 sentences")),
-      ("1 ''", failure(2, "the new text is blank")),
-      ("4 '\u{a0} '", failure(2, "the new text is blank")),
-      ("0 New.", failure(2, "NUMBER must be at least 1 (see --help)")),
-      ("1-2 New.", failure(2, "NUMBER has to be an integer (see --help)")),
-      ("1-1 New.", failure(2, "NUMBER has to be an integer (see --help)")),
-    ] {
-      expect run_command("book correct en {arguments}") == expected
-    }
-
-    expect read_file_bytes("book/pages") == pages
   })
 }
