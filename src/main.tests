@@ -1,5 +1,6 @@
 // These tests run the real main on a simulated machine. Here are the helpers for that, and the
-// tests of making and reading a store. Each other subject has a file in commands/.
+// tests of making a store, reading it and being refused. Each other subject has a file in
+// commands/.
 import server/scenarios { CommandResult, read_file_bytes, run_command, write_file }
 import ./releases { Release, pages_from }
 

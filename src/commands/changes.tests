@@ -1,6 +1,6 @@
 // The list of changes, which tells each editor what the other has done.
 import server/scenarios { write_file }
-import ../main { long, output, pairing_lines, with_book, with_texts }
+import ../main { output, pairing_lines, with_book, with_texts }
 
 test "a new sentence is unmatched until it's translated" with scenarios {
   with_book(() => {
