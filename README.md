@@ -99,13 +99,31 @@ number such as `7` or a range such as `7-9`, counted from 1. Text is UTF-8.
 The exit code is 1 for a request that's refused, 2 for a wrong argument, 3 if a file can't be read or
 written, and 4 for a damaged store.
 
-A confirmed unmatched sentence holds its place in both texts. Text that's added or reworded right at
-that place can land across from its translation, and nothing can be paired across it. To get round
-that, `unconfirm` that sentence, `pair` its neighbors, and confirm it as unmatched again:
+A sentence that needs no translation can be confirmed as unmatched. It then holds its place in both
+texts, and nothing can be paired across it:
 
-    $ tmp/main tmp/book unconfirm en 3
-    $ tmp/main tmp/book pair --en 2 --fr 2
+    $ tmp/main tmp/book insert en 3 'A copy in large print is kept at the front desk.'
+    12 English sentences and 11 French in 11 pairings: 10 confirmed, 1 doubtful
     $ tmp/main tmp/book pair --en 3
+    12 English sentences and 11 French in 11 pairings: 11 confirmed, 0 doubtful
+
+So text that's added right there can land across from its translation:
+
+    $ tmp/main tmp/book insert fr 3 'Posez des questions.'
+    12 English sentences and 12 French in 12 pairings: 11 confirmed, 1 doubtful
+    $ tmp/main tmp/book insert en 3 'Ask questions.'
+    13 English sentences and 12 French in 13 pairings: 11 confirmed, 2 doubtful
+    $ tmp/main tmp/book pair --en 3 --fr 3
+    bitext: a confirmed pairing is in the way: en 4 = nothing after fr 2
+
+To get round that, unconfirm the unmatched sentence, pair its neighbors, and confirm it again:
+
+    $ tmp/main tmp/book unconfirm en 4
+    13 English sentences and 12 French in 12 pairings: 10 confirmed, 2 doubtful
+    $ tmp/main tmp/book pair --en 3 --fr 3
+    13 English sentences and 12 French in 12 pairings: 11 confirmed, 1 doubtful
+    $ tmp/main tmp/book pair --en 4
+    13 English sentences and 12 French in 12 pairings: 12 confirmed, 0 doubtful
 
 ## Layout
 
@@ -120,7 +138,16 @@ it. A break that you type is kept like one from your file. NOTES.md has the rule
 before that. **To add right at the end of a list or a paragraph, `replace` its last sentence** with
 that sentence and the new one. The sentence that you keep doesn't count as edited:
 
+    $ tmp/main tmp/list create sample/gear.en.txt sample/gear.fr.txt
+    3 English sentences and 3 French in 3 pairings: 0 confirmed, 0 doubtful
     $ tmp/main tmp/list replace en 2 $'- Boots.\n- Goggles.'
+    4 English sentences and 3 French in 3 pairings: 0 confirmed, 1 doubtful
+    $ tmp/main tmp/list export en
+    - Gloves.
+    - Boots.
+    - Goggles.
+
+    Start the press.
 
 ## Where sentences end
 
@@ -132,7 +159,7 @@ still end a sentence.
 
 A line that starts with a number such as `12.`, `100)`, `3.1.` or `10.2.3.` is a list item, but not one
 that starts with `1999.` or `3.1`. Such a number starts a sentence even where wrapping put it first on a
-line, as with the `214.` of "Call extension 214."
+line, as with the `214.` of "Call extension 214." The remedy is to wrap that line differently.
 
 A store keeps the rules that it was made with, for good. One from an earlier release shows and exports
 what it did, and keeps its confirmed pairings. It also goes on cutting in the old places, even in new

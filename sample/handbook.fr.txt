@@ -6,6 +6,6 @@ est allumé. Portez des gants.
 
 # En cas de blessure
 
-Appuyez sur le bouton rouge marqué « Arrêt ». Appelez ensuite le Dr Roy au poste
-214. La trousse de secours, près de la porte, est vérifiée chaque lundi. Signalez
-tout accident à votre responsable le jour même, aussi bénin soit-il.
+Appuyez sur le bouton rouge marqué « Arrêt ». Appelez ensuite le Dr Roy au
+poste 214. La trousse de secours, près de la porte, est vérifiée chaque lundi.
+Signalez tout accident à votre responsable le jour même, aussi bénin soit-il.

@@ -1,0 +1,4 @@
+- Gloves.
+- Boots.
+
+Start the press.

@@ -1,0 +1,4 @@
+- Des gants.
+- Des bottes.
+
+Démarrez la presse.
