@@ -20,7 +20,7 @@
 - A pairing is 1:1, 2:1, 1:2 or 2:2, or one unmatched sentence.
 - Lengths are in characters, with a run of ASCII white space as one. A no-break space counts as a character, so a line that has one isn't blank. French is expected to be a tenth longer.
 - Every unconfirmed pairing is doubtful, except one sentence against one of about the same length where neither language has changed.
-- Only an editor confirms a pairing. Editing one of its sentences unconfirms it, and it's realigned. Inserting between its two sentences counts as editing it, but inserting next to it doesn't.
+- Only an editor confirms a pairing. Editing one of its sentences, other than by `correct`, unconfirms it, and it's realigned. Inserting between its two sentences counts as editing it, but inserting next to it doesn't.
 - A change of white space that leaves the same sentences disturbs no pairing. A sentence that's moved counts as deleted and inserted.
 - `correct` realigns nothing if its pairing is confirmed, whatever its shape. Otherwise it realigns the stretch with the new length.
 - `confirm` and `unconfirm` of a range also cover the other language's unmatched sentences inside it. `unconfirm` realigns at once.
@@ -29,16 +29,18 @@
 - `revise` and `replace` keep as many sentences as they can, and among look-alikes they take those that let the most others be reworded where they stand. That's a guess when one of two look-alikes is cut, when two sentences swap places, or in a run of over 2,000 sentences where none that's kept is unique. A confirmation, or an entry on the list, may then stay with a look-alike. A passage that's moved past a shorter one counts as the shorter one moving. Editing single sentences by number leaves no such doubt.
 
 ### The list of changes
-- A sentence that an edit adds or rewords is new, whether or not its pairing was confirmed. One that it keeps, even with other white space, stays as it was. Putting old wording back is an edit like any other.
+- A store that's just been made, or that's from before the list, starts with an empty one.
+- A sentence that `insert`, `replace` or `revise` adds or rewords is new, whether or not its pairing was confirmed. One that an edit keeps, even with other white space, stays as it was. Putting old wording back is an edit like any other.
 - A sentence that's reworded or deleted hands on any old wording that it holds, and then its own, unless it was new.
 - These go to the first sentence of the other language in its pairing, as that stood before the edit. If it was unmatched, they go to the first sentence that the edit puts between the same kept neighbors, or are dropped if there's none. Old wording stays with the sentence that holds it, however that's realigned.
 - A language has changed in a pairing that has a new sentence of it, or holds old wording of it. The pairing's reasons for doubt are `en changed`, `fr changed` and then any other.
 - Every listing prints old wording after a pairing's sentences, English first. Within a language it follows the listed order of the sentences that hold it, and then the order in which it arrived, which is text order within one edit.
 - Sentences that `confirm` or `pair` confirms stop being new, and the old wording that they hold is forgotten.
-- A corrected sentence is new just if it was before, and keeps the old wording that it holds. A later edit hands on the corrected wording.
+- A corrected sentence is new just if it was before, and keeps the old wording that it holds. The wording that it replaces isn't kept, so a later edit hands on the corrected one. If its stretch is realigned, it may be regrouped with a sentence that's on the list, and then `changes` shows both.
 
 ### Where sentences end
-- A sentence ends at `.`, `!`, `?` or `…` and any closing quotes, unless a lower-case word follows, or the stop belongs to an initial, a section number or a common abbreviation.
+src/releases.stet numbers the releases.
+- A sentence ends at `.`, `!`, `?` or `…` and any closing quotes, unless a lower-case word follows, or the stop belongs to an initial, a section number or a common abbreviation. Others, such as `Sgt.`, `II.`, `**1.**`, `J.R.` and `**Dr.`, can still end one.
 - A blank line always ends a sentence. A single line break does only in a sentence that starts with a `#` heading's mark, or before a line that starts with a heading's or an item's mark.
 - An item's mark is `-`, `*`, `•`, or a number that ends in `.` or `)`. The number has one or more parts of one to three digits, joined by stops, so `12)`, `100.` and `10.2.3.` are marks, and `1999.` and `3.1` aren't. A store from before the sixth release takes just one or two digits, for its cuts and for its layout.
 - These four rules don't apply in a store from before the fourth release:
@@ -64,4 +66,7 @@ These hold in a store of any age. The edits by number are `insert`, `replace`, `
 - Every count is written as plain digits, in error messages too.
 - A change whose journal is saved is done, and exits with 0 and a warning if its pages can't be copied yet. After a kill or exit code 3 a change may have been made, so look before repeating it.
 - A store is damaged if its `pages` file is empty, or if it has a `journal` beside pages that it wasn't made from. If those pages are a restored backup, remove the journal. `create` doesn't write over a damaged store.
+- A folder that has no `pages` file and no journal isn't a store.
+- An older copy of a page can go unnoticed in three ways. A command other than `check` shows an older copy if all the pages that it reads are from that copy. In a store from the first release, a page that was put back before the store's first change by a later release isn't noticed. In one from the second, two changes can cancel out in a link's checksum, until that link is written again.
+- A release before the sixth reports a store that's made now as damaged. One before the fifth does the same for any store that this one has changed.
 - Freed pages are used again, but the page file never shrinks.
