@@ -105,9 +105,6 @@ proof fn none_confirmed_in_stretch(store: Store, window: Window, first: Int, end
         and (every at in first..end { not book[at].is_confirmed }) {
       confirmed_of(window.pairings).size == 0 and is_cut_by(book, window)
     }
-  } by {
-    cut_window(store.book(shelf), window)
-    prove every pairing in window.pairings { not pairing.is_confirmed }
   }
 }
 
@@ -160,6 +157,7 @@ proof fn named_in_book(
         and has_same_entries(paired_sentences(book, :fr), window.around(book, draft, :fr), french)
     }
   } by {
+    // The reason is the same for each language.
     entries_in_window(store.book(shelf), window, draft, :en, english)
     entries_in_window(store.book(shelf), window, draft, :fr, french)
   }
